@@ -1,0 +1,24 @@
+// What clients and the broker say to each other. Each line is a JSON object, whose "type" is the
+// name of a case here. README.md describes them.
+import json { Json }
+import ./document { Draft }
+import ./rejection { Rejection }
+
+pub type Request = sign_in(SignIn) | submit(Draft)
+
+pub Request is Json { tag = :member("type") }
+
+pub data SignIn { token: Text }
+
+pub type Message = ok | error(Problem) | signed_in(SignedIn)
+
+pub Message is Json { tag = :member("type") }
+
+pub data Problem { code: Text, message: Text }
+pub data SignedIn { name: Text }
+
+pub fn refusal(reason: Rejection) -> Message {
+  :error(Problem { code: reason.name, message: reason.message })
+}
+
+pub fn Message.line(self) -> Text { json.encode(self) + "\n" }

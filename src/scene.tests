@@ -1,0 +1,38 @@
+// Helpers for the tests that run the real main on a simulated network, disk and clock.
+import json
+import server/scenarios { write_bytes }
+import ./main
+
+const staff_token = "0123456789abcdef0123456789abcdef"
+
+// Starts the broker, and signs in the connection "staff".
+pub fn with_broker(scenario: fn()) {
+  settings = ["--listen", "127.0.0.1:8090", "STAFF_TOKENS=anna:{staff_token}"]
+  scenarios.run(main.main, settings: settings, () => {
+    sign_in_staff("staff")
+    scenario()
+  })
+}
+
+// Sends a request on the named connection, which stays open, and returns the lines that come back.
+pub fn send(connection: Str, request: Str) -> Text {
+  write_bytes(connection, "{request}\n", 10s).bytes().utf8_lossy().trim_end()
+}
+
+// Returns a text field of a message, or "" if it has none.
+pub fn field(line: Str, name: Str) -> Text {
+  message = json.parse(line) catch _ { return "" }
+  message.at(name).as_text() else ""
+}
+
+pub fn error_code(connection: Str, request: Str) -> Text {
+  field(send(connection, request), "code")
+}
+
+pub fn sign_in(connection: Str, token: Str) -> Text {
+  send(connection, json.object().put("type", "sign_in").put("token", token).finish())
+}
+
+pub fn sign_in_staff(connection: Str) {
+  expect sign_in(connection, staff_token) == `{"type":"signed_in","name":"anna"}`
+}
