@@ -1,7 +1,9 @@
-// One document, and the rules that don't depend on any other.
+// One document, and the rules that don't depend on any other. Its words are kept apart, in the
+// catalog, so that nothing which reads a Document can give them away.
 import server/store
 import ./audience { Times }
 import ./names { DocumentId, Language }
+import ./rejection { Rejection }
 
 const max_languages = 16
 const max_citations = 64
@@ -18,16 +20,39 @@ pub data Draft {
   release: Times,
   languages: RequiredLanguages,
   cites: Citations = [],
+  replaces: Int? = none,  // the revision that this one takes the place of
 }
 
 pub type Document {
+  pub readonly revision: Int,
   pub readonly times: Times,
   pub readonly required: List<Language>,
   pub readonly cites: List<DocumentId>,
+  pub readonly translated: List<Language> = [],
 }
 
 pub Document is store.Row
 
-pub fn Document.new(draft: Draft) -> Document {
-  Document { times: draft.release, required: draft.languages, cites: draft.cites }
+// A revision starts with no translations, so that none of an older wording can go out with it.
+pub fn Document.new(draft: Draft, revision: Int) -> Document {
+  Document {
+    revision,
+    times: draft.release,
+    required: Set.of(draft.languages).keys(),
+    cites: Set.of(draft.cites).keys(),
+  }
+}
+
+pub fn Document.missing_languages(self) -> List<Language> {
+  @required.filter(language => not @translated.has(language))
+}
+
+pub fn Document.add_translation(edit self, revision: Int, language: Language) {
+  if revision != @revision { fail Rejection.stale }
+  if @translated.has(language) { return }
+
+  // An optional language mustn't take the room of a required one that has yet to come.
+  is_full = @translated.size + @missing_languages().size >= max_languages
+  if is_full and not @required.has(language) { fail Rejection.too_many_languages }
+  @translated.push(language)
 }

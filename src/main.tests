@@ -5,7 +5,7 @@ import ./scene { error_code, field, send, sign_in_staff, with_broker }
 with scenarios
 
 const budget = `{"type":"submit","id":"budget","release":{},"languages":["de"]}`
-const accepted = `{"type":"ok"}`
+const accepted = `{"type":"submitted","revision":1}`
 
 test "only staff can submit" {
   with_broker(() => {

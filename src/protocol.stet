@@ -2,20 +2,24 @@
 // name of a case here. README.md describes them.
 import json { Json }
 import ./document { Draft }
+import ./names { DocumentId, Language }
 import ./rejection { Rejection }
+import ./translation { Body, Title }
 
-pub type Request = sign_in(SignIn) | submit(Draft)
+pub type Request = sign_in(SignIn) | submit(Draft) | translate(Translate)
 
 pub Request is Json { tag = :member("type") }
 
 pub data SignIn { token: Text }
+pub data Translate { id: DocumentId, revision: Int, language: Language, title: Title, body: Body }
 
-pub type Message = ok | error(Problem) | signed_in(SignedIn)
+pub type Message = ok | error(Problem) | signed_in(SignedIn) | submitted(Submitted)
 
 pub Message is Json { tag = :member("type") }
 
 pub data Problem { code: Text, message: Text }
 pub data SignedIn { name: Text }
+pub data Submitted { revision: Int }
 
 pub fn refusal(reason: Rejection) -> Message {
   :error(Problem { code: reason.name, message: reason.message })

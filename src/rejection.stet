@@ -1,10 +1,13 @@
 // Why a request was refused. The client is sent the case's name, and its message.
-pub table Rejection | message: Str {
-  bad_token         | "that token isn't valid"
-  staff_only        | "sign in as staff first"
-  exists            | "a document already has that id"
-  too_long          | "the line is too long"
-  busy              | "the broker has no room for this connection"
-  try_later         | "the broker can't do that now, and nothing was changed"
-  unsure            | "the change may or may not have been saved"
+pub table Rejection  | message: Str {
+  bad_token          | "that token isn't valid"
+  staff_only         | "sign in as staff first"
+  exists             | "a document already has that id"
+  not_found          | "there is no such document"
+  stale              | "that isn't the document's current revision"
+  too_many_languages | "a document can have at most 16 languages"
+  too_long           | "the line is too long"
+  busy               | "the broker has no room for this connection"
+  try_later          | "the broker can't do that now, and nothing was changed"
+  unsure             | "the change may or may not have been saved"
 }

@@ -3,6 +3,7 @@ import json
 import server/scenarios { write_bytes }
 import ./main
 
+pub const ok = `{"type":"ok"}`
 const staff_token = "0123456789abcdef0123456789abcdef"
 
 // Starts the broker, and signs in the connection "staff".
@@ -35,4 +36,19 @@ pub fn sign_in(connection: Str, token: Str) -> Text {
 
 pub fn sign_in_staff(connection: Str) {
   expect sign_in(connection, staff_token) == `{"type":"signed_in","name":"anna"}`
+}
+
+pub fn translate_request(id: Str, language: Str) -> Text {
+  json.object()
+    .put("type", "translate")
+    .put("id", id)
+    .put("revision", 1)
+    .put("language", language)
+    .put("title", "title of {id} in {language}")
+    .put("body", "body of {id} in {language}")
+    .finish()
+}
+
+pub fn translate(id: Str, language: Str) {
+  expect send("staff", translate_request(id, language)) == ok
 }

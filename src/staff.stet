@@ -4,10 +4,12 @@ import net
 import server/auth_throttle
 import server/config
 import server/rules
+import server/saved_state
 import ./document { Draft }
-import ./protocol { Message }
+import ./protocol { Message, Submitted, Translate }
 import ./rejection { Rejection }
-import ./state { database }
+import ./state { database, State }
+import ./translation { Translation }
 
 pub type Staff { pub readonly name: Text }
 
@@ -20,10 +22,27 @@ pub fn sign_in(socket: net.Conn, token: Str, tokens: config.Tokens) -> Staff {
 }
 
 pub fn Staff.submit(self, draft: Draft) -> Message {
-  database.change(rules.no_caller(), (state, tx) => {
-    state.catalog.submit(draft)
-    tx.log_after_commit("{@name} submitted {draft.id}")
+  revision = @change("submitted {draft.id}", (state, _) => state.catalog.submit(draft))
+  :submitted(Submitted { revision })
+}
+
+pub fn Staff.translate(self, request: Translate) -> Message {
+  Translate { id, revision, language, title, body } = request
+  @change("translated {id} into {language}", (state, _) => {
+    state.catalog.translate(id, revision, Translation { language, title, body })
   })
 
   :ok
+}
+
+// Saves a change, and logs who made it.
+fn Staff.change<T: Copy + Owned>(
+  self,
+  action: LogLine,
+  apply: saved_state.Edit<State, T, Rejection>,
+) -> T {
+  database.change(rules.no_caller(), (state, tx) => {
+    tx.log_after_commit("staff member {@name} {action}")
+    apply(edit state, edit tx)
+  })
 }

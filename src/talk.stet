@@ -72,6 +72,7 @@ fn respond(
       :signed_in(SignedIn { name: member.name })
     }
     :submit(draft) => caller.as_staff().submit(draft)
+    :translate(text) => caller.as_staff().translate(text)
   }
 }
 
