@@ -1,13 +1,37 @@
-// All the documents. Only this module can edit their tables.
+// All the documents, and what has been released of them. Only this module can edit their tables.
 import server/store
-import ./document { Document, Draft }
+import ./audience { Audience }
+import ./citations
+import ./document { Document, Draft, Receipt }
 import ./names { DocumentId, Language }
 import ./rejection { Rejection }
+import ./timer { Timer }
 import ./translation { Translation }
 
+// The documents that went to an audience at one moment. Each audience's releases are numbered from
+// 1 by themselves, so that a gap can't tell the public that the press has been given something.
+pub data Release { at: Moment, documents: List<DocumentId> }
+
+pub data DocumentIndexes {
+  waiting: store.Index<(Text, Moment)>,  // each audience that it has yet to reach, and its time
+}
+
+pub DocumentIndexes is store.Indexes<DocumentId, Document> {
+  fn add_keys(edit self, _id: DocumentId, document: Document) {
+    for audience in Audience.all {
+      if document.is_released_to(audience) { continue }
+      @waiting.add((audience.name, document.times.for_audience(audience) else continue))
+    }
+  }
+}
+
+pub type Documents = store.Table<DocumentId, Document, store.InMemory, DocumentIndexes>
+
 pub type Catalog {
-  pub readonly documents: store.Table<DocumentId, Document> = store.Table(),
+  pub readonly documents: Documents = store.Table(),
   translations: store.Table<(DocumentId, Language), Translation, store.OnDisk> = store.Table(),
+  releases: store.Table<(Text, Int), Release> = store.Table(),
+  pub readonly timer: Timer = Timer(),
 }
 
 pub Catalog is store.Tables
@@ -16,6 +40,15 @@ pub fn Catalog.new() -> Catalog { Catalog {} }
 
 pub fn Catalog.document(self, id: DocumentId) -> Document {
   @documents.get(id) else fail Rejection.not_found
+}
+
+pub fn Catalog.is_released(self, id: DocumentId, audience: Audience) -> Bool {
+  @documents.read(id, document => document.is_released_to(audience)) == true
+}
+
+// The number of the audience's latest release, or 0 if it has had none.
+pub fn Catalog.latest_release(self, audience: Audience) -> Int {
+  @releases.count_under(audience.name)
 }
 
 // ## What staff change
@@ -29,6 +62,7 @@ pub fn Catalog.submit(edit self, draft: Draft) -> Int {
   }
 
   previous = @document(draft.id)
+  if previous.is_final() { fail Rejection.released }
   if replaced != previous.revision { fail Rejection.stale }
   for language in previous.translated { @translations.remove((draft.id, language)) }
 
@@ -41,4 +75,46 @@ pub fn Catalog.translate(edit self, id: DocumentId, revision: Int, translation: 
   document.add_translation(revision, translation.language)
   @documents.put(id, document)
   @translations.put((id, translation.language), translation)
+}
+
+// ## Releasing
+
+// Releases all that can go now, and sets the timer for the next release time. It has to follow each
+// of the changes above.
+pub fn Catalog.release_due(edit self, now: Moment) {
+  for audience in Audience.all { @release_to(audience, now) }
+
+  @timer.set(Audience.all.filter_map(audience => @next_time(audience, now)).min())
+}
+
+fn Catalog.release_to(edit self, audience: Audience, now: Moment) {
+  ids = citations.free_to_go(@ready_for(audience, now))
+  if ids.is_empty() { return }
+
+  receipt = Receipt { number: @latest_release(audience) + 1, at: now }
+  for id in ids {
+    _ = @documents.update(id, document => document.release(audience, receipt))
+  }
+
+  @releases.insert((audience.name, receipt.number), Release { at: now, documents: ids.sorted() })
+}
+
+fn Catalog.ready_for(self, audience: Audience, now: Moment) -> citations.Ready {
+  var ready: citations.Ready = Map()
+  for row in @documents
+      .all_by(it => it.waiting)
+      .under(audience.name)
+      .through((audience.name, now)) {
+    document = row.value()
+    if document.is_ready(audience, now) {
+      ready[row.key()] = document.cites.filter(cited => not @is_released(cited, audience))
+    }
+  }
+
+  ready
+}
+
+fn Catalog.next_time(self, audience: Audience, now: Moment) -> Moment? {
+  var later = @documents.all_by(it => it.waiting).under(audience.name).after((audience.name, now))
+  (try later.next()).value().times.for_audience(audience)
 }

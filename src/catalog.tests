@@ -1,5 +1,5 @@
 import ./audience { Times }
-import ./samples { words }
+import ./samples { add, add_untranslated, hour, hours, words }
 
 fn budget(replaces: Int? = none) -> Draft {
   Draft { id: "budget", release: Times {}, languages: ["de", "fr"], replaces }
@@ -34,4 +34,58 @@ test "optional languages leave room for the required ones" {
   catalog.translate("budget", 1, words("de"))
   catalog.translate("budget", 1, words("fr"))
   expect catalog.document("budget").missing_languages().is_empty()
+}
+
+// Releases what's due, and returns all of the audience's releases so far, as in "a b | c".
+fn Catalog.feed_at(edit self, now: Moment, audience: Audience) -> Text {
+  @release_due(now)
+  @releases.all().under(audience.name).map(row => row.value().documents.join(" ")).join(" | ")
+}
+
+test "each audience gets a document at its own time, and once" {
+  var catalog = Catalog()
+  add(edit catalog, "budget", hours(8, 10))
+  expect catalog.feed_at(hour(8) - 1us, :press) == ""
+  expect catalog.feed_at(hour(8), :press) == "budget"
+  expect catalog.feed_at(hour(10) - 1us, :public) == ""
+  expect catalog.feed_at(hour(10), :public) == "budget"
+  expect catalog.feed_at(hour(11), each(Audience.all)) == "budget"
+}
+
+test "the press falls back on the public's time, but not the public on the press's" {
+  var catalog = Catalog()
+  add(edit catalog, "briefing", hours(8, none))
+  add(edit catalog, "notice", hours(none, 10))
+  expect catalog.feed_at(hour(9), :press) == "briefing"
+  expect catalog.feed_at(hour(10), :press) == "briefing | notice"
+  expect catalog.feed_at(hour(1_000_000), :public) == "notice"
+}
+
+test "a missing translation holds up a whole ring, and an optional one doesn't stand in" {
+  var catalog = Catalog()
+  add(edit catalog, "budget", hours(8, 8), ["tax"])
+  add_untranslated(edit catalog, "tax", hours(8, 8), ["budget"])
+  catalog.translate("tax", 1, words("it"))
+  expect catalog.feed_at(hour(9), :press) == ""
+
+  catalog.translate("tax", 1, words("fr"))
+  expect catalog.feed_at(hour(9), :press) == "budget tax"
+}
+
+test "a citation that only the press has holds a document back from the public" {
+  var catalog = Catalog()
+  add(edit catalog, "budget", hours(8, 10), ["audit"])
+  add(edit catalog, "audit", hours(7, 12))
+  expect catalog.feed_at(hour(7), :press) == "audit"
+  expect catalog.feed_at(hour(8), :press) == "audit | budget"
+  expect catalog.feed_at(hour(11), :public) == ""
+  expect catalog.feed_at(hour(12), :public) == "audit budget"
+}
+
+test "what the press has can't be changed" {
+  var catalog = Catalog()
+  add(edit catalog, "budget", hours(8, 10))
+  catalog.release_due(hour(8))
+  expect catalog.submit(budget(replaces: 1)) fails :released
+  expect catalog.translate("budget", 1, words(each("de", "it"))) fails :released
 }

@@ -1,7 +1,7 @@
 // One document, and the rules that don't depend on any other. Its words are kept apart, in the
 // catalog, so that nothing which reads a Document can give them away.
 import server/store
-import ./audience { Times }
+import ./audience { Audience, Times }
 import ./names { DocumentId, Language }
 import ./rejection { Rejection }
 
@@ -23,12 +23,17 @@ pub data Draft {
   replaces: Int? = none,  // the revision that this one takes the place of
 }
 
+// Which of an audience's releases a document went out in.
+pub data Receipt { number: Int, at: Moment }
+
 pub type Document {
   pub readonly revision: Int,
   pub readonly times: Times,
   pub readonly required: List<Language>,
   pub readonly cites: List<DocumentId>,
   pub readonly translated: List<Language> = [],
+  to_press: Receipt? = none,
+  to_public: Receipt? = none,
 }
 
 pub Document is store.Row
@@ -47,7 +52,35 @@ pub fn Document.missing_languages(self) -> List<Language> {
   @required.filter(language => not @translated.has(language))
 }
 
+pub fn Document.receipt(self, audience: Audience) -> Receipt? {
+  match audience {
+    :press => @to_press
+    :public => @to_public
+  }
+}
+
+pub fn Document.is_released_to(self, audience: Audience) -> Bool { @receipt(audience) is not none }
+
+// Once anyone has a document, its words and citations are final.
+pub fn Document.is_final(self) -> Bool { @is_released_to(:press) or @is_released_to(:public) }
+
+// Whether nothing but its citations could hold it up.
+pub fn Document.is_ready(self, audience: Audience, now: Moment) -> Bool {
+  time = @times.for_audience(audience) else return false
+  time <= now and @required.all(language => @translated.has(language))
+}
+
+pub fn Document.release(edit self, audience: Audience, receipt: Receipt) {
+  require @is_ready(audience, receipt.at) and not @is_released_to(audience)
+
+  match audience {
+    :press => @to_press = receipt
+    :public => @to_public = receipt
+  }
+}
+
 pub fn Document.add_translation(edit self, revision: Int, language: Language) {
+  if @is_final() { fail Rejection.released }
   if revision != @revision { fail Rejection.stale }
   if @translated.has(language) { return }
 

@@ -7,6 +7,7 @@ import net
 import system
 import tasks
 import server/config
+import server/jobs
 import server/listener
 import server/saved_state
 import server/saved_state_disk
@@ -17,6 +18,17 @@ data Options is cli.Cli {
   listen: net.Address,  // where clients connect
 }
 
+fn release_on_time() {
+  jobs.when_due(
+    database,
+    state => state.catalog.timer.times(),
+    (state, tx, _) => {
+      tx.allow_when_full()
+      state.catalog.release_due(tx.now)
+    },
+  )
+}
+
 fn serve(address: net.Address, staff_tokens: config.Tokens) {
   has_listened = listener.serve(
     address.host,
@@ -25,6 +37,7 @@ fn serve(address: net.Address, staff_tokens: config.Tokens) {
     port => Console.line("listening on {address.line_with_port(port)}"),
     connection => talk.handle_connection(edit connection, staff_tokens),
     talk.send_goodbye,
+    background: release_on_time,
   )
   if not has_listened { tasks.quit(1) }
 }

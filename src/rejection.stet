@@ -6,6 +6,7 @@ pub table Rejection  | message: Str {
   not_found          | "there is no such document"
   stale              | "that isn't the document's current revision"
   too_many_languages | "a document can have at most 16 languages"
+  released           | "that would change what has already been released"
   too_long           | "the line is too long"
   busy               | "the broker has no room for this connection"
   try_later          | "the broker can't do that now, and nothing was changed"

@@ -3,8 +3,10 @@
 import net
 import server/auth_throttle
 import server/config
+import server/marks
 import server/rules
 import server/saved_state
+import ./catalog { Catalog }
 import ./document { Draft }
 import ./protocol { Message, Submitted, Translate }
 import ./rejection { Rejection }
@@ -22,17 +24,30 @@ pub fn sign_in(socket: net.Conn, token: Str, tokens: config.Tokens) -> Staff {
 }
 
 pub fn Staff.submit(self, draft: Draft) -> Message {
-  revision = @change("submitted {draft.id}", (state, _) => state.catalog.submit(draft))
+  revision = @edit_catalog("submitted {draft.id}", catalog => catalog.submit(draft))
   :submitted(Submitted { revision })
 }
 
 pub fn Staff.translate(self, request: Translate) -> Message {
   Translate { id, revision, language, title, body } = request
-  @change("translated {id} into {language}", (state, _) => {
-    state.catalog.translate(id, revision, Translation { language, title, body })
+  @edit_catalog("translated {id} into {language}", catalog => {
+    catalog.translate(id, revision, Translation { language, title, body })
   })
 
   :ok
+}
+
+// Edits the catalog, and in the same change releases whatever that sets free.
+fn Staff.edit_catalog<T: Copy + Owned>(
+  self,
+  action: LogLine,
+  apply: pure fn(edit Catalog) -> T fails Rejection allowing marks.InTx,
+) -> T {
+  @change(action, (state, tx) => {
+    outcome = apply(edit state.catalog)
+    state.catalog.release_due(tx.now)
+    outcome
+  })
 }
 
 // Saves a change, and logs who made it.

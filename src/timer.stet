@@ -1,0 +1,27 @@
+// When the catalog has to look for documents to release next. It's saved along with them, so a
+// release time that passes while the broker is down is acted on when it starts.
+import server/store
+
+const only_row = 0
+
+data Setting { due: Moment? }
+data SettingIndexes { due: store.Due }
+
+SettingIndexes is store.Indexes<Int, Setting> {
+  fn add_keys(edit self, _key: Int, setting: Setting) { @due.add(setting.due) }
+}
+
+pub type Timer {
+  setting: store.Table<Int, Setting, store.InMemory, SettingIndexes> = store.Table(),
+}
+
+pub Timer is store.Tables
+
+pub fn Timer.new() -> Timer { Timer {} }
+
+pub fn Timer.set(edit self, time: Moment?) {
+  // A change's clock counts whole milliseconds, so it wouldn't yet have reached a finer time.
+  @setting.put(only_row, Setting { due: time.map(exact => exact.round_up(1ms)) })
+}
+
+pub fn Timer.times(self) -> store.Times<Int> { @setting.times(it => it.due) }
