@@ -29,6 +29,15 @@ fn release_on_time() {
   )
 }
 
+// Sending doesn't rely on this. It makes an expiry final, even if the clock is later set back.
+fn remove_expired_accreditations() {
+  jobs.when_due(
+    database,
+    state => state.register.expiries(),
+    (state, _, token) => state.register.remove(token),
+  )
+}
+
 fn serve(address: net.Address, staff_tokens: config.Tokens) {
   has_listened = listener.serve(
     address.host,
@@ -37,7 +46,9 @@ fn serve(address: net.Address, staff_tokens: config.Tokens) {
     port => Console.line("listening on {address.line_with_port(port)}"),
     connection => talk.handle_connection(edit connection, staff_tokens),
     talk.send_goodbye,
-    background: release_on_time,
+    background: () => {
+      _ = tasks.all(release_on_time, remove_expired_accreditations)
+    },
   )
   if not has_listened { tasks.quit(1) }
 }

@@ -2,6 +2,7 @@
 // read. They are lower-case, so that two spellings never mean the same thing.
 
 pub type DocumentId = Text where is_name(it), "must be 1 to 64 of a-z, 0-9, '-', '_' and '.'"
+pub type JournalistName = Text where is_name(it), "must be 1 to 64 of a-z, 0-9, '-', '_' and '.'"
 pub type Language = Text where is_language(it), "must be a lower-case tag, such as de or fr-ch"
 
 fn is_name(text: Str) -> Bool {

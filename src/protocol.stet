@@ -2,24 +2,41 @@
 // name of a case here. README.md describes them.
 import json { Json }
 import ./document { Draft }
-import ./names { DocumentId, Language }
+import ./names { DocumentId, JournalistName, Language }
 import ./rejection { Rejection }
 import ./translation { Body, Title }
 
-pub type Request = sign_in(SignIn) | submit(Draft) | translate(Translate)
+pub type Request =
+  | sign_in(SignIn)
+  | submit(Draft)
+  | translate(Translate)
+  | accredit(Journalist)
+  | revoke(Revoke)
+  | journalists
 
 pub Request is Json { tag = :member("type") }
 
 pub data SignIn { token: Text }
 pub data Translate { id: DocumentId, revision: Int, language: Language, title: Title, body: Body }
+pub data Journalist { name: JournalistName, until: Moment }
+pub data Revoke { name: JournalistName }
 
-pub type Message = ok | error(Problem) | signed_in(SignedIn) | submitted(Submitted)
+pub type Message =
+  | ok
+  | error(Problem)
+  | signed_in(SignedIn)
+  | submitted(Submitted)
+  | accredited(Accredited)
+  | journalists(Journalists)
 
 pub Message is Json { tag = :member("type") }
 
 pub data Problem { code: Text, message: Text }
-pub data SignedIn { name: Text }
+pub type Role = staff | journalist
+pub data SignedIn { name: Text, role: Role }
 pub data Submitted { revision: Int }
+pub data Accredited { token: Text }
+pub data Journalists { journalists: List<Journalist> }
 
 pub fn refusal(reason: Rejection) -> Message {
   :error(Problem { code: reason.name, message: reason.message })

@@ -7,6 +7,8 @@ pub table Rejection  | message: Str {
   stale              | "that isn't the document's current revision"
   too_many_languages | "a document can have at most 16 languages"
   released           | "that would change what has already been released"
+  no_journalist      | "nobody with that name is accredited"
+  past               | "that time has already passed"
   too_long           | "the line is too long"
   busy               | "the broker has no room for this connection"
   try_later          | "the broker can't do that now, and nothing was changed"

@@ -1,5 +1,6 @@
 // Helpers for the tests that run the real main on a simulated network, disk and clock.
 import json
+import time
 import server/scenarios { write_bytes }
 import ./main
 
@@ -35,7 +36,7 @@ pub fn sign_in(connection: Str, token: Str) -> Text {
 }
 
 pub fn sign_in_staff(connection: Str) {
-  expect sign_in(connection, staff_token) == `{"type":"signed_in","name":"anna"}`
+  expect sign_in(connection, staff_token) == `{"type":"signed_in","name":"anna","role":"staff"}`
 }
 
 pub fn translate_request(id: Str, language: Str) -> Text {
@@ -51,4 +52,16 @@ pub fn translate_request(id: Str, language: Str) -> Text {
 
 pub fn translate(id: Str, language: Str) {
   expect send("staff", translate_request(id, language)) == ok
+}
+
+pub fn time_in(delay: Duration) -> Text { time.format(Clock.now() + delay) }
+
+// Returns the journalist's token.
+pub fn accredit(name: Str, period: Duration) -> Text {
+  request = json.object().put("type", "accredit").put("name", name).put("until", time_in(period))
+  field(send("staff", request.finish()), "token")
+}
+
+pub fn revoke(name: Str) {
+  expect send("staff", json.object().put("type", "revoke").put("name", name).finish()) == ok
 }

@@ -1,63 +1,83 @@
-// What staff can do. Each command takes a `Staff`, which only a valid token gives. A change is
-// answered once it's on disk.
-import net
-import server/auth_throttle
-import server/config
-import server/marks
+// The commands with which staff change things. Each is answered once its change is on disk.
+import codec
 import server/rules
 import server/saved_state
+import ./accreditation { Accreditation }
+import ./caller { Staff }
 import ./catalog { Catalog }
 import ./document { Draft }
-import ./protocol { Message, Submitted, Translate }
+import ./names { JournalistName }
+import ./protocol { Accredited, Journalist, Journalists, Message, Submitted, Translate }
 import ./rejection { Rejection }
 import ./state { database, State }
 import ./translation { Translation }
 
-pub type Staff { pub readonly name: Text }
+// ## Documents
 
-pub fn sign_in(socket: net.Conn, token: Str, tokens: config.Tokens) -> Staff {
-  match auth_throttle.verify_token_text(socket, token, tokens) {
-    :valid(name) => Staff { name }
-    :invalid => fail Rejection.bad_token
-    :try_later => fail Rejection.try_later
-  }
-}
-
-pub fn Staff.submit(self, draft: Draft) -> Message {
-  revision = @edit_catalog("submitted {draft.id}", catalog => catalog.submit(draft))
+pub fn submit(member: Staff, draft: Draft) -> Message {
+  revision = edit_catalog(member, "submitted {draft.id}", (catalog, _) => catalog.submit(draft))
   :submitted(Submitted { revision })
 }
 
-pub fn Staff.translate(self, request: Translate) -> Message {
+pub fn translate(member: Staff, request: Translate) -> Message {
   Translate { id, revision, language, title, body } = request
-  @edit_catalog("translated {id} into {language}", catalog => {
+  edit_catalog(member, "translated {id} into {language}", (catalog, _) => {
     catalog.translate(id, revision, Translation { language, title, body })
   })
 
   :ok
 }
 
+// ## Journalists
+
+pub fn accredit(member: Staff, journalist: Journalist) -> Message {
+  Journalist { name, until } = journalist
+  token = codec.hex(Random.bytes(16))
+  change(member, "accredited {name} until {until}", (state, tx) => {
+    state.register.accredit(accreditation.hash_token(token), Accreditation { name, until }, tx.now)
+  })
+
+  :accredited(Accredited { token })
+}
+
+pub fn revoke(member: Staff, name: JournalistName) -> Message {
+  change(member, "revoked {name}", (state, tx) => {
+    tx.allow_when_full()
+    state.register.revoke(name)
+  })
+
+  :ok
+}
+
+pub fn list_journalists(_member: Staff) -> Message {
+  journalists =
+    database.state().register.list().map(row => Journalist { name: row.name, until: row.until })
+  :journalists(Journalists { journalists })
+}
+
+// ## Saving
+
 // Edits the catalog, and in the same change releases whatever that sets free.
-fn Staff.edit_catalog<T: Copy + Owned>(
-  self,
+fn edit_catalog<T: Copy + Owned>(
+  member: Staff,
   action: LogLine,
-  apply: pure fn(edit Catalog) -> T fails Rejection allowing marks.InTx,
+  apply: saved_state.Edit<Catalog, T, Rejection>,
 ) -> T {
-  @change(action, (state, tx) => {
-    outcome = apply(edit state.catalog)
+  change(member, action, (state, tx) => {
+    outcome = apply(edit state.catalog, edit tx)
     state.catalog.release_due(tx.now)
     outcome
   })
 }
 
 // Saves a change, and logs who made it.
-fn Staff.change<T: Copy + Owned>(
-  self,
+fn change<T: Copy + Owned>(
+  member: Staff,
   action: LogLine,
   apply: saved_state.Edit<State, T, Rejection>,
 ) -> T {
   database.change(rules.no_caller(), (state, tx) => {
-    tx.log_after_commit("staff member {@name} {action}")
+    tx.log_after_commit("staff member {member.name} {action}")
     apply(edit state, edit tx)
   })
 }

@@ -1,6 +1,6 @@
 import tasks
 import server/scenarios
-import ./scene { error_code, send, sign_in_staff, translate, with_broker }
+import ./scene { error_code, send, sign_in_staff, with_broker }
 
 with scenarios
 
@@ -24,7 +24,7 @@ test "a translation needs a document, and can't be blank" {
     request = scene.translate_request("budget", "de")
     expect error_code("staff", request) == "not_found"
     _ = send("staff", budget)
-    translate("budget", "de")
+    scene.translate("budget", "de")
     expect error_code("staff", request.replace("body of budget in de", " ")) == "bad_request"
   })
 }

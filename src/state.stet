@@ -1,9 +1,10 @@
 // The stored data, and the rules that every change to it has to follow.
 import server/saved_state
 import server/store
+import ./accreditation { Register }
 import ./catalog { Catalog }
 
-pub type State { pub catalog: Catalog = Catalog() }
+pub type State { pub catalog: Catalog = Catalog(), pub register: Register = Register() }
 
 pub State is store.Tables
 

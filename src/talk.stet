@@ -4,9 +4,10 @@ import json
 import net
 import server/config
 import server/listener { Connection, EndReason }
-import ./protocol { Message, Problem, Request, SignedIn }
+import ./caller { Caller }
+import ./protocol { Message, Problem, Request }
 import ./rejection { Rejection }
-import ./staff { Staff }
+import ./staff
 
 // Only staff send documents, so nobody else can make the broker hold a long line.
 const max_staff_line_size = 4 << 20
@@ -19,23 +20,15 @@ pub const options: listener.Options = listener.Options {
   files_per_connection: 0,
 }
 
-// Who is at the other end of a connection.
-type Caller = anonymous | staff(Staff)
-
-fn Caller.as_staff(self) -> Staff {
-  :staff(member) = self else fail Rejection.staff_only
-  member
-}
-
-fn Caller.max_line_size(self) -> Int {
-  if self is :staff(_) { max_staff_line_size } else { max_reader_line_size }
+fn max_line_size(caller: Caller) -> Int {
+  if caller is :staff(_) { max_staff_line_size } else { max_reader_line_size }
 }
 
 pub fn handle_connection(edit connection: Connection, staff_tokens: config.Tokens) {
   var caller = Caller.anonymous
   loop {
     connection.mark_idle()  // A shutdown doesn't wait for a connection that is between requests.
-    line = connection.read_line(caller.max_line_size())
+    line = connection.read_line(max_line_size(caller))
 
     // A bad line closes the connection, since the client may be speaking some other protocol.
     request = json.decode_strict<Request>(line) catch e {
@@ -66,13 +59,12 @@ fn respond(
   staff_tokens: config.Tokens,
 ) -> Message {
   match request {
-    :sign_in(given) => {
-      member = staff.sign_in(connection.socket, given.token, staff_tokens)
-      caller = :staff(member)
-      :signed_in(SignedIn { name: member.name })
-    }
-    :submit(draft) => caller.as_staff().submit(draft)
-    :translate(text) => caller.as_staff().translate(text)
+    :sign_in(given) => :signed_in(caller.sign_in(connection.socket, given.token, staff_tokens))
+    :submit(draft) => staff.submit(caller.as_staff(), draft)
+    :translate(text) => staff.translate(caller.as_staff(), text)
+    :accredit(journalist) => staff.accredit(caller.as_staff(), journalist)
+    :revoke(journalist) => staff.revoke(caller.as_staff(), journalist.name)
+    :journalists => staff.list_journalists(caller.as_staff())
   }
 }
 
