@@ -3,6 +3,8 @@ import net
 import server/auth_throttle
 import server/config
 import ./accreditation { TokenHash }
+import ./audience { Audience }
+import ./delivery { Reader }
 import ./protocol { SignedIn }
 import ./rejection { Rejection }
 import ./state { database }
@@ -39,4 +41,8 @@ pub fn Caller.sign_in(
 pub fn Caller.as_staff(self) -> Staff {
   :staff(member) = self else fail Rejection.staff_only
   member
+}
+
+pub fn Caller.as_reader(self, audience: Audience) -> Reader {
+  Reader { audience, token: if self is :journalist(token) { token } else { none } }
 }

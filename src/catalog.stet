@@ -51,6 +51,20 @@ pub fn Catalog.latest_release(self, audience: Audience) -> Int {
   @releases.count_under(audience.name)
 }
 
+pub fn Catalog.release(self, audience: Audience, number: Int) -> Release? {
+  @releases.get((audience.name, number))
+}
+
+// This is the only way to read a title or a body.
+pub fn Catalog.released_translation(
+  self,
+  audience: Audience,
+  id: DocumentId,
+  language: Language,
+) -> Translation? {
+  if @is_released(id, audience) { @translations.get((id, language)) } else { none }
+}
+
 // ## What staff change
 
 // Adds a document, or a new revision of one, and returns the revision's number.

@@ -1,10 +1,11 @@
 // What clients and the broker say to each other. Each line is a JSON object, whose "type" is the
 // name of a case here. README.md describes them.
 import json { Json }
+import ./audience { Audience }
 import ./document { Draft }
 import ./names { DocumentId, JournalistName, Language }
 import ./rejection { Rejection }
-import ./translation { Body, Title }
+import ./translation { Body, Title, Translation }
 
 pub type Request =
   | sign_in(SignIn)
@@ -13,6 +14,8 @@ pub type Request =
   | accredit(Journalist)
   | revoke(Revoke)
   | journalists
+  | follow(Follow)
+  | get(Get)
 
 pub Request is Json { tag = :member("type") }
 
@@ -20,6 +23,8 @@ pub data SignIn { token: Text }
 pub data Translate { id: DocumentId, revision: Int, language: Language, title: Title, body: Body }
 pub data Journalist { name: JournalistName, until: Moment }
 pub data Revoke { name: JournalistName }
+pub data Follow { audience: Audience, after: Size? = none }
+pub data Get { audience: Audience, id: DocumentId }
 
 pub type Message =
   | ok
@@ -28,6 +33,12 @@ pub type Message =
   | submitted(Submitted)
   | accredited(Accredited)
   | journalists(Journalists)
+  | following(Following)
+  | release(ReleaseHeading)
+  | document(DocumentHeading)
+  | text(Translation)
+  | end
+  | stopped
 
 pub Message is Json { tag = :member("type") }
 
@@ -37,6 +48,9 @@ pub data SignedIn { name: Text, role: Role }
 pub data Submitted { revision: Int }
 pub data Accredited { token: Text }
 pub data Journalists { journalists: List<Journalist> }
+pub data Following { latest: Int }
+pub data ReleaseHeading { number: Int, at: Moment }
+pub data DocumentHeading { id: DocumentId, cites: List<DocumentId>, embargoed: Bool }
 
 pub fn refusal(reason: Rejection) -> Message {
   :error(Problem { code: reason.name, message: reason.message })

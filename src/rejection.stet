@@ -9,6 +9,8 @@ pub table Rejection  | message: Str {
   released           | "that would change what has already been released"
   no_journalist      | "nobody with that name is accredited"
   past               | "that time has already passed"
+  not_accredited     | "only an accredited journalist may have that"
+  ahead              | "there has been no release with that number"
   too_long           | "the line is too long"
   busy               | "the broker has no room for this connection"
   try_later          | "the broker can't do that now, and nothing was changed"

@@ -2,7 +2,11 @@
 import json
 import time
 import server/scenarios { write_bytes }
+import ./audience { Audience, Times }
+import ./document { Citations, Draft }
 import ./main
+import ./names { DocumentId }
+import ./protocol { Follow, Get, Message, Request }
 
 pub const ok = `{"type":"ok"}`
 const staff_token = "0123456789abcdef0123456789abcdef"
@@ -64,4 +68,49 @@ pub fn accredit(name: Str, period: Duration) -> Text {
 
 pub fn revoke(name: Str) {
   expect send("staff", json.object().put("type", "revoke").put("name", name).finish()) == ok
+}
+
+pub fn ask(connection: Str, request: Request) -> Text { send(connection, json.encode(request)) }
+
+pub fn times_in(press: Duration?, public: Duration?) -> Times {
+  now = Clock.now()
+  Times { press: press.map(delay => now + delay), public: public.map(delay => now + delay) }
+}
+
+// Submits a document that needs German and French, with its times counted from now.
+pub fn submit(id: DocumentId, press: Duration?, public: Duration?, cites: Citations = []) {
+  draft = Draft { id, release: times_in(press, public), languages: ["de", "fr"], cites }
+  expect ask("staff", :submit(draft)) == `{"type":"submitted","revision":1}`
+}
+
+// Submits a document, and both of its translations.
+pub fn announce(id: DocumentId, press: Duration?, public: Duration?, cites: Citations = []) {
+  submit(id, press, public, cites)
+  for language in ["de", "fr"] { translate(id, language) }
+}
+
+// Shortens each message to one word, as in "#1 budget de fr end".
+pub fn outline(lines: Str) -> Text { lines.lines().map(line => word_for(line)).join(" ") }
+
+fn word_for(line: Str) -> Text {
+  match json.try_decode<Message>(line) else return "cut-off" {
+    :release(heading) => "#{heading.number}"
+    :document(heading) => heading.id
+    :text(translation) => translation.language
+    :error(problem) => problem.code
+    else => field(line, "type")
+  }
+}
+
+// Returns what arrives within a second.
+pub fn listen(connection: Str) -> Text { write_bytes(connection, "", 1s).bytes().utf8_lossy() }
+
+pub fn receive(connection: Str) -> Text { outline(listen(connection)) }
+
+pub fn follow(connection: Str, audience: Audience, after: Size = 0) -> Text {
+  outline(ask(connection, :follow(Follow { audience, after })))
+}
+
+pub fn get(connection: Str, audience: Audience, id: DocumentId) -> Text {
+  ask(connection, :get(Get { audience, id }))
 }

@@ -8,6 +8,7 @@ import ./caller { Caller }
 import ./protocol { Message, Problem, Request }
 import ./rejection { Rejection }
 import ./staff
+import ./translation
 
 // Only staff send documents, so nobody else can make the broker hold a long line.
 const max_staff_line_size = 4 << 20
@@ -18,6 +19,7 @@ pub const options: listener.Options = listener.Options {
   request_read_timeout: 1m,
   shutdown_timeout: 4s,
   files_per_connection: 0,
+  memory_per_connection: 4 * translation.max_body_size,  // one text, as it's read and encoded
 }
 
 fn max_line_size(caller: Caller) -> Int {
@@ -38,6 +40,7 @@ pub fn handle_connection(edit connection: Connection, staff_tokens: config.Token
 
     reply = respond(edit connection, edit caller, request, staff_tokens) catch e {
       match e {
+        EndReason(reason) => fail reason
         Rejection(:bad_token) => return connection.send(protocol.refusal(:bad_token).line())
         Rejection(reason) => protocol.refusal(reason)
         error.Error(failure) => {
@@ -65,6 +68,8 @@ fn respond(
     :accredit(journalist) => staff.accredit(caller.as_staff(), journalist)
     :revoke(journalist) => staff.revoke(caller.as_staff(), journalist.name)
     :journalists => staff.list_journalists(caller.as_staff())
+    :follow(feed) => caller.as_reader(feed.audience).follow(edit connection, feed.after)
+    :get(wanted) => caller.as_reader(wanted.audience).get(edit connection, wanted.id)
   }
 }
 

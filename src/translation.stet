@@ -1,4 +1,5 @@
 // A document's words in one language. The original counts as a translation too.
+import json { Json }
 import ./names { Language }
 
 pub const max_body_size = 256 << 10
@@ -11,3 +12,5 @@ pub type Body = Text
   where not it.is_blank() and it.size <= max_body_size, "must be 1 to 262144 bytes, and not blank"
 
 pub data Translation { language: Language, title: Title, body: Body }
+
+pub Translation is Json

@@ -1,0 +1,99 @@
+// Sends released documents to readers. Each connection reads them from the store at its own pace,
+// so a slow reader holds up nobody, and nothing is queued for one who may lose their accreditation.
+import server/listener { Connection, EndReason }
+import server/store
+import ./accreditation { TokenHash }
+import ./audience { Audience }
+import ./names { DocumentId }
+import ./protocol { DocumentHeading, Following, Message, ReleaseHeading }
+import ./rejection { Rejection }
+import ./state { database }
+
+// A reader who stops reading can stall a write for a long time, so a long line is sent in pieces,
+// and the reader is checked before each.
+const piece_size = 16 << 10
+
+// Someone who asks for what an audience has been given. They may not belong to it.
+pub data Reader { audience: Audience, token: TokenHash? }
+
+// Sends one document. One that's under embargo gets the same answer as one that doesn't exist.
+pub fn Reader.get(self, edit connection: Connection, id: DocumentId) -> Message {
+  if not @is_admitted() { fail Rejection.not_accredited }
+  if not database.state().catalog.is_released(id, @audience) { fail Rejection.not_found }
+  @send_documents(edit connection, [id])
+  :end
+}
+
+// Sends each release after the given one, or each new one, until the client sends anything.
+pub fn Reader.follow(self, edit connection: Connection, after: Size?) -> Message {
+  if not @is_admitted() { fail Rejection.not_accredited }
+  latest = database.state().catalog.latest_release(@audience)
+  var last_sent: Int = after else latest
+  if last_sent > latest { fail Rejection.ahead }
+  @send(edit connection, :following(Following { latest }))
+
+  loop {
+    connection.mark_idle()
+    if database.state().catalog.release(@audience, last_sent + 1) is some(release) {
+      last_sent += 1
+      @send(edit connection, :release(ReleaseHeading { number: last_sent, at: release.at }))
+      @send_documents(edit connection, release.documents)
+      @send(edit connection, :end)
+    } else {
+      if @wait_for_news(edit connection, last_sent) is :input { return :stopped }
+      if not @is_admitted() { fail Rejection.not_accredited }
+    }
+  }
+}
+
+// The end of an accreditation counts as news. If a journalist were only turned away at the next
+// release, they'd learn that there had been one.
+fn Reader.wait_for_news(
+  self,
+  edit connection: Connection,
+  last_sent: Int,
+) -> listener.InputWaitResult {
+  now = Clock.now()
+  news = database.watch(state => {
+    state.catalog.release(@audience, last_sent + 1) is not none
+      or not state.register.admits(@audience, @token, now)
+  })
+
+  connection.wait_for_input_or(news.key, forever, () => news.is_due())
+}
+
+fn Reader.send_documents(self, edit connection: Connection, ids: [DocumentId]) {
+  for id in ids {
+    document = database.state().catalog.document(id)
+    @send(edit connection, :document(DocumentHeading {
+      id,
+      cites: document.cites,
+      embargoed: not document.is_released_to(:public),
+    }))
+
+    for language in document.translated.sorted() {
+      translation = store.read_state(database.state(), state => {
+        state.catalog.released_translation(@audience, id, language)
+      }) else panic("a released document keeps its translations")
+
+      @send(edit connection, :text(translation))
+    }
+  }
+}
+
+fn Reader.send(self, edit connection: Connection, message: Message) {
+  line = message.line()
+  for start in 0..line.size by piece_size {
+    if not @is_admitted() {
+      if start > 0 { fail EndReason.aborted }  // A refusal can't go in the middle of a line.
+      fail Rejection.not_accredited
+    }
+
+    connection.send(line.bytes[start..].first_items(piece_size))
+    connection.flush()  // Otherwise the piece could be held back, and sent long after its check.
+  }
+}
+
+fn Reader.is_admitted(self) -> Bool {
+  database.state().register.admits(@audience, @token, Clock.now())
+}

@@ -1,0 +1,120 @@
+import server/scenarios { wait, write_bytes }
+import ./scene {
+  accredit, announce, follow, get, outline, receive, revoke, send, sign_in, submit, translate,
+  with_broker,
+}
+
+with scenarios
+
+fn sign_in_journalist(name: Str, period: Duration = 1h) {
+  expect sign_in(name, accredit(name, period)).contains("signed_in")
+}
+
+test "the press gets a document at its time, and the public at its own" {
+  with_broker(() => {
+    sign_in_journalist("rita")
+    expect follow("rita", :press) == "following"
+    expect follow("paul", :public) == "following"
+    announce("budget", 10s, 20s)
+
+    wait(8s)
+    expect receive("rita") == ""
+    expect receive("rita") == "#1 budget de fr end"
+    wait(8500ms)
+    expect receive("paul") == ""
+    expect receive("paul") == "#1 budget de fr end"
+    expect receive("rita") == ""
+  })
+}
+
+test "the last translation sets off documents that cite one another, in one release" {
+  with_broker(() => {
+    _ = follow("paul", :public)
+    announce("budget", 0s, 0s, cites: ["tax"])
+    submit("tax", 0s, 0s, cites: ["budget"])
+    translate("tax", "de")
+    expect receive("paul") == ""
+    translate("tax", "fr")
+    expect receive("paul") == "#1 budget de fr tax de fr end"
+  })
+}
+
+test "outsiders can't tell that an embargoed document exists" {
+  with_broker(() => {
+    announce("secret", 0s, 1h)
+    expect get("paul", :public, "secret") == get("paul", :public, "nothing")
+    expect get("paul", :press, "secret") == get("paul", :press, "nothing")
+    for after in 0..3 { expect follow("paul", :press, after) == "not_accredited" }
+    expect follow("paul", :public, after: 1) == "ahead"
+
+    announce("notice", 0s, 0s)
+    expect follow("paul", :public) == "following #1 notice de fr end"
+  })
+}
+
+test "a journalist can get a document, marked as embargoed" {
+  with_broker(() => {
+    sign_in_journalist("rita")
+    announce("tax", 0s, none)
+    expect get("rita", :press, "tax").lines() == [
+      `{"type":"document","id":"tax","cites":[],"embargoed":true}`,
+      `{"type":"text","language":"de","title":"title of tax in de","body":"body of tax in de"}`,
+      `{"type":"text","language":"fr","title":"title of tax in fr","body":"body of tax in fr"}`,
+      `{"type":"end"}`,
+    ]
+  })
+}
+
+test "a reader can resume after any release, or ask for new ones only" {
+  with_broker(() => {
+    for id in ["a", "b"] { announce(id, 0s, 0s) }
+    expect follow("paul", :public, after: 1) == "following #2 b de fr end"
+    expect outline(send("paul", `{"type":"follow","audience":"public"}`)) == "stopped following"
+    announce("c", 0s, 0s)
+    expect receive("paul") == "#3 c de fr end"
+  })
+}
+
+test "a follower may stay silent for hours" {
+  with_broker(() => {
+    _ = follow("paul", :public)
+    announce("budget", 3h, 3h)
+    wait(3h, jumps: 10)
+    expect receive("paul") == "#1 budget de fr end"
+  })
+}
+
+test "a journalist who is following is turned away as soon as their accreditation ends" {
+  is_revoked = each(true, false)
+  with_broker(() => {
+    sign_in_journalist("rita", 10s)
+    _ = follow("rita", :press)
+    announce("budget", 20s, 1h)
+    if is_revoked { revoke("rita") } else { wait(10s) }
+    expect receive("rita") == "not_accredited"
+
+    wait(20s)
+    expect receive("rita") == ""
+    expect outline(get("rita", :press, "budget")) == "not_accredited"
+  })
+}
+
+test "a journalist who stalls holds up nobody, and can't read on after a revocation" {
+  with_broker(() => {
+    for name in ["slow", "quick"] {
+      sign_in_journalist(name)
+      _ = follow(name, :press)
+    }
+
+    submit("budget", 0s, 1h)
+    long_body = "x".repeat(200_000) + "the last words"
+    request = scene.translate_request("budget", "de").replace("body of budget in de", long_body)
+    expect send("staff", request) == scene.ok
+    translate("budget", "fr")
+    expect receive("quick") == "#1 budget de fr end"
+
+    revoke("slow")
+    rest = write_bytes("slow", "", 1s)
+    expect rest.is_closed() and not rest.bytes().contains("the last words")
+  })
+}
