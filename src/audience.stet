@@ -6,7 +6,7 @@ pub type Audience = press | public
 pub data Times { press: Moment? = none, public: Moment? = none }
   where is_press_first(press, public), "the press's time can't be after the public's"
 
-fn is_press_first(press: Moment?, public: Moment?) -> Bool {
+pub fn is_press_first(press: Moment?, public: Moment?) -> Bool {
   (press else return true) <= (public else return true)
 }
 

@@ -1,12 +1,15 @@
 // All the documents, and what has been released of them. Only this module can edit their tables.
 import server/store
-import ./audience { Audience }
+import ./audience { Audience, Times }
 import ./citations
-import ./document { Document, Draft, Receipt }
+import ./document { Document, Draft, Receipt, Stage }
 import ./names { DocumentId, Language }
 import ./rejection { Rejection }
 import ./timer { Timer }
 import ./translation { Translation }
+
+// They could all go out in one change, which has to stay a size that the store can save.
+const max_pending = 5_000
 
 // The documents that went to an audience at one moment. Each audience's releases are numbered from
 // 1 by themselves, so that a gap can't tell the public that the press has been given something.
@@ -14,10 +17,12 @@ pub data Release { at: Moment, documents: List<DocumentId> }
 
 pub data DocumentIndexes {
   waiting: store.Index<(Text, Moment)>,  // each audience that it has yet to reach, and its time
+  stage: store.Index<Text>,
 }
 
 pub DocumentIndexes is store.Indexes<DocumentId, Document> {
   fn add_keys(edit self, _id: DocumentId, document: Document) {
+    @stage.add(document.stage().name)
     for audience in Audience.all {
       if document.is_released_to(audience) { continue }
       @waiting.add((audience.name, document.times.for_audience(audience) else continue))
@@ -71,7 +76,7 @@ pub fn Catalog.released_translation(
 pub fn Catalog.submit(edit self, draft: Draft) -> Int {
   replaced = draft.replaces else {
     if @documents.has(draft.id) { fail Rejection.exists }
-    @documents.insert(draft.id, Document(draft, 1))
+    @save(draft.id, Document(draft, 1))
     return 1
   }
 
@@ -80,15 +85,36 @@ pub fn Catalog.submit(edit self, draft: Draft) -> Int {
   if replaced != previous.revision { fail Rejection.stale }
   for language in previous.translated { @translations.remove((draft.id, language)) }
 
-  @documents.put(draft.id, Document(draft, replaced + 1))
+  @save(draft.id, Document(draft, replaced + 1))
   replaced + 1
 }
 
 pub fn Catalog.translate(edit self, id: DocumentId, revision: Int, translation: Translation) {
   var document = @document(id)
   document.add_translation(revision, translation.language)
-  @documents.put(id, document)
+  @save(id, document)
   @translations.put((id, translation.language), translation)
+}
+
+pub fn Catalog.reschedule(edit self, id: DocumentId, times: Times) {
+  var document = @document(id)
+  document.reschedule(times)
+  @save(id, document)
+}
+
+pub fn Catalog.withdraw(edit self, id: DocumentId) {
+  var document = @document(id)
+  document.withdraw()
+  @save(id, document)
+}
+
+fn Catalog.save(edit self, id: DocumentId, take document: Document) {
+  becomes_pending = document.stage() is :pending and @documents.get(id)?.stage() != :pending
+  if becomes_pending and @documents.count_by(it => it.stage, Stage.pending.name) >= max_pending {
+    fail Rejection.too_many_pending
+  }
+
+  @documents.put(id, document)
 }
 
 // ## Releasing

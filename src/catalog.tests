@@ -89,3 +89,28 @@ test "what the press has can't be changed" {
   expect catalog.submit(budget(replaces: 1)) fails :released
   expect catalog.translate("budget", 1, words(each("de", "it"))) fails :released
 }
+
+test "once the press has a document, only its public time can move" {
+  var catalog = Catalog()
+  add(edit catalog, "budget", hours(8, 10))
+  catalog.release_due(hour(8))
+  expect catalog.reschedule("budget", hours(9, 12)) fails :released
+  expect catalog.reschedule("budget", hours(none, 7)) fails :past
+
+  catalog.reschedule("budget", hours(each(none, 8), 12))
+  expect catalog.feed_at(hour(11), :public) == ""
+  expect catalog.feed_at(hour(12), :public) == "budget"
+  expect catalog.reschedule("budget", hours(none, 13)) fails :released
+  expect catalog.withdraw("budget") fails :released
+}
+
+test "a withdrawn document holds up what cites it, until it's rescheduled" {
+  var catalog = Catalog()
+  add(edit catalog, "budget", hours(8, 8), ["audit"])
+  add(edit catalog, "audit", hours(8, 8))
+  catalog.withdraw("audit")
+  expect catalog.feed_at(hour(9), :press) == ""
+
+  catalog.reschedule("audit", hours(9, 9))
+  expect catalog.feed_at(hour(9), :press) == "audit budget"
+}

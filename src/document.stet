@@ -1,7 +1,7 @@
 // One document, and the rules that don't depend on any other. Its words are kept apart, in the
 // catalog, so that nothing which reads a Document can give them away.
 import server/store
-import ./audience { Audience, Times }
+import ./audience { Audience, is_press_first, Times }
 import ./names { DocumentId, Language }
 import ./rejection { Rejection }
 
@@ -26,12 +26,15 @@ pub data Draft {
 // Which of an audience's releases a document went out in.
 pub data Receipt { number: Int, at: Moment }
 
+pub type Stage = pending | withdrawn | published
+
 pub type Document {
   pub readonly revision: Int,
   pub readonly times: Times,
   pub readonly required: List<Language>,
   pub readonly cites: List<DocumentId>,
   pub readonly translated: List<Language> = [],
+  pub readonly is_withdrawn: Bool = false,
   to_press: Receipt? = none,
   to_public: Receipt? = none,
 }
@@ -61,6 +64,10 @@ pub fn Document.receipt(self, audience: Audience) -> Receipt? {
 
 pub fn Document.is_released_to(self, audience: Audience) -> Bool { @receipt(audience) is not none }
 
+pub fn Document.stage(self) -> Stage {
+  if @is_released_to(:public) { :published } else if @is_withdrawn { :withdrawn } else { :pending }
+}
+
 // Once anyone has a document, its words and citations are final.
 pub fn Document.is_final(self) -> Bool { @is_released_to(:press) or @is_released_to(:public) }
 
@@ -88,4 +95,24 @@ pub fn Document.add_translation(edit self, revision: Int, language: Language) {
   is_full = @translated.size + @missing_languages().size >= max_languages
   if is_full and not @required.has(language) { fail Rejection.too_many_languages }
   @translated.push(language)
+}
+
+// Replaces the times, apart from the press's once the press has the document.
+pub fn Document.reschedule(edit self, times: Times) {
+  if @is_released_to(:public) { fail Rejection.released }
+  @times = if @is_released_to(:press) { keep_press_time(@times, times) } else { times }
+  @is_withdrawn = false
+}
+
+fn keep_press_time(current: Times, wanted: Times) -> Times {
+  press = current.for_audience(:press)
+  if wanted.press is not none and wanted.press != press { fail Rejection.released }
+  if not is_press_first(press, wanted.public) { fail Rejection.past }
+  Times { press, public: wanted.public }
+}
+
+// Keeps the document from whoever doesn't have it yet, until it's rescheduled.
+pub fn Document.withdraw(edit self) {
+  @reschedule(Times {})
+  @is_withdrawn = true
 }

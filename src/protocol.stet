@@ -1,7 +1,7 @@
 // What clients and the broker say to each other. Each line is a JSON object, whose "type" is the
 // name of a case here. README.md describes them.
 import json { Json }
-import ./audience { Audience }
+import ./audience { Audience, Times }
 import ./document { Draft }
 import ./names { DocumentId, JournalistName, Language }
 import ./rejection { Rejection }
@@ -11,6 +11,8 @@ pub type Request =
   | sign_in(SignIn)
   | submit(Draft)
   | translate(Translate)
+  | reschedule(Reschedule)
+  | withdraw(OneDocument)
   | accredit(Journalist)
   | revoke(Revoke)
   | journalists
@@ -21,6 +23,8 @@ pub Request is Json { tag = :member("type") }
 
 pub data SignIn { token: Text }
 pub data Translate { id: DocumentId, revision: Int, language: Language, title: Title, body: Body }
+pub data Reschedule { id: DocumentId, release: Times }
+pub data OneDocument { id: DocumentId }
 pub data Journalist { name: JournalistName, until: Moment }
 pub data Revoke { name: JournalistName }
 pub data Follow { audience: Audience, after: Size? = none }

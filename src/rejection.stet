@@ -11,6 +11,7 @@ pub table Rejection  | message: Str {
   past               | "that time has already passed"
   not_accredited     | "only an accredited journalist may have that"
   ahead              | "there has been no release with that number"
+  too_many_pending   | "5000 documents are already waiting to be published"
   too_long           | "the line is too long"
   busy               | "the broker has no room for this connection"
   try_later          | "the broker can't do that now, and nothing was changed"

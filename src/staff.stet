@@ -3,10 +3,11 @@ import codec
 import server/rules
 import server/saved_state
 import ./accreditation { Accreditation }
+import ./audience { Times }
 import ./caller { Staff }
 import ./catalog { Catalog }
 import ./document { Draft }
-import ./names { JournalistName }
+import ./names { DocumentId, JournalistName }
 import ./protocol { Accredited, Journalist, Journalists, Message, Submitted, Translate }
 import ./rejection { Rejection }
 import ./state { database, State }
@@ -23,6 +24,26 @@ pub fn translate(member: Staff, request: Translate) -> Message {
   Translate { id, revision, language, title, body } = request
   edit_catalog(member, "translated {id} into {language}", (catalog, _) => {
     catalog.translate(id, revision, Translation { language, title, body })
+  })
+
+  :ok
+}
+
+// Releases go on when the store is full, so the two commands that can stop one have to work then
+// too.
+pub fn reschedule(member: Staff, id: DocumentId, times: Times) -> Message {
+  edit_catalog(member, "rescheduled {id}", (catalog, tx) => {
+    tx.allow_when_full()
+    catalog.reschedule(id, times)
+  })
+
+  :ok
+}
+
+pub fn withdraw(member: Staff, id: DocumentId) -> Message {
+  edit_catalog(member, "withdrew {id}", (catalog, tx) => {
+    tx.allow_when_full()
+    catalog.withdraw(id)
   })
 
   :ok

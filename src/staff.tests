@@ -1,6 +1,9 @@
 import tasks
-import server/scenarios
-import ./scene { error_code, send, sign_in_staff, with_broker }
+import server/scenarios { wait }
+import ./protocol { OneDocument, Reschedule }
+import ./scene {
+  announce, ask, error_code, follow, outline, receive, send, sign_in_staff, times_in, with_broker,
+}
 
 with scenarios
 
@@ -26,5 +29,37 @@ test "a translation needs a document, and can't be blank" {
     _ = send("staff", budget)
     scene.translate("budget", "de")
     expect error_code("staff", request.replace("body of budget in de", " ")) == "bad_request"
+  })
+}
+
+test "a rescheduled document goes at its new time, whether that's earlier or later" {
+  first_time = each(5s, 1h)
+  with_broker(() => {
+    _ = follow("paul", :public)
+    announce("budget", none, first_time)
+    plan = Reschedule { id: "budget", release: times_in(none, 20s) }
+    expect ask("staff", :reschedule(plan)) == scene.ok
+    wait(18500ms)
+    expect receive("paul") == ""
+    expect receive("paul") == "#1 budget de fr end"
+  })
+}
+
+test "a withdrawal that races the last translation either stops the release or is refused" {
+  with_broker(() => {
+    sign_in_staff("colleague")
+    _ = follow("paul", :public)
+    scene.submit("budget", 0s, 0s)
+    scene.translate("budget", "de")
+    (reply, _) = simulate(
+      only: [],
+      () => tasks.all(
+        () => outline(ask("colleague", :withdraw(OneDocument { id: "budget" }))),
+        () => scene.translate("budget", "fr"),
+      ),
+    )
+
+    expect reply is "ok" | "released"
+    expect receive("paul") == if reply == "ok" { "" } else { "#1 budget de fr end" }
   })
 }

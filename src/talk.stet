@@ -65,6 +65,8 @@ fn respond(
     :sign_in(given) => :signed_in(caller.sign_in(connection.socket, given.token, staff_tokens))
     :submit(draft) => staff.submit(caller.as_staff(), draft)
     :translate(text) => staff.translate(caller.as_staff(), text)
+    :reschedule(plan) => staff.reschedule(caller.as_staff(), plan.id, plan.release)
+    :withdraw(document) => staff.withdraw(caller.as_staff(), document.id)
     :accredit(journalist) => staff.accredit(caller.as_staff(), journalist)
     :revoke(journalist) => staff.revoke(caller.as_staff(), journalist.name)
     :journalists => staff.list_journalists(caller.as_staff())
