@@ -4,6 +4,7 @@ import server/listener { Connection, EndReason }
 import server/store
 import ./accreditation { TokenHash }
 import ./audience { Audience }
+import ./forecast { Forecast }
 import ./names { DocumentId }
 import ./protocol { DocumentHeading, Following, Message, ReleaseHeading }
 import ./rejection { Rejection }
@@ -63,12 +64,14 @@ fn Reader.wait_for_news(
 }
 
 fn Reader.send_documents(self, edit connection: Connection, ids: [DocumentId]) {
+  publication = Forecast(database.state().catalog, :public, ids)
   for id in ids {
     document = database.state().catalog.document(id)
     @send(edit connection, :document(DocumentHeading {
       id,
       cites: document.cites,
       embargoed: not document.is_released_to(:public),
+      public_at: publication.expected_time(id),
     }))
 
     for language in document.translated.sorted() {

@@ -65,6 +65,16 @@ test "a journalist can get a document, marked as embargoed" {
   })
 }
 
+test "a journalist is told when the public will really get a document" {
+  with_broker(() => {
+    sign_in_journalist("rita")
+    audit_time = scene.time_in(2h)
+    announce("audit", 0s, 2h)
+    announce("tax", 0s, 1h, cites: ["audit"])
+    expect scene.field(get("rita", :press, "tax").lines()[0], "public_at") == audit_time
+  })
+}
+
 test "a reader can resume after any release, or ask for new ones only" {
   with_broker(() => {
     for id in ["a", "b"] { announce(id, 0s, 0s) }

@@ -54,7 +54,13 @@ pub data Accredited { token: Text }
 pub data Journalists { journalists: List<Journalist> }
 pub data Following { latest: Int }
 pub data ReleaseHeading { number: Int, at: Moment }
-pub data DocumentHeading { id: DocumentId, cites: List<DocumentId>, embargoed: Bool }
+
+pub data DocumentHeading {
+  id: DocumentId,
+  cites: List<DocumentId>,
+  embargoed: Bool,
+  public_at: Moment?,
+}
 
 pub fn refusal(reason: Rejection) -> Message {
   :error(Problem { code: reason.name, message: reason.message })
