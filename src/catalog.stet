@@ -51,6 +51,10 @@ pub fn Catalog.is_released(self, id: DocumentId, audience: Audience) -> Bool {
   @documents.read(id, document => document.is_released_to(audience)) == true
 }
 
+pub fn Catalog.pending(self) -> List<DocumentId> {
+  @documents.all_with_key(it => it.stage, Stage.pending.name).keys()
+}
+
 // The number of the audience's latest release, or 0 if it has had none.
 pub fn Catalog.latest_release(self, audience: Audience) -> Int {
   @releases.count_under(audience.name)

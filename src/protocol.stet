@@ -5,6 +5,7 @@ import ./audience { Audience, Times }
 import ./document { Draft }
 import ./names { DocumentId, JournalistName, Language }
 import ./rejection { Rejection }
+import ./report { Report }
 import ./translation { Body, Title, Translation }
 
 pub type Request =
@@ -13,6 +14,8 @@ pub type Request =
   | translate(Translate)
   | reschedule(Reschedule)
   | withdraw(OneDocument)
+  | status(OneDocument)
+  | pending
   | accredit(Journalist)
   | revoke(Revoke)
   | journalists
@@ -43,6 +46,7 @@ pub type Message =
   | text(Translation)
   | end
   | stopped
+  | report(Report)
 
 pub Message is Json { tag = :member("type") }
 

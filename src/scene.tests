@@ -7,6 +7,7 @@ import ./document { Citations, Draft }
 import ./main
 import ./names { DocumentId }
 import ./protocol { Follow, Get, Message, Request }
+import ./report { Standing }
 
 pub const ok = `{"type":"ok"}`
 const staff_token = "0123456789abcdef0123456789abcdef"
@@ -97,9 +98,14 @@ fn word_for(line: Str) -> Text {
     :release(heading) => "#{heading.number}"
     :document(heading) => heading.id
     :text(translation) => translation.language
+    :report(entry) => "{entry.id}:{standing_word(entry.press)},{standing_word(entry.public)}"
     :error(problem) => problem.code
     else => field(line, "type")
   }
+}
+
+fn standing_word(standing: Standing) -> Text {
+  standing.state.name + (if standing.overdue { "!" } else { "" })
 }
 
 // Returns what arrives within a second.

@@ -4,6 +4,7 @@ import json
 import net
 import server/config
 import server/listener { Connection, EndReason }
+import ./board
 import ./caller { Caller }
 import ./protocol { Message, Problem, Request }
 import ./rejection { Rejection }
@@ -67,6 +68,8 @@ fn respond(
     :translate(text) => staff.translate(caller.as_staff(), text)
     :reschedule(plan) => staff.reschedule(caller.as_staff(), plan.id, plan.release)
     :withdraw(document) => staff.withdraw(caller.as_staff(), document.id)
+    :status(document) => board.status(caller.as_staff(), edit connection, document.id)
+    :pending => board.pending(caller.as_staff(), edit connection)
     :accredit(journalist) => staff.accredit(caller.as_staff(), journalist)
     :revoke(journalist) => staff.revoke(caller.as_staff(), journalist.name)
     :journalists => staff.list_journalists(caller.as_staff())

@@ -1,0 +1,94 @@
+// What staff are told about a document: where it stands with each audience, and what holds it up.
+import json { Json }
+import ./catalog { Catalog }
+import ./document { Document, Stage }
+import ./forecast { Forecast }
+import ./names { DocumentId, Language }
+
+pub data Report { id: DocumentId, revision: Int, stage: Stage, press: Standing, public: Standing }
+
+pub type Progress = released | expected | held
+
+pub data Standing {
+  state: Progress,
+  due: Moment?,  // the time that staff gave it
+  at: Moment?,   // when it went, or is expected to
+  overdue: Bool = false,
+  holds: List<Hold> = [],
+}
+
+// A hold names only a direct citation, whose own report then says what's wrong with it.
+pub type Hold =
+  | no_time
+  | translation(MissingLanguage)
+  | missing_citation(Cited)
+  | held_citation(Cited)
+  | later_citation(Cited)
+
+pub Hold is Json { tag = :member("reason") }
+
+pub data MissingLanguage { language: Language }
+pub data Cited { id: DocumentId }
+
+// Reports on a document, and then on all that it's waiting for, however indirectly.
+pub fn explain(catalog: Catalog, id: DocumentId, now: Moment) -> List<Report> {
+  awaited = Forecast(catalog, :public, [id]).unreleased()
+  reports(
+    catalog,
+    [id] + awaited.filter(other => other != id and catalog.documents.has(other)),
+    now,
+  )
+}
+
+pub fn reports(catalog: Catalog, ids: [DocumentId], now: Moment) -> List<Report> {
+  press = Forecast(catalog, :press, ids)
+  public = Forecast(catalog, :public, ids)
+  ids.map(id => {
+    document = catalog.document(id)
+    Report {
+      id,
+      revision: document.revision,
+      stage: document.stage(),
+      press: standing(catalog, press, id, document, now),
+      public: standing(catalog, public, id, document, now),
+    }
+  })
+}
+
+fn standing(
+  catalog: Catalog,
+  forecast: Forecast,
+  id: DocumentId,
+  document: Document,
+  now: Moment,
+) -> Standing {
+  due = document.times.for_audience(forecast.audience)
+  if document.receipt(forecast.audience) is some(receipt) {
+    return Standing { state: :released, due, at: receipt.at }
+  }
+
+  var holds = List<Hold>()
+  if due is none { holds.push(:no_time) }
+  for language in document.missing_languages() {
+    holds.push(:translation(MissingLanguage { language }))
+  }
+
+  for cited in document.cites {
+    if cited != id {
+      holds.push(citation_hold(catalog, forecast, cited, due) else continue)
+    }
+  }
+
+  at = forecast.expected_time(id)
+  overdue = due is some(time) and time <= now
+  Standing { state: if at is none { :held } else { :expected }, due, at, overdue, holds }
+}
+
+fn citation_hold(catalog: Catalog, forecast: Forecast, id: DocumentId, due: Moment?) -> Hold? {
+  match forecast.outlook(id) {
+    :held if catalog.documents.has(id) => :held_citation(Cited { id })
+    :held => :missing_citation(Cited { id })
+    :expected(time) if due is some(wanted) and time > wanted => :later_citation(Cited { id })
+    :expected(_) | :released => none
+  }
+}
