@@ -1,5 +1,7 @@
-import server/scenarios
-import ./scene { accredit, announce, error_code, outline, send, sign_in, submit, with_broker }
+import server/scenarios { wait }
+import ./scene {
+  accredit, announce, error_code, outline, receive, send, sign_in, submit, with_broker,
+}
 
 with scenarios
 
@@ -16,6 +18,25 @@ test "staff see the documents that aren't public yet" {
   })
 }
 
+test "a watcher hears when a document falls overdue, and of each change until it's public" {
+  with_broker(() => {
+    scene.sign_in_staff("desk")
+    expect outline(send("desk", `{"type":"watch"}`)) == "end"
+    submit("draft", none, none)
+    expect receive("desk") == "draft:held,held end"
+    submit("tax", 10s, 20s)
+    expect receive("desk") == "tax:held,held end"
+
+    wait(10s)
+    expect receive("desk") == "tax:held!,held end"
+    for language in ["de", "fr"] { scene.translate("tax", language) }
+    expect receive("desk") == "tax:released,expected end"
+    wait(10s)
+    expect receive("desk") == "tax:released,released end"
+    expect outline(send("desk", `{"type":"pending"}`)) == "stopped draft:held,held end"
+  })
+}
+
 test "neither a journalist nor a stranger may use any staff command" {
   with_broker(() => {
     submit("tax", 1h, 2h)
@@ -23,6 +44,7 @@ test "neither a journalist nor a stranger may use any staff command" {
     requests: List<Text> = [
       `{"type":"status","id":"tax"}`,
       `{"type":"pending"}`,
+      `{"type":"watch"}`,
       `{"type":"submit","id":"tax","release":{},"languages":["de"]}`,
       scene.translate_request("tax", "de"),
       `{"type":"reschedule","id":"tax","release":{}}`,

@@ -57,8 +57,12 @@ test "a confirmed document survives a power failure" {
   })
 }
 
-test "a shutdown doesn't wait for an idle client" {
+test "a shutdown doesn't wait for a client that's idle, following or watching" {
   with_broker(() => {
+    expect scene.follow("paul", :public) == "following"
+    sign_in_staff("desk")
+    expect send("desk", `{"type":"watch"}`) == `{"type":"end"}`
+
     since = checkpoint()
     send_sigterm()
     expect since.exit_codes() == [0]

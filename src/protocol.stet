@@ -16,6 +16,7 @@ pub type Request =
   | withdraw(OneDocument)
   | status(OneDocument)
   | pending
+  | watch
   | accredit(Journalist)
   | revoke(Revoke)
   | journalists

@@ -70,6 +70,7 @@ fn respond(
     :withdraw(document) => staff.withdraw(caller.as_staff(), document.id)
     :status(document) => board.status(caller.as_staff(), edit connection, document.id)
     :pending => board.pending(caller.as_staff(), edit connection)
+    :watch => board.watch(caller.as_staff(), edit connection)
     :accredit(journalist) => staff.accredit(caller.as_staff(), journalist)
     :revoke(journalist) => staff.revoke(caller.as_staff(), journalist.name)
     :journalists => staff.list_journalists(caller.as_staff())

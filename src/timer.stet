@@ -4,7 +4,7 @@ import server/store
 
 const only_row = 0
 
-data Setting { due: Moment? }
+data Setting { round: Int, due: Moment? }
 data SettingIndexes { due: store.Due }
 
 SettingIndexes is store.Indexes<Int, Setting> {
@@ -19,9 +19,15 @@ pub Timer is store.Tables
 
 pub fn Timer.new() -> Timer { Timer {} }
 
+// How often it has been set, which happens after each edit of the catalog and at each release time.
+pub fn Timer.round(self) -> Int { @setting.get(only_row)?.round else 0 }
+
 pub fn Timer.set(edit self, time: Moment?) {
   // A change's clock counts whole milliseconds, so it wouldn't yet have reached a finer time.
-  @setting.put(only_row, Setting { due: time.map(exact => exact.round_up(1ms)) })
+  @setting.put(only_row, Setting {
+    round: @round() + 1,
+    due: time.map(exact => exact.round_up(1ms)),
+  })
 }
 
 pub fn Timer.times(self) -> store.Times<Int> { @setting.times(it => it.due) }
