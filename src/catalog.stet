@@ -74,6 +74,14 @@ pub fn Catalog.released_translation(
   if @is_released(id, audience) { @translations.get((id, language)) } else { none }
 }
 
+// Whether every translation that differs from `before` is of a document that nobody had then.
+pub fn Catalog.keeps_final_words(self, before: Catalog) -> Bool {
+  @translations.all_changes(
+    before.translations,
+    (key, _, _) => before.documents.get(key.0)?.is_final() != true,
+  )
+}
+
 // ## What staff change
 
 // Adds a document, or a new revision of one, and returns the revision's number.

@@ -2,7 +2,9 @@
 import server/saved_state
 import server/store
 import ./accreditation { Register }
-import ./catalog { Catalog }
+import ./audience { Audience }
+import ./catalog { Catalog, Documents }
+import ./document { Document }
 
 pub type State { pub catalog: Catalog = Catalog(), pub register: Register = Register() }
 
@@ -11,5 +13,43 @@ pub State is store.Tables
 pub const database = saved_state.Database<State>.new()
 
 pub State is saved_state.Stored {
-  fn rules(_before: State, _after: State, edit _tx: saved_state.Tx) {}
+  // This runs after every change, and nothing is saved or sent if a rule is broken.
+  fn rules(before: State, after: State, edit tx: saved_state.Tx) {
+    documents = after.catalog.documents
+
+    is_kept = documents.all_changes(before.catalog.documents, (_, was, now) => {
+      keeps_what_went_out(was else return true, now else return false)
+    })
+
+    tx.guard_rule("what has been released is never changed or released again", is_kept)
+
+    is_in_order = documents.all_changes(before.catalog.documents, (_, _, now) => {
+      document = now else return true
+      follows_citations(documents, document, :press)
+        and follows_citations(documents, document, :public)
+    })
+
+    tx.guard_rule("a document goes out with or after all that it cites", is_in_order)
+
+    words_are_kept = after.catalog.keeps_final_words(before.catalog)
+    tx.guard_rule("a released document's words never change", words_are_kept)
+  }
+}
+
+fn keeps_what_went_out(was: Document, now: Document) -> Bool {
+  if not was.is_final() { return true }
+  now.cites == was.cites
+    and now.translated == was.translated
+    and (was.receipt(:press) is none or now.receipt(:press) == was.receipt(:press))
+    and (was.receipt(:public) is none or now.receipt(:public) == was.receipt(:public))
+}
+
+// If documents cite one another, neither one's number can be higher, so they're in the same
+// release.
+fn follows_citations(documents: Documents, document: Document, audience: Audience) -> Bool {
+  own = document.receipt(audience) else return true
+  document.cites.all(id => {
+    cited = documents.get(id) else return false
+    cited.receipt(audience) is some(theirs) and theirs.number <= own.number
+  })
 }

@@ -1,0 +1,42 @@
+// These tests break each rule in `State.rules` on purpose. No command can do that, so they compare
+// two states that were built apart.
+import ./document { Draft }
+import ./samples { add, hour, hours, words }
+import ./translation { Title, Translation }
+
+fn is_allowed(before: State, after: State) -> Bool {
+  var tx = saved_state.fake_tx("", hour(9))
+  saved_state.run_rules(before, after, edit tx)
+  tx.broken_rule is none
+}
+
+// A state whose one document is due at 8, and was first looked at at `now`.
+fn state_at(now: Moment, title: Title = "Budget") -> State {
+  var state = State {}
+  add(edit state.catalog, "budget", hours(8, 8))
+  state.catalog.translate("budget", 1, Translation { ..words("de"), title })
+  state.catalog.release_due(now)
+  state
+}
+
+test "a release can't be undone or made again" {
+  expect is_allowed(state_at(hour(7)), state_at(hour(8)))
+  expect not is_allowed(state_at(hour(8)), state_at(hour(7)))
+  expect not is_allowed(state_at(hour(8)), state_at(hour(9)))
+  expect not is_allowed(state_at(hour(8)), State {})
+}
+
+test "a title can change only until it's released" {
+  expect is_allowed(state_at(hour(7)), state_at(hour(7), "Deficit"))
+  expect not is_allowed(state_at(hour(8)), state_at(hour(8), "Deficit"))
+}
+
+test "a document can't be numbered before what it cites" {
+  var summary =
+    Document(Draft { id: "summary", release: hours(8, 8), languages: ["de"], cites: ["budget"] }, 1)
+  summary.add_translation(1, "de")
+  number = each(0..3)
+  summary.release(:press, document.Receipt { number, at: hour(8) })
+  expect follows_citations(state_at(hour(8)).catalog.documents, summary, :press) == (number >= 1)
+  expect not follows_citations(state_at(hour(7)).catalog.documents, summary, :press)
+}
