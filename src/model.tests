@@ -1,0 +1,154 @@
+// Compares the catalog and its reports with a slow, plain model, which is written from the spec's
+// words and calls none of the code that it checks.
+import ./audience { Audience }
+import ./catalog { Catalog }
+import ./document { Draft }
+import ./report
+import ./samples { hour, hours, words }
+
+// With so few of each, random steps often meet, and make rings.
+type Name = a | b | c | d
+type Tongue = de | fr
+type Delay = Int where 0 <= it <= 2
+
+// The public's time is `lead` hours after the press's, or after now if the press has none.
+data Plan { press: Delay?, lead: Delay? }
+
+type Step =
+  | submit(name: Name, plan: Plan, needs_french: Bool, cites: (Name, Name))
+  | translate(name: Name, tongue: Tongue)
+  | reschedule(name: Name, lead: Delay)
+  | withdraw(name: Name)
+  | wait_an_hour
+
+data Entry { press: Int?, public: Int?, lacks_french: Bool, cites: List<Name> }
+
+data Model {
+  now: Int = 0,
+  entries: Map<Name, Entry> = Map(),
+  sent: Map<(Audience, Name), (Int, Int)> = Map(),  // each one's release number and hour
+  release_counts: Map<Audience, Int> = Map(),
+}
+
+// A document can go if its time has come, it's translated, and all that it cites can go too.
+fn Model.can_go(self, audience: Audience, name: Name, path: [Name]) -> Bool {
+  if @sent.has((audience, name)) or path.has(name) { return true }
+  entry = @entries.get(name) else return false
+  is_public_time = entry.public is some(public) and public <= @now
+  is_press_time = entry.press is some(press) and press <= @now
+  (is_public_time or (audience is :press and is_press_time))
+    and not entry.lacks_french
+    and entry.cites.all(cited => @can_go(audience, cited, path + [name]))
+}
+
+fn Model.release(edit self) {
+  for audience in Audience.all {
+    going = Name.all.filter(name => not @sent.has((audience, name)) and @can_go(audience, name, []))
+    if not going.is_empty() { @release_counts.increment(audience) }
+    for name in going { @sent[(audience, name)] = (@release_counts[audience], @now) }
+  }
+}
+
+// Returns whether the step is allowed.
+fn Model.apply(edit self, step: Step) -> Bool {
+  match step {
+    :submit(name, plan, needs_french, cites) => {
+      if @sent.has((:press, name)) { return false }
+      (press, public) = plan.hours_from(@now)
+      @entries[name] = Entry {
+        press,
+        public,
+        lacks_french: needs_french,
+        cites: [cites.0, cites.1],
+      }
+    }
+    :translate(name, tongue) => {
+      if @sent.has((:press, name)) or not @entries.has(name) { return false }
+      if tongue is :fr { @entries[name].lacks_french = false }
+    }
+    :reschedule(name, lead) => return @set_only_time(name, @now + lead)
+    :withdraw(name) => return @set_only_time(name, none)
+    :wait_an_hour => @now += 1
+  }
+
+  true
+}
+
+fn Model.set_only_time(edit self, name: Name, public: Int?) -> Bool {
+  if @sent.has((:public, name)) or not @entries.has(name) { return false }
+  @entries[name].press = none
+  @entries[name].public = public
+  true
+}
+
+fn Plan.hours_from(self, now: Int) -> (Int?, Int?) {
+  (@press.map(delay => now + delay), @lead.map(lead => now + (@press else 0) + lead))
+}
+
+fn apply(edit catalog: Catalog, step: Step, now: Int) {
+  match step {
+    :submit(name, plan, needs_french, cites) => {
+      (press, public) = plan.hours_from(now)
+      revision = catalog.submit(Draft {
+        id: name.name,
+        release: hours(press, public),
+        languages: if needs_french { ["de", "fr"] } else { ["de"] },
+        cites: [cites.0.name, cites.1.name],
+        replaces: catalog.documents.get(name.name)?.revision,
+      })
+
+      catalog.translate(name.name, revision, words("de"))
+    }
+    :translate(name, tongue) =>
+      catalog.translate(name.name, catalog.document(name.name).revision, words(tongue.name))
+    :reschedule(name, lead) => catalog.reschedule(name.name, hours(none, now + lead))
+    :withdraw(name) => catalog.withdraw(name.name)
+    :wait_an_hour => {}
+  }
+}
+
+fn is_accepted(edit catalog: Catalog, step: Step, now: Int) -> Bool {
+  apply(edit catalog, step, now) catch _ { return false }
+  true
+}
+
+// Each report has to say what would really happen if staff did nothing more, and give a reason
+// exactly when the document wouldn't go at its own time.
+fn expect_true_reports(catalog: Catalog, model: Model) {
+  var future = copy model
+  for _ in 0..4 {
+    future.now += 1
+    future.release()
+  }
+
+  for name in model.entries.keys() {
+    entry = report.explain(catalog, name.name, hour(model.now))[0]
+    for audience in Audience.all {
+      standing = if audience is :press { entry.press } else { entry.public }
+      expect standing.at == future.sent.get((audience, name)).map(sent => hour(sent.1))
+      is_on_time = standing.at is not none and standing.at == standing.due
+      expect standing.holds.is_empty() == (is_on_time or model.sent.has((audience, name)))
+    }
+  }
+}
+
+test "releases and reports agree with the model" (steps: List<Step>) {
+  var catalog = Catalog(), model = Model {}
+  for step in steps {
+    expect is_accepted(edit catalog, step, model.now) == model.apply(step)
+    catalog.release_due(hour(model.now))
+    model.release()
+
+    for audience in Audience.all {
+      for name in Name.all {
+        sent = model.sent.get((audience, name))
+        expect catalog.is_released(name.name, audience) == (sent is not none)
+        (number, at) = sent else continue
+        release = catalog.release(audience, number) else panic("a release is missing")
+        expect release.at == hour(at) and release.documents.has(name.name)
+      }
+    }
+
+    expect_true_reports(catalog, model)
+  }
+}
