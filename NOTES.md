@@ -15,3 +15,5 @@
 6. What has gone out is never changed, lost or released a second time, even after a crash.
 
 ## Other rules
+- Times go by the machine's clock. Just after that is set back, or after a full disk has room again, a release can be up to a minute late.
+- Nothing is sent until its release is on disk.

@@ -24,7 +24,7 @@ fn release_on_time() {
     state => state.catalog.timer.times(),
     (state, tx, _) => {
       tx.allow_when_full()
-      state.catalog.release_due(tx.now)
+      state.release_due()
     },
   )
 }

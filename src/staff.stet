@@ -86,7 +86,7 @@ fn edit_catalog<T: Copy + Owned>(
 ) -> T {
   change(member, action, (state, tx) => {
     outcome = apply(edit state.catalog, edit tx)
-    state.catalog.release_due(tx.now)
+    state.release_due()
     outcome
   })
 }

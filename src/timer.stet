@@ -23,7 +23,7 @@ pub fn Timer.new() -> Timer { Timer {} }
 pub fn Timer.round(self) -> Int { @setting.get(only_row)?.round else 0 }
 
 pub fn Timer.set(edit self, time: Moment?) {
-  // A change's clock counts whole milliseconds, so it wouldn't yet have reached a finer time.
+  // Jobs count whole milliseconds, and this one mustn't run just before a finer time.
   @setting.put(only_row, Setting {
     round: @round() + 1,
     due: time.map(exact => exact.round_up(1ms)),

@@ -1,0 +1,96 @@
+// What the broker does when the machine, the disk or the clock fails it.
+import server/scenarios { move_clock, power_loss, set_disk_fault, start, wait }
+import ./scene {
+  accredit, announce, follow, outline, receive, send, sign_in, sign_in_staff, submit, translate,
+  translate_request, with_broker,
+}
+
+with scenarios
+
+test "a restart releases what fell due meanwhile, and keeps the other times and the tokens" {
+  with_broker(() => {
+    token = accredit("rita", 1h)
+    announce("budget", 10s, 30s)
+    power_loss()
+    wait(20s)
+    start([])
+
+    _ = sign_in("rita", token)
+    expect follow("rita", :press) == "following #1 budget de fr end"
+    expect follow("paul", :public) == "following"
+    wait(10s)
+    expect receive("paul") == "#1 budget de fr end"
+  })
+}
+
+test "release times follow the clock when it's set" {
+  with_broker(() => {
+    _ = follow("paul", :public)
+    announce("budget", 10s, 10s)
+    move_clock(-1h)
+    wait(20s)
+    expect receive("paul") == ""
+    move_clock(1h)
+    wait(2s)
+    expect receive("paul") == "#1 budget de fr end"
+  })
+}
+
+test "a clock that's set back a little doesn't let a document out early" {
+  with_broker(() => {
+    _ = follow("paul", :public)
+    submit("draft", none, none)
+    move_clock(-30s)
+    announce("budget", 10s, 10s)
+    wait(8500ms)
+    expect receive("paul") == ""
+
+    // The job still goes by the old time, so it runs too soon, and is retried within a minute.
+    wait(1m)
+    expect receive("paul") == "#1 budget de fr end"
+  })
+}
+
+test "a release that can't be saved isn't sent until it can" {
+  with_broker(() => {
+    _ = follow("paul", :public)
+    announce("budget", 5s, 5s)
+    set_disk_fault(:full)
+    wait(10s)
+    expect receive("paul") == ""
+    set_disk_fault(:ok)
+    wait(1m)
+    expect receive("paul") == "#1 budget de fr end"
+  })
+}
+
+test "whatever fails, linked documents go out whole, together and once" {
+  with_broker(() => {
+    announce("budget", 0s, 2s, cites: ["tax"])
+    submit("tax", 0s, 1s, cites: ["budget"])
+    translate("tax", "de")
+    last_translation = translate_request("tax", "fr")
+    reply = simulate(() => {
+      answer = send("staff", last_translation)
+      wait(2s)
+      answer
+    })
+
+    // Only a translation that wasn't confirmed is sent again.
+    if reply != scene.ok {
+      sign_in_staff("retry")
+      expect outline(send("retry", last_translation)) is "ok" | "released"
+    }
+
+    wait(1m)
+    expect follow("paul", :public) == "following #1 budget de fr tax de fr end"
+  })
+}
+
+test "whatever fails, a confirmed revocation stays in force" {
+  with_broker(() => {
+    token = accredit("rita", 1h)
+    reply = simulate(() => send("staff", `{"type":"revoke","name":"rita"}`))
+    if reply == scene.ok { expect outline(sign_in("rita", token)) == "bad_token" }
+  })
+}
