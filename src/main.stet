@@ -6,6 +6,7 @@ import cli
 import net
 import system
 import tasks
+import tls { Tls }
 import server/config
 import server/jobs
 import server/listener
@@ -38,13 +39,19 @@ fn remove_expired_accreditations() {
   )
 }
 
-fn serve(address: net.Address, staff_tokens: config.Tokens) {
+fn serve(address: net.Address, identity: tls.Identity?, staff_tokens: config.Tokens) {
   has_listened = listener.serve(
     address.host,
     address.port,
     talk.options,
     port => Console.line("listening on {address.line_with_port(port)}"),
-    connection => talk.handle_connection(edit connection, staff_tokens),
+    connection => {
+      if identity is some(certificate) {
+        connection.start_tls(socket => Tls.accept(socket, certificate, [], none) is :secured)
+      }
+
+      talk.handle_connection(edit connection, staff_tokens)
+    },
     talk.send_goodbye,
     background: () => {
       _ = tasks.all(release_on_time, remove_expired_accreditations)
@@ -57,7 +64,8 @@ fn main() {
   system.private_file_modes()  // so that this machine's other users can't read what it saves
   options = cli.read<Options>("broker")
   staff_tokens = config.tokens_from_env("STAFF_TOKENS")
+  identity = config.identity_from_settings("NO_TLS", "TLS_CERT", "TLS_KEY")
   with saved_state.Store = saved_state_disk.open(database) {
-    database.upkeep().run(() => serve(options.listen, staff_tokens))
+    database.upkeep().run(() => serve(options.listen, identity, staff_tokens))
   }
 }

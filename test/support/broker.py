@@ -1,0 +1,66 @@
+"""Starts the built broker, and talks to it, for the scripts in test/."""
+import contextlib
+import datetime
+import json
+import os
+import secrets
+import socket
+import subprocess
+
+PORT = int(os.environ["PORT"])
+STAFF_TOKEN = secrets.token_hex(16)
+
+
+@contextlib.contextmanager
+def running(**settings):
+    server = subprocess.Popen(
+        [os.environ["PROGRAM"], "--listen", f"127.0.0.1:{PORT}"],
+        env={**os.environ, "STAFF_TOKENS": f"anna:{STAFF_TOKEN}", **settings},
+        stdout=subprocess.PIPE,
+    )
+    try:
+        assert server.stdout.readline().startswith(b"listening"), "the broker didn't start"
+        yield server
+        server.terminate()
+        assert server.wait(20) == 0, "the broker didn't stop cleanly"
+    finally:
+        server.kill()
+
+
+def timestamp(seconds):
+    return datetime.datetime.fromtimestamp(seconds, datetime.timezone.utc).isoformat()
+
+
+class Client:
+    def __init__(self, token=None, tls=None):
+        self.socket = socket.create_connection(("127.0.0.1", PORT), timeout=60)
+        if tls:
+            self.socket = tls.wrap_socket(self.socket, server_hostname="127.0.0.1")
+        self.lines = self.socket.makefile("rb")
+        if token:
+            self.ask("sign_in", token=token)
+
+    def send(self, kind, **fields):
+        self.socket.sendall(json.dumps({"type": kind, **fields}).encode() + b"\n")
+
+    def read(self):
+        return json.loads(self.lines.readline())
+
+    def ask(self, kind, **fields):
+        self.send(kind, **fields)
+        reply = self.read()
+        assert reply["type"] != "error", reply
+        return reply
+
+    def error_code(self, kind, **fields):
+        self.send(kind, **fields)
+        return self.read()["code"]
+
+    def read_to_end(self, kind):
+        """Reads up to the next "end", and returns the messages of one kind."""
+        found = []
+        while (message := self.read())["type"] != "end":
+            assert message["type"] != "error", message
+            if message["type"] == kind:
+                found.append(message)
+        return found
