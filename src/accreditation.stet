@@ -38,6 +38,12 @@ pub fn Register.find(self, token: TokenHash, now: Moment) -> Accreditation? {
 
 // Whether someone with this token, or with none, belongs to the audience.
 pub fn Register.admits(self, audience: Audience, token: TokenHash?, now: Moment) -> Bool {
+  // **Accreditation.** The press is exactly those whose token is on the register and hasn't
+  // expired.
+  spec is_accredited =
+    token is some(hash) and @by_token.row(hash) is some(entry) and now < entry.until
+  claim result == (audience is :public or is_accredited)
+
   match audience {
     :press => @find(token else return false, now) is not none
     :public => true

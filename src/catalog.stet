@@ -71,6 +71,10 @@ pub fn Catalog.released_translation(
   id: DocumentId,
   language: Language,
 ) -> Translation? {
+  claim if result is not none {
+    @documents.row(id) is some(document) and document.receipt(audience) is not none
+  }
+
   if @is_released(id, audience) { @translations.get((id, language)) } else { none }
 }
 
@@ -139,12 +143,43 @@ pub fn Catalog.release_due(edit self, now: Moment) {
   @timer.set(Audience.all.filter_map(audience => @next_time(audience, now)).min())
 }
 
+spec fn has_gone(documents: Documents, id: DocumentId, audience: Audience) -> Bool {
+  documents.row(id) is some(document) and document.receipt(audience) is not none
+}
+
 fn Catalog.release_to(edit self, audience: Audience, now: Moment) {
+  // **Citations.** Whatever this releases is ready now, and all that it cites is then released too.
+  claim every id: DocumentId {
+    if has_gone(@documents, id, audience) and not has_gone(old @documents, id, audience) {
+      (old @documents).row(id) is some(document)
+        and document.is_ready(audience, now)
+        and every cited in document.cites { has_gone(@documents, cited, audience) }
+    }
+  }
+
+  // **Together.** All that it releases is in one release, which lists nothing else.
+  spec key = (audience.name, (old self).latest_release(audience) + 1)
+  claim every id: DocumentId {
+    is_listed = (old @releases).row(key) is none
+      and @releases.row(key) is some(release)
+      and release.documents.has(id)
+    is_listed == (has_gone(@documents, id, audience) and not has_gone(old @documents, id, audience))
+  }
+
   ids = citations.free_to_go(@ready_for(audience, now))
   if ids.is_empty() { return }
 
   receipt = Receipt { number: @latest_release(audience) + 1, at: now }
-  for id in ids {
+  for at, id in ids {
+    invariant every other: DocumentId {
+      has_gone(@documents, other, audience)
+        == (has_gone(old @documents, other, audience) or ids[..at].has(other))
+    }
+
+    invariant every other in ids[at..] {
+      identical(@documents.row(other), (old @documents).row(other))
+    }
+
     _ = @documents.update(id, document => document.release(audience, receipt))
   }
 
@@ -152,13 +187,20 @@ fn Catalog.release_to(edit self, audience: Audience, now: Moment) {
 }
 
 fn Catalog.ready_for(self, audience: Audience, now: Moment) -> citations.Ready {
+  claim every id, awaited in result {
+    @documents.row(id) is some(document)
+      and document.is_ready(audience, now)
+      and not document.is_released_to(audience)
+      and every cited in document.cites {
+        awaited.has(cited) or has_gone(@documents, cited, audience)
+      }
+  }
+
   var ready: citations.Ready = Map()
-  for row in @documents
-      .all_by(it => it.waiting)
-      .under(audience.name)
-      .through((audience.name, now)) {
+  waiting = @documents.all_by(it => it.waiting).under(audience.name)
+  for row in waiting.through((audience.name, now)) {
     document = row.value()
-    if document.is_ready(audience, now) {
+    if document.is_ready(audience, now) and not document.is_released_to(audience) {
       ready[row.key()] = document.cites.filter(cited => not @is_released(cited, audience))
     }
   }

@@ -19,6 +19,8 @@ pub data Reader { audience: Audience, token: TokenHash? }
 
 // Sends one document. One that's under embargo gets the same answer as one that doesn't exist.
 pub fn Reader.get(self, edit connection: Connection, id: DocumentId) -> Message {
+  claim never uses Connection.send except [Reader.send]
+
   if not @is_admitted() { fail Rejection.not_accredited }
   if not database.state().catalog.is_released(id, @audience) { fail Rejection.not_found }
   @send_documents(edit connection, [id])
@@ -27,6 +29,8 @@ pub fn Reader.get(self, edit connection: Connection, id: DocumentId) -> Message 
 
 // Sends each release after the given one, or each new one, until the client sends anything.
 pub fn Reader.follow(self, edit connection: Connection, after: Size?) -> Message {
+  claim never uses Connection.send except [Reader.send]
+
   if not @is_admitted() { fail Rejection.not_accredited }
   latest = database.state().catalog.latest_release(@audience)
   var last_sent: Int = after else latest
@@ -85,6 +89,12 @@ fn Reader.send_documents(self, edit connection: Connection, ids: [DocumentId]) {
 }
 
 fn Reader.send(self, edit connection: Connection, message: Message) {
+  // **Sending.** Each write follows a check that passed, and that was made after the write before.
+  claim before Connection.send { last Reader.is_admitted(self) returned true }
+  claim before Connection.send {
+    after Connection.flush returned _ { Reader.is_admitted called }
+  }
+
   line = message.line()
   for start in 0..line.size by piece_size {
     if not @is_admitted() {

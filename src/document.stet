@@ -38,6 +38,17 @@ pub type Document {
   to_press: Receipt? = none,
   to_public: Receipt? = none,
 }
+  // **Embargo.** A document is never released to an audience before that audience's time.
+  claim if @to_public is some(receipt) { @times.public is some(time) and time <= receipt.at }
+  claim if @to_press is some(receipt) {
+    (@times.press else @times.public) is some(time) and time <= receipt.at
+  }
+
+  // **Translations.** A released document is never missing a required language.
+  // allow(slow-guard): neither list is longer than `max_languages`.
+  claim if @to_press is not none or @to_public is not none {
+    every language in @required { @translated.has(language) }
+  }
 
 pub Document is store.Row
 
@@ -73,12 +84,20 @@ pub fn Document.is_final(self) -> Bool { @is_released_to(:press) or @is_released
 
 // Whether nothing but its citations could hold it up.
 pub fn Document.is_ready(self, audience: Audience, now: Moment) -> Bool {
+  spec is_public_time = @times.public is some(public) and public <= now
+  spec is_press_time = @times.press is some(press) and press <= now
+  spec is_translated = every language in @required { @translated.has(language) }
+  claim result == (is_translated and (is_public_time or (audience is :press and is_press_time)))
+
   time = @times.for_audience(audience) else return false
   time <= now and @required.all(language => @translated.has(language))
 }
 
 pub fn Document.release(edit self, audience: Audience, receipt: Receipt) {
-  require @is_ready(audience, receipt.at) and not @is_released_to(audience)
+  proved require @is_ready(audience, receipt.at) and not @is_released_to(audience)
+  claim every other: Audience {
+    @receipt(other) == if other == audience { receipt } else { (old self).receipt(other) }
+  }
 
   match audience {
     :press => @to_press = receipt
