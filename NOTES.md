@@ -17,3 +17,12 @@
 ## Other rules
 - Times go by the machine's clock. Just after that is set back, or after a full disk has room again, a release can be up to a minute late.
 - Nothing is sent until its release is on disk.
+- A release time in the past is accepted, and means as soon as nothing else holds the document up.
+- A document with no time for the press goes to the press at the public's time. One with no time for the public doesn't go to the public.
+- A translation that isn't required goes out with the others if it's there by the first release, and never holds anything up.
+- Each audience's releases are numbered from 1 with no gaps, so the numbers give nothing away.
+- An accredited journalist can read all of the press's releases, including those from before they were accredited.
+- A journalist who is following is told `not_accredited` as soon as their accreditation ends, or is cut off if that's in the middle of a line.
+- Withdrawing a document doesn't erase it, and holds up whatever cites it. Released documents are kept for good.
+- Ids and journalists' names are 1 to 64 of `a-z`, `0-9`, `-`, `_` and `.`. Language tags are lower-case and compared exactly, so `fr-ch` doesn't count as `fr`.
+- The log has documents' ids, but never a title, a text or a token.
