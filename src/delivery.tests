@@ -65,6 +65,40 @@ test "a journalist can get a document, marked as embargoed" {
   })
 }
 
+test "a follower is told their own audience's latest release" {
+  with_broker(() => {
+    sign_in_journalist("rita")
+    announce("secret", 0s, 1h)
+    expect send("rita", `{"type":"follow","audience":"press"}`) == `{"type":"following","latest":1}`
+    expect send("paul", `{"type":"follow","audience":"public"}`)
+      == `{"type":"following","latest":0}`
+  })
+}
+
+test "an optional translation goes out with the required ones" {
+  with_broker(() => {
+    _ = follow("paul", :public)
+    submit("budget", 0s, 0s)
+    for language in ["rm", "fr", "de"] { translate("budget", language) }
+    expect receive("paul") == "#1 budget de fr rm end"
+    expect outline(get("pia", :public, "budget")) == "budget de fr rm end"
+  })
+}
+
+test "a document lists what it cites, and isn't embargoed for anyone once it's public" {
+  with_broker(() => {
+    sign_in_journalist("rita")
+    announce("law", 0s, 0s)
+    announce("audit", 0s, 0s)
+    announce("tax", 0s, 5s, cites: ["law", "audit"])
+    wait(5s)
+    for audience in Audience.all {
+      expect get("rita", audience, "tax").lines()[0]
+        == `{"type":"document","id":"tax","cites":["law","audit"],"embargoed":false}`
+    }
+  })
+}
+
 test "a journalist is told when the public will really get a document" {
   with_broker(() => {
     sign_in_journalist("rita")
