@@ -128,13 +128,24 @@ test "a follower may stay silent for hours" {
   })
 }
 
+type Ending = revoked | replaced | expired
+
+// Ends an accreditation that has at most ten seconds left.
+fn end_accreditation(name: Str, ending: Ending) {
+  match ending {
+    :revoked => revoke(name)
+    :replaced => _ = accredit(name, 1h)
+    :expired => wait(10s)
+  }
+}
+
 test "a journalist who is following is turned away as soon as their accreditation ends" {
-  is_revoked = each(true, false)
+  ending = each(Ending.all)
   with_broker(() => {
     sign_in_journalist("rita", 10s)
     _ = follow("rita", :press)
     announce("budget", 20s, 1h)
-    if is_revoked { revoke("rita") } else { wait(10s) }
+    end_accreditation("rita", ending)
     expect receive("rita") == "not_accredited"
 
     wait(20s)
@@ -143,22 +154,65 @@ test "a journalist who is following is turned away as soon as their accreditatio
   })
 }
 
-test "a journalist who stalls holds up nobody, and can't read on after a revocation" {
+test "a journalist whose token is replaced can resume with the new one, and misses nothing" {
+  with_broker(() => {
+    sign_in_journalist("rita")
+    announce("audit", 0s, 1h)
+    expect follow("rita", :press) == "following #1 audit de fr end"
+    token = accredit("rita", 1h)
+    announce("budget", 0s, 1h)
+    expect receive("rita") == "not_accredited"
+
+    expect outline(sign_in("rita", token)) == "signed_in"
+    expect follow("rita", :press, after: 1) == "following #2 budget de fr end"
+  })
+}
+
+fn translate_as(id: Str, language: Str, body: Str) {
+  request = scene.translate_request(id, language).replace("body of {id} in {language}", body)
+  expect send("staff", request) == scene.ok
+}
+
+// Releases a document to the press, with a text that doesn't fit in the network's buffers.
+fn announce_long(id: DocumentId) {
+  submit(id, 0s, 1h)
+  translate_as(id, "de", "x".repeat(200_000) + "the last words")
+  translate(id, "fr")
+}
+
+const simulated_buffer_size = 64 << 10
+
+test "a journalist who stalls holds up nobody, and can't read on once their accreditation ends" {
+  ending = each(Ending.all)
   with_broker(() => {
     for name in ["slow", "quick"] {
-      sign_in_journalist(name)
+      sign_in_journalist(name, 10s)
       _ = follow(name, :press)
     }
 
-    submit("budget", 0s, 1h)
-    long_body = "x".repeat(200_000) + "the last words"
-    request = scene.translate_request("budget", "de").replace("body of budget in de", long_body)
-    expect send("staff", request) == scene.ok
-    translate("budget", "fr")
+    announce_long("budget")
     expect receive("quick") == "#1 budget de fr end"
 
-    revoke("slow")
+    end_accreditation("slow", ending)
     rest = write_bytes("slow", "", 1s)
     expect rest.is_closed() and not rest.bytes().contains("the last words")
+    expect rest.bytes().size <= simulated_buffer_size + (16 << 10)
+  })
+}
+
+test "a release that's stopped between two lines gets a refusal, and no end" {
+  ending = each(Ending.all)
+  with_broker(() => {
+    sign_in_journalist("rita", 10s)
+    _ = follow("rita", :press)
+    submit("budget", 0s, 1h)
+
+    // Each text is one piece, and the fifth is the first that doesn't fit in the buffer.
+    for language in ["en", "es", "it", "rm", "de", "fr"] {
+      translate_as("budget", language, "x".repeat(15_000))
+    }
+
+    end_accreditation("rita", ending)
+    expect receive("rita") == "#1 budget de en es fr it not_accredited"
   })
 }
