@@ -64,7 +64,14 @@ fn Reader.wait_for_news(
       or not state.register.admits(@audience, @token, now)
   })
 
-  connection.wait_for_input_or(news.key, forever, () => news.is_due())
+  // An expiry is only news to the store once it's saved, which a full disk would put off.
+  connection.wait_for_input_or(news.key, @time_left(now), () => news.is_due())
+}
+
+fn Reader.time_left(self, now: Moment) -> Duration {
+  if @audience is :public { return forever }
+  found = database.state().register.find(@token else return 0s, now) else return 0s
+  found.until - now
 }
 
 fn Reader.send_documents(self, edit connection: Connection, ids: [DocumentId]) {

@@ -216,3 +216,13 @@ test "a release that's stopped between two lines gets a refusal, and no end" {
     expect receive("rita") == "#1 budget de en es fr it not_accredited"
   })
 }
+
+test "a journalist is told of an expiry even while the disk is full" {
+  with_broker(() => {
+    sign_in_journalist("rita", 10s)
+    _ = follow("rita", :press)
+    scenarios.set_disk_fault(:full)
+    wait(10s)
+    expect receive("rita") == "not_accredited"
+  })
+}
