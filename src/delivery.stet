@@ -82,7 +82,7 @@ fn Reader.send_documents(self, edit connection: Connection, ids: [DocumentId]) {
       id,
       cites: document.cites,
       embargoed: not document.is_released_to(:public),
-      public_at: publication.expected_time(id),
+      public_at: document.embargo_end(publication.expected_time(id)),
     }))
 
     for language in document.translated.sorted() {

@@ -226,3 +226,24 @@ test "a journalist is told of an expiry even while the disk is full" {
     expect receive("rita") == "not_accredited"
   })
 }
+
+test "a journalist who stalls in a release isn't told a public time that has been called off" {
+  delay: Duration? = each(none, 2h)
+  with_broker(() => {
+    sign_in_journalist("rita")
+    _ = follow("rita", :press)
+    announce("tax", 0s, 1h, cites: ["budget"])
+    announce_long("budget")
+
+    release = scene.times_in(none, delay)
+    expect scene.ask("staff", :reschedule(protocol.Reschedule { id: "tax", release })) == scene.ok
+    heading = DocumentHeading {
+      id: "tax",
+      cites: ["budget"],
+      embargoed: true,
+      public_at: release.public,
+    }
+
+    expect scene.listen("rita").contains(Message.document(heading).line())
+  })
+}

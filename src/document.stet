@@ -93,6 +93,12 @@ pub fn Document.is_ready(self, audience: Audience, now: Moment) -> Bool {
   time <= now and @required.all(language => @translated.has(language))
 }
 
+// When to tell a journalist that the public will get it. The forecast may be older than the last
+// change to its times, since a long release takes a while to send.
+pub fn Document.embargo_end(self, forecast: Moment?) -> Moment? {
+  if @is_released_to(:public) { none } else { max(try forecast, try @times.public) }
+}
+
 pub fn Document.release(edit self, audience: Audience, receipt: Receipt) {
   proved require @is_ready(audience, receipt.at) and not @is_released_to(audience)
   claim every other: Audience {
