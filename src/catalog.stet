@@ -86,6 +86,11 @@ pub fn Catalog.keeps_final_words(self, before: Catalog) -> Bool {
   )
 }
 
+// Whether every release in `before` is still as it was.
+pub fn Catalog.keeps_releases(self, before: Catalog) -> Bool {
+  @releases.all_old_rows(before.releases, _ => false)
+}
+
 // ## What staff change
 
 // Adds a document, or a new revision of one, and returns the revision's number.
@@ -138,13 +143,46 @@ fn Catalog.save(edit self, id: DocumentId, take document: Document) {
 // Releases all that can go now, and sets the timer for the next release time. It has to follow each
 // of the changes above.
 pub fn Catalog.release_due(edit self, now: Moment) {
-  for audience in Audience.all { @release_to(audience, now) }
+  claim only_adds_receipts(old @documents, @documents)
 
+  @release_to(:press, now)
+  @release_to(:public, now)
   @timer.set(Audience.all.filter_map(audience => @next_time(audience, now)).min())
 }
 
 spec fn has_gone(documents: Documents, id: DocumentId, audience: Audience) -> Bool {
   documents.row(id) is some(document) and document.receipt(audience) is not none
+}
+
+spec fn only_adds_receipts(before: Documents, after: Documents) -> Bool {
+  after.has_same_origin(before) and every id: DocumentId {
+    match (before.row(id), after.row(id)) {
+      (some(was), some(now)) => now.has_same_terms(was)
+        and (was.receipt(:press) is none or now.receipt(:press) == was.receipt(:press))
+        and (was.receipt(:public) is none or now.receipt(:public) == was.receipt(:public))
+      (none, none) => true
+      else => false
+    }
+  }
+}
+
+// Whether `after` is the document `before`, but for its first receipt from this audience.
+spec fn gains_receipt(
+  before: Document?,
+  after: Document?,
+  audience: Audience,
+  number: Int,
+  at: Moment,
+) -> Bool {
+  other: Audience = if audience is :press { :public } else { :press }
+  before is some(was)
+    and after is some(now)
+    and now.has_same_terms(was)
+    and now.receipt(other) == was.receipt(other)
+    and was.receipt(audience) is none
+    and now.receipt(audience) is some(receipt)
+    and receipt.number == number
+    and receipt.at == at
 }
 
 fn Catalog.release_to(edit self, audience: Audience, now: Moment) {
@@ -166,6 +204,13 @@ fn Catalog.release_to(edit self, audience: Audience, now: Moment) {
     is_listed == (has_gone(@documents, id, audience) and not has_gone(old @documents, id, audience))
   }
 
+  // It changes nothing else in any document.
+  claim @documents.has_same_origin(old @documents)
+  claim every id: DocumentId {
+    identical(@documents.row(id), (old @documents).row(id))
+      or gains_receipt((old @documents).row(id), @documents.row(id), audience, key.1, now)
+  }
+
   ids = citations.free_to_go(@ready_for(audience, now))
   if ids.is_empty() { return }
 
@@ -176,8 +221,13 @@ fn Catalog.release_to(edit self, audience: Audience, now: Moment) {
         == (has_gone(old @documents, other, audience) or ids[..at].has(other))
     }
 
-    invariant every other in ids[at..] {
-      identical(@documents.row(other), (old @documents).row(other))
+    invariant @documents.has_same_origin(old @documents)
+    invariant every other: DocumentId {
+      if ids[..at].has(other) {
+        gains_receipt((old @documents).row(other), @documents.row(other), audience, key.1, now)
+      } else {
+        identical(@documents.row(other), (old @documents).row(other))
+      }
     }
 
     _ = @documents.update(id, document => document.release(audience, receipt))

@@ -99,8 +99,19 @@ pub fn Document.embargo_end(self, forecast: Moment?) -> Moment? {
   if @is_released_to(:public) { none } else { max(try forecast, try @times.public) }
 }
 
+// Whether the two are the same in all that staff decide, and so differ at most in their receipts.
+pub spec fn Document.has_same_terms(self, other: Document) -> Bool {
+  @revision == other.revision
+    and @times == other.times
+    and @required == other.required
+    and @cites == other.cites
+    and @translated == other.translated
+    and @is_withdrawn == other.is_withdrawn
+}
+
 pub fn Document.release(edit self, audience: Audience, receipt: Receipt) {
   proved require @is_ready(audience, receipt.at) and not @is_released_to(audience)
+  claim @has_same_terms(old self)
   claim every other: Audience {
     @receipt(other) == if other == audience { receipt } else { (old self).receipt(other) }
   }

@@ -25,7 +25,9 @@ pub State is saved_state.Stored {
       keeps_what_went_out(was else return true, now else return false)
     })
 
-    tx.guard_rule("what has been released is never changed or released again", is_kept)
+    keeps_documents =
+      tx.keeps_rule("what has been released is never changed or released again", is_kept)
+    proved require keeps_documents
 
     is_in_order = documents.all_changes(before.catalog.documents, (_, _, now) => {
       document = now else return true
@@ -36,7 +38,12 @@ pub State is saved_state.Stored {
     tx.guard_rule("a document goes out with or after all that it cites", is_in_order)
 
     words_are_kept = after.catalog.keeps_final_words(before.catalog)
-    tx.guard_rule("a released document's words never change", words_are_kept)
+    keeps_words = tx.keeps_rule("a released document's words never change", words_are_kept)
+    proved require keeps_words
+
+    releases_are_kept = after.catalog.keeps_releases(before.catalog)
+    keeps_releases = tx.keeps_rule("a release is never changed or removed", releases_are_kept)
+    proved require keeps_releases
   }
 }
 

@@ -40,3 +40,20 @@ test "a document can't be numbered before what it cites" {
   expect follows_citations(state_at(hour(8)).catalog.documents, summary, :press) == (number >= 1)
   expect not follows_citations(state_at(hour(7)).catalog.documents, summary, :press)
 }
+
+test "a release can't be given another document" {
+  var larger = state_at(hour(7))
+  add(edit larger.catalog, "tax", hours(8, 8))
+  larger.catalog.release_due(hour(8))
+  expect is_allowed(state_at(hour(7)), larger)
+  expect not is_allowed(state_at(hour(8)), larger)
+}
+
+test "a document's citations can change only until it's released" {
+  var citing = State {}
+  add(edit citing.catalog, "budget", hours(8, 8), ["budget"])
+  citing.catalog.translate("budget", 1, Translation { ..words("de"), title: "Budget" })
+  citing.catalog.release_due(hour(8))
+  expect is_allowed(state_at(hour(7)), citing)
+  expect not is_allowed(state_at(hour(8)), citing)
+}
