@@ -16,26 +16,26 @@ const max_pending = 5_000
 pub data Release { at: Moment, documents: List<DocumentId> }
 
 pub data DocumentIndexes {
-  waiting: store.Index<(Text, Moment)>,  // each audience that it has yet to reach, and its time
+  press_time: store.Index<Moment>,   // until the press has it
+  public_time: store.Index<Moment>,  // until the public has it
   stage: store.Index<Text>,
 }
 
 pub DocumentIndexes is store.Indexes<DocumentId, Document> {
   fn add_keys(edit self, _id: DocumentId, document: Document) {
     @stage.add(document.stage().name)
-    for audience in Audience.all {
-      if document.is_released_to(audience) { continue }
-      @waiting.add((audience.name, document.times.for_audience(audience) else continue))
-    }
+    if document.waits_until(:press) is some(time) { @press_time.add(time) }
+    if document.waits_until(:public) is some(time) { @public_time.add(time) }
   }
 }
 
 pub type Documents = store.Table<DocumentId, Document, store.InMemory, DocumentIndexes>
+type Releases = store.Table<(Text, Int), Release>
 
 pub type Catalog {
   pub readonly documents: Documents = store.Table(),
   translations: store.Table<(DocumentId, Language), Translation, store.OnDisk> = store.Table(),
-  releases: store.Table<(Text, Int), Release> = store.Table(),
+  releases: Releases = store.Table(),
   pub readonly timer: Timer = Timer(),
 }
 
@@ -144,14 +144,72 @@ fn Catalog.save(edit self, id: DocumentId, take document: Document) {
 // of the changes above.
 pub fn Catalog.release_due(edit self, now: Moment) {
   claim only_adds_receipts(old @documents, @documents)
+  claim only_adds_releases(old @releases, @releases)
+
+  // **No needless hold.** Whatever can go does.
+  claim every audience: Audience {
+    every group: List<DocumentId> {
+      if can_go(old @documents, group, audience, now) {
+        every id in group { has_gone(@documents, id, audience) }
+      }
+    }
+  }
+
+  // The timer isn't set for later than any release time that's still to come, to the millisecond.
+  claim every audience: Audience {
+    every id: DocumentId {
+      if waits_until(@documents, id, audience) is some(time) and time > now {
+        @timer.due() is some(due) and due - time < 1ms
+      }
+    }
+  }
 
   @release_to(:press, now)
   @release_to(:public, now)
-  @timer.set(Audience.all.filter_map(audience => @next_time(audience, now)).min())
+  @timer.set(earlier(@next_time(:press, now), @next_time(:public, now)))
+}
+
+fn earlier(one: Moment?, other: Moment?) -> Moment? {
+  min(one else return other, other else return one)
 }
 
 spec fn has_gone(documents: Documents, id: DocumentId, audience: Audience) -> Bool {
   documents.row(id) is some(document) and document.receipt(audience) is not none
+}
+
+spec fn waits_until(documents: Documents, id: DocumentId, audience: Audience) -> Moment? {
+  (try documents.row(id)).waits_until(audience)
+}
+
+spec fn is_ready(documents: Documents, id: DocumentId, audience: Audience, now: Moment) -> Bool {
+  documents.row(id) is some(document)
+    and document.is_ready(audience, now)
+    and document.receipt(audience) is none
+}
+
+// Whether `awaited` is what the document cites and the audience doesn't have.
+spec fn awaits(
+  documents: Documents,
+  id: DocumentId,
+  audience: Audience,
+  awaited: [DocumentId],
+) -> Bool {
+  documents.row(id) is some(document)
+    and (every cited in document.cites {
+      awaited.has(cited) or has_gone(documents, cited, audience)
+    })
+    and every cited in awaited {
+      document.cites.has(cited) and not has_gone(documents, cited, audience)
+    }
+}
+
+// Whether these are all ready, and cite nothing but one another and what the audience has.
+spec fn can_go(documents: Documents, group: [DocumentId], audience: Audience, now: Moment) -> Bool {
+  every id in group {
+    is_ready(documents, id, audience, now)
+      and documents.row(id) is some(document)
+      and every cited in document.cites { group.has(cited) or has_gone(documents, cited, audience) }
+  }
 }
 
 spec fn only_adds_receipts(before: Documents, after: Documents) -> Bool {
@@ -163,6 +221,12 @@ spec fn only_adds_receipts(before: Documents, after: Documents) -> Bool {
       (none, none) => true
       else => false
     }
+  }
+}
+
+spec fn only_adds_releases(before: Releases, after: Releases) -> Bool {
+  after.has_same_origin(before) and every key: (Text, Int) {
+    before.row(key) is none or identical(after.row(key), before.row(key))
   }
 }
 
@@ -204,14 +268,22 @@ fn Catalog.release_to(edit self, audience: Audience, now: Moment) {
     is_listed == (has_gone(@documents, id, audience) and not has_gone(old @documents, id, audience))
   }
 
-  // It changes nothing else in any document.
+  claim every group: List<DocumentId> {
+    if can_go(old @documents, group, audience, now) {
+      every id in group { has_gone(@documents, id, audience) }
+    }
+  }
+
+  // It changes no other release, and nothing else in any document.
+  claim @releases.differs_only_at(old @releases, key)
+  claim only_adds_releases(old @releases, @releases)
   claim @documents.has_same_origin(old @documents)
   claim every id: DocumentId {
     identical(@documents.row(id), (old @documents).row(id))
       or gains_receipt((old @documents).row(id), @documents.row(id), audience, key.1, now)
   }
 
-  ids = citations.free_to_go(@ready_for(audience, now))
+  ids = @free_to_go(audience, now)
   if ids.is_empty() { return }
 
   receipt = Receipt { number: @latest_release(audience) + 1, at: now }
@@ -236,29 +308,69 @@ fn Catalog.release_to(edit self, audience: Audience, now: Moment) {
   @releases.insert((audience.name, receipt.number), Release { at: now, documents: ids.sorted() })
 }
 
-fn Catalog.ready_for(self, audience: Audience, now: Moment) -> citations.Ready {
-  claim every id, awaited in result {
-    @documents.row(id) is some(document)
-      and document.is_ready(audience, now)
-      and not document.is_released_to(audience)
-      and every cited in document.cites {
-        awaited.has(cited) or has_gone(@documents, cited, audience)
-      }
+// The largest group that can go.
+fn Catalog.free_to_go(self, audience: Audience, now: Moment) -> List<DocumentId> {
+  claim can_go(@documents, result, audience, now)
+  claim every at, id in result { not result[..at].has(id) }
+  claim every group: List<DocumentId> {
+    if can_go(@documents, group, audience, now) {
+      every id in group { result.has(id) }
+    }
   }
 
+  ready = @ready_for(audience, now)
+  prove every group: List<DocumentId> {
+    if can_go(@documents, group, audience, now) { citations.can_go_together(ready, group) }
+  }
+
+  citations.free_to_go(ready)
+}
+
+// Exactly the documents that are ready, each with exactly the citations that it still awaits.
+fn Catalog.ready_for(self, audience: Audience, now: Moment) -> citations.Ready {
+  claim every id: DocumentId { result.has(id) == is_ready(@documents, id, audience, now) }
+  claim every id, awaited in result { awaits(@documents, id, audience, awaited) }
+
   var ready: citations.Ready = Map()
-  waiting = @documents.all_by(it => it.waiting).under(audience.name)
-  for row in waiting.through((audience.name, now)) {
-    document = row.value()
+  due = @due_for(audience, now)
+  for at, id in due {
+    invariant every other: DocumentId {
+      ready.has(other) == (due[..at].has(other) and is_ready(@documents, other, audience, now))
+    }
+
+    invariant every other, awaited in ready { awaits(@documents, other, audience, awaited) }
+
+    document = @documents.get(id) else panic("an index only lists rows of its table")
     if document.is_ready(audience, now) and not document.is_released_to(audience) {
-      ready[row.key()] = document.cites.filter(cited => not @is_released(cited, audience))
+      ready[id] = document.cites.filter(cited => not @is_released(cited, audience))
     }
   }
 
   ready
 }
 
+fn Catalog.due_for(self, audience: Audience, now: Moment) -> List<DocumentId> {
+  claim every id: DocumentId {
+    if waits_until(@documents, id, audience) is some(time) and time <= now { result.has(id) }
+  }
+
+  match audience {
+    :press => @documents.all_by(it => it.press_time).through(now).keys()
+    :public => @documents.all_by(it => it.public_time).through(now).keys()
+  }
+}
+
 fn Catalog.next_time(self, audience: Audience, now: Moment) -> Moment? {
-  var later = @documents.all_by(it => it.waiting).under(audience.name).after((audience.name, now))
-  (try later.next()).value().times.for_audience(audience)
+  claim every id: DocumentId {
+    if waits_until(@documents, id, audience) is some(time) and time > now {
+      result is some(next) and next <= time
+    }
+  }
+
+  soonest = match audience {
+    :press => @documents.all_by(it => it.press_time).after(now).limit(1).values()
+    :public => @documents.all_by(it => it.public_time).after(now).limit(1).values()
+  }
+
+  (try soonest.first()).waits_until(audience)
 }

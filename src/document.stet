@@ -82,6 +82,11 @@ pub fn Document.stage(self) -> Stage {
 // Once anyone has a document, its words and citations are final.
 pub fn Document.is_final(self) -> Bool { @is_released_to(:press) or @is_released_to(:public) }
 
+// Its release time for an audience that doesn't have it yet.
+pub fn Document.waits_until(self, audience: Audience) -> Moment? {
+  if @is_released_to(audience) { none } else { @times.for_audience(audience) }
+}
+
 // Whether nothing but its citations could hold it up.
 pub fn Document.is_ready(self, audience: Audience, now: Moment) -> Bool {
   spec is_public_time = @times.public is some(public) and public <= now
