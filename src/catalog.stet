@@ -1,4 +1,6 @@
 // All the documents, and what has been released of them. Only this module can edit their tables.
+part releasing
+
 import server/store
 import ./audience { Audience, Times }
 import ./citations
@@ -136,241 +138,4 @@ fn Catalog.save(edit self, id: DocumentId, take document: Document) {
   }
 
   @documents.put(id, document)
-}
-
-// ## Releasing
-
-// Releases all that can go now, and sets the timer for the next release time. It has to follow each
-// of the changes above.
-pub fn Catalog.release_due(edit self, now: Moment) {
-  claim only_adds_receipts(old @documents, @documents)
-  claim only_adds_releases(old @releases, @releases)
-
-  // **No needless hold.** Whatever can go does.
-  claim every audience: Audience {
-    every group: List<DocumentId> {
-      if can_go(old @documents, group, audience, now) {
-        every id in group { has_gone(@documents, id, audience) }
-      }
-    }
-  }
-
-  // The timer isn't set for later than any release time that's still to come, to the millisecond.
-  claim every audience: Audience {
-    every id: DocumentId {
-      if waits_until(@documents, id, audience) is some(time) and time > now {
-        @timer.due() is some(due) and due - time < 1ms
-      }
-    }
-  }
-
-  @release_to(:press, now)
-  @release_to(:public, now)
-  @timer.set(earlier(@next_time(:press, now), @next_time(:public, now)))
-}
-
-fn earlier(one: Moment?, other: Moment?) -> Moment? {
-  min(one else return other, other else return one)
-}
-
-spec fn has_gone(documents: Documents, id: DocumentId, audience: Audience) -> Bool {
-  documents.row(id) is some(document) and document.receipt(audience) is not none
-}
-
-spec fn waits_until(documents: Documents, id: DocumentId, audience: Audience) -> Moment? {
-  (try documents.row(id)).waits_until(audience)
-}
-
-spec fn is_ready(documents: Documents, id: DocumentId, audience: Audience, now: Moment) -> Bool {
-  documents.row(id) is some(document)
-    and document.is_ready(audience, now)
-    and document.receipt(audience) is none
-}
-
-// Whether `awaited` is what the document cites and the audience doesn't have.
-spec fn awaits(
-  documents: Documents,
-  id: DocumentId,
-  audience: Audience,
-  awaited: [DocumentId],
-) -> Bool {
-  documents.row(id) is some(document)
-    and (every cited in document.cites {
-      awaited.has(cited) or has_gone(documents, cited, audience)
-    })
-    and every cited in awaited {
-      document.cites.has(cited) and not has_gone(documents, cited, audience)
-    }
-}
-
-// Whether these are all ready, and cite nothing but one another and what the audience has.
-spec fn can_go(documents: Documents, group: [DocumentId], audience: Audience, now: Moment) -> Bool {
-  every id in group {
-    is_ready(documents, id, audience, now)
-      and documents.row(id) is some(document)
-      and every cited in document.cites { group.has(cited) or has_gone(documents, cited, audience) }
-  }
-}
-
-spec fn only_adds_receipts(before: Documents, after: Documents) -> Bool {
-  after.has_same_origin(before) and every id: DocumentId {
-    match (before.row(id), after.row(id)) {
-      (some(was), some(now)) => now.has_same_terms(was)
-        and (was.receipt(:press) is none or now.receipt(:press) == was.receipt(:press))
-        and (was.receipt(:public) is none or now.receipt(:public) == was.receipt(:public))
-      (none, none) => true
-      else => false
-    }
-  }
-}
-
-spec fn only_adds_releases(before: Releases, after: Releases) -> Bool {
-  after.has_same_origin(before) and every key: (Text, Int) {
-    before.row(key) is none or identical(after.row(key), before.row(key))
-  }
-}
-
-// Whether `after` is the document `before`, but for its first receipt from this audience.
-spec fn gains_receipt(
-  before: Document?,
-  after: Document?,
-  audience: Audience,
-  number: Int,
-  at: Moment,
-) -> Bool {
-  other: Audience = if audience is :press { :public } else { :press }
-  before is some(was)
-    and after is some(now)
-    and now.has_same_terms(was)
-    and now.receipt(other) == was.receipt(other)
-    and was.receipt(audience) is none
-    and now.receipt(audience) is some(receipt)
-    and receipt.number == number
-    and receipt.at == at
-}
-
-fn Catalog.release_to(edit self, audience: Audience, now: Moment) {
-  // **Citations.** Whatever this releases is ready now, and all that it cites is then released too.
-  claim every id: DocumentId {
-    if has_gone(@documents, id, audience) and not has_gone(old @documents, id, audience) {
-      (old @documents).row(id) is some(document)
-        and document.is_ready(audience, now)
-        and every cited in document.cites { has_gone(@documents, cited, audience) }
-    }
-  }
-
-  // **Together.** All that it releases is in one release, which lists nothing else.
-  spec key = (audience.name, (old self).latest_release(audience) + 1)
-  claim every id: DocumentId {
-    is_listed = (old @releases).row(key) is none
-      and @releases.row(key) is some(release)
-      and release.documents.has(id)
-    is_listed == (has_gone(@documents, id, audience) and not has_gone(old @documents, id, audience))
-  }
-
-  claim every group: List<DocumentId> {
-    if can_go(old @documents, group, audience, now) {
-      every id in group { has_gone(@documents, id, audience) }
-    }
-  }
-
-  // It changes no other release, and nothing else in any document.
-  claim @releases.differs_only_at(old @releases, key)
-  claim only_adds_releases(old @releases, @releases)
-  claim @documents.has_same_origin(old @documents)
-  claim every id: DocumentId {
-    identical(@documents.row(id), (old @documents).row(id))
-      or gains_receipt((old @documents).row(id), @documents.row(id), audience, key.1, now)
-  }
-
-  ids = @free_to_go(audience, now)
-  if ids.is_empty() { return }
-
-  receipt = Receipt { number: @latest_release(audience) + 1, at: now }
-  for at, id in ids {
-    invariant every other: DocumentId {
-      has_gone(@documents, other, audience)
-        == (has_gone(old @documents, other, audience) or ids[..at].has(other))
-    }
-
-    invariant @documents.has_same_origin(old @documents)
-    invariant every other: DocumentId {
-      if ids[..at].has(other) {
-        gains_receipt((old @documents).row(other), @documents.row(other), audience, key.1, now)
-      } else {
-        identical(@documents.row(other), (old @documents).row(other))
-      }
-    }
-
-    _ = @documents.update(id, document => document.release(audience, receipt))
-  }
-
-  @releases.insert((audience.name, receipt.number), Release { at: now, documents: ids.sorted() })
-}
-
-// The largest group that can go.
-fn Catalog.free_to_go(self, audience: Audience, now: Moment) -> List<DocumentId> {
-  claim can_go(@documents, result, audience, now)
-  claim every at, id in result { not result[..at].has(id) }
-  claim every group: List<DocumentId> {
-    if can_go(@documents, group, audience, now) {
-      every id in group { result.has(id) }
-    }
-  }
-
-  ready = @ready_for(audience, now)
-  prove every group: List<DocumentId> {
-    if can_go(@documents, group, audience, now) { citations.can_go_together(ready, group) }
-  }
-
-  citations.free_to_go(ready)
-}
-
-// Exactly the documents that are ready, each with exactly the citations that it still awaits.
-fn Catalog.ready_for(self, audience: Audience, now: Moment) -> citations.Ready {
-  claim every id: DocumentId { result.has(id) == is_ready(@documents, id, audience, now) }
-  claim every id, awaited in result { awaits(@documents, id, audience, awaited) }
-
-  var ready: citations.Ready = Map()
-  due = @due_for(audience, now)
-  for at, id in due {
-    invariant every other: DocumentId {
-      ready.has(other) == (due[..at].has(other) and is_ready(@documents, other, audience, now))
-    }
-
-    invariant every other, awaited in ready { awaits(@documents, other, audience, awaited) }
-
-    document = @documents.get(id) else panic("an index only lists rows of its table")
-    if document.is_ready(audience, now) and not document.is_released_to(audience) {
-      ready[id] = document.cites.filter(cited => not @is_released(cited, audience))
-    }
-  }
-
-  ready
-}
-
-fn Catalog.due_for(self, audience: Audience, now: Moment) -> List<DocumentId> {
-  claim every id: DocumentId {
-    if waits_until(@documents, id, audience) is some(time) and time <= now { result.has(id) }
-  }
-
-  match audience {
-    :press => @documents.all_by(it => it.press_time).through(now).keys()
-    :public => @documents.all_by(it => it.public_time).through(now).keys()
-  }
-}
-
-fn Catalog.next_time(self, audience: Audience, now: Moment) -> Moment? {
-  claim every id: DocumentId {
-    if waits_until(@documents, id, audience) is some(time) and time > now {
-      result is some(next) and next <= time
-    }
-  }
-
-  soonest = match audience {
-    :press => @documents.all_by(it => it.press_time).after(now).limit(1).values()
-    :public => @documents.all_by(it => it.public_time).after(now).limit(1).values()
-  }
-
-  (try soonest.first()).waits_until(audience)
 }
