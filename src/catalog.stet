@@ -1,5 +1,5 @@
 // All the documents, and what has been released of them. Only this module can edit their tables.
-part releasing
+part consistency, releasing
 
 import server/store
 import ./audience { Audience, Times }
@@ -106,7 +106,13 @@ pub fn Catalog.submit(edit self, draft: Draft) -> Int {
   previous = @document(draft.id)
   if previous.is_final() { fail Rejection.released }
   if replaced != previous.revision { fail Rejection.stale }
-  for language in previous.translated { @translations.remove((draft.id, language)) }
+  for language in previous.translated {
+    invariant every key: (DocumentId, Language) {
+      key.0 == draft.id or identical(@translations.row(key), (old @translations).row(key))
+    }
+
+    @translations.remove((draft.id, language))
+  }
 
   @save(draft.id, Document(draft, replaced + 1))
   replaced + 1

@@ -6,6 +6,8 @@ part of catalog
 pub fn Catalog.release_due(edit self, now: Moment) {
   claim only_adds_receipts(old @documents, @documents)
   claim only_adds_releases(old @releases, @releases)
+  claim if (old self).has_all_words() { @has_all_words() }
+  claim if (old self).has_true_feeds() { @has_true_feeds() }
 
   // **No needless hold.** Whatever can go does.
   claim every audience: Audience {
@@ -58,6 +60,12 @@ fn Catalog.release_to(edit self, audience: Audience, now: Moment) {
       every id in group { has_gone(@documents, id, audience) }
     }
   }
+
+  claim if (old @releases).row(key) is none and @releases.row(key) is some(release) {
+    release.at == now
+  }
+
+  claim if (old self).has_true_feeds() { @has_true_feeds() }
 
   // It changes no other release, and nothing else in any document.
   claim @releases.differs_only_at(old @releases, key)

@@ -44,6 +44,11 @@ pub State is saved_state.Stored {
     releases_are_kept = after.catalog.keeps_releases(before.catalog)
     keeps_releases = tx.keeps_rule("a release is never changed or removed", releases_are_kept)
     proved require keeps_releases
+
+    if not tx.skips_proof {
+      proved require if before.catalog.has_all_words() { after.catalog.has_all_words() }
+      proved require if before.catalog.has_true_feeds() { after.catalog.has_true_feeds() }
+    }
   }
 }
 
