@@ -5,6 +5,8 @@ part of catalog
 pub proof fn new_catalog_is_consistent() {
   claim Catalog {}.has_all_words()
   claim Catalog {}.has_true_feeds()
+  claim Catalog {}.has_no_gaps()
+  claim Catalog {}.has_cited_first()
 }
 
 // Each language that a document counts as translated has a text, which is in that language.
@@ -33,6 +35,37 @@ spec fn is_true_feed(documents: Documents, releases: Releases, audience: Audienc
           and receipt.at == release.at
       } else {
         not (receipt_of(documents, id, audience) is some(receipt) and receipt.number == number)
+      }
+    }
+  }
+}
+
+// A follower waits for the next number, so a gap would stop them for good.
+pub spec fn Catalog.has_no_gaps(self) -> Bool {
+  is_numbered(@releases, :press) and is_numbered(@releases, :public)
+}
+
+spec fn is_numbered(releases: Releases, audience: Audience) -> Bool {
+  every number: Int {
+    (releases.row((audience.name, number)) is not none)
+      == (1 <= number <= count_for(releases, audience))
+  }
+}
+
+spec fn count_for(releases: Releases, audience: Audience) -> Int {
+  releases.count_in(:under(audience.name))
+}
+
+pub spec fn Catalog.has_cited_first(self) -> Bool {
+  is_in_order(@documents, @releases, :press) and is_in_order(@documents, @releases, :public)
+}
+
+// All that a released document cites is in the same release, or in an earlier one.
+spec fn is_in_order(documents: Documents, releases: Releases, audience: Audience) -> Bool {
+  every id: DocumentId {
+    if documents.row(id) is some(document) and document.receipt(audience) is some(own) {
+      own.number <= count_for(releases, audience) and every cited in document.cites {
+        receipt_of(documents, cited, audience) is some(theirs) and theirs.number <= own.number
       }
     }
   }

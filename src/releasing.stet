@@ -8,6 +8,8 @@ pub fn Catalog.release_due(edit self, now: Moment) {
   claim only_adds_releases(old @releases, @releases)
   claim if (old self).has_all_words() { @has_all_words() }
   claim if (old self).has_true_feeds() { @has_true_feeds() }
+  claim if (old self).has_no_gaps() { @has_no_gaps() }
+  claim if (old self).has_cited_first() { @has_cited_first() }
 
   // **No needless hold.** Whatever can go does.
   claim every audience: Audience {
@@ -66,6 +68,8 @@ fn Catalog.release_to(edit self, audience: Audience, now: Moment) {
   }
 
   claim if (old self).has_true_feeds() { @has_true_feeds() }
+  claim if (old self).has_no_gaps() { @has_no_gaps() }
+  claim if (old self).has_cited_first() { @has_cited_first() }
 
   // It changes no other release, and nothing else in any document.
   claim @releases.differs_only_at(old @releases, key)

@@ -48,6 +48,8 @@ pub State is saved_state.Stored {
     if not tx.skips_proof {
       proved require if before.catalog.has_all_words() { after.catalog.has_all_words() }
       proved require if before.catalog.has_true_feeds() { after.catalog.has_true_feeds() }
+      proved require if before.catalog.has_no_gaps() { after.catalog.has_no_gaps() }
+      proved require if before.catalog.has_cited_first() { after.catalog.has_cited_first() }
     }
   }
 }
