@@ -7,6 +7,7 @@ pub proof fn new_catalog_is_consistent() {
   claim Catalog {}.has_true_feeds()
   claim Catalog {}.has_no_gaps()
   claim Catalog {}.has_cited_first()
+  claim Catalog {}.is_on_schedule()
 }
 
 // Each language that a document counts as translated has a text, which is in that language.
@@ -68,6 +69,23 @@ spec fn is_in_order(documents: Documents, releases: Releases, audience: Audience
         receipt_of(documents, cited, audience) is some(theirs) and theirs.number <= own.number
       }
     }
+  }
+}
+
+// If anything could go at some moment, the timer is due by then, to the millisecond. A command that
+// edited a document and didn't call `release_due` would break this.
+pub spec fn Catalog.is_on_schedule(self) -> Bool {
+  every audience: Audience {
+    every moment: Moment {
+      is_all_held(@documents, audience, moment)
+        or (@timer.due() is some(due) and due - moment < 1ms)
+    }
+  }
+}
+
+spec fn is_all_held(documents: Documents, audience: Audience, moment: Moment) -> Bool {
+  every group: List<DocumentId> {
+    group.is_empty() or not can_go(documents, group, audience, moment)
   }
 }
 

@@ -10,6 +10,7 @@ pub fn Catalog.release_due(edit self, now: Moment) {
   claim if (old self).has_true_feeds() { @has_true_feeds() }
   claim if (old self).has_no_gaps() { @has_no_gaps() }
   claim if (old self).has_cited_first() { @has_cited_first() }
+  claim @is_on_schedule()
 
   // **No needless hold.** Whatever can go does.
   claim every audience: Audience {
@@ -30,8 +31,25 @@ pub fn Catalog.release_due(edit self, now: Moment) {
   }
 
   @release_to(:press, now)
+  spec halfway = @documents
   @release_to(:public, now)
+  prove every group: List<DocumentId> {
+    if can_go(@documents, group, :press, now) { can_go(halfway, group, :press, now) }
+  }
+
+  prove is_all_held(@documents, :press, now)
+  prove is_all_held(@documents, :public, now)
   @timer.set(earlier(@next_time(:press, now), @next_time(:public, now)))
+  prove every audience: Audience {
+    every moment: Moment {
+      every group: List<DocumentId> {
+        if can_go(@documents, group, audience, moment) {
+          can_go(@documents, group, audience, now)
+            or (@timer.due() is some(due) and due - moment < 1ms)
+        }
+      }
+    }
+  }
 }
 
 fn earlier(one: Moment?, other: Moment?) -> Moment? {
@@ -71,6 +89,8 @@ fn Catalog.release_to(edit self, audience: Audience, now: Moment) {
   claim if (old self).has_no_gaps() { @has_no_gaps() }
   claim if (old self).has_cited_first() { @has_cited_first() }
 
+  claim is_all_held(@documents, audience, now)
+
   // It changes no other release, and nothing else in any document.
   claim @releases.differs_only_at(old @releases, key)
   claim only_adds_releases(old @releases, @releases)
@@ -102,6 +122,12 @@ fn Catalog.release_to(edit self, audience: Audience, now: Moment) {
     _ = @documents.update(id, document => document.release(audience, receipt))
   }
 
+  prove every group: List<DocumentId> {
+    if can_go(@documents, group, audience, now) {
+      can_follow(old @documents, ids, group, audience, now)
+    }
+  }
+
   @releases.insert((audience.name, receipt.number), Release { at: now, documents: ids.sorted() })
 }
 
@@ -115,12 +141,30 @@ fn Catalog.free_to_go(self, audience: Audience, now: Moment) -> List<DocumentId>
     }
   }
 
+  // Nor does its going set any other free.
+  claim every group: List<DocumentId> {
+    if can_follow(@documents, result, group, audience, now) {
+      every id in group { result.has(id) }
+    }
+  }
+
   ready = @ready_for(audience, now)
   prove every group: List<DocumentId> {
     if can_go(@documents, group, audience, now) { citations.can_go_together(ready, group) }
   }
 
-  citations.free_to_go(ready)
+  free = citations.free_to_go(ready)
+  prove every group: List<DocumentId> {
+    if can_follow(@documents, free, group, audience, now) {
+      every id in group { free.has(id) }
+    }
+  } by {
+    both = ready.keys().filter(id => free.has(id) or group.has(id))
+    prove every id: DocumentId { both.has(id) == (free.has(id) or group.has(id)) }
+    prove citations.can_go_together(ready, both)
+  }
+
+  free
 }
 
 // Exactly the documents that are ready, each with exactly the citations that it still awaits.
@@ -210,6 +254,23 @@ spec fn can_go(documents: Documents, group: [DocumentId], audience: Audience, no
     is_ready(documents, id, audience, now)
       and documents.row(id) is some(document)
       and every cited in document.cites { group.has(cited) or has_gone(documents, cited, audience) }
+  }
+}
+
+// Whether the group can go once `first` has.
+spec fn can_follow(
+  documents: Documents,
+  first: [DocumentId],
+  group: [DocumentId],
+  audience: Audience,
+  now: Moment,
+) -> Bool {
+  every id in group {
+    is_ready(documents, id, audience, now)
+      and documents.row(id) is some(document)
+      and every cited in document.cites {
+        first.has(cited) or group.has(cited) or has_gone(documents, cited, audience)
+      }
   }
 }
 

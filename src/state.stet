@@ -50,6 +50,7 @@ pub State is saved_state.Stored {
       proved require if before.catalog.has_true_feeds() { after.catalog.has_true_feeds() }
       proved require if before.catalog.has_no_gaps() { after.catalog.has_no_gaps() }
       proved require if before.catalog.has_cited_first() { after.catalog.has_cited_first() }
+      proved require if before.catalog.is_on_schedule() { after.catalog.is_on_schedule() }
     }
   }
 }
