@@ -1,14 +1,16 @@
 // Sends released documents to readers. Each connection reads them from the store at its own pace,
 // so a slow reader holds up nobody, and nothing is queued for one who may lose their accreditation.
 import server/listener { Connection, EndReason }
+import server/saved_state
 import server/store
 import ./accreditation { TokenHash }
 import ./audience { Audience }
-import ./forecast { Forecast }
-import ./names { DocumentId }
-import ./protocol { DocumentHeading, Following, Message, ReleaseHeading }
+import ./names { DocumentId, Language }
+import ./protocol { Following, Message, ReleaseHeading }
 import ./rejection { Rejection }
 import ./state { database }
+import ./translation { Translation }
+import ./view { Entry, View }
 
 // A reader who stops reading can stall a write for a long time, so a long line is sent in pieces,
 // and the reader is checked before each.
@@ -20,9 +22,15 @@ pub data Reader { audience: Audience, token: TokenHash? }
 // Sends one document. One that's under embargo gets the same answer as one that doesn't exist.
 pub fn Reader.get(self, edit connection: Connection, id: DocumentId) -> Message {
   claim never uses Connection.send except [Reader.send]
+  claim never uses saved_state.Store except [
+    Reader.look,
+    Reader.read_text,
+    Reader.is_admitted,
+    Reader.wait_for_news,
+  ]
 
   if not @is_admitted() { fail Rejection.not_accredited }
-  if not database.state().catalog.is_released(id, @audience) { fail Rejection.not_found }
+  if not @look(view => view.has(id)) { fail Rejection.not_found }
   @send_documents(edit connection, [id])
   :end
 }
@@ -30,16 +38,22 @@ pub fn Reader.get(self, edit connection: Connection, id: DocumentId) -> Message 
 // Sends each release after the given one, or each new one, until the client sends anything.
 pub fn Reader.follow(self, edit connection: Connection, after: Size?) -> Message {
   claim never uses Connection.send except [Reader.send]
+  claim never uses saved_state.Store except [
+    Reader.look,
+    Reader.read_text,
+    Reader.is_admitted,
+    Reader.wait_for_news,
+  ]
 
   if not @is_admitted() { fail Rejection.not_accredited }
-  latest = database.state().catalog.latest_release(@audience)
+  latest = @look(view => view.latest_release())
   var last_sent: Int = after else latest
   if last_sent > latest { fail Rejection.ahead }
   @send(edit connection, :following(Following { latest }))
 
   loop {
     connection.mark_idle()
-    if database.state().catalog.release(@audience, last_sent + 1) is some(release) {
+    if @look(view => view.release(last_sent + 1)) is some(release) {
       last_sent += 1
       @send(edit connection, :release(ReleaseHeading { number: last_sent, at: release.at }))
       @send_documents(edit connection, release.documents)
@@ -60,7 +74,7 @@ fn Reader.wait_for_news(
 ) -> listener.InputWaitResult {
   now = Clock.now()
   news = database.watch(state => {
-    state.catalog.release(@audience, last_sent + 1) is not none
+    View(state.catalog, @audience).release(last_sent + 1) is not none
       or not state.register.admits(@audience, @token, now)
   })
 
@@ -75,23 +89,19 @@ fn Reader.time_left(self, now: Moment) -> Duration {
 }
 
 fn Reader.send_documents(self, edit connection: Connection, ids: [DocumentId]) {
-  publication = Forecast(database.state().catalog, :public, ids)
+  publication = @look(view => view.publication(ids))
   for id in ids {
-    document = database.state().catalog.document(id)
-    @send(edit connection, :document(DocumentHeading {
-      id,
-      cites: document.cites,
-      embargoed: not document.is_released_to(:public),
-      public_at: document.embargo_end(publication.expected_time(id)),
-    }))
+    entry = @look(view => view.entry(id, publication.expected_time(id)))
+      else panic("a released document stays released")
 
-    for language in document.translated.sorted() {
-      translation = store.read_state(database.state(), state => {
-        state.catalog.released_translation(@audience, id, language)
-      }) else panic("a released document keeps its translations")
+    @send_document(edit connection, entry)
+  }
+}
 
-      @send(edit connection, :text(translation))
-    }
+fn Reader.send_document(self, edit connection: Connection, entry: Entry) {
+  @send(edit connection, :document(entry.heading))
+  for language in entry.languages {
+    @send(edit connection, :text(@read_text(entry.heading.id, language)))
   }
 }
 
@@ -116,4 +126,14 @@ fn Reader.send(self, edit connection: Connection, message: Message) {
 
 fn Reader.is_admitted(self) -> Bool {
   database.state().register.admits(@audience, @token, Clock.now())
+}
+
+fn Reader.look<T: Owned>(self, question: fn(View) -> T) -> T {
+  question(View(database.state().catalog, @audience))
+}
+
+// Texts are on disk, so `look` can't read them.
+fn Reader.read_text(self, id: DocumentId, language: Language) -> Translation {
+  store.read_state(database.state(), state => View(state.catalog, @audience).text(id, language))
+    else panic("a released document keeps its translations")
 }

@@ -1,4 +1,5 @@
 import server/scenarios { wait, write_bytes }
+import ./protocol { DocumentHeading, Reschedule }
 import ./scene {
   accredit, announce, follow, get, outline, receive, revoke, send, sign_in, submit, translate,
   with_broker,
@@ -236,7 +237,7 @@ test "a journalist who stalls in a release isn't told a public time that has bee
     announce_long("budget")
 
     release = scene.times_in(none, delay)
-    expect scene.ask("staff", :reschedule(protocol.Reschedule { id: "tax", release })) == scene.ok
+    expect scene.ask("staff", :reschedule(Reschedule { id: "tax", release })) == scene.ok
     heading = DocumentHeading {
       id: "tax",
       cites: ["budget"],
