@@ -1,6 +1,7 @@
 // What one audience may know of the catalog. Delivery reads the catalog only through a View.
 import ./audience { Audience }
 import ./catalog { Catalog, Release }
+import ./document { Receipt }
 import ./forecast { Forecast }
 import ./names { DocumentId, Language }
 import ./protocol { DocumentHeading }
@@ -13,17 +14,75 @@ pub fn View.new(catalog: Catalog, audience: Audience) -> View { View { catalog, 
 // A document's first line, and the languages of the texts that follow it.
 pub data Entry { heading: DocumentHeading, languages: List<Language> }
 
-pub fn View.latest_release(self) -> Int { @catalog.latest_release(@audience) }
+spec fn View.receipt(self, id: DocumentId) -> Receipt? {
+  (try @catalog.documents.row(id)).receipt(@audience)
+}
 
-pub fn View.release(self, number: Int) -> Release? { @catalog.release(@audience, number) }
+pub fn View.latest_release(self) -> Int {
+  // It counts this audience's releases, and no other's.
+  claim if @catalog.has_no_gaps() {
+    every number: Int { (@release(number) is not none) == (1 <= number <= result) }
+  }
 
-pub fn View.has(self, id: DocumentId) -> Bool { @catalog.is_released(id, @audience) }
+  @catalog.latest_release(@audience)
+}
+
+pub fn View.release(self, number: Int) -> Release? {
+  // It lists exactly the documents that went to this audience under this number.
+  claim if @catalog.has_true_feeds() {
+    every id: DocumentId {
+      (result is some(release) and release.documents.has(id)) == (@receipt(id)?.number == number)
+    }
+  }
+
+  // **Embargo.** It names no document whose time for this audience is after the release's.
+  claim if @catalog.has_true_feeds() and result is some(release) {
+    every id in release.documents {
+      @catalog.documents.row(id) is some(document)
+        and ((document.times.public is some(public) and public <= release.at)
+          or (@audience is :press and document.times.press is some(press) and press <= release.at))
+    }
+  }
+
+  @catalog.release(@audience, number)
+}
+
+pub fn View.has(self, id: DocumentId) -> Bool {
+  claim result == (@receipt(id) is not none)
+
+  @catalog.is_released(id, @audience)
+}
 
 // When the public will get these documents, which the audience has.
 pub fn View.publication(self, ids: [DocumentId]) -> Forecast { Forecast(@catalog, :public, ids) }
 
 // `forecast` is the document's time in `publication`.
 pub fn View.entry(self, id: DocumentId, forecast: Moment?) -> Entry? {
+  claim (result is not none) == (@receipt(id) is not none)
+
+  // It has all of the document's citations and languages, and says truly whether it's public.
+  claim if result is some(entry) and @catalog.documents.row(id) is some(stored) {
+    entry.heading.id == id
+      and entry.heading.cites == stored.cites
+      and entry.heading.embargoed == (stored.receipt(:public) is none)
+      and is_permutation(entry.languages, stored.translated)
+      and every language in stored.required { entry.languages.has(language) }
+  }
+
+  // A citation never gives away the id of a document that this audience doesn't have.
+  claim if @catalog.has_cited_first() and result is some(entry) {
+    every cited in entry.heading.cites { @receipt(cited) is not none }
+  }
+
+  // Only the press is told a public time, and never one before the time that staff have set.
+  claim if result is some(entry) and entry.heading.public_at is some(told) {
+    @audience is :press
+      and entry.heading.embargoed
+      and @catalog.documents.row(id) is some(stored)
+      and stored.times.public is some(time)
+      and time <= told
+  }
+
   document = try @catalog.documents.get(id)
   if not document.is_released_to(@audience) { return none }
   heading = DocumentHeading {
@@ -37,5 +96,13 @@ pub fn View.entry(self, id: DocumentId, forecast: Moment?) -> Entry? {
 }
 
 pub fn View.text(self, id: DocumentId, language: Language) -> Translation? {
+  claim if result is not none { @receipt(id) is not none }
+  claim if @catalog.has_all_words()
+      and @receipt(id) is not none
+      and @catalog.documents.row(id) is some(stored)
+      and stored.translated.has(language) {
+    result is some(text) and text.language == language
+  }
+
   @catalog.released_translation(@audience, id, language)
 }
