@@ -66,6 +66,10 @@ pub fn Catalog.release(self, audience: Audience, number: Int) -> Release? {
   @releases.get((audience.name, number))
 }
 
+pub spec fn Catalog.stored_text(self, id: DocumentId, language: Language) -> Translation? {
+  @translations.row((id, language))
+}
+
 // This is the only way to read a title or a body.
 pub fn Catalog.released_translation(
   self,

@@ -12,6 +12,7 @@ import server/jobs
 import server/listener
 import server/saved_state
 import server/saved_state_disk
+import ./secrecy
 import ./state { database }
 import ./talk
 

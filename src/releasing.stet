@@ -21,6 +21,11 @@ pub fn Catalog.release_due(edit self, now: Moment) {
     }
   }
 
+  // What goes to one audience leaves the other's releases alone.
+  claim every audience: Audience {
+    if (old self).holds_all(audience, now) { @has_same_releases(old self, audience) }
+  }
+
   // The timer isn't set for later than any release time that's still to come, to the millisecond.
   claim every audience: Audience {
     every id: DocumentId {
@@ -32,6 +37,10 @@ pub fn Catalog.release_due(edit self, now: Moment) {
 
   @release_to(:press, now)
   spec halfway = @documents
+  prove every group: List<DocumentId> {
+    if can_go(halfway, group, :public, now) { can_go(old @documents, group, :public, now) }
+  }
+
   @release_to(:public, now)
   prove every group: List<DocumentId> {
     if can_go(@documents, group, :press, now) { can_go(halfway, group, :press, now) }
@@ -90,6 +99,12 @@ fn Catalog.release_to(edit self, audience: Audience, now: Moment) {
   claim if (old self).has_cited_first() { @has_cited_first() }
 
   claim is_all_held(@documents, audience, now)
+
+  claim every other: Audience {
+    if other != audience or (old self).holds_all(audience, now) {
+      @has_same_releases(old self, other)
+    }
+  }
 
   // It changes no other release, and nothing else in any document.
   claim @releases.differs_only_at(old @releases, key)
@@ -309,4 +324,18 @@ spec fn gains_receipt(
     and now.receipt(audience) is some(receipt)
     and receipt.number == number
     and receipt.at == at
+}
+
+pub spec fn Catalog.holds_all(self, audience: Audience, now: Moment) -> Bool {
+  is_all_held(@documents, audience, now)
+}
+
+spec fn Catalog.has_same_releases(self, other: Catalog, audience: Audience) -> Bool {
+  count_for(@releases, audience) == count_for(other.releases, audience)
+    and (every number: Int {
+      identical(@releases.row((audience.name, number)), other.releases.row((audience.name, number)))
+    })
+    and every id: DocumentId {
+      receipt_of(@documents, id, audience) == receipt_of(other.documents, id, audience)
+    }
 }

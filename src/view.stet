@@ -1,4 +1,5 @@
-// What one audience may know of the catalog. Delivery reads the catalog only through a View.
+// What one audience may know of the catalog. Delivery reads the catalog only through a View, and
+// secrecy.stet proves that its answers don't depend on what the audience doesn't have.
 import ./audience { Audience }
 import ./catalog { Catalog, Release }
 import ./document { Receipt }
@@ -96,7 +97,7 @@ pub fn View.entry(self, id: DocumentId, forecast: Moment?) -> Entry? {
 }
 
 pub fn View.text(self, id: DocumentId, language: Language) -> Translation? {
-  claim if result is not none { @receipt(id) is not none }
+  claim result == if @receipt(id) is none { none } else { @catalog.stored_text(id, language) }
   claim if @catalog.has_all_words()
       and @receipt(id) is not none
       and @catalog.documents.row(id) is some(stored)

@@ -1,0 +1,89 @@
+// Proves that an audience can't tell what staff do with a document that it doesn't have. Nothing
+// calls this code. Main imports it so that it's proved.
+import ./audience { Audience, Times }
+import ./catalog { Catalog, Release }
+import ./document { Draft }
+import ./names { DocumentId, Language }
+import ./translation { Translation }
+import ./view { Entry, View }
+
+// Each of staff's edits of the catalog. Add a case for a new one.
+pub type Edit =
+  | submit(Draft)
+  | translate(id: DocumentId, revision: Int, translation: Translation)
+  | reschedule(id: DocumentId, times: Times)
+  | withdraw(id: DocumentId)
+
+fn Edit.id(self) -> DocumentId {
+  match self {
+    :submit(draft) => draft.id
+    :translate(id, _, _) | :reschedule(id, _) | :withdraw(id) => id
+  }
+}
+
+fn Edit.apply(self, edit catalog: Catalog) {
+  match self {
+    :submit(draft) => _ = catalog.submit(draft)
+    :translate(id, revision, translation) => catalog.translate(id, revision, translation)
+    :reschedule(id, times) => catalog.reschedule(id, times)
+    :withdraw(id) => catalog.withdraw(id)
+  }
+}
+
+// The arguments of a View's methods, and their results. Add a field for a new method. Only
+// `publication` is left out, which no line to the public depends on (see `View.entry`).
+pub data Question { number: Int, id: DocumentId, language: Language, forecast: Moment? }
+data Answer { latest: Int, release: Release?, has: Bool, entry: Entry?, text: Translation? }
+
+fn answer(view: View, question: Question) -> Answer {
+  Answer {
+    latest: view.latest_release(),
+    release: view.release(question.number),
+    has: view.has(question.id),
+    entry: view.entry(question.id, question.forecast),
+    text: view.text(question.id, question.language),
+  }
+}
+
+// Submitting or editing a document changes no answer for an audience that doesn't have it.
+pub fn hidden_edit_changes_no_answer(
+  edit catalog: Catalog,
+  audience: Audience,
+  question: Question,
+  change: Edit,
+) -> Bool fails nothing {
+  claim result
+
+  if catalog.documents.get(change.id())?.receipt(audience) is not none { return true }
+  before = answer(View(catalog, audience), question)
+  change.apply(edit catalog) catch _ { return true }  // A change that's refused isn't saved.
+  after = answer(View(catalog, audience), question)
+  prove before.latest == after.latest
+  prove before.release == after.release
+  prove before.has == after.has
+  prove before.text == after.text
+  prove before.entry?.heading == after.entry?.heading
+  prove before.entry == after.entry
+  before == after
+}
+
+// The public can't tell that the press has been given something.
+pub fn release_to_press_changes_no_public_answer(
+  edit catalog: Catalog,
+  question: Question,
+  now: Moment,
+) -> ProofOnly<Bool> fails nothing {
+  claim result
+
+  spec is_press_only = catalog.holds_all(:public, now)
+  before = answer(View(catalog, :public), question)
+  catalog.release_due(now)
+  after = answer(View(catalog, :public), question)
+  prove if is_press_only { before.latest == after.latest }
+  prove if is_press_only { before.release == after.release }
+  prove if is_press_only { before.has == after.has }
+  prove if is_press_only { before.text == after.text }
+  prove if is_press_only { before.entry?.heading == after.entry?.heading }
+  prove if is_press_only { before.entry == after.entry }
+  proof_only(not is_press_only or before == after)
+}
