@@ -19,6 +19,20 @@ const piece_size = 16 << 10
 // Someone who asks for what an audience has been given. They may not belong to it.
 pub data Reader { audience: Audience, token: TokenHash? }
 
+// Whether a line says just what the reader's View answered.
+spec fn is_from_view(message: Message) -> Bool {
+  match message {
+    :following(line) => last View.latest_release returned latest and line.latest == latest
+    :release(line) => any View.release(_, number) returned some(release) {
+      line.number == number and line.at == release.at
+    }
+    :document(line) => last View.entry returned some(entry) and line == entry.heading
+    :text(line) => last Reader.read_text returned text and line == text
+    :end => true
+    else => false
+  }
+}
+
 // Sends one document. One that's under embargo gets the same answer as one that doesn't exist.
 pub fn Reader.get(self, edit connection: Connection, id: DocumentId) -> Message {
   claim never uses Connection.send except [Reader.send]
@@ -28,6 +42,9 @@ pub fn Reader.get(self, edit connection: Connection, id: DocumentId) -> Message 
     Reader.is_admitted,
     Reader.wait_for_news,
   ]
+
+  claim before View.new(_, audience) { audience == @audience }
+  claim before Reader.send(reader, _, message) { reader == self and is_from_view(message) }
 
   if not @is_admitted() { fail Rejection.not_accredited }
   if not @look(view => view.has(id)) { fail Rejection.not_found }
@@ -44,6 +61,18 @@ pub fn Reader.follow(self, edit connection: Connection, after: Size?) -> Message
     Reader.is_admitted,
     Reader.wait_for_news,
   ]
+
+  claim before View.new(_, audience) { audience == @audience }
+  claim before Reader.send(reader, _, message) { reader == self and is_from_view(message) }
+
+  // A release's line is followed by that release's documents.
+  claim before Reader.send_documents(_, _, ids) {
+    last Reader.send(_, _, message) returned _
+      and message is :release(line)
+      and any View.release(_, number) returned some(release) {
+        number == line.number and ids == release.documents
+      }
+  }
 
   if not @is_admitted() { fail Rejection.not_accredited }
   latest = @look(view => view.latest_release())
@@ -89,6 +118,12 @@ fn Reader.time_left(self, now: Moment) -> Duration {
 }
 
 fn Reader.send_documents(self, edit connection: Connection, ids: [DocumentId]) {
+  claim if succeeds {
+    every id in ids {
+      any Reader.send_document(_, _, entry) returned _ { entry.heading.id == id }
+    }
+  }
+
   publication = @look(view => view.publication(ids))
   for id in ids {
     entry = @look(view => view.entry(id, publication.expected_time(id)))
@@ -99,6 +134,17 @@ fn Reader.send_documents(self, edit connection: Connection, ids: [DocumentId]) {
 }
 
 fn Reader.send_document(self, edit connection: Connection, entry: Entry) {
+  // **Whole.** No language is left out.
+  claim if succeeds {
+    every language in entry.languages {
+      any Reader.read_text(_, id, asked) returned text {
+        id == entry.heading.id
+          and asked == language
+          and Reader.send(message: Message.text(text)) returned _
+      }
+    }
+  }
+
   @send(edit connection, :document(entry.heading))
   for language in entry.languages {
     @send(edit connection, :text(@read_text(entry.heading.id, language)))
@@ -134,6 +180,8 @@ fn Reader.look<T: Owned>(self, question: fn(View) -> T) -> T {
 
 // Texts are on disk, so `look` can't read them.
 fn Reader.read_text(self, id: DocumentId, language: Language) -> Translation {
+  claim if succeeds { View.text(_, id, language) returned some(result) }
+
   store.read_state(database.state(), state => View(state.catalog, @audience).text(id, language))
     else panic("a released document keeps its translations")
 }
