@@ -52,14 +52,27 @@ pub fn Register.admits(self, audience: Audience, token: TokenHash?, now: Moment)
 
 pub fn Register.list(self) -> List<Accreditation> { @by_token.all_by(it => it.name).values() }
 
+spec fn Register.holder(self, token: TokenHash) -> JournalistName? { @by_token.row(token)?.name }
+
 // A journalist has one token, so any that they had before stops working.
 pub fn Register.accredit(edit self, token: TokenHash, accreditation: Accreditation, now: Moment) {
+  claim if succeeds {
+    @by_token.row(token) == accreditation
+      and every other: TokenHash { other == token or @holder(other) != accreditation.name }
+  }
+
   if accreditation.until <= now { fail Rejection.past }
   if @by_token.find(it => it.name, accreditation.name) is some((previous, _)) { @remove(previous) }
   @by_token.insert(token, accreditation)
 }
 
 pub fn Register.revoke(edit self, name: JournalistName) {
+  // It ends this journalist's accreditation, and nobody else's.
+  claim every hash: TokenHash {
+    @by_token.row(hash)
+      == if (old self).holder(hash) == name { none } else { (old @by_token).row(hash) }
+  }
+
   (token, _) = @by_token.find(it => it.name, name) else fail Rejection.no_journalist
   @remove(token)
 }

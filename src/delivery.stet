@@ -3,12 +3,12 @@
 import server/listener { Connection, EndReason }
 import server/saved_state
 import server/store
-import ./accreditation { TokenHash }
+import ./accreditation { Register, TokenHash }
 import ./audience { Audience }
 import ./names { DocumentId, Language }
 import ./protocol { Following, Message, ReleaseHeading }
 import ./rejection { Rejection }
-import ./state { database }
+import ./state { database, State }
 import ./translation { Translation }
 import ./view { Entry, View }
 
@@ -43,6 +43,7 @@ pub fn Reader.get(self, edit connection: Connection, id: DocumentId) -> Message 
     Reader.wait_for_news,
   ]
 
+  claim if succeeds { result is :end }
   claim before View.new(_, audience) { audience == @audience }
   claim before Reader.send(reader, _, message) { reader == self and is_from_view(message) }
 
@@ -62,6 +63,7 @@ pub fn Reader.follow(self, edit connection: Connection, after: Size?) -> Message
     Reader.wait_for_news,
   ]
 
+  claim if succeeds { result is :stopped }
   claim before View.new(_, audience) { audience == @audience }
   claim before Reader.send(reader, _, message) { reader == self and is_from_view(message) }
 
@@ -158,6 +160,15 @@ fn Reader.send(self, edit connection: Connection, message: Message) {
     after Connection.flush returned _ { Reader.is_admitted called }
   }
 
+  // Nothing waits between a check and its write, and no write is held back to go with a later one.
+  claim never uses tasks except [Connection.send, Connection.flush, saved_state.Store.state]
+  claim before Connection.send(_, piece) { piece.size <= 16 << 10 }
+  claim before Connection.send {
+    after Connection.send returned _ { Connection.flush called }
+  }
+
+  claim after Connection.send returned _ { Connection.flush called }
+
   line = message.line()
   for start in 0..line.size by piece_size {
     if not @is_admitted() {
@@ -171,6 +182,13 @@ fn Reader.send(self, edit connection: Connection, message: Message) {
 }
 
 fn Reader.is_admitted(self) -> Bool {
+  // The answer is the register's about this reader, and both it and the clock are read afresh.
+  claim last Register.admits(register, @audience, @token, now) returned answer
+    and result == answer
+    and last Clock.now returned now
+    and last saved_state.Database<State>.state returned current
+    and identical(register, current.register)
+
   database.state().register.admits(@audience, @token, Clock.now())
 }
 

@@ -12,9 +12,16 @@ import server/jobs
 import server/listener
 import server/saved_state
 import server/saved_state_disk
+import ./catalog { Catalog }
+import ./delivery { Reader }
+import ./document { Document }
 import ./secrecy
-import ./state { database }
+import ./state { database, State }
 import ./talk
+
+// Only a reader's request reads a title or a body, and only the clock releases a document.
+claim never uses Catalog.released_translation except [Reader.get, Reader.follow]
+claim never uses Document.release except [State.release_due]
 
 data Options is cli.Cli {
   listen: net.Address,  // where clients connect

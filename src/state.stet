@@ -14,7 +14,11 @@ pub const database = saved_state.Database<State>.new()
 
 // This doesn't go by the change's own time, which stands still when the clock is set back a little,
 // and could then let a document out up to a minute early.
-pub fn State.release_due(edit self) { @catalog.release_due(Clock.now()) }
+pub fn State.release_due(edit self) {
+  claim before Catalog.release_due(_, now) { last Clock.now returned now }
+
+  @catalog.release_due(Clock.now())
+}
 
 pub State is saved_state.Stored {
   // This runs after every change, and nothing is saved or sent if a rule is broken.
