@@ -7,23 +7,30 @@ import ./report
 import ./samples { hour, hours, words }
 
 // With so few of each, random steps often meet, and make rings.
-type Name = a | b | c | d
-type Tongue = de | fr
-type Delay = Int where 0 <= it <= 2
+pub type Name = a | b | c | d
+pub type Tongue = de | fr
+pub type Delay = Int where 0 <= it <= 2
 
 // The public's time is `lead` hours after the press's, or after now if the press has none.
-data Plan { press: Delay?, lead: Delay? }
+pub data Plan { press: Delay?, lead: Delay? }
 
-type Step =
+pub type Step =
   | submit(name: Name, plan: Plan, needs_french: Bool, cites: (Name, Name))
   | translate(name: Name, tongue: Tongue)
   | reschedule(name: Name, lead: Delay)
   | withdraw(name: Name)
   | wait_an_hour
 
-data Entry { press: Int?, public: Int?, lacks_french: Bool, cites: List<Name> }
+pub data Entry {
+  press: Int?,
+  public: Int?,
+  lacks_french: Bool,
+  has_french: Bool = false,
+  cites: List<Name>,
+  revision: Int,
+}
 
-data Model {
+pub data Model {
   now: Int = 0,
   entries: Map<Name, Entry> = Map(),
   sent: Map<(Audience, Name), (Int, Int)> = Map(),  // each one's release number and hour
@@ -41,7 +48,7 @@ fn Model.can_go(self, audience: Audience, name: Name, path: [Name]) -> Bool {
     and entry.cites.all(cited => @can_go(audience, cited, path + [name]))
 }
 
-fn Model.release(edit self) {
+pub fn Model.release(edit self) {
   for audience in Audience.all {
     going = Name.all.filter(name => not @sent.has((audience, name)) and @can_go(audience, name, []))
     if not going.is_empty() { @release_counts.increment(audience) }
@@ -49,8 +56,19 @@ fn Model.release(edit self) {
   }
 }
 
+// What would happen if staff did nothing more.
+pub fn Model.future(self) -> Model {
+  var future = copy self
+  for _ in 0..4 {
+    future.now += 1
+    future.release()
+  }
+
+  future
+}
+
 // Returns whether the step is allowed.
-fn Model.apply(edit self, step: Step) -> Bool {
+pub fn Model.apply(edit self, step: Step) -> Bool {
   match step {
     :submit(name, plan, needs_french, cites) => {
       if @sent.has((:press, name)) { return false }
@@ -60,11 +78,15 @@ fn Model.apply(edit self, step: Step) -> Bool {
         public,
         lacks_french: needs_french,
         cites: [cites.0, cites.1],
+        revision: (@entries.get(name)?.revision else 0) + 1,
       }
     }
     :translate(name, tongue) => {
       if @sent.has((:press, name)) or not @entries.has(name) { return false }
-      if tongue is :fr { @entries[name].lacks_french = false }
+      if tongue is :fr {
+        @entries[name].lacks_french = false
+        @entries[name].has_french = true
+      }
     }
     :reschedule(name, lead) => return @set_only_time(name, @now + lead)
     :withdraw(name) => return @set_only_time(name, none)
@@ -81,7 +103,7 @@ fn Model.set_only_time(edit self, name: Name, public: Int?) -> Bool {
   true
 }
 
-fn Plan.hours_from(self, now: Int) -> (Int?, Int?) {
+pub fn Plan.hours_from(self, now: Int) -> (Int?, Int?) {
   (@press.map(delay => now + delay), @lead.map(lead => now + (@press else 0) + lead))
 }
 
@@ -115,12 +137,7 @@ fn is_accepted(edit catalog: Catalog, step: Step, now: Int) -> Bool {
 // Each report has to say what would really happen if staff did nothing more, and give a reason
 // exactly when the document wouldn't go at its own time.
 fn expect_true_reports(catalog: Catalog, model: Model) {
-  var future = copy model
-  for _ in 0..4 {
-    future.now += 1
-    future.release()
-  }
-
+  future = model.future()
   for name in model.entries.keys() {
     entry = report.explain(catalog, name.name, hour(model.now))[0]
     for audience in Audience.all {

@@ -1,0 +1,171 @@
+// Takes the model's steps on the running broker, and compares every line that its followers are
+// sent with what the model expects.
+import json
+import server/scenarios { close, power_loss, start, wait }
+import ./audience { Audience, Times }
+import ./document { Draft }
+import ./model { Model, Name, Plan, Step }
+import ./names { DocumentId, Language }
+import ./protocol {
+  DocumentHeading, Follow, Following, Message, OneDocument, ReleaseHeading, Request, Reschedule,
+  Translate,
+}
+import ./scene { accredit, ask, listen, outline, sign_in, with_broker }
+import ./translation { Translation }
+
+with scenarios
+
+type Steps = List<Step> where it.size <= 12
+
+// Each of the model's hours is shortened to this, which is enough for all of the steps.
+const hour_length = 1m
+
+data Calendar { start: Moment }
+
+fn Calendar.at(self, hour: Int) -> Moment { @start + hour_length * hour }
+
+fn Calendar.times(self, press: Int?, public: Int?) -> Times {
+  Times { press: press.map(hour => @at(hour)), public: public.map(hour => @at(hour)) }
+}
+
+// The model only knows the hour of a release, so this rounds its time down to that.
+fn Calendar.read(self, lines: Str) -> List<Message> {
+  lines.lines().map(line => match json.decode<Message>(line) {
+    :release(heading) => {
+      hour = (heading.at - @start).ms().floor_div(hour_length.ms())
+      Message.release(ReleaseHeading { ..heading, at: @at(hour) })
+    }
+    other => other
+  })
+}
+
+// No two texts are alike, so one of the wrong document or revision would show.
+fn wording(name: Name, revision: Int, language: Language) -> Translation {
+  label = "{name.name}, revision {revision}, in {language}"
+  Translation { language, title: "title of {label}", body: "body of {label}" }
+}
+
+fn is_accepted(request: Request) -> Bool { outline(ask("staff", request)) is "ok" | "submitted" }
+
+fn translate(name: Name, revision: Int, language: Language) -> Bool {
+  Translation { title, body, .. } = wording(name, revision, language)
+  is_accepted(:translate(Translate { id: name.name, revision, language, title, body }))
+}
+
+// Returns whether the broker accepted the step.
+fn take_step(step: Step, expected: Model, calendar: Calendar) -> Bool {
+  match step {
+    :submit(name, plan, needs_french, cites) => {
+      (press, public) = plan.hours_from(expected.now)
+      replaces = expected.entries.get(name)?.revision
+      draft = Draft {
+        id: name.name,
+        release: calendar.times(press, public),
+        languages: if needs_french { ["de", "fr"] } else { ["de"] },
+        cites: [cites.0.name, cites.1.name],
+        replaces,
+      }
+
+      is_accepted(:submit(draft)) and translate(name, (replaces else 0) + 1, "de")
+    }
+    :translate(name, tongue) =>
+      translate(name, expected.entries.get(name)?.revision else 1, tongue.name)
+    :reschedule(name, lead) => {
+      release = calendar.times(none, expected.now + lead)
+      is_accepted(:reschedule(Reschedule { id: name.name, release }))
+    }
+    :withdraw(name) => is_accepted(:withdraw(OneDocument { id: name.name }))
+    :wait_an_hour => {
+      wait(calendar.at(expected.now + 1) - Clock.now())
+      scene.sign_in_staff("staff")  // Otherwise the broker would close it after five idle minutes.
+      true
+    }
+  }
+}
+
+fn document_lines(expected: Model, name: Name, calendar: Calendar) -> List<Message> {
+  entry = expected.entries[name]
+  var cites: List<DocumentId> = entry.cites.map(cited => cited.name)
+  cites.dedup()
+  embargoed = not expected.sent.has((:public, name))
+  public_at = expected.future().sent.get((:public, name)).map(sent => calendar.at(sent.1))
+  var lines: List<Message> = [
+    :document(DocumentHeading {
+      id: name.name,
+      cites,
+      embargoed,
+      public_at: if embargoed { public_at } else { none },
+    }),
+    :text(wording(name, entry.revision, "de")),
+  ]
+
+  if entry.has_french { lines.push(:text(wording(name, entry.revision, "fr"))) }
+  lines
+}
+
+fn latest(expected: Model, audience: Audience) -> Int {
+  expected.release_counts.get(audience) else 0
+}
+
+fn feed_lines(
+  expected: Model,
+  audience: Audience,
+  after: Int,
+  calendar: Calendar,
+) -> List<Message> {
+  var lines = List<Message>()
+  for number in after + 1..=latest(expected, audience) {
+    names = Name.all.filter(
+      name => expected.sent.get((audience, name)) is some((own, _)) and own == number
+    )
+    (_, hour) = expected.sent[(audience, names[0])]
+    lines.push(:release(ReleaseHeading { number, at: calendar.at(hour) }))
+    for name in names { lines += document_lines(expected, name, calendar) }
+    lines.push(:end)
+  }
+
+  lines
+}
+
+// Each audience's follower is on a connection with that audience's name.
+fn expect_whole_feeds(expected: Model, token: Str, calendar: Calendar) {
+  _ = sign_in(Audience.press.name, token)
+  for audience in Audience.all {
+    greeting: List<Message> = [:following(Following { latest: latest(expected, audience) })]
+    expect calendar.read(ask(audience.name, :follow(Follow { audience, after: 0 })))
+      == greeting + feed_lines(expected, audience, 0, calendar)
+  }
+}
+
+// Few random steps would release anything from an empty catalog.
+const opening: List<Step> = [
+  :submit(:a, Plan { press: 1, lead: 1 }, false, (:a, :a)),
+  :submit(:b, Plan { press: 0, lead: 1 }, true, (:c, :b)),
+  :submit(:c, Plan { press: 0, lead: 0 }, false, (:b, :b)),
+]
+
+const closing: List<Step> = [:translate(:b, :fr), :wait_an_hour]
+
+test "followers are sent what the model expects, and again after a power loss" (steps: Steps) {
+  with_broker(() => {
+    token = accredit("rita", 1h)
+    calendar = Calendar { start: Clock.now() }
+    var expected = Model {}
+    expect_whole_feeds(expected, token, calendar)
+
+    for step in opening + steps + closing {
+      before = copy expected
+      expect take_step(step, before, calendar) == expected.apply(step)
+      expected.release()
+      for audience in Audience.all {
+        expect calendar.read(listen(audience.name))
+          == feed_lines(expected, audience, latest(before, audience), calendar)
+      }
+    }
+
+    for audience in Audience.all { close(audience.name) }
+    power_loss()
+    start([])
+    expect_whole_feeds(expected, token, calendar)
+  })
+}
