@@ -123,6 +123,8 @@ pub fn Catalog.submit(edit self, draft: Draft) -> Int {
 }
 
 pub fn Catalog.translate(edit self, id: DocumentId, revision: Int, translation: Translation) {
+  claim if succeeds { @stored_text(id, translation.language) == translation }
+
   var document = @document(id)
   document.add_translation(revision, translation.language)
   @save(id, document)

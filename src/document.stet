@@ -54,6 +54,14 @@ pub Document is store.Row
 
 // A revision starts with no translations, so that none of an older wording can go out with it.
 pub fn Document.new(draft: Draft, revision: Int) -> Document {
+  // The other claims are about these fields, so they have to be what staff asked for.
+  claim result.times == draft.release and result.translated.is_empty() and not result.is_final()
+  claim every language: Language {
+    result.required.has(language) == draft.languages.has(language)
+  }
+
+  claim every id: DocumentId { result.cites.has(id) == draft.cites.has(id) }
+
   Document {
     revision,
     times: draft.release,
@@ -140,6 +148,9 @@ pub fn Document.add_translation(edit self, revision: Int, language: Language) {
 
 // Replaces the times, apart from the press's once the press has the document.
 pub fn Document.reschedule(edit self, times: Times) {
+  claim if succeeds { @times.public == times.public }
+  claim if not (old self).is_final() { succeeds and @times == times }
+
   if @is_released_to(:public) { fail Rejection.released }
   @times = if @is_released_to(:press) { keep_press_time(@times, times) } else { times }
   @is_withdrawn = false
@@ -154,6 +165,11 @@ fn keep_press_time(current: Times, wanted: Times) -> Times {
 
 // Keeps the document from whoever doesn't have it yet, until it's rescheduled.
 pub fn Document.withdraw(edit self) {
+  claim succeeds == (old @to_public is none)
+  claim if succeeds {
+    @waits_until(:press) is none and @waits_until(:public) is none
+  }
+
   @reschedule(Times {})
   @is_withdrawn = true
 }
