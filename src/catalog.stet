@@ -151,3 +151,16 @@ fn Catalog.save(edit self, id: DocumentId, take document: Document) {
 
   @documents.put(id, document)
 }
+
+// Whether this is `was` after an edit of one document that released nothing.
+pub spec fn Catalog.differs_only_in(self, was: Catalog, id: DocumentId) -> Bool {
+  identical(@releases, was.releases)
+    and (every other: DocumentId {
+      other == id or identical(@documents.row(other), was.documents.row(other))
+    })
+    and (every key: (DocumentId, Language) {
+      key.0 == id or identical(@translations.row(key), was.translations.row(key))
+    })
+    and receipt_of(@documents, id, :press) == receipt_of(was.documents, id, :press)
+    and receipt_of(@documents, id, :public) == receipt_of(was.documents, id, :public)
+}

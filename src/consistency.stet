@@ -58,16 +58,44 @@ spec fn count_for(releases: Releases, audience: Audience) -> Int {
 }
 
 pub spec fn Catalog.has_cited_first(self) -> Bool {
-  is_in_order(@documents, @releases, :press) and is_in_order(@documents, @releases, :public)
+  is_in_order(@documents, :press, count_for(@releases, :press))
+    and is_in_order(@documents, :public, count_for(@releases, :public))
 }
 
 // All that a released document cites is in the same release, or in an earlier one.
-spec fn is_in_order(documents: Documents, releases: Releases, audience: Audience) -> Bool {
+spec fn is_in_order(documents: Documents, audience: Audience, latest: Int) -> Bool {
   every id: DocumentId {
     if documents.row(id) is some(document) and document.receipt(audience) is some(own) {
-      own.number <= count_for(releases, audience) and every cited in document.cites {
+      own.number <= latest and every cited in document.cites {
         receipt_of(documents, cited, audience) is some(theirs) and theirs.number <= own.number
       }
+    }
+  }
+}
+
+proof fn release_keeps_order(
+  before: Documents,
+  after: Documents,
+  ids: [DocumentId],
+  audience: Audience,
+  releases: Releases,
+  now: Moment,
+) {
+  spec latest = count_for(releases, audience)
+
+  require can_go(before, ids, audience, now)
+  require every id: DocumentId {
+    if ids.has(id) {
+      gains_receipt(before.row(id), after.row(id), audience, latest + 1, now)
+    } else {
+      identical(after.row(id), before.row(id))
+    }
+  }
+
+  claim if is_in_order(before, audience, latest) { is_in_order(after, audience, latest + 1) }
+  claim every other: Audience {
+    if other != audience and is_in_order(before, other, count_for(releases, other)) {
+      is_in_order(after, other, count_for(releases, other))
     }
   }
 }

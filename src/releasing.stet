@@ -2,7 +2,7 @@
 part of catalog
 
 // Releases all that can go now, and sets the timer for the next release time. It has to follow each
-// of the changes above.
+// of staff's edits.
 pub fn Catalog.release_due(edit self, now: Moment) {
   claim only_adds_receipts(old @documents, @documents)
   claim only_adds_releases(old @releases, @releases)
@@ -37,6 +37,8 @@ pub fn Catalog.release_due(edit self, now: Moment) {
 
   @release_to(:press, now)
   spec halfway = @documents
+
+  // What one audience is given makes no difference to what can go to the other.
   prove every group: List<DocumentId> {
     if can_go(halfway, group, :public, now) { can_go(old @documents, group, :public, now) }
   }
@@ -49,6 +51,8 @@ pub fn Catalog.release_due(edit self, now: Moment) {
   prove is_all_held(@documents, :press, now)
   prove is_all_held(@documents, :public, now)
   @timer.set(earlier(@next_time(:press, now), @next_time(:public, now)))
+
+  // A group that can only go later has a document whose time is still to come.
   prove every audience: Audience {
     every moment: Moment {
       every group: List<DocumentId> {
@@ -84,6 +88,8 @@ fn Catalog.release_to(edit self, audience: Audience, now: Moment) {
     is_listed == (has_gone(@documents, id, audience) and not has_gone(old @documents, id, audience))
   }
 
+  // It leaves nothing that could go.
+  claim is_all_held(@documents, audience, now)
   claim every group: List<DocumentId> {
     if can_go(old @documents, group, audience, now) {
       every id in group { has_gone(@documents, id, audience) }
@@ -97,9 +103,6 @@ fn Catalog.release_to(edit self, audience: Audience, now: Moment) {
   claim if (old self).has_true_feeds() { @has_true_feeds() }
   claim if (old self).has_no_gaps() { @has_no_gaps() }
   claim if (old self).has_cited_first() { @has_cited_first() }
-
-  claim is_all_held(@documents, audience, now)
-
   claim every other: Audience {
     if other != audience or (old self).holds_all(audience, now) {
       @has_same_releases(old self, other)
@@ -137,12 +140,19 @@ fn Catalog.release_to(edit self, audience: Audience, now: Moment) {
     _ = @documents.update(id, document => document.release(audience, receipt))
   }
 
+  // A group that could still go would have gone with these.
   prove every group: List<DocumentId> {
-    if can_go(@documents, group, audience, now) {
-      can_follow(old @documents, ids, group, audience, now)
+    if can_go(@documents, group, audience, now) { group.is_empty() }
+  } by {
+    prove can_follow(old @documents, ids, group, audience, now)
+    if group.first() is some(first) {
+      prove ids.has(first)
+      prove not has_gone(@documents, first, audience)
     }
   }
 
+  prove is_all_held(@documents, audience, now)
+  proof release_keeps_order(old @documents, @documents, ids, audience, @releases, now)
   @releases.insert((audience.name, receipt.number), Release { at: now, documents: ids.sorted() })
 }
 

@@ -22,6 +22,8 @@ fn Edit.id(self) -> DocumentId {
 }
 
 fn Edit.apply(self, edit catalog: Catalog) {
+  claim catalog.differs_only_in(old catalog, @id())
+
   match self {
     :submit(draft) => _ = catalog.submit(draft)
     :translate(id, revision, translation) => catalog.translate(id, revision, translation)
@@ -58,11 +60,6 @@ pub fn hidden_edit_changes_no_answer(
   before = answer(View(catalog, audience), question)
   change.apply(edit catalog) catch _ { return true }  // A change that's refused isn't saved.
   after = answer(View(catalog, audience), question)
-  prove before.latest == after.latest
-  prove before.release == after.release
-  prove before.has == after.has
-  prove before.text == after.text
-  prove before.entry?.heading == after.entry?.heading
   prove before.entry == after.entry
   before == after
 }
@@ -79,10 +76,8 @@ pub fn release_to_press_changes_no_public_answer(
   before = answer(View(catalog, :public), question)
   catalog.release_due(now)
   after = answer(View(catalog, :public), question)
-  prove if is_press_only { before.latest == after.latest }
   prove if is_press_only { before.release == after.release }
   prove if is_press_only { before.has == after.has }
-  prove if is_press_only { before.text == after.text }
   prove if is_press_only { before.entry?.heading == after.entry?.heading }
   prove if is_press_only { before.entry == after.entry }
   proof_only(not is_press_only or before == after)
