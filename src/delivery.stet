@@ -126,9 +126,9 @@ fn Reader.send_documents(self, edit connection: Connection, ids: [DocumentId]) {
     }
   }
 
-  publication = @look(view => view.publication(ids))
+  public_times = @look(view => view.public_times(ids))
   for id in ids {
-    entry = @look(view => view.entry(id, publication.expected_time(id)))
+    entry = @look(view => view.entry(id, public_times.get(id)))
       else panic("a released document stays released")
 
     @send_document(edit connection, entry)

@@ -33,7 +33,7 @@ fn Edit.apply(self, edit catalog: Catalog) {
 }
 
 // The arguments of a View's methods, and their results. Add a field for a new method. Only
-// `publication` is left out, which no line to the public depends on (see `View.entry`).
+// `public_times` is left out. It's proved to be empty for the public, and tested for the press.
 pub data Question { number: Int, id: DocumentId, language: Language, forecast: Moment? }
 data Answer { latest: Int, release: Release?, has: Bool, entry: Entry?, text: Translation? }
 

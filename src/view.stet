@@ -54,10 +54,20 @@ pub fn View.has(self, id: DocumentId) -> Bool {
   @catalog.is_released(id, @audience)
 }
 
-// When the public will get these documents, which the audience has.
-pub fn View.publication(self, ids: [DocumentId]) -> Forecast { Forecast(@catalog, :public, ids) }
+// When the public is expected to get each of these documents, where that's known.
+pub fn View.public_times(self, ids: [DocumentId]) -> Map<DocumentId, Moment> {
+  // Whatever it's asked, only the press gets an answer, and only about documents that it has.
+  claim every id, _ in result { @audience is :press and @receipt(id) is not none }
 
-// `forecast` is the document's time in `publication`.
+  embargoed = ids.filter(id => @has(id) and not @catalog.is_released(id, :public))
+  publication = Forecast(@catalog, :public, embargoed)
+  var times = Map<DocumentId, Moment>()
+  for id in embargoed { times[id] = publication.expected_time(id) else continue }
+
+  times
+}
+
+// `forecast` is the document's time in `public_times`.
 pub fn View.entry(self, id: DocumentId, forecast: Moment?) -> Entry? {
   claim (result is not none) == (@receipt(id) is not none)
 
