@@ -5,6 +5,7 @@
 - **May a document be corrected once the press has it?** Not here: the public gets exactly what the press got. A correction, or a late translation, is a new document.
 - **Should journalists be told when a public time moves?** They aren't sent a notice. They see the new time if they ask for the document again, and the public feed shows when its embargo really ends.
 - **May staff read what is under embargo?** Not through the broker. They see ids, languages and times, but no title or text.
+- **Is "the moment of sending" when a write begins?** It is here. If a journalist has stopped reading when their accreditation ends, they can still get the one piece, of up to 16 KiB, that was checked and begun before then.
 
 ## Rules that must always hold
 1. Nobody receives a document, or even its title, before their audience's release time.
@@ -23,6 +24,7 @@
 - Each audience's releases are numbered from 1 with no gaps, so the numbers give nothing away.
 - An accredited journalist can read all of the press's releases, including those from before they were accredited.
 - A journalist who is following is told `not_accredited` as soon as their accreditation ends, or is cut off if that's in the middle of a line.
+- `public_at` is forecast as a release begins to be sent to a journalist. If staff postpone or withdraw a document before its line is made, the line allows for that, but not for such a change to something that it cites.
 - Withdrawing a document doesn't erase it, and holds up whatever cites it. Released documents are kept for good.
 - Ids and journalists' names are 1 to 64 of `a-z`, `0-9`, `-`, `_` and `.`. Language tags are lower-case and compared exactly, so `fr-ch` doesn't count as `fr`.
 - The log has documents' ids, but never a title, a text or a token.

@@ -66,7 +66,7 @@ A `document` that the public doesn't have yet is marked `embargoed`. Its `public
 | `pending` | | Sends a `report` on each document that's neither published nor withdrawn, and `end`. |
 | `watch` | | The same, and then the reports that change, with an `end` after each batch. |
 | `accredit` | `name`, `until` | Replies `accredited`, with a new `token` that replaces any that the journalist had. |
-| `revoke` | `name` | Ends an accreditation, even partway through a release. What's already in the network's buffers can't be called back. |
+| `revoke` | `name` | Ends an accreditation, even partway through a release. What's already in the network's buffers can't be called back, nor can the piece of up to 16 KiB that's being written. |
 | `journalists` | | Lists who is accredited. |
 
 The reply is `ok` where no other is given.
@@ -87,20 +87,35 @@ An `error` has a `code` and a `message`. A malformed line gets `bad_request`, an
 A title can have 1,000 bytes, a body 256 KiB, and a document 16 languages and 64 citations. At most 5,000 documents can be pending. If all of those are overdue, with 64 citations each, a change takes about 0.4 s. A request can have 4 MiB from staff, and 4 KiB from anyone else.
 
 ## What's proved
-- A document is never marked as released to an audience before that audience's time, or while a required language is missing.
-- The catalog gives out a title or a body for an audience only once the document is released to it.
-- When a document is released, all that it cites has gone to that audience before, or is in the same release.
-- Of the documents that were found ready, none is held unless its citations require it. Finding them all is only tested.
-- The press is exactly those whose token is on the register and hasn't expired. Each piece of a document is written only after a fresh check of the reader has passed. That this check is given the current register and time is only tested.
+**Releasing**
+- A document is never marked as released to an audience before that audience's time by the machine's clock, or while a language that staff required is missing.
+- All that a released document cites is in the same release or an earlier one. So documents that cite one another share a release.
+- Each time that the broker looks, it finds and releases every document that can go. After every change, its timer is set to look again by the time that anything else can go, to the millisecond. That the job then runs on time is only tested.
+- No command or job changes or removes a release, or a released document's words, citations or release number.
+- Each audience's releases are numbered from 1 with no gaps, and each of its documents is in exactly one. Each language that a document counts as translated has a text in that language.
 
-**Checked on every change,** which isn't saved otherwise: a released document's words, citations and release number never change, and its number is never below that of a document it cites. So documents that cite one another share a release.
+**What readers are sent**
+- Each `following`, `release`, `document` and `text` line says just what the *view* of the reader's own audience answered. Only `get` and `follow` can read a title or a body back.
+- A `release` is followed by its own documents, and a `document` by all of its languages, required or not. None is left out unless the sending fails. That a follower gets each release once and in order, with its `end`, is only tested.
+- A `document` line has exactly the document's citations, all of which that audience has. It's `embargoed` exactly when the public doesn't have it. Only then can it have a `public_at`, which is never before the document's own public time. That it's the right time is only tested.
+- Submitting or editing a document changes nothing in the view of an audience that doesn't have it, until something is released. A release to the press changes nothing in the public's view. This leaves out the press's `public_at` and which refusal a reader gets, so tests compare the bytes of those. Nothing covers how long a reply takes.
 
-**Only tested:** that releases happen on time by the real clock and reach each follower whole, staff's reports and expected times (also against a plain model), signing in, TLS, and what survives a crash, a power loss or a full disk.
+**Accreditation**
+- The press is exactly those whose token is on the register and hasn't expired. Revoking or replacing a journalist's token takes it off the register.
+- Those four kinds of line are written in pieces of at most 16 KiB. Each piece follows a check of that reader's token against a fresh reading of the register and the clock. A piece that has passed its check is still finished if the reader has stalled.
+
+The proofs take the store's and the listener's word for what they do. Those about saved data show that a new store starts out right and that each change keeps it so, and they don't cover a data folder that was edited by hand.
+
+**Also checked on every change,** which isn't saved otherwise: nothing that has been released changes, and no document's release number is below that of one it cites.
+
+**Only tested:** turning messages into JSON and pieces, signing in and which token a connection has, telling a follower that their accreditation has ended, staff's reports, TLS, and what survives a crash, a power loss or a full disk. Releases, reports and every line that followers are sent are also compared with a plain model.
 
 ## The code
 - **main**, **talk**, **protocol** and **caller** start the server, read requests and sign callers in.
 - **staff** makes changes, **board** sends reports, and **delivery** sends documents.
-- **document**, **citations** and **catalog** decide what's released, and **timer** says when to look next.
+- **view** is what one audience may know, and **secrecy** proves that it shows nothing else.
+- **document**, **citations** and **catalog**, with its part **releasing**, decide what's released, and **timer** says when to look next.
+- **consistency** says what's true of the catalog between changes.
 - **forecast** and **report** work out what's held up, and why.
 - **accreditation** is the register of journalists, and **state** has the rules on every change.
 
