@@ -95,8 +95,9 @@ A title can have 1,000 bytes, a body 256 KiB, and a document 16 languages and 64
 - Each audience's releases are numbered from 1 with no gaps, and each of its documents is in exactly one. Each language that a document counts as translated has a text in that language.
 
 **What readers are sent**
-- Each `following`, `release`, `document` and `text` line says just what the *view* of the reader's own audience answered. Only `get` and `follow` can read a title or a body back.
-- A `release` is followed by its own documents, and a `document` by all of its languages, required or not. None is left out unless the sending fails. That a follower gets each release once and in order, with its `end`, is only tested.
+- Each `following`, `release`, `document` and `text` line says just what the *view* of the reader's own audience answered.
+- The catalog gives out a title or a body for an audience only once the document is released to it, and only `get` and `follow` ask for one.
+- A release's `end` only comes after all of its documents, each with all of its languages, required or not. That a follower gets each release once and in order is only tested.
 - A `document` line has exactly the document's citations, all of which that audience has. It's `embargoed` exactly when the public doesn't have it. Only then can it have a `public_at`, which is never before the document's own public time. That it's the right time is only tested.
 - Submitting or editing a document changes nothing in the view of an audience that doesn't have it, until something is released. A release to the press changes nothing in the public's view. This leaves out the press's `public_at` and which refusal a reader gets, so tests compare the bytes of those. Nothing covers how long a reply takes.
 

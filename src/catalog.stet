@@ -101,6 +101,13 @@ pub fn Catalog.keeps_releases(self, before: Catalog) -> Bool {
 
 // Adds a document, or a new revision of one, and returns the revision's number.
 pub fn Catalog.submit(edit self, draft: Draft) -> Int {
+  claim if succeeds {
+    @documents.row(draft.id) is some(saved)
+      and saved.times == draft.release
+      and (every language in draft.languages { saved.required.has(language) })
+      and every cited in draft.cites { saved.cites.has(cited) }
+  }
+
   replaced = draft.replaces else {
     if @documents.has(draft.id) { fail Rejection.exists }
     @save(draft.id, Document(draft, 1))

@@ -5,6 +5,7 @@ import server/saved_state
 import server/store
 import ./accreditation { Register, TokenHash }
 import ./audience { Audience }
+import ./catalog { Release }
 import ./names { DocumentId, Language }
 import ./protocol { Following, Message, ReleaseHeading }
 import ./rejection { Rejection }
@@ -67,7 +68,7 @@ pub fn Reader.follow(self, edit connection: Connection, after: Size?) -> Message
   claim before View.new(_, audience) { audience == @audience }
   claim before Reader.send(reader, _, message) { reader == self and is_from_view(message) }
 
-  // A release's line is followed by that release's documents.
+  // The documents after a release's line are that release's.
   claim before Reader.send_documents(_, _, ids) {
     last Reader.send(_, _, message) returned _
       and message is :release(line)
@@ -86,9 +87,7 @@ pub fn Reader.follow(self, edit connection: Connection, after: Size?) -> Message
     connection.mark_idle()
     if @look(view => view.release(last_sent + 1)) is some(release) {
       last_sent += 1
-      @send(edit connection, :release(ReleaseHeading { number: last_sent, at: release.at }))
-      @send_documents(edit connection, release.documents)
-      @send(edit connection, :end)
+      @send_release(edit connection, last_sent, release)
     } else {
       if @wait_for_news(edit connection, last_sent) is :input { return :stopped }
       if not @is_admitted() { fail Rejection.not_accredited }
@@ -119,6 +118,17 @@ fn Reader.time_left(self, now: Moment) -> Duration {
   found.until - now
 }
 
+fn Reader.send_release(self, edit connection: Connection, number: Int, release: Release) {
+  // Clients use a release once its `end` has come, so that never follows just part of one.
+  claim before Reader.send(_, _, message) {
+    message is not :end or Reader.send_documents(ids: release.documents) returned _
+  }
+
+  @send(edit connection, :release(ReleaseHeading { number, at: release.at }))
+  @send_documents(edit connection, release.documents)
+  @send(edit connection, :end)
+}
+
 fn Reader.send_documents(self, edit connection: Connection, ids: [DocumentId]) {
   claim if succeeds {
     every id in ids {
@@ -136,7 +146,11 @@ fn Reader.send_documents(self, edit connection: Connection, ids: [DocumentId]) {
 }
 
 fn Reader.send_document(self, edit connection: Connection, entry: Entry) {
-  // **Whole.** No language is left out.
+  // **Whole.** Neither its first line nor any language is left out.
+  claim if succeeds {
+    Reader.send(message: Message.document(entry.heading)) returned _
+  }
+
   claim if succeeds {
     every language in entry.languages {
       any Reader.read_text(_, id, asked) returned text {

@@ -88,7 +88,11 @@ pub fn Document.stage(self) -> Stage {
 }
 
 // Once anyone has a document, its words and citations are final.
-pub fn Document.is_final(self) -> Bool { @is_released_to(:press) or @is_released_to(:public) }
+pub fn Document.is_final(self) -> Bool {
+  claim result == (@to_press is not none or @to_public is not none)
+
+  @is_released_to(:press) or @is_released_to(:public)
+}
 
 // Its release time for an audience that doesn't have it yet.
 pub fn Document.waits_until(self, audience: Audience) -> Moment? {
