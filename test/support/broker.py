@@ -40,6 +40,10 @@ class Client:
         if token:
             self.ask("sign_in", token=token)
 
+    def close(self):
+        self.lines.close()
+        self.socket.close()
+
     def send(self, kind, **fields):
         self.socket.sendall(json.dumps({"type": kind, **fields}).encode() + b"\n")
 
