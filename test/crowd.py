@@ -1,14 +1,93 @@
 #!/usr/bin/env python3
 """However many readers connect, staff and journalists can still get in."""
+import socket
+import time
+
 from support.broker import STAFF_TOKEN, Client, running
 
 SLOTS = 128  # what the listener allows with the memory that it's given below
+PUBLIC_SEATS, READER_SEATS = 96, 112
+FUTURE = "9999-12-31T23:59:59Z"
+
+# Each request after which a reader's connection stays open.
+SIGN_IN = ("sign_in", {})
+FOLLOW_PUBLIC = ("follow", {"audience": "public"})
+FOLLOW_PRESS = ("follow", {"audience": "press"})
+GET_PUBLIC = ("get", {"audience": "public", "id": "law"})
+GET_PRESS = ("get", {"audience": "press", "id": "law"})
+STAFF_ONLY = ("pending", {})
+REQUESTS = [FOLLOW_PUBLIC, FOLLOW_PRESS, GET_PUBLIC, GET_PRESS, STAFF_ONLY]
+
+
+def accredit(name):
+    return staff.ask("accredit", name=name, until=FUTURE)["token"]
+
+
+def leave(client):
+    """Returns once the broker has let go of the connection."""
+    client.socket.shutdown(socket.SHUT_WR)
+    client.lines.read()
+    client.close()
+
+
+def stays(client, request, token=None):
+    kind, fields = request
+    client.send(kind, **({"token": token} if request is SIGN_IN else fields))
+    if client.read().get("code") != "busy":
+        return True
+    client.close()
+    return False
+
+
+def gather(request, token=None):
+    """Returns those who got in, when there was one for every slot."""
+    crowd = (Client() for _ in range(SLOTS))
+    if token:
+        crowd = (client for client in crowd if stays(client, SIGN_IN, token))
+    return [client for client in crowd if stays(client, request, token)]
+
+
+def check(crowd, size, has_room_for_press):
+    colleague = Client(STAFF_TOKEN)
+    colleague.ask("journalists")
+    leave(colleague)
+    if has_room_for_press:
+        journalist = Client(rita)
+        journalist.ask("follow", audience="press")
+        leave(journalist)
+
+    assert len(crowd) == size, len(crowd)
+    for client in crowd:
+        leave(client)
+
 
 with running(NO_TLS="1", STET_MEMORY="256M"):
-    crowd = [Client() for _ in range(SLOTS)]
-    for reader in crowd:
-        reader.send("follow", audience="public")
-        if reader.read()["type"] == "error":
-            reader.close()
+    staff = Client(STAFF_TOKEN)
+    rita = accredit("rita")
 
-    Client(STAFF_TOKEN).ask("journalists")
+    for request in REQUESTS:
+        check(gather(request), PUBLIC_SEATS, has_room_for_press=True)
+
+    # One journalist can fill the press's seats, and then staff have to be able to revoke them.
+    for request in [SIGN_IN, FOLLOW_PRESS, GET_PUBLIC, GET_PRESS, STAFF_ONLY]:
+        check(gather(request, accredit("urs")), READER_SEATS, has_room_for_press=False)
+
+    # Nor can they keep those seats afterwards, by asking for something else beforehand or since.
+    crowd = gather(FOLLOW_PUBLIC, accredit("urs"))
+    staff.ask("revoke", name="urs")
+    check(crowd, PUBLIC_SEATS, has_room_for_press=True)
+    for request in REQUESTS:
+        crowd = gather(SIGN_IN, accredit("urs"))
+        staff.ask("revoke", name="urs")
+        crowd = [client for client in crowd if stays(client, request)]
+        check(crowd, PUBLIC_SEATS, has_room_for_press=True)
+
+    # Those who never finish a request are evicted, once they've had five seconds.
+    for beginning in [b"", b'{"type":']:
+        crowd = [Client() for _ in range(SLOTS - 1)]
+        for client in crowd:
+            client.socket.sendall(beginning)
+        time.sleep(6)
+        check([], 0, has_room_for_press=True)
+        for client in crowd:
+            client.close()
