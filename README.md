@@ -84,6 +84,8 @@ For each audience, a report has a `state` (`released`, `expected` or `held`), th
 ### Errors and limits
 An `error` has a `code` and a `message`. A malformed line gets `bad_request`, and src/rejection.stet lists the other codes. The connection closes after `bad_request`, `bad_token`, `too_long` and `busy`, or after five idle minutes outside `follow` and `watch`. After `unsure`, or no reply, a change may have been saved, so check with `status` or `journalists`.
 
+The broker takes one connection for every 2 MiB of memory, or three for every four files that it may open if that's fewer. The public can have three quarters of them, and the public and the press together seven eighths, so that the rest are left for staff. A reader's request gets `busy` when their share is taken. A journalist who follows the public's feed counts as one of the public.
+
 A title can have 1,000 bytes, a body 256 KiB, and a document 16 languages and 64 citations. At most 5,000 documents can be pending. If all of those are overdue, with 64 citations each, a change takes about 0.4 s. A request can have 4 MiB from staff, and 4 KiB from anyone else.
 
 ## What's proved
@@ -113,6 +115,7 @@ The proofs take the store's and the listener's word for what they do. Those abou
 
 ## The code
 - **main**, **talk**, **protocol** and **caller** start the server, read requests and sign callers in.
+- **seats** keeps connections free for the press and staff.
 - **staff** makes changes, **board** sends reports, and **delivery** sends documents.
 - **view** is what one audience may know, and **secrecy** proves that it shows nothing else.
 - **document**, **citations** and **catalog**, with its part **releasing**, decide what's released, and **timer** says when to look next.

@@ -195,7 +195,7 @@ fn Reader.send(self, edit connection: Connection, message: Message) {
   }
 }
 
-fn Reader.is_admitted(self) -> Bool {
+pub fn Reader.is_admitted(self) -> Bool {
   // The answer is the register's about this reader, and both it and the clock are read afresh.
   claim last Register.admits(register, @audience, @token, now) returned answer
     and result == answer

@@ -15,6 +15,7 @@ import server/saved_state_disk
 import ./catalog { Catalog }
 import ./delivery { Reader }
 import ./document { Document }
+import ./seats { Seating, Seats }
 import ./secrecy
 import ./state { database, State }
 import ./talk
@@ -73,7 +74,8 @@ fn main() {
   options = cli.read<Options>("broker")
   staff_tokens = config.tokens_from_env("STAFF_TOKENS")
   identity = config.identity_from_settings("NO_TLS", "TLS_CERT", "TLS_KEY")
-  with saved_state.Store = saved_state_disk.open(database) {
+  seating = Seating(talk.options.effective_max_connections())
+  with saved_state.Store = saved_state_disk.open(database), Seats = take seating {
     database.upkeep().run(() => serve(options.listen, identity, staff_tokens))
   }
 }

@@ -8,6 +8,7 @@ import ./board
 import ./caller { Caller }
 import ./protocol { Message, Problem, Request }
 import ./rejection { Rejection }
+import ./seats { Section, Visitor }
 import ./staff
 import ./translation
 
@@ -29,6 +30,7 @@ fn max_line_size(caller: Caller) -> Int {
 
 pub fn handle_connection(edit connection: Connection, staff_tokens: config.Tokens) {
   var caller = Caller.anonymous
+  visitor = Visitor(connection.socket)
   loop {
     connection.mark_idle()  // A shutdown doesn't wait for a connection that is between requests.
     line = connection.read_line(max_line_size(caller))
@@ -39,6 +41,8 @@ pub fn handle_connection(edit connection: Connection, staff_tokens: config.Token
       return connection.send(Message.error(problem).line())
     }
 
+    // Signing in decides where someone sits, so that request alone is served before they're seated.
+    if request is not :sign_in(_) { find_seat(visitor, caller, request) }
     reply = respond(edit connection, edit caller, request, staff_tokens) catch e {
       match e {
         EndReason(reason) => fail reason
@@ -51,9 +55,22 @@ pub fn handle_connection(edit connection: Connection, staff_tokens: config.Token
       }
     }
 
+    if request is :sign_in(_) { find_seat(visitor, caller, request) }
     connection.send(reply.line())
     connection.flush()
   }
+}
+
+// Following the public's feed can outlast any accreditation, so it's done from a public seat.
+fn find_seat(visitor: Visitor, caller: Caller, request: Request) {
+  follows_public = request is :follow(feed) and feed.audience is :public
+  section: Section = match caller {
+    :staff(_) => :staff
+    :journalist(_) if not follows_public and caller.as_reader(:press).is_admitted() => :press
+    :journalist(_) | :anonymous => :public
+  }
+
+  if not visitor.sit(section) { fail EndReason.full }
 }
 
 fn respond(

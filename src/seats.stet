@@ -1,0 +1,51 @@
+// Shares out the listener's connections, so that the public can't crowd out the press, and nobody
+// can crowd out the staff who would withdraw a document or revoke a token.
+must only panic explicitly
+
+import net { ConnId }
+
+pub type Section = public | press | staff
+
+pub shared port Seats = Seating { sit, leave }
+
+// However a connection ends, dropping this frees its seat.
+pub unique type Visitor { connection: ConnId } cleanup Seats.leave(connection)
+
+pub fn Visitor.new(connection: ConnId) -> Visitor { Visitor { connection } }
+
+// Gives up any seat that they had, and returns false if there's none for them in this section.
+pub fn Visitor.sit(self, section: Section) -> Bool { Seats.sit(@connection, section) }
+
+pub type Seating {
+  slots: Size,
+  public: Set<ConnId> = Set(),
+  readers: Set<ConnId> = Set(),  // the public and the press
+}
+  claim @public.size <= @slots * 3 / 4 and @readers.size <= @slots * 7 / 8
+
+pub fn Seating.new(slots: Size) -> Seating { Seating { slots } }
+
+pub fn Seating.sit(edit self, connection: ConnId, section: Section) -> Bool {
+  // Every reader who is let in is counted, and staff are never turned away.
+  claim @readers.has(connection) == (result and section is not :staff)
+  claim @public.has(connection) == (result and section is :public)
+  claim if section is :staff { result }
+
+  @leave(connection)
+  if section is :staff { return true }
+  if @readers.size >= @slots * 7 / 8 { return false }
+  if section is :public {
+    if @public.size >= @slots * 3 / 4 { return false }
+    @public.add(connection)
+  }
+
+  @readers.add(connection)
+  true
+}
+
+pub fn Seating.leave(edit self, connection: ConnId) {
+  claim not @readers.has(connection) and not @public.has(connection)
+
+  @public.swap_remove(connection)
+  @readers.swap_remove(connection)
+}
