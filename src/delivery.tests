@@ -230,6 +230,7 @@ test "a journalist is told of an expiry even while the disk is full" {
 
 test "a journalist who stalls in a release isn't told a public time that has been called off" {
   delay: Duration? = each(none, 2h)
+  moved: DocumentId = each("tax", "budget")
   with_broker(() => {
     sign_in_journalist("rita")
     _ = follow("rita", :press)
@@ -237,7 +238,7 @@ test "a journalist who stalls in a release isn't told a public time that has bee
     announce_long("budget")
 
     release = scene.times_in(none, delay)
-    expect scene.ask("staff", :reschedule(Reschedule { id: "tax", release })) == scene.ok
+    expect scene.ask("staff", :reschedule(Reschedule { id: moved, release })) == scene.ok
     heading = DocumentHeading {
       id: "tax",
       cites: ["budget"],
