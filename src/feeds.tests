@@ -4,7 +4,7 @@ import json
 import server/scenarios { close, power_loss, start, wait }
 import ./audience { Audience, Times }
 import ./document { Draft }
-import ./model { Model, Name, Plan, Step }
+import ./model { Delay, Model, Name, Plan, Step }
 import ./names { DocumentId, Language }
 import ./protocol {
   DocumentHeading, Follow, Following, Message, OneDocument, ReleaseHeading, Request, Reschedule,
@@ -167,5 +167,50 @@ test "followers are sent what the model expects, and again after a power loss" (
     power_loss()
     start([])
     expect_whole_feeds(expected, token, calendar)
+  })
+}
+
+data Briefing { lead: Delay?, cites: (Name, Name) }
+
+// Each is a new public time for a document, or none to withdraw it.
+type Moves = [(Name, Delay?); 4]
+
+// Its id comes before the model's, and its text doesn't fit in the network's buffers.
+fn announce_long(release: Times) {
+  id = "0-long"
+  expect is_accepted(:submit(Draft { id, release, languages: ["de"] }))
+  body = "x".repeat(100_000)
+  expect is_accepted(:translate(Translate { id, revision: 1, language: "de", title: id, body }))
+}
+
+test "each line is true when it's made, whatever staff do partway through a release" (
+  briefings: [Briefing; 4],
+  moves: Moves,
+) {
+  with_broker(() => {
+    token = accredit("rita", 1h)
+    calendar = Calendar { start: Clock.now() }
+    var expected = Model {}
+    expect_whole_feeds(expected, token, calendar)
+    announce_long(calendar.times(1, none))
+
+    var steps = Name.all.map(name => {
+      Briefing { lead, cites } = briefings[Int(name)]
+      Step.submit(name, Plan { press: 1, lead }, false, cites)
+    })
+
+    steps.push(:wait_an_hour)
+    for (name, lead) in moves {
+      steps.push(if lead is some(hours) { :reschedule(name, hours) } else { :withdraw(name) })
+    }
+
+    for step in steps {
+      expect take_step(step, expected, calendar) == expected.apply(step)
+      expected.release()
+    }
+
+    // The first three lines are the release's own and the long document's.
+    lines = calendar.read(listen(Audience.press.name))[3..]
+    expect lines == Name.all.flat_map(name => document_lines(expected, name, calendar)) + [:end]
   })
 }
