@@ -88,8 +88,35 @@ def largest_ring(staff):
     assert {report["stage"] for report in desk.read_to_end("report")} == {"published"}
 
 
+def longest_embargo(staff):
+    """The last document's public time depends on all the others, and a journalist keeps asking."""
+    names = [f"e{i:063}" for i in range(5000)]
+    release = {"press": PAST, "public": FUTURE}
+    for i, name in enumerate(names):
+        cites = names[max(i - 64, 0) : i]
+        staff.ask("submit", id=name, release=release, languages=["de"], cites=cites)
+        translate(staff, name)
+
+    # A report follows every citation, so this is a yardstick that suits the machine.
+    began = time.time()
+    staff.send("status", id=names[-1])
+    staff.read_to_end("report")
+    report_time = time.time() - began
+
+    journalist = Client(staff.ask("accredit", name="eager", until=FUTURE)["token"])
+    latest = journalist.ask("follow", audience="press")["latest"]
+    for kind, fields in [("get", {"id": names[-1]}), ("follow", {"after": latest - 1})]:
+        began = time.time()
+        for _ in range(200):
+            journalist.send(kind, audience="press", **fields)
+            [document] = journalist.read_to_end("document")
+            assert document["public_at"].startswith("9999")
+        reports = (time.time() - began) / report_time
+        assert reports < 10, f"200 of {kind} took as long as {reports:.0f} reports"
+
+
 with running(NO_TLS="1"):
-    for check in [many_readers, largest_document, largest_ring]:
+    for check in [many_readers, largest_document, largest_ring, longest_embargo]:
         with timed(check.__name__):
             check(Client(STAFF_TOKEN))
 
