@@ -24,7 +24,7 @@
 - Each audience's releases are numbered from 1 with no gaps, so the numbers give nothing away.
 - An accredited journalist can read all of the press's releases, including those from before they were accredited.
 - A journalist who is following is told `not_accredited` as soon as their accreditation ends, or is cut off if that's in the middle of a line.
-- `public_at` is forecast as a release begins to be sent to a journalist. If staff postpone or withdraw a document before its line is made, the line allows for that, but not for such a change to something that it cites.
+- `public_at` allows for all that staff had done when its line was made, even partway through a release.
 - Withdrawing a document doesn't erase it, and holds up whatever cites it. Released documents are kept for good.
 - Ids and journalists' names are 1 to 64 of `a-z`, `0-9`, `-`, `_` and `.`. Language tags are lower-case and compared exactly, so `fr-ch` doesn't count as `fr`.
 - The log has documents' ids, but never a title, a text or a token.

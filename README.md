@@ -120,7 +120,7 @@ The proofs take the store's and the listener's word for what they do. Those abou
 - **view** is what one audience may know, and **secrecy** proves that it shows nothing else.
 - **document**, **citations** and **catalog**, with its part **releasing**, decide what's released, and **timer** says when to look next.
 - **consistency** says what's true of the catalog between changes.
-- **forecast** and **report** work out what's held up, and why.
+- **forecast** and **report** work out what's held up, and why, and **embargoes** keeps the forecast that journalists share.
 - **accreditation** is the register of journalists, and **state** has the rules on every change.
 
 The scripts in test/ run the built server, and need Python 3 and `openssl`. NOTES.md has the open questions.

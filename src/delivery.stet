@@ -130,15 +130,19 @@ fn Reader.send_release(self, edit connection: Connection, number: Int, release: 
 }
 
 fn Reader.send_documents(self, edit connection: Connection, ids: [DocumentId]) {
+  // A line's public time is forecast from the same catalog as the rest of it.
+  claim before View.entry(view, id, forecast) {
+    last View.public_time(asked, id) returned forecast and identical(asked, view)
+  }
+
   claim if succeeds {
     every id in ids {
       any Reader.send_document(_, _, entry) returned _ { entry.heading.id == id }
     }
   }
 
-  public_times = @look(view => view.public_times(ids))
   for id in ids {
-    entry = @look(view => view.entry(id, public_times.get(id)))
+    entry = @look(view => view.entry(id, view.public_time(id)))
       else panic("a released document stays released")
 
     @send_document(edit connection, entry)

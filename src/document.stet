@@ -110,8 +110,8 @@ pub fn Document.is_ready(self, audience: Audience, now: Moment) -> Bool {
   time <= now and @required.all(language => @translated.has(language))
 }
 
-// When to tell a journalist that the public will get it. The forecast may be older than the last
-// change to its times, since a long release takes a while to send.
+// When to tell a journalist that the public will get it. Forecasts are only tested, so this
+// makes sure that it's never before the document's own time.
 pub fn Document.embargo_end(self, forecast: Moment?) -> Moment? {
   if @is_released_to(:public) { none } else { max(try forecast, try @times.public) }
 }

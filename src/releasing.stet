@@ -11,6 +11,7 @@ pub fn Catalog.release_due(edit self, now: Moment) {
   claim if (old self).has_no_gaps() { @has_no_gaps() }
   claim if (old self).has_cited_first() { @has_cited_first() }
   claim @is_on_schedule()
+  claim @timer.stored_round() > (old @timer).stored_round()
 
   // **No needless hold.** Whatever can go does.
   claim every audience: Audience {

@@ -33,7 +33,7 @@ fn Edit.apply(self, edit catalog: Catalog) {
 }
 
 // The arguments of a View's methods, and their results. Add a field for a new method. Only
-// `public_times` is left out. It's proved to be empty for the public, and tested for the press.
+// `public_time` is left out. It's proved to be none for the public, and tested for the press.
 pub data Question { number: Int, id: DocumentId, language: Language, forecast: Moment? }
 data Answer { latest: Int, release: Release?, has: Bool, entry: Entry?, text: Translation? }
 

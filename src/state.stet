@@ -55,6 +55,10 @@ pub State is saved_state.Stored {
       proved require if before.catalog.has_no_gaps() { after.catalog.has_no_gaps() }
       proved require if before.catalog.has_cited_first() { after.catalog.has_cited_first() }
       proved require if before.catalog.is_on_schedule() { after.catalog.is_on_schedule() }
+
+      // Watchers and the journalists' forecast go by the round, so no edit may leave it as it was.
+      proved require identical(documents, before.catalog.documents)
+        or after.catalog.timer.stored_round() > before.catalog.timer.stored_round()
     }
   }
 }

@@ -20,12 +20,19 @@ pub Timer is store.Tables
 pub fn Timer.new() -> Timer { Timer {} }
 
 // How often it has been set, which happens after each edit of the catalog and at each release time.
-pub fn Timer.round(self) -> Int { @setting.get(only_row)?.round else 0 }
+pub fn Timer.round(self) -> Int {
+  claim result == @stored_round()
+
+  @setting.get(only_row)?.round else 0
+}
+
+pub spec fn Timer.stored_round(self) -> Int { @setting.row(only_row)?.round else 0 }
 
 pub spec fn Timer.due(self) -> Moment? { (try @setting.row(only_row)).due }
 
 pub fn Timer.set(edit self, time: Moment?) {
   claim if time is some(exact) { @due() is some(due) and due - exact < 1ms }
+  claim @stored_round() > (old self).stored_round()
 
   // Jobs count whole milliseconds, and this one mustn't run just before a finer time.
   @setting.put(only_row, Setting {

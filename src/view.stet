@@ -3,7 +3,7 @@
 import ./audience { Audience }
 import ./catalog { Catalog, Release }
 import ./document { Receipt }
-import ./forecast { Forecast }
+import ./embargoes
 import ./names { DocumentId, Language }
 import ./protocol { DocumentHeading }
 import ./translation { Translation }
@@ -54,20 +54,16 @@ pub fn View.has(self, id: DocumentId) -> Bool {
   @catalog.is_released(id, @audience)
 }
 
-// When the public is expected to get each of these documents, where that's known.
-pub fn View.public_times(self, ids: [DocumentId]) -> Map<DocumentId, Moment> {
+// When the public is expected to get a document, if that's known.
+pub fn View.public_time(self, id: DocumentId) -> Moment? {
   // Whatever it's asked, only the press gets an answer, and only about documents that it has.
-  claim every id, _ in result { @audience is :press and @receipt(id) is not none }
+  claim if result is not none { @audience is :press and @receipt(id) is not none }
 
-  embargoed = ids.filter(id => @has(id) and not @catalog.is_released(id, :public))
-  publication = Forecast(@catalog, :public, embargoed)
-  var times = Map<DocumentId, Moment>()
-  for id in embargoed { times[id] = publication.expected_time(id) else continue }
-
-  times
+  if not @has(id) or @catalog.is_released(id, :public) { return none }
+  embargoes.expected_end(@catalog, id)
 }
 
-// `forecast` is the document's time in `public_times`.
+// `forecast` is the document's `public_time`.
 pub fn View.entry(self, id: DocumentId, forecast: Moment?) -> Entry? {
   claim (result is not none) == (@receipt(id) is not none)
 
