@@ -249,3 +249,17 @@ test "a journalist who stalls in a release isn't told a public time that has bee
     expect scene.listen("rita").contains(Message.document(heading).line())
   })
 }
+
+test "a text that's waiting for room isn't sent once the journalist's accreditation has ended" {
+  with_broker(() => {
+    sign_in_journalist("rita")
+    _ = follow("rita", :press)
+    submit("budget", 0s, 1h)
+    for language in ["en", "es", "it", "rm", "de", "fr"] {
+      translate_as("budget", language, "x".repeat(15_000) + "the last words in {language}")
+    }
+
+    revoke("rita")
+    expect not scene.listen("rita").contains("the last words in it")
+  })
+}
