@@ -1,5 +1,6 @@
+import json
 import server/scenarios { wait, write_bytes }
-import ./protocol { DocumentHeading, Reschedule }
+import ./protocol { DocumentHeading, Follow, Get, Request, Reschedule }
 import ./scene {
   accredit, announce, follow, get, outline, receive, revoke, send, sign_in, submit, translate,
   with_broker,
@@ -261,5 +262,35 @@ test "a text that's waiting for room isn't sent once the journalist's accreditat
 
     revoke("rita")
     expect not scene.listen("rita").contains("the last words in it")
+  })
+}
+
+// Six of these are always more than the network's buffers hold.
+type BodySize = Int where 11_000 <= it <= 40_000
+
+test "wherever a journalist stalls, not one more byte is sent once their accreditation ends" (
+  sizes: [BodySize; 6],
+  ending: Ending,
+  is_following: Bool,
+) {
+  with_broker(() => {
+    sign_in_journalist("rita", 10s)
+    submit("budget", 0s, 1h)
+    for at, language in ["en", "es", "it", "rm", "de", "fr"] {
+      translate_as("budget", language, "x".repeat(sizes[at]))
+    }
+
+    request: Request = if is_following {
+      :follow(Follow { audience: :press, after: 0 })
+    } else {
+      :get(Get { audience: :press, id: "budget" })
+    }
+
+    first = write_bytes("rita", json.encode(request) + "\n", 0s)
+    wait(1s)
+    end_accreditation("rita", ending)
+    rest = write_bytes("rita", "", 1s)
+    expect first.bytes().is_empty() and rest.bytes().size <= simulated_buffer_size
+    expect rest.is_closed()
   })
 }
