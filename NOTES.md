@@ -5,7 +5,7 @@
 - **May a document be corrected once the press has it?** Not here: the public gets exactly what the press got. A correction, or a late translation, is a new document.
 - **Should journalists be told when a public time moves?** They aren't sent a notice. They see the new time if they ask for the document again, and the public feed shows when its embargo really ends.
 - **May staff read what is under embargo?** Not through the broker. They see ids, languages and times, but no title or text.
-- **Is "the moment of sending" when a write begins?** It is here. If a journalist has stopped reading when their accreditation ends, they can still get the one piece, of up to 16 KiB, that was checked and begun before then.
+- **Is "the moment of sending" when bytes are handed to the operating system?** It is here. A journalist whose accreditation ends can still read what was handed over before then, which may be a few hundred KiB if they had stopped reading.
 
 ## Rules that must always hold
 1. Nobody receives a document, or even its title, before their audience's release time.
@@ -23,7 +23,7 @@
 - A translation that isn't required goes out with the others if it's there by the first release, and never holds anything up.
 - Each audience's releases are numbered from 1 with no gaps, so the numbers give nothing away.
 - An accredited journalist can read all of the press's releases, including those from before they were accredited.
-- A journalist who is following is told `not_accredited` as soon as their accreditation ends, or is cut off if that's in the middle of a line.
+- A journalist who is following is told `not_accredited` as soon as their accreditation ends, or is cut off if that's in the middle of a line or the broker is waiting for them to read.
 - `public_at` allows for all that staff had done when its line was made, even partway through a release.
 - Withdrawing a document doesn't erase it, and holds up whatever cites it. Released documents are kept for good.
 - Ids and journalists' names are 1 to 64 of `a-z`, `0-9`, `-`, `_` and `.`. Language tags are lower-case and compared exactly, so `fr-ch` doesn't count as `fr`.

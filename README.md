@@ -66,7 +66,7 @@ A `document` that the public doesn't have yet is marked `embargoed`. Its `public
 | `pending` | | Sends a `report` on each document that's neither published nor withdrawn, and `end`. |
 | `watch` | | The same, and then the reports that change, with an `end` after each batch. |
 | `accredit` | `name`, `until` | Replies `accredited`, with a new `token` that replaces any that the journalist had. |
-| `revoke` | `name` | Ends an accreditation, even partway through a release. What's already in the network's buffers can't be called back, nor can the piece of up to 16 KiB that's being written. |
+| `revoke` | `name` | Ends an accreditation, even partway through a release. What's already in the network's buffers can't be called back. |
 | `journalists` | | Lists who is accredited. |
 
 The reply is `ok` where no other is given.
@@ -105,7 +105,7 @@ A title can have 1,000 bytes, a body 256 KiB, and a document 16 languages and 64
 
 **Accreditation**
 - The press is exactly those whose token is on the register and hasn't expired. Revoking or replacing a journalist's token takes it off the register.
-- Those four kinds of line are written in pieces of at most 16 KiB. Each piece follows a check of that reader's token against a fresh reading of the register and the clock. A piece that has passed its check is still finished if the reader has stalled.
+- Those four kinds of line are written in pieces of at most 16 KiB. Each piece follows a check of that reader's token against a fresh reading of the register and the clock. That a piece which is still waiting for room is dropped when the accreditation ends is only tested.
 
 The proofs take the store's and the listener's word for what they do. Those about saved data show that a new store starts out right and that each change keeps it so, and they don't cover a data folder that was edited by hand.
 

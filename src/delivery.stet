@@ -1,5 +1,6 @@
 // Sends released documents to readers. Each connection reads them from the store at its own pace,
 // so a slow reader holds up nobody, and nothing is queued for one who may lose their accreditation.
+import tasks
 import server/listener { Connection, EndReason }
 import server/saved_state
 import server/store
@@ -13,8 +14,7 @@ import ./state { database, State }
 import ./translation { Translation }
 import ./view { Entry, View }
 
-// A reader who stops reading can stall a write for a long time, so a long line is sent in pieces,
-// and the reader is checked before each.
+// A long line is sent in pieces, and the reader is checked before each.
 const piece_size = 16 << 10
 
 // Someone who asks for what an audience has been given. They may not belong to it.
@@ -42,6 +42,7 @@ pub fn Reader.get(self, edit connection: Connection, id: DocumentId) -> Message 
     Reader.read_text,
     Reader.is_admitted,
     Reader.wait_for_news,
+    Reader.wait_until_turned_away,
   ]
 
   claim if succeeds { result is :end }
@@ -62,6 +63,7 @@ pub fn Reader.follow(self, edit connection: Connection, after: Size?) -> Message
     Reader.read_text,
     Reader.is_admitted,
     Reader.wait_for_news,
+    Reader.wait_until_turned_away,
   ]
 
   claim if succeeds { result is :stopped }
@@ -171,7 +173,29 @@ fn Reader.send_document(self, edit connection: Connection, entry: Entry) {
   }
 }
 
+// A write can wait a long time for room. If the accreditation ends meanwhile, the write fails, and
+// the listener resets the connection, which also drops what's queued on this machine.
 fn Reader.send(self, edit connection: Connection, message: Message) {
+  claim never uses Connection.send except [Reader.write]
+  claim before Reader.write(reader, _, written) { reader == self and written == message }
+  claim if succeeds { Reader.write returned _ }
+
+  if @audience is :public { return @write(edit connection, message) }
+  tasks.cancel_when(() => @write(edit connection, message), () => @wait_until_turned_away())
+}
+
+fn Reader.wait_until_turned_away(self) {
+  while @is_admitted() and not tasks.is_canceled() {
+    now = Clock.now()
+    news = database.watch(state => not state.register.admits(@audience, @token, now)) catch _ {
+      return  // A write that can't be watched doesn't go on.
+    }
+
+    _ = news.key.wait_until(@time_left(now), () => news.is_due())
+  }
+}
+
+fn Reader.write(self, edit connection: Connection, message: Message) {
   // **Sending.** Each write follows a check that passed, and that was made after the write before.
   claim before Connection.send { last Reader.is_admitted(self) returned true }
   claim before Connection.send {

@@ -1,4 +1,5 @@
 import json
+import tasks
 import server/scenarios { wait, write_bytes }
 import ./protocol { DocumentHeading, Follow, Get, Request, Reschedule }
 import ./scene {
@@ -198,7 +199,7 @@ test "a journalist who stalls holds up nobody, and can't read on once their accr
     end_accreditation("slow", ending)
     rest = write_bytes("slow", "", 1s)
     expect rest.is_closed() and not rest.bytes().contains("the last words")
-    expect rest.bytes().size <= simulated_buffer_size + (16 << 10)
+    expect rest.bytes().size <= simulated_buffer_size
   })
 }
 
@@ -206,16 +207,15 @@ test "a release that's stopped between two lines gets a refusal, and no end" {
   ending = each(Ending.all)
   with_broker(() => {
     sign_in_journalist("rita", 10s)
-    _ = follow("rita", :press)
-    submit("budget", 0s, 1h)
+    announce("budget", 0s, 1h)
+    (first, _) = simulate(
+      only: [],
+      () => tasks.all(() => follow("rita", :press), () => end_accreditation("rita", ending)),
+    )
 
-    // Each text is one piece, and the fifth is the first that doesn't fit in the buffer.
-    for language in ["en", "es", "it", "rm", "de", "fr"] {
-      translate_as("budget", language, "x".repeat(15_000))
-    }
-
-    end_accreditation("rita", ending)
-    expect receive("rita") == "#1 budget de en es fr it not_accredited"
+    sent = "{first} {receive("rita")}".trim()
+    before_refusal = sent.strip_suffix("not_accredited") else panic("they weren't refused")
+    expect "following #1 budget de fr end ".starts_with(before_refusal)
   })
 }
 
@@ -252,16 +252,20 @@ test "a journalist who stalls in a release isn't told a public time that has bee
 }
 
 test "a text that's waiting for room isn't sent once the journalist's accreditation has ended" {
+  ending = each(Ending.all)
   with_broker(() => {
-    sign_in_journalist("rita")
+    sign_in_journalist("rita", 10s)
     _ = follow("rita", :press)
     submit("budget", 0s, 1h)
+
+    // Each text is one piece, and the fifth is the first that doesn't fit in the buffer.
     for language in ["en", "es", "it", "rm", "de", "fr"] {
       translate_as("budget", language, "x".repeat(15_000) + "the last words in {language}")
     }
 
-    revoke("rita")
-    expect not scene.listen("rita").contains("the last words in it")
+    end_accreditation("rita", ending)
+    rest = write_bytes("rita", "", 1s)
+    expect rest.is_closed() and not rest.bytes().contains("the last words in it")
   })
 }
 
