@@ -48,3 +48,12 @@ test "a journalist can't accredit anyone, and staff can't for a time that's past
     expect error_code("staff", request) == "past"
   })
 }
+
+test "staff aren't shown an expired journalist, even while the disk is full" with scenarios {
+  with_broker(() => {
+    _ = accredit("rita", 10s)
+    scenarios.set_disk_fault(:full)
+    wait(11s)
+    expect send("staff", `{"type":"journalists"}`) == `{"type":"journalists","journalists":[]}`
+  })
+}
