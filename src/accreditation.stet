@@ -50,7 +50,12 @@ pub fn Register.admits(self, audience: Audience, token: TokenHash?, now: Moment)
   }
 }
 
-pub fn Register.list(self) -> List<Accreditation> { @by_token.all_by(it => it.name).values() }
+pub fn Register.list(self, now: Moment) -> List<Accreditation> {
+  // Staff are never told that someone is accredited whose time has run out.
+  claim every accreditation in result { now < accreditation.until }
+
+  @by_token.all_by(it => it.name).values()
+}
 
 spec fn Register.holder(self, token: TokenHash) -> JournalistName? { @by_token.row(token)?.name }
 

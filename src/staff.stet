@@ -71,8 +71,8 @@ pub fn revoke(member: Staff, name: JournalistName) -> Message {
 }
 
 pub fn list_journalists(_member: Staff) -> Message {
-  journalists =
-    database.state().register.list().map(row => Journalist { name: row.name, until: row.until })
+  accredited = database.state().register.list(Clock.now())
+  journalists = accredited.map(row => Journalist { name: row.name, until: row.until })
   :journalists(Journalists { journalists })
 }
 
