@@ -54,7 +54,7 @@ pub fn Register.list(self, now: Moment) -> List<Accreditation> {
   // Staff are never told that someone is accredited whose time has run out.
   claim every accreditation in result { now < accreditation.until }
 
-  @by_token.all_by(it => it.name).values()
+  @by_token.all_by(it => it.name).values().filter(accreditation => now < accreditation.until)
 }
 
 spec fn Register.holder(self, token: TokenHash) -> JournalistName? { @by_token.row(token)?.name }
