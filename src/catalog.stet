@@ -132,6 +132,15 @@ pub fn Catalog.submit(edit self, draft: Draft) -> Int {
 pub fn Catalog.translate(edit self, id: DocumentId, revision: Int, translation: Translation) {
   claim if succeeds { @stored_text(id, translation.language) == translation }
 
+  // It only counts toward the revision that was translated, and relaxes none of its conditions.
+  claim if succeeds {
+    (old @documents).row(id) is some(was)
+      and @documents.row(id) is some(saved)
+      and was.revision == revision
+      and saved.times == was.times
+      and saved.has_same_needs(was)
+  }
+
   var document = @document(id)
   document.add_translation(revision, translation.language)
   @save(id, document)
@@ -139,12 +148,36 @@ pub fn Catalog.translate(edit self, id: DocumentId, revision: Int, translation: 
 }
 
 pub fn Catalog.reschedule(edit self, id: DocumentId, times: Times) {
+  claim if (old self).has_true_feeds() { @has_true_feeds() }
+  claim if (old self).has_cited_first() { @has_cited_first() }
+
+  // The new times are saved, apart from the press's if it has the document, and no need is dropped.
+  claim if succeeds {
+    (old @documents).row(id) is some(was)
+      and @documents.row(id) is some(saved)
+      and saved.times.public == times.public
+      and (was.receipt(:press) is not none or saved.times.press == times.press)
+      and saved.has_same_needs(was)
+  }
+
   var document = @document(id)
   document.reschedule(times)
   @save(id, document)
 }
 
 pub fn Catalog.withdraw(edit self, id: DocumentId) {
+  claim if (old self).has_true_feeds() { @has_true_feeds() }
+  claim if (old self).has_cited_first() { @has_cited_first() }
+
+  // No time is left at which it could go to an audience that doesn't have it.
+  claim if succeeds {
+    (old @documents).row(id) is some(was)
+      and @documents.row(id) is some(saved)
+      and saved.times.public is none
+      and (was.receipt(:press) is not none or saved.times.press is none)
+      and saved.has_same_needs(was)
+  }
+
   var document = @document(id)
   document.withdraw()
   @save(id, document)

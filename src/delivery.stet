@@ -70,6 +70,11 @@ pub fn Reader.follow(self, edit connection: Connection, after: Size?) -> Message
   claim before View.new(_, audience) { audience == @audience }
   claim before Reader.send(reader, _, message) { reader == self and is_from_view(message) }
 
+  // An `end` comes straight after a release's documents, once they have all been sent.
+  claim before Reader.send(_, _, message) {
+    message is not :end or last Reader.send_documents returned _
+  }
+
   // The documents after a release's line are that release's.
   claim before Reader.send_documents(_, _, ids) {
     last Reader.send(_, _, message) returned _

@@ -116,12 +116,15 @@ pub fn Document.embargo_end(self, forecast: Moment?) -> Moment? {
   if @is_released_to(:public) { none } else { max(try forecast, try @times.public) }
 }
 
+// Whether the two are one revision, and wait for the same languages and citations.
+pub spec fn Document.has_same_needs(self, other: Document) -> Bool {
+  @revision == other.revision and @required == other.required and @cites == other.cites
+}
+
 // Whether the two are the same in all that staff decide, and so differ at most in their receipts.
 pub spec fn Document.has_same_terms(self, other: Document) -> Bool {
-  @revision == other.revision
+  @has_same_needs(other)
     and @times == other.times
-    and @required == other.required
-    and @cites == other.cites
     and @translated == other.translated
     and @is_withdrawn == other.is_withdrawn
 }

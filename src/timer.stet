@@ -31,7 +31,7 @@ pub spec fn Timer.stored_round(self) -> Int { @setting.row(only_row)?.round else
 pub spec fn Timer.due(self) -> Moment? { (try @setting.row(only_row)).due }
 
 pub fn Timer.set(edit self, time: Moment?) {
-  claim if time is some(exact) { @due() is some(due) and due - exact < 1ms }
+  claim if time is some(exact) { @due() is some(due) and exact <= due and due - exact < 1ms }
   claim @stored_round() > (old self).stored_round()
 
   // Jobs count whole milliseconds, and this one mustn't run just before a finer time.
