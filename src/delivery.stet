@@ -216,6 +216,9 @@ fn Reader.write(self, edit connection: Connection, message: Message) {
 
   claim after Connection.send returned _ { Connection.flush called }
 
+  // A reader who is turned away between two lines can be told why.
+  claim if fails and Connection.send never called { fails Rejection.not_accredited }
+
   line = message.line()
   for start in 0..line.size by piece_size {
     if not @is_admitted() {

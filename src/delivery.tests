@@ -208,14 +208,21 @@ test "a release that's stopped between two lines gets a refusal, and no end" {
   with_broker(() => {
     sign_in_journalist("rita", 10s)
     announce("budget", 0s, 1h)
+    request = json.encode(Request.follow(Follow { audience: :press, after: 0 })) + "\n"
     (first, _) = simulate(
       only: [],
-      () => tasks.all(() => follow("rita", :press), () => end_accreditation("rita", ending)),
+      () => tasks.all(
+        () => write_bytes("rita", request, 10s),
+        () => end_accreditation("rita", ending),
+      ),
     )
 
-    sent = "{first} {receive("rita")}".trim()
-    before_refusal = sent.strip_suffix("not_accredited") else panic("they weren't refused")
-    expect "following #1 budget de fr end ".starts_with(before_refusal)
+    // An ending that comes during a write, and not between two, cuts the journalist off instead.
+    var replies: List<scenarios.Reply> = [first]
+    if not first.is_closed() { replies.push(write_bytes("rita", "", 1s)) }
+    sent = outline(replies.flat_map(reply => reply.bytes()).utf8_lossy())
+    expect sent.ends_with("not_accredited") != replies.any(reply => reply.is_closed())
+    expect "following #1 budget de fr end ".starts_with(sent.trim_suffix("not_accredited"))
   })
 }
 
