@@ -6,6 +6,11 @@
 - **Should journalists be told when a public time moves?** They aren't sent a notice. They see the new time if they ask for the document again, and the public feed shows when its embargo really ends.
 - **May staff read what is under embargo?** Not through the broker. They see ids, languages and times, but no title or text.
 - **Is "the moment of sending" when bytes are handed to the operating system?** It is here. A journalist whose accreditation ends can still read what was handed over before then, which may be a few hundred KiB if they had stopped reading.
+- **Should withdrawing a document take it away from the press?** It doesn't. Any journalist can still get one that the press was given, even a journalist who is accredited later. The alternative is to refuse it, and tell followers.
+- **Is a document with no public time finished once the press has it?** Not here, since staff may still give it one. It stays in `pending`, and counts toward the 5,000, until they withdraw it.
+- **Should a release time that's long past be refused?** It isn't, so a wrong year releases a document as soon as it's translated. Nor is a time that its offset takes outside the years 0000 to 9999, which is then sent in a form that isn't RFC 3339.
+- **Should readers be rationed?** Only their share of the connections is. One journalist can take all of the press's seats until they're revoked, and busy readers slow everyone: 300 who kept fetching a 4 MB document made a release 0.7 s late.
+- **Does it matter that the broker's speed shows when it's busy?** Someone who times its replies may be able to tell that a large release went to the press, though not what was in it.
 
 ## Rules that must always hold
 1. Nobody receives a document, or even its title, before their audience's release time.
@@ -14,6 +19,7 @@
 4. Nothing meant for the press is sent to someone who isn't accredited at that moment.
 5. A document that nothing holds up goes out, and staff are told what holds up each of the others.
 6. What has gone out is never changed, lost or released a second time, even after a crash.
+7. Readers can't take the seats that are kept for staff, nor the public those kept for the press.
 
 ## Other rules
 - Times go by the machine's clock. Just after that is set back, or after a full disk has room again, a release can be up to a minute late.
@@ -23,7 +29,7 @@
 - A translation that isn't required goes out with the others if it's there by the first release, and never holds anything up.
 - Each audience's releases are numbered from 1 with no gaps, so the numbers give nothing away.
 - An accredited journalist can read all of the press's releases, including those from before they were accredited.
-- A journalist who is following is told `not_accredited` as soon as their accreditation ends, or is cut off if that's in the middle of a line or the broker is waiting for them to read.
+- A journalist who is following is told `not_accredited` as soon as their accreditation ends, or is cut off if a line is being written, as when they have stopped reading.
 - `public_at` allows for all that staff had done when its line was made, even partway through a release.
 - Withdrawing a document doesn't erase it, and holds up whatever cites it. Released documents are kept for good.
 - Ids and journalists' names are 1 to 64 of `a-z`, `0-9`, `-`, `_` and `.`. Language tags are lower-case and compared exactly, so `fr-ch` doesn't count as `fr`.

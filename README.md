@@ -86,11 +86,12 @@ An `error` has a `code` and a `message`. A malformed line gets `bad_request`, an
 
 The broker takes one connection for every 2 MiB of memory, or three for every four files that it may open if that's fewer. The public can have three quarters of them, and the public and the press together seven eighths, so that the rest are left for staff. A reader's request gets `busy` when their share is taken. A journalist who follows the public's feed counts as one of the public.
 
-A title can have 1,000 bytes, a body 256 KiB, and a document 16 languages and 64 citations. At most 5,000 documents can be pending. If all of those are overdue, with 64 citations each, a change takes about 0.4 s. A request can have 4 MiB from staff, and 4 KiB from anyone else.
+A title can have 1,000 bytes, a body 256 KiB, and a document 16 languages and 64 citations. At most 5,000 documents can be pending. If all of those are overdue, with 64 citations each, a change takes about 0.4 s. Releasing them all at once, with 16 languages each, takes 2 s with 512 MiB of memory, and was over 20 s late with 256 MiB. A request can have 4 MiB from staff, and 4 KiB from anyone else.
 
 ## What's proved
 **Releasing**
 - A document is never marked as released to an audience before that audience's time by the machine's clock, or while a language that staff required is missing.
+- Submitting, rescheduling or withdrawing a document leaves it with the times that were asked for, except that the press's stays once the press has it. Only a new revision changes its required languages or its citations, and a translation only counts toward the revision that it names.
 - All that a released document cites is in the same release or an earlier one. So documents that cite one another share a release.
 - Each time that the broker looks, it finds and releases every document that can go. After every change, its timer is set to look again by the time that anything else can go, to the millisecond. That the job then runs on time is only tested.
 - No command or job changes or removes a release, or a released document's words, citations or release number.
@@ -100,18 +101,22 @@ A title can have 1,000 bytes, a body 256 KiB, and a document 16 languages and 64
 - Each `following`, `release`, `document` and `text` line says just what the *view* of the reader's own audience answered.
 - The catalog gives out a title or a body for an audience only once the document is released to it, and only `get` and `follow` ask for one.
 - A release's `end` only comes after all of its documents, each with all of its languages, required or not. That a follower gets each release once and in order is only tested.
-- A `document` line has exactly the document's citations, all of which that audience has. It's `embargoed` exactly when the public doesn't have it. Only then can it have a `public_at`, which is never before the document's own public time. That it's the right time is only tested.
+- A `document` line has exactly the document's citations, all of which that audience has. It's `embargoed` exactly when the public doesn't have it. Only then can it have a `public_at`, which is never before the document's own public time. That it's the right time, and that the forecast which journalists share is kept up to date, are only tested.
 - Submitting or editing a document changes nothing in the view of an audience that doesn't have it, until something is released. A release to the press changes nothing in the public's view. This leaves out the press's `public_at` and which refusal a reader gets, so tests compare the bytes of those. Nothing covers how long a reply takes.
 
 **Accreditation**
 - The press is exactly those whose token is on the register and hasn't expired. Revoking or replacing a journalist's token takes it off the register.
 - Those four kinds of line are written in pieces of at most 16 KiB. Each piece follows a check of that reader's token against a fresh reading of the register and the clock. That a piece which is still waiting for room is dropped when the accreditation ends is only tested.
+- `journalists` gets nobody from the register whose time has run out.
+
+**Connections**
+- The public never has more than three quarters of the seats, nor all readers more than seven eighths, and staff need none. That each request takes the right kind of seat is only tested.
 
 The proofs take the store's and the listener's word for what they do. Those about saved data show that a new store starts out right and that each change keeps it so, and they don't cover a data folder that was edited by hand.
 
 **Also checked on every change,** which isn't saved otherwise: nothing that has been released changes, and no document's release number is below that of one it cites.
 
-**Only tested:** turning messages into JSON and pieces, signing in and which token a connection has, telling a follower that their accreditation has ended, staff's reports, TLS, and what survives a crash, a power loss or a full disk. Releases, reports and every line that followers are sent are also compared with a plain model.
+**Only tested:** turning messages into JSON and pieces, signing in and which token a connection has, passing each staff request on to the catalog or the register, telling a follower that their accreditation has ended, staff's reports, TLS, and what survives a crash, a power loss or a full disk. Releases, reports and every line that followers are sent are also compared with a plain model.
 
 ## The code
 - **main**, **talk**, **protocol** and **caller** start the server, read requests and sign callers in.
