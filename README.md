@@ -91,7 +91,7 @@ A title can have 1,000 bytes, a body 256 KiB, and a document 16 languages and 64
 ## What's proved
 **Releasing**
 - A document is never marked as released to an audience before that audience's time by the machine's clock, or while a language that staff required is missing.
-- Submitting, rescheduling or withdrawing a document leaves it with the times that were asked for, except that the press's stays once the press has it. Only a new revision changes its required languages or its citations, and a translation only counts toward the revision that it names.
+- Submitting, rescheduling or withdrawing a document leaves it with the times that were asked for, leaving aside the press's once the press has it. Translating, rescheduling or withdrawing it doesn't change its required languages or its citations, and a translation only counts toward the revision that it names.
 - All that a released document cites is in the same release or an earlier one. So documents that cite one another share a release.
 - Each time that the broker looks, it finds and releases every document that can go. After every change, its timer is set to look again by the time that anything else can go, to the millisecond. That the job then runs on time is only tested.
 - No command or job changes or removes a release, or a released document's words, citations or release number.
@@ -107,10 +107,10 @@ A title can have 1,000 bytes, a body 256 KiB, and a document 16 languages and 64
 **Accreditation**
 - The press is exactly those whose token is on the register and hasn't expired. Revoking or replacing a journalist's token takes it off the register.
 - Those four kinds of line are written in pieces of at most 16 KiB. Each piece follows a check of that reader's token against a fresh reading of the register and the clock. That a piece which is still waiting for room is dropped when the accreditation ends is only tested.
-- `journalists` gets nobody from the register whose time has run out.
+- The register's list of journalists never has one whose time has run out.
 
 **Connections**
-- The public never has more than three quarters of the seats, nor all readers more than seven eighths, and staff need none. That each request takes the right kind of seat is only tested.
+- The public never has more than three quarters of the seats, nor all readers more than seven eighths, and staff need none. That each request takes the right kind of seat, and gets one while there's room, is only tested.
 
 The proofs take the store's and the listener's word for what they do. Those about saved data show that a new store starts out right and that each change keeps it so, and they don't cover a data folder that was edited by hand.
 

@@ -30,6 +30,7 @@ pub fn Seating.sit(edit self, connection: ConnId, section: Section) -> Bool {
   claim @readers.has(connection) == (result and section is not :staff)
   claim @public.has(connection) == (result and section is :public)
   claim if section is :staff { result }
+  claim @seats_others_as(old self, connection)
 
   @leave(connection)
   if section is :staff { return true }
@@ -45,7 +46,16 @@ pub fn Seating.sit(edit self, connection: ConnId, section: Section) -> Bool {
 
 pub fn Seating.leave(edit self, connection: ConnId) {
   claim not @readers.has(connection) and not @public.has(connection)
+  claim @seats_others_as(old self, connection)
 
   @public.swap_remove(connection)
   @readers.swap_remove(connection)
+}
+
+spec fn Seating.seats_others_as(self, before: Seating, connection: ConnId) -> Bool {
+  @slots == before.slots and every other: ConnId {
+    other == connection
+      or (@public.has(other) == before.public.has(other)
+        and @readers.has(other) == before.readers.has(other))
+  }
 }
