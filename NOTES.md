@@ -1,16 +1,10 @@
 # Notes
 
 ## Open questions
-- **Are there more audiences than the press and the public?** The spec names only those two, so they are the only ones. Journalists are members of the public too, so the press's time can't be later than the public's.
 - **May a document be corrected once the press has it?** Not here: the public gets exactly what the press got. A correction, or a late translation, is a new document.
 - **Should journalists be told when a public time moves?** They aren't sent a notice. They see the new time if they ask for the document again, and the public feed shows when its embargo really ends.
-- **May staff read what is under embargo?** Not through the broker. They see ids, languages and times, but no title or text.
-- **Is "the moment of sending" when bytes are handed to the operating system?** It is here. A journalist whose accreditation ends can still read what was handed over before then, which may be a few hundred KiB if they had stopped reading.
 - **Should withdrawing a document take it away from the press?** It doesn't. Any journalist can still get one that the press was given, even a journalist who is accredited later. The alternative is to refuse it, and tell followers.
-- **Is a document with no public time finished once the press has it?** Not here, since staff may still give it one. It stays in `pending`, and counts toward the 5,000, until they withdraw it.
 - **Should a release time that's long past be refused?** It isn't, so a wrong year releases a document as soon as it's translated. Nor is a time that its offset takes outside the years 0000 to 9999, which is then sent in a form that isn't RFC 3339.
-- **Should readers be rationed?** Only their share of the connections is. One journalist can take all of the press's seats until they're revoked, and busy readers slow everyone: 300 who kept fetching a 4 MB document made a release 0.7 s late.
-- **Does it matter that the broker's speed shows when it's busy?** Someone who times its replies may be able to tell that a large release went to the press, though not what was in it.
 
 ## Rules that must always hold
 1. Nobody receives a document, or even its title, before their audience's release time.
@@ -22,10 +16,14 @@
 7. Readers can't take the seats that are kept for staff, nor the public those kept for the press.
 
 ## Other rules
+- There are two audiences only. Journalists are members of the public too, so the press's time can't be later than the public's.
+- Staff can't read embargoed titles or texts through the broker. They see ids, languages and times.
+- The moment of sending is when bytes are handed to the operating system. A journalist whose accreditation ends can still read what was handed over before then, which may be a few hundred KiB if they had stopped reading.
 - Times go by the machine's clock. Just after that is set back, or after a full disk has room again, a release can be up to a minute late.
 - Nothing is sent until its release is on disk.
 - A release time in the past is accepted, and means as soon as nothing else holds the document up.
 - A document with no time for the press goes to the press at the public's time. One with no time for the public doesn't go to the public.
+- A document with no public time stays pending, and counts toward the 5,000, until it's withdrawn, so that one postponed without a date isn't forgotten.
 - A translation that isn't required goes out with the others if it's there by the first release, and never holds anything up.
 - Each audience's releases are numbered from 1 with no gaps, so the numbers give nothing away.
 - An accredited journalist can read all of the press's releases, including those from before they were accredited.

@@ -86,6 +86,8 @@ An `error` has a `code` and a `message`. A malformed line gets `bad_request`, an
 
 The broker takes one connection for every 2 MiB of memory, or three for every four files that it may open if that's fewer. The public can have three quarters of them, and the public and the press together seven eighths, so that the rest are left for staff. A reader's request gets `busy` when their share is taken. A journalist who follows the public's feed counts as one of the public.
 
+Readers' traffic isn't rationed, so busy readers slow everyone: 300 who kept fetching a 4 MB document made a release 0.7 s late. Reply times may show that the broker is busy, as with a large release to the press, though not what's in it.
+
 A title can have 1,000 bytes, a body 256 KiB, and a document 16 languages and 64 citations. At most 5,000 documents can be pending. If all of those are overdue, with 64 citations each, a change takes about 0.4 s. Releasing them all at once, with 16 languages each, takes 2 s with 512 MiB of memory, and was over 20 s late with 256 MiB. A request can have 4 MiB from staff, and 4 KiB from anyone else.
 
 ## What's proved
