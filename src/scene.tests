@@ -61,6 +61,13 @@ pub fn translate(id: Str, language: Str) {
 
 pub fn time_in(delay: Duration) -> Text { time.format(Clock.now() + delay) }
 
+// A time such as "09:00", in UTC, for the tests that set the clock.
+pub fn today(time_of_day: Str) -> Moment {
+  time.parse("2027-01-08T{time_of_day}:00Z") else panic("that isn't a time of day")
+}
+
+pub fn set_clock(now: Moment) { scenarios.move_clock(now - Clock.now()) }
+
 // Returns the journalist's token.
 pub fn accredit(name: Str, period: Duration) -> Text {
   request = json.object().put("type", "accredit").put("name", name).put("until", time_in(period))

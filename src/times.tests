@@ -1,0 +1,118 @@
+// Which times a request may give.
+import json
+import time
+import server/scenarios { wait }
+import ./audience { Audience, Times }
+import ./document { Draft }
+import ./names { DocumentId }
+import ./protocol { Follow, OneDocument, Reschedule }
+import ./scene {
+  accredit, ask, follow, get, outline, receive, send, set_clock, sign_in, today, translate,
+  with_broker,
+}
+
+with scenarios
+
+fn moment(text: Str) -> Moment { time.parse(text) else panic("that isn't a time") }
+
+fn submit(id: DocumentId, release: Times, replaces: Int? = none) -> Text {
+  outline(ask("staff", :submit(Draft { id, release, languages: ["de"], replaces })))
+}
+
+fn reschedule(id: DocumentId, release: Times) -> Text {
+  outline(ask("staff", :reschedule(Reschedule { id, release })))
+}
+
+fn status(id: DocumentId) -> Text { ask("staff", :status(OneDocument { id })) }
+
+test "a wrong year is refused, and nothing is changed or released" {
+  with_broker(() => {
+    set_clock(today("09:00"))
+    expect submit("tax", Times { public: moment("2027-01-09T09:00:00Z") }) == "submitted"
+    translate("tax", "de")
+    before = status("tax")
+    expect before.contains(`"revision":1`) and outline(before) == "tax:expected,expected end"
+
+    mistyped = Times { public: moment("2026-01-16T09:00:00Z") }
+    expect reschedule("tax", mistyped) == "past"
+    expect status("tax") == before
+    expect submit("tax", mistyped, replaces: 1) == "past"
+    expect status("tax") == before
+
+    expect outline(get("paul", :public, "tax")) == "not_found"
+    token = accredit("rita", 1h)
+    for audience in Audience.all {
+      _ = sign_in(audience.name, token)
+      expect ask(audience.name, :follow(Follow { audience })) == `{"type":"following","latest":0}`
+    }
+
+    expect reschedule("tax", Times { public: today("09:00") }) == "ok"
+    expect receive("public") == "#1 tax de end"
+  })
+}
+
+test "a time may be one hour back, and no more" {
+  with_broker(() => {
+    just_over = today("08:00") - 1ms
+    set_clock(today("09:00"))
+    expect submit("a", Times { public: just_over }) == "past"
+    expect outline(status("a")) == "not_found"
+    set_clock(today("09:00"))
+    expect submit("a", Times { press: just_over, public: today("12:00") }) == "past"
+    set_clock(today("09:00"))
+    expect submit("a", Times { public: today("08:00") }) == "submitted"
+    translate("a", "de")
+    expect outline(status("a")) == "a:released,released end"
+  })
+}
+
+test "the other refusals come before `past`" {
+  with_broker(() => {
+    set_clock(today("09:00"))
+    early = Times { public: today("07:00") }
+    expect submit("a", early, replaces: 1) == "not_found"
+    expect reschedule("a", early) == "not_found"
+    expect submit("a", Times { public: today("09:00") }) == "submitted"
+    expect submit("a", early, replaces: 2) == "stale"
+
+    translate("a", "de")
+    expect submit("a", early) == "exists"
+    expect submit("a", early, replaces: 1) == "released"
+    expect reschedule("a", early) == "released"
+  })
+}
+
+test "an overdue document can be rewritten, or have just one of its times moved" {
+  with_broker(() => {
+    set_clock(today("09:00"))
+    _ = sign_in("rita", accredit("rita", 24h))
+    _ = follow("rita", :press)
+    _ = follow("paul", :public)
+    times = Times { press: today("09:10"), public: today("09:20") }
+    expect submit("late", times) == "submitted"
+
+    set_clock(today("15:00"))
+    expect submit("late", times, replaces: 1) == "submitted"
+    expect reschedule("late", Times { ..times, public: today("09:10") }) == "past"
+    expect reschedule("late", Times { ..times, public: today("16:00") }) == "ok"
+
+    set_clock(today("15:05"))
+    request = scene.translate_request("late", "de").replace(`"revision":1`, `"revision":2`)
+    expect send("staff", request) == scene.ok
+    expect receive("rita") == "#1 late de end"
+    set_clock(today("16:00") - 10s)
+    wait(8500ms)
+    expect receive("paul") == ""
+    expect receive("paul") == "#1 late de end"
+  })
+}
+
+test "a document whose translation comes days late still goes out" {
+  with_broker(() => {
+    set_clock(today("09:00"))
+    expect submit("late", Times { public: today("09:20") }) == "submitted"
+    set_clock(today("09:00") + 72h)
+    translate("late", "de")
+    expect outline(get("paul", :public, "late")) == "late de end"
+  })
+}
