@@ -17,8 +17,9 @@ with scenarios
 
 type Steps = List<Step> where it.size <= 12
 
-// Each of the model's hours is shortened to this, which is enough for all of the steps.
-const hour_length = 1m
+// The steps take time, so the model's hours are shortened to this. The start of the one before then
+// stays within a real hour, and the start of the one before that doesn't.
+const hour_length = 45m
 
 data Calendar { start: Moment }
 
@@ -70,13 +71,15 @@ fn take_step(step: Step, expected: Model, calendar: Calendar) -> Bool {
     }
     :translate(name, tongue) =>
       translate(name, expected.entries.get(name)?.revision else 1, tongue.name)
-    :reschedule(name, lead) => {
-      release = calendar.times(none, expected.now + lead)
+    :reschedule(name, plan) => {
+      (press, public) = plan.hours_from(expected.now)
+      release = calendar.times(press, public)
       is_accepted(:reschedule(Reschedule { id: name.name, release }))
     }
     :withdraw(name) => is_accepted(:withdraw(OneDocument { id: name.name }))
     :wait_an_hour => {
-      wait(calendar.at(expected.now + 1) - Clock.now())
+      scene.set_clock(calendar.at(expected.now + 1) - 1m)
+      wait(1m)
       scene.sign_in_staff("staff")  // Otherwise the broker would close it after five idle minutes.
       true
     }
@@ -148,7 +151,7 @@ const closing: List<Step> = [:translate(:b, :fr), :wait_an_hour]
 
 test "followers are sent what the model expects, and again after a power loss" (steps: Steps) {
   with_broker(() => {
-    token = accredit("rita", 1h)
+    token = accredit("rita", 24h)
     calendar = Calendar { start: Clock.now() }
     var expected = Model {}
     expect_whole_feeds(expected, token, calendar)
@@ -188,7 +191,7 @@ test "each line is true when it's made, whatever staff do partway through a rele
   moves: Moves,
 ) {
   with_broker(() => {
-    token = accredit("rita", 1h)
+    token = accredit("rita", 24h)
     calendar = Calendar { start: Clock.now() }
     var expected = Model {}
     expect_whole_feeds(expected, token, calendar)
@@ -201,7 +204,8 @@ test "each line is true when it's made, whatever staff do partway through a rele
 
     steps.push(:wait_an_hour)
     for (name, lead) in moves {
-      steps.push(if lead is some(hours) { :reschedule(name, hours) } else { :withdraw(name) })
+      plan = Plan { press: none, lead }
+      steps.push(if lead is none { :withdraw(name) } else { :reschedule(name, plan) })
     }
 
     for step in steps {

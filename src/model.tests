@@ -11,13 +11,14 @@ pub type Name = a | b | c | d
 pub type Tongue = de | fr
 pub type Delay = Int where 0 <= it <= 2
 
-// The public's time is `lead` hours after the press's, or after now if the press has none.
-pub data Plan { press: Delay?, lead: Delay? }
+// It's counted from `back` hours ago. The public's time is `lead` hours after the press's, or after
+// that start if the press has none.
+pub data Plan { press: Delay?, lead: Delay?, back: Delay = 0 }
 
 pub type Step =
   | submit(name: Name, plan: Plan, needs_french: Bool, cites: (Name, Name))
   | translate(name: Name, tongue: Tongue)
-  | reschedule(name: Name, lead: Delay)
+  | reschedule(name: Name, plan: Plan)
   | withdraw(name: Name)
   | wait_an_hour
 
@@ -73,6 +74,7 @@ pub fn Model.apply(edit self, step: Step) -> Bool {
     :submit(name, plan, needs_french, cites) => {
       if @sent.has((:press, name)) { return false }
       (press, public) = plan.hours_from(@now)
+      if @is_too_early(name, press, public) { return false }
       @entries[name] = Entry {
         press,
         public,
@@ -88,23 +90,45 @@ pub fn Model.apply(edit self, step: Step) -> Bool {
         @entries[name].has_french = true
       }
     }
-    :reschedule(name, lead) => return @set_only_time(name, @now + lead)
-    :withdraw(name) => return @set_only_time(name, none)
+    :reschedule(name, plan) => {
+      (press, public) = plan.hours_from(@now)
+      return @set_times(name, press, public)
+    }
+    :withdraw(name) => return @set_times(name, none, none)
     :wait_an_hour => @now += 1
   }
 
   true
 }
 
-fn Model.set_only_time(edit self, name: Name, public: Int?) -> Bool {
+fn Model.set_times(edit self, name: Name, wanted_press: Int?, public: Int?) -> Bool {
   if @sent.has((:public, name)) or not @entries.has(name) { return false }
-  @entries[name].press = none
+  var press = wanted_press
+  if @sent.has((:press, name)) and @press_due(name) is some(due) {
+    if (wanted_press else due) != due or (public else due) < due { return false }
+    press = due
+  }
+
+  if @is_too_early(name, press, public) { return false }
+  @entries[name].press = press
   @entries[name].public = public
   true
 }
 
+fn Model.press_due(self, name: Name) -> Int? {
+  entry = try @entries.get(name)
+  entry.press else entry.public
+}
+
+// A time that's more than one hour back has to be one that the document has for that audience.
+fn Model.is_too_early(self, name: Name, press: Int?, public: Int?) -> Bool {
+  ((press else public) is some(first) and first < @now - 1 and @press_due(name) != first)
+    or (public is some(second) and second < @now - 1 and @entries.get(name)?.public != second)
+}
+
 pub fn Plan.hours_from(self, now: Int) -> (Int?, Int?) {
-  (@press.map(delay => now + delay), @lead.map(lead => now + (@press else 0) + lead))
+  start = now - @back
+  (@press.map(delay => start + delay), @lead.map(lead => start + (@press else 0) + lead))
 }
 
 fn apply(edit catalog: Catalog, step: Step, now: Int) {
@@ -123,7 +147,10 @@ fn apply(edit catalog: Catalog, step: Step, now: Int) {
     }
     :translate(name, tongue) =>
       catalog.translate(name.name, catalog.document(name.name).revision, words(tongue.name))
-    :reschedule(name, lead) => catalog.reschedule(name.name, hours(none, now + lead))
+    :reschedule(name, plan) => {
+      (press, public) = plan.hours_from(now)
+      catalog.reschedule(name.name, hours(press, public))
+    }
     :withdraw(name) => catalog.withdraw(name.name)
     :wait_an_hour => {}
   }

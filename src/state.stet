@@ -41,6 +41,12 @@ pub State is saved_state.Stored {
 
     tx.guard_rule("a document goes out with or after all that it cites", is_in_order)
 
+    are_times_recent = documents.all_changes(before.catalog.documents, (_, was, now) => {
+      gains_no_old_time(was, now else return true, tx.now)
+    })
+
+    tx.guard_rule("no document is given a time that's long past", are_times_recent)
+
     words_are_kept = after.catalog.keeps_final_words(before.catalog)
     keeps_words = tx.keeps_rule("a released document's words never change", words_are_kept)
     proved require keeps_words
@@ -69,6 +75,15 @@ fn keeps_what_went_out(was: Document, now: Document) -> Bool {
     and now.translated == was.translated
     and (was.receipt(:press) is none or now.receipt(:press) == was.receipt(:press))
     and (was.receipt(:public) is none or now.receipt(:public) == was.receipt(:public))
+}
+
+// Staff may go back an hour by the clock, and a change's own time can be a minute ahead of that.
+fn gains_no_old_time(was: Document?, now: Document, change_time: Moment) -> Bool {
+  Audience.all.all(audience => {
+    due = now.times.for_audience(audience) else return true
+    change_time - due <= 1h + 1m
+      or (was is some(earlier) and earlier.times.for_audience(audience) == due)
+  })
 }
 
 // If documents cite one another, neither one's number can be higher, so they're in the same

@@ -4,8 +4,8 @@ import ./document { Draft }
 import ./samples { add, hour, hours, words }
 import ./translation { Title, Translation }
 
-fn is_allowed(before: State, after: State) -> Bool {
-  var tx = saved_state.fake_tx("", hour(9))
+fn is_allowed(before: State, after: State, now: Moment = hour(9)) -> Bool {
+  var tx = saved_state.fake_tx("", now)
   saved_state.run_rules(before, after, edit tx)
   tx.broken_rule is none
 }
@@ -56,4 +56,14 @@ test "a document's citations can change only until it's released" {
   citing.catalog.release_due(hour(8))
   expect is_allowed(state_at(hour(7)), citing)
   expect not is_allowed(state_at(hour(8)), citing)
+}
+
+test "a document can keep a time that's long past, but can't be given one" {
+  expect is_allowed(State {}, state_at(hour(7)), hour(9) + 1m)
+  expect not is_allowed(State {}, state_at(hour(7)), hour(9) + 1m + 1ms)
+  expect is_allowed(state_at(hour(7)), state_at(hour(99)), hour(99))
+
+  var other = State {}
+  add(edit other.catalog, "budget", each(hours(7, 8), hours(8, 9)))
+  expect not is_allowed(other, state_at(hour(7)), hour(99))
 }

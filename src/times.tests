@@ -1,5 +1,4 @@
 // Which times a request may give.
-import json
 import time
 import server/scenarios { wait }
 import ./audience { Audience, Times }
