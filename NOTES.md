@@ -4,7 +4,7 @@
 - **May a document be corrected once the press has it?** Not here: the public gets exactly what the press got. A correction, or a late translation, is a new document.
 - **Should journalists be told when a public time moves?** They aren't sent a notice. They see the new time if they ask for the document again, and the public feed shows when its embargo really ends.
 - **Should withdrawing a document take it away from the press?** It doesn't. Any journalist can still get one that the press was given, even a journalist who is accredited later. The alternative is to refuse it, and tell followers.
-- **Should a release time that's long past be refused?** It isn't, so a wrong year releases a document as soon as it's translated. Nor is a time that its offset takes outside the years 0000 to 9999, which is then sent in a form that isn't RFC 3339.
+- **Should a time that its offset takes outside the years 0000 to 9999 be refused?** It isn't, and is then sent in a form that isn't RFC 3339.
 
 ## Rules that must always hold
 1. Nobody receives a document, or even its title, before their audience's release time.
@@ -14,6 +14,7 @@
 5. A document that nothing holds up goes out, and staff are told what holds up each of the others.
 6. What has gone out is never changed, lost or released a second time, even after a crash.
 7. Readers can't take the seats that are kept for staff, nor the public those kept for the press.
+8. No request gives a document a new release time that's more than an hour in the past.
 
 ## Other rules
 - There are two audiences only. Journalists are members of the public too, so the press's time can't be later than the public's.
@@ -21,7 +22,9 @@
 - The moment of sending is when bytes are handed to the operating system. A journalist whose accreditation ends can still read what was handed over before then, which may be a few hundred KiB if they had stopped reading.
 - Times go by the machine's clock. Just after that is set back, or after a full disk has room again, a release can be up to a minute late.
 - Nothing is sent until its release is on disk.
-- A release time in the past is accepted, and means as soon as nothing else holds the document up.
+- A release time that has passed means as soon as nothing else holds the document up. Once accepted, it stays good however late that is.
+- Leaving out the press's time moves it to the public's, unless the press has the document. So that gets `past` if the public's time is over an hour back and the press's was another.
+- Withdrawing a document drops its times, apart from the press's once the press has it, so they count as new if they're given again.
 - A document with no time for the press goes to the press at the public's time. One with no time for the public doesn't go to the public.
 - A document with no public time stays pending, and counts toward the 5,000, until it's withdrawn, so that one postponed without a date isn't forgotten.
 - A translation that isn't required goes out with the others if it's there by the first release, and never holds anything up.

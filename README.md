@@ -71,6 +71,8 @@ A `document` that the public doesn't have yet is marked `embargoed`. Its `public
 
 The reply is `ok` where no other is given.
 
+`submit` and `reschedule` get `past`, and change nothing, if either audience's time would be more than an hour before the broker's clock. A time that the document already has for that audience (its report's `due`) may be repeated, however old. `exists`, `not_found`, `stale` and `released` come before `past`.
+
 For each audience, a report has a `state` (`released`, `expected` or `held`), the time that it's `due`, the time `at` which it went or is expected to, whether it's `overdue`, and its `holds`:
 
 | `reason` | Meaning |
@@ -94,6 +96,7 @@ A title can have 1,000 bytes, a body 256 KiB, and a document 16 languages and 64
 **Releasing**
 - A document is never marked as released to an audience before that audience's time by the machine's clock, or while a language that staff required is missing.
 - Submitting, rescheduling or withdrawing a document leaves it with the times that were asked for, leaving aside the press's once the press has it. Translating, rescheduling or withdrawing it doesn't change its required languages or its citations, and a translation only counts toward the revision that it names.
+- Neither submitting nor rescheduling gives a document a new release time that's more than an hour before the time that the catalog is told. Until the press has the document, nothing else makes them fail with `past`. That the catalog is told the clock's time, and which refusal comes first, are only tested.
 - All that a released document cites is in the same release or an earlier one. So documents that cite one another share a release.
 - Each time that the broker looks, it finds and releases every document that can go. After every change, its timer is set to look again by the time that anything else can go, to the millisecond. That the job then runs on time is only tested.
 - No command or job changes or removes a release, or a released document's words, citations or release number.
@@ -116,7 +119,7 @@ A title can have 1,000 bytes, a body 256 KiB, and a document 16 languages and 64
 
 The proofs take the store's and the listener's word for what they do. Those about saved data show that a new store starts out right and that each change keeps it so, and they don't cover a data folder that was edited by hand.
 
-**Also checked on every change,** which isn't saved otherwise: nothing that has been released changes, and no document's release number is below that of one it cites.
+**Also checked on every change,** which isn't saved otherwise: nothing that has been released changes, no document's release number is below that of one it cites, and no document gets a new time that's more than 61 minutes back. (The extra minute allows for a clock that was just set back.)
 
 **Only tested:** turning messages into JSON and pieces, signing in and which token a connection has, passing each staff request on to the catalog or the register, telling a follower that their accreditation has ended, staff's reports, TLS, and what survives a crash, a power loss or a full disk. Releases, reports and every line that followers are sent are also compared with a plain model.
 

@@ -13,6 +13,9 @@ import ./translation { Translation }
 // They could all go out in one change, which has to stay a size that the store can save.
 const max_pending = 5_000
 
+// A time that's further back is taken for a typing mistake, which would publish a document at once.
+const max_backdating = 1h
+
 // The documents that went to an audience at one moment. Each audience's releases are numbered from
 // 1 by themselves, so that a gap can't tell the public that the press has been given something.
 pub data Release { at: Moment, documents: List<DocumentId> }
@@ -100,7 +103,7 @@ pub fn Catalog.keeps_releases(self, before: Catalog) -> Bool {
 // ## What staff change
 
 // Adds a document, or a new revision of one, and returns the revision's number.
-pub fn Catalog.submit(edit self, draft: Draft) -> Int {
+pub fn Catalog.submit(edit self, draft: Draft, now: Moment) -> Int {
   claim if succeeds {
     @documents.row(draft.id) is some(saved)
       and saved.times == draft.release
@@ -108,8 +111,12 @@ pub fn Catalog.submit(edit self, draft: Draft) -> Int {
       and every cited in draft.cites { saved.cites.has(cited) }
   }
 
+  spec is_backdated = (old self).would_backdate(draft.id, draft.release, now)
+  claim if is_backdated { fails } else { never fails Rejection.past }
+
   replaced = draft.replaces else {
     if @documents.has(draft.id) { fail Rejection.exists }
+    refuse_backdating(Times {}, draft.release, now)
     @save(draft.id, Document(draft, 1))
     return 1
   }
@@ -117,6 +124,7 @@ pub fn Catalog.submit(edit self, draft: Draft) -> Int {
   previous = @document(draft.id)
   if previous.is_final() { fail Rejection.released }
   if replaced != previous.revision { fail Rejection.stale }
+  refuse_backdating(previous.times, draft.release, now)
   for language in previous.translated {
     invariant every key: (DocumentId, Language) {
       key.0 == draft.id or identical(@translations.row(key), (old @translations).row(key))
@@ -147,7 +155,7 @@ pub fn Catalog.translate(edit self, id: DocumentId, revision: Int, translation: 
   @translations.put((id, translation.language), translation)
 }
 
-pub fn Catalog.reschedule(edit self, id: DocumentId, times: Times) {
+pub fn Catalog.reschedule(edit self, id: DocumentId, times: Times, now: Moment) {
   claim if (old self).has_true_feeds() { @has_true_feeds() }
   claim if (old self).has_cited_first() { @has_cited_first() }
 
@@ -160,8 +168,19 @@ pub fn Catalog.reschedule(edit self, id: DocumentId, times: Times) {
       and saved.has_same_needs(was)
   }
 
+  claim if succeeds {
+    @documents.row(id) is some(saved) and not (old self).would_backdate(id, saved.times, now)
+  }
+
+  // Once the press has a document, a public time before the press's is `past` too.
+  claim if fails Rejection.past and receipt_of(old @documents, id, :press) is none {
+    (old self).would_backdate(id, times, now)
+  }
+
   var document = @document(id)
+  previous = document.times
   document.reschedule(times)
+  refuse_backdating(previous, document.times, now)
   @save(id, document)
 }
 
@@ -181,6 +200,22 @@ pub fn Catalog.withdraw(edit self, id: DocumentId) {
   var document = @document(id)
   document.withdraw()
   @save(id, document)
+}
+
+fn refuse_backdating(previous: Times, wanted: Times, now: Moment) {
+  for audience in Audience.all {
+    due = wanted.for_audience(audience) else continue
+    if now - due > max_backdating and due != previous.for_audience(audience) { fail Rejection.past }
+  }
+}
+
+// Whether these would give a document a new release time that's more than an hour in the past.
+spec fn Catalog.would_backdate(self, id: DocumentId, times: Times, now: Moment) -> Bool {
+  had = @documents.row(id)?.times else Times {}
+  (times.public is some(public) and public < now - 1h and public != had.public)
+    or ((times.press else times.public) is some(press)
+      and press < now - 1h
+      and press != (had.press else had.public))
 }
 
 fn Catalog.save(edit self, id: DocumentId, take document: Document) {

@@ -7,11 +7,11 @@ fn budget(replaces: Int? = none) -> Draft {
 
 test "a new revision drops the old one's translations, and refuses any that come late" {
   var catalog = Catalog()
-  expect catalog.submit(budget()) == 1
+  expect catalog.submit(budget(), hour(0)) == 1
   catalog.translate("budget", 1, words("de"))
   expect catalog.document("budget").missing_languages() == ["fr"]
 
-  expect catalog.submit(budget(replaces: 1)) == 2
+  expect catalog.submit(budget(replaces: 1), hour(0)) == 2
   expect catalog.translate("budget", 1, words("fr")) fails :stale
   expect catalog.document("budget").missing_languages() == ["de", "fr"]
   expect catalog.translations.size() == 0
@@ -19,15 +19,15 @@ test "a new revision drops the old one's translations, and refuses any that come
 
 test "only the current revision can be replaced" {
   var catalog = Catalog()
-  expect catalog.submit(budget(replaces: 1)) fails :not_found
-  expect catalog.submit(budget()) == 1
-  expect catalog.submit(budget()) fails :exists
-  expect catalog.submit(budget(replaces: each(0, 2, Int.max_value()))) fails :stale
+  expect catalog.submit(budget(replaces: 1), hour(0)) fails :not_found
+  expect catalog.submit(budget(), hour(0)) == 1
+  expect catalog.submit(budget(), hour(0)) fails :exists
+  expect catalog.submit(budget(replaces: each(0, 2, Int.max_value())), hour(0)) fails :stale
 }
 
 test "optional languages leave room for the required ones" {
   var catalog = Catalog()
-  _ = catalog.submit(budget())
+  _ = catalog.submit(budget(), hour(0))
   for number in 0..14 { catalog.translate("budget", 1, words("x-{number}")) }
 
   expect catalog.translate("budget", 1, words("rm")) fails :too_many_languages
@@ -86,7 +86,7 @@ test "what the press has can't be changed" {
   var catalog = Catalog()
   add(edit catalog, "budget", hours(8, 10))
   catalog.release_due(hour(8))
-  expect catalog.submit(budget(replaces: 1)) fails :released
+  expect catalog.submit(budget(replaces: 1), hour(8)) fails :released
   expect catalog.translate("budget", 1, words(each("de", "it"))) fails :released
 }
 
@@ -94,13 +94,13 @@ test "once the press has a document, only its public time can move" {
   var catalog = Catalog()
   add(edit catalog, "budget", hours(8, 10))
   catalog.release_due(hour(8))
-  expect catalog.reschedule("budget", hours(9, 12)) fails :released
-  expect catalog.reschedule("budget", hours(none, 7)) fails :past
+  expect catalog.reschedule("budget", hours(9, 12), hour(8)) fails :released
+  expect catalog.reschedule("budget", hours(none, 7), hour(8)) fails :past
 
-  catalog.reschedule("budget", hours(each(none, 8), 12))
+  catalog.reschedule("budget", hours(each(none, 8), 12), hour(8))
   expect catalog.feed_at(hour(11), :public) == ""
   expect catalog.feed_at(hour(12), :public) == "budget"
-  expect catalog.reschedule("budget", hours(none, 13)) fails :released
+  expect catalog.reschedule("budget", hours(none, 13), hour(12)) fails :released
   expect catalog.withdraw("budget") fails :released
 }
 
@@ -111,6 +111,39 @@ test "a withdrawn document holds up what cites it, until it's rescheduled" {
   catalog.withdraw("audit")
   expect catalog.feed_at(hour(9), :press) == ""
 
-  catalog.reschedule("audit", hours(9, 9))
+  catalog.reschedule("audit", hours(9, 9), hour(9))
   expect catalog.feed_at(hour(9), :press) == "audit budget"
+}
+
+test "a time may be exactly one hour back" {
+  var catalog = Catalog()
+  just_over = hour(8) - each(1us, 1ms)
+  release = each(Times { public: just_over }, Times { press: just_over, public: hour(12) })
+  expect catalog.submit(Draft { ..budget(), release }, hour(9)) fails :past
+  expect catalog.submit(Draft { ..budget(), release: hours(none, 8) }, hour(9)) == 1
+}
+
+test "an old time is new for the press unless it's the one that the press was due at" {
+  var catalog = Catalog()
+  add_untranslated(edit catalog, "budget", hours(8, 10))
+  expect catalog.reschedule("budget", hours(none, 10), hour(15)) fails :past
+
+  add_untranslated(edit catalog, "notice", hours(none, 10))
+  catalog.reschedule("notice", hours(10, 16), hour(15))
+}
+
+test "long after the press got a document, its time may be repeated or left out, but not moved" {
+  var catalog = Catalog()
+  add(edit catalog, "budget", hours(8, 20))
+  catalog.release_due(hour(8))
+  expect catalog.reschedule("budget", hours(7, 20), hour(15)) fails :released
+  expect catalog.reschedule("budget", hours(8, 13), hour(15)) fails :past
+  catalog.reschedule("budget", hours(each(none, 8), 14), hour(15))
+}
+
+test "a withdrawn document can't come back with the old times that it lost" {
+  var catalog = Catalog()
+  add(edit catalog, "budget", hours(8, 10))
+  catalog.withdraw("budget")
+  expect catalog.reschedule("budget", hours(8, 10), hour(15)) fails :past
 }

@@ -135,21 +135,22 @@ fn apply(edit catalog: Catalog, step: Step, now: Int) {
   match step {
     :submit(name, plan, needs_french, cites) => {
       (press, public) = plan.hours_from(now)
-      revision = catalog.submit(Draft {
+      draft = Draft {
         id: name.name,
         release: hours(press, public),
         languages: if needs_french { ["de", "fr"] } else { ["de"] },
         cites: [cites.0.name, cites.1.name],
         replaces: catalog.documents.get(name.name)?.revision,
-      })
+      }
 
+      revision = catalog.submit(draft, hour(now))
       catalog.translate(name.name, revision, words("de"))
     }
     :translate(name, tongue) =>
       catalog.translate(name.name, catalog.document(name.name).revision, words(tongue.name))
     :reschedule(name, plan) => {
       (press, public) = plan.hours_from(now)
-      catalog.reschedule(name.name, hours(press, public))
+      catalog.reschedule(name.name, hours(press, public), hour(now))
     }
     :withdraw(name) => catalog.withdraw(name.name)
     :wait_an_hour => {}

@@ -22,7 +22,7 @@ pub fn add_untranslated(
   release: Times,
   cites: Citations = [],
 ) {
-  revision = catalog.submit(Draft { id, release, languages: ["de", "fr"], cites })
+  revision = catalog.submit(Draft { id, release, languages: ["de", "fr"], cites }, hour(0))
   catalog.translate(id, revision, words("de"))
 }
 

@@ -9,15 +9,15 @@ import ./view { Entry, View }
 
 // Each of staff's edits of the catalog. Add a case for a new one.
 pub type Edit =
-  | submit(Draft)
+  | submit(draft: Draft, now: Moment)
   | translate(id: DocumentId, revision: Int, translation: Translation)
-  | reschedule(id: DocumentId, times: Times)
+  | reschedule(id: DocumentId, times: Times, now: Moment)
   | withdraw(id: DocumentId)
 
 fn Edit.id(self) -> DocumentId {
   match self {
-    :submit(draft) => draft.id
-    :translate(id, _, _) | :reschedule(id, _) | :withdraw(id) => id
+    :submit(draft, _) => draft.id
+    :translate(id, _, _) | :reschedule(id, _, _) | :withdraw(id) => id
   }
 }
 
@@ -25,9 +25,9 @@ fn Edit.apply(self, edit catalog: Catalog) {
   claim catalog.differs_only_in(old catalog, @id())
 
   match self {
-    :submit(draft) => _ = catalog.submit(draft)
+    :submit(draft, now) => _ = catalog.submit(draft, now)
     :translate(id, revision, translation) => catalog.translate(id, revision, translation)
-    :reschedule(id, times) => catalog.reschedule(id, times)
+    :reschedule(id, times, now) => catalog.reschedule(id, times, now)
     :withdraw(id) => catalog.withdraw(id)
   }
 }

@@ -16,7 +16,10 @@ import ./translation { Translation }
 // ## Documents
 
 pub fn submit(member: Staff, draft: Draft) -> Message {
-  revision = edit_catalog(member, "submitted {draft.id}", (catalog, _) => catalog.submit(draft))
+  revision = edit_catalog(member, "submitted {draft.id}", (catalog, _) => {
+    catalog.submit(draft, Clock.now())
+  })
+
   :submitted(Submitted { revision })
 }
 
@@ -34,7 +37,7 @@ pub fn translate(member: Staff, request: Translate) -> Message {
 pub fn reschedule(member: Staff, id: DocumentId, times: Times) -> Message {
   edit_catalog(member, "rescheduled {id}", (catalog, tx) => {
     tx.allow_when_full()
-    catalog.reschedule(id, times)
+    catalog.reschedule(id, times, Clock.now())
   })
 
   :ok

@@ -50,6 +50,9 @@ test "a wrong year is refused, and nothing is changed or released" {
   })
 }
 
+// A scene's clock runs on while a request is on its way, so catalog.tests has the exact limit.
+const travel_time = 5ms
+
 test "a time may be one hour back, and no more" {
   with_broker(() => {
     just_over = today("08:00") - 1ms
@@ -58,10 +61,23 @@ test "a time may be one hour back, and no more" {
     expect outline(status("a")) == "not_found"
     set_clock(today("09:00"))
     expect submit("a", Times { press: just_over, public: today("12:00") }) == "past"
-    set_clock(today("09:00"))
+    set_clock(today("09:00") - travel_time)
     expect submit("a", Times { public: today("08:00") }) == "submitted"
     translate("a", "de")
     expect outline(status("a")) == "a:released,released end"
+  })
+}
+
+test "the hour is counted from the clock, even if that was just set back" {
+  step = each(30s, 59s, 61s, 2h)
+  with_broker(() => {
+    set_clock(today("09:00"))
+    expect submit("a", Times {}) == "submitted"
+    for _ in 0..3 {
+      scenarios.move_clock(-step)
+      expect reschedule("a", Times { public: Clock.now() - 1h - 1ms }) == "past"
+      expect reschedule("a", Times { public: Clock.now() - 1h + travel_time }) == "ok"
+    }
   })
 }
 

@@ -5,7 +5,7 @@ import time
 
 from support.broker import STAFF_TOKEN, Client, running, timestamp
 
-PAST = "2020-01-01T00:00:00Z"
+PAST = timestamp(time.time() - 60)
 FUTURE = "9999-12-31T23:59:59Z"
 
 
