@@ -15,16 +15,16 @@ A TCP server that releases a chancellery's announcements to accredited journalis
 
 ## An example
 
-Each line is one JSON object, and `>` marks what the client sends. Both of the budget's times have passed, so it only waits for its French.
+Each line is one JSON object, and `>` marks what the client sends. In place of `NOW`, write the current time, which `date -u +%FT%T.000Z` prints. Both of the budget's times have then passed, so it only waits for its French.
 
     > {"type":"sign_in","token":"use-32-random-hex-digits"}
     {"type":"signed_in","name":"anna","role":"staff"}
-    > {"type":"submit","id":"budget","release":{"press":"2027-01-04T08:00:00+01:00","public":"2027-01-04T10:00:00+01:00"},"languages":["de","fr"]}
+    > {"type":"submit","id":"budget","release":{"press":"NOW","public":"NOW"},"languages":["de","fr"]}
     {"type":"submitted","revision":1}
     > {"type":"translate","id":"budget","revision":1,"language":"de","title":"Voranschlag","body":"Er ist ausgeglichen."}
     {"type":"ok"}
     > {"type":"status","id":"budget"}
-    {"type":"report","id":"budget","revision":1,"stage":"pending","press":{"state":"held","due":"2027-01-04T07:00:00.000Z","overdue":true,"holds":[{"reason":"translation","language":"fr"}]},"public":{"state":"held","due":"2027-01-04T09:00:00.000Z","overdue":true,"holds":[{"reason":"translation","language":"fr"}]}}
+    {"type":"report","id":"budget","revision":1,"stage":"pending","press":{"state":"held","due":"NOW","overdue":true,"holds":[{"reason":"translation","language":"fr"}]},"public":{"state":"held","due":"NOW","overdue":true,"holds":[{"reason":"translation","language":"fr"}]}}
     {"type":"end"}
     > {"type":"translate","id":"budget","revision":1,"language":"fr","title":"Budget","body":"Il est équilibré."}
     {"type":"ok"}
