@@ -3,10 +3,10 @@
 import socket
 import time
 
-from support.broker import STAFF_TOKEN, Client, running
+from support.broker import STAFF_TOKEN, Client, running, timestamp
 
 SLOTS = 128  # what the listener allows with the memory that it's given below
-PUBLIC_SEATS, READER_SEATS = 96, 112
+PUBLIC_SEATS, READER_SEATS, TOKEN_SEATS = 96, 112, 4
 FUTURE = "9999-12-31T23:59:59Z"
 
 # Each request after which a reader's connection stays open.
@@ -17,6 +17,7 @@ GET_PUBLIC = ("get", {"audience": "public", "id": "law"})
 GET_PRESS = ("get", {"audience": "press", "id": "law"})
 STAFF_ONLY = ("pending", {})
 REQUESTS = [FOLLOW_PUBLIC, FOLLOW_PRESS, GET_PUBLIC, GET_PRESS, STAFF_ONLY]
+PRESS_REQUESTS = [SIGN_IN, FOLLOW_PRESS, GET_PUBLIC, GET_PRESS, STAFF_ONLY]  # from a press seat
 
 
 def accredit(name):
@@ -39,9 +40,9 @@ def stays(client, request, token=None):
     return False
 
 
-def gather(request, token=None):
-    """Returns those who got in, when there was one for every slot."""
-    crowd = (Client() for _ in range(SLOTS))
+def gather(request, token=None, tries=SLOTS):
+    """Returns those who got in."""
+    crowd = (Client() for _ in range(tries))
     if token:
         crowd = (client for client in crowd if stays(client, SIGN_IN, token))
     return [client for client in crowd if stays(client, request, token)]
@@ -68,9 +69,33 @@ with running(NO_TLS="1", STET_MEMORY="256M"):
     for request in REQUESTS:
         check(gather(request), PUBLIC_SEATS, has_room_for_press=True)
 
-    # One journalist can fill the press's seats, and then staff have to be able to revoke them.
-    for request in [SIGN_IN, FOLLOW_PRESS, GET_PUBLIC, GET_PRESS, STAFF_ONLY]:
-        check(gather(request, accredit("urs")), READER_SEATS, has_room_for_press=False)
+    # Once the public's share is taken, a token has four connections, and can replace one.
+    crowd, urs = gather(FOLLOW_PUBLIC), accredit("urs")
+    own = gather(FOLLOW_PRESS, urs, tries=TOKEN_SEATS)
+    assert not stays(Client(), SIGN_IN, urs), "a fifth connection got in"
+    check([], 0, has_room_for_press=True)
+    leave(own.pop())
+    own += gather(FOLLOW_PRESS, urs, tries=1)
+    check(crowd + own, PUBLIC_SEATS + TOKEN_SEATS, has_room_for_press=True)
+
+    # Its further connections take the public's seats, and are treated like its first four.
+    crowd = gather(FOLLOW_PRESS, urs, tries=120)
+    assert len(crowd) == PUBLIC_SEATS + TOKEN_SEATS, len(crowd)
+    assert not stays(Client(), FOLLOW_PUBLIC)
+    [other] = gather(FOLLOW_PRESS, rita, tries=1)
+    staff.ask("submit", id="tax", release={"press": timestamp(time.time())}, languages=["de"])
+    staff.ask("translate", id="tax", revision=1, language="de", title="Steuer", body="Text")
+    for client in crowd + [other]:
+        assert [text["title"] for text in client.read_to_end("text")] == ["Steuer"]
+    staff.ask("revoke", name="urs")
+    assert all(client.read()["code"] == "not_accredited" for client in crowd)
+    for client in crowd + [other]:
+        leave(client)
+
+    # Several journalists can fill the press's seats, and then staff have to be able to revoke them.
+    for request in PRESS_REQUESTS:
+        groups = [gather(request, accredit(f"j{i}"), tries=SLOTS // 8) for i in range(8)]
+        check(sum(groups, []), READER_SEATS, has_room_for_press=False)
 
     # Nor can they keep those seats afterwards, by asking for something else beforehand or since.
     crowd = gather(FOLLOW_PUBLIC, accredit("urs"))
