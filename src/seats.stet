@@ -3,8 +3,9 @@
 must only panic explicitly
 
 import net { ConnId }
+import ./accreditation { TokenHash }
 
-pub type Section = public | press | staff
+pub type Section = public | press(TokenHash) | staff
 
 pub shared port Seats = Seating { sit, leave }
 
@@ -19,23 +20,30 @@ pub fn Visitor.sit(self, section: Section) -> Bool { Seats.sit(@connection, sect
 pub type Seating {
   slots: Size,
   public: Set<ConnId> = Set(),
+  press: Map<ConnId, TokenHash> = Map(),
   readers: Set<ConnId> = Set(),  // the public and the press
 }
   claim @public.size <= @slots * 3 / 4 and @readers.size <= @slots * 7 / 8
+
+  // No token holds more than four of the press's seats.
+  claim every token: TokenHash { @press.values().count(holder => holder == token) <= 4 }
 
 pub fn Seating.new(slots: Size) -> Seating { Seating { slots } }
 
 pub fn Seating.sit(edit self, connection: ConnId, section: Section) -> Bool {
   // Every reader who is let in is counted, and staff are never turned away.
   claim @readers.has(connection) == (result and section is not :staff)
-  claim @public.has(connection) == (result and section is :public)
+  claim @public.has(connection) == (@readers.has(connection) and not @press.has(connection))
+  claim if @press.get(connection) is some(token) { result and section == :press(token) }
   claim if section is :staff { result }
   claim @seats_others_as(old self, connection)
 
   @leave(connection)
   if section is :staff { return true }
   if @readers.size >= @slots * 7 / 8 { return false }
-  if section is :public {
+  if section is :press(token) {
+    @press[connection] = token
+  } else {
     if @public.size >= @slots * 3 / 4 { return false }
     @public.add(connection)
   }
@@ -45,10 +53,11 @@ pub fn Seating.sit(edit self, connection: ConnId, section: Section) -> Bool {
 }
 
 pub fn Seating.leave(edit self, connection: ConnId) {
-  claim not @readers.has(connection) and not @public.has(connection)
+  claim not @readers.has(connection) and not @public.has(connection) and not @press.has(connection)
   claim @seats_others_as(old self, connection)
 
   @public.swap_remove(connection)
+  @press.swap_remove(connection)
   @readers.swap_remove(connection)
 }
 
@@ -56,6 +65,7 @@ spec fn Seating.seats_others_as(self, before: Seating, connection: ConnId) -> Bo
   @slots == before.slots and every other: ConnId {
     other == connection
       or (@public.has(other) == before.public.has(other)
+        and @press.get(other) == before.press.get(other)
         and @readers.has(other) == before.readers.has(other))
   }
 }

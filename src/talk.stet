@@ -66,7 +66,8 @@ fn find_seat(visitor: Visitor, caller: Caller, request: Request) {
   follows_public = request is :follow(feed) and feed.audience is :public
   section: Section = match caller {
     :staff(_) => :staff
-    :journalist(_) if not follows_public and caller.as_reader(:press).is_admitted() => :press
+    :journalist(token) if not follows_public and caller.as_reader(:press).is_admitted() =>
+      :press(token)
     :journalist(_) | :anonymous => :public
   }
 

@@ -2,6 +2,7 @@
 """However many readers connect, staff and journalists can still get in."""
 import socket
 import time
+from concurrent.futures import ThreadPoolExecutor
 
 from support.broker import STAFF_TOKEN, Client, running, timestamp
 
@@ -91,6 +92,13 @@ with running(NO_TLS="1", STET_MEMORY="256M"):
     assert all(client.read()["code"] == "not_accredited" for client in crowd)
     for client in crowd + [other]:
         leave(client)
+
+    # That holds whatever they ask for, and if they come at the same time.
+    for request in PRESS_REQUESTS:
+        urs = accredit("urs")
+        with ThreadPoolExecutor(8) as pool:
+            groups = list(pool.map(lambda _: gather(request, urs, tries=15), range(8)))
+        check(sum(groups, []), PUBLIC_SEATS + TOKEN_SEATS, has_room_for_press=True)
 
     # Several journalists can fill the press's seats, and then staff have to be able to revoke them.
     for request in PRESS_REQUESTS:
