@@ -15,6 +15,7 @@
 6. What has gone out is never changed, lost or released a second time, even after a crash.
 7. Readers can't take the seats that are kept for staff, nor the public those kept for the press.
 8. No request gives a document a new release time that's more than an hour in the past.
+9. No token holds more than four of the press's seats.
 
 ## Other rules
 - There are two audiences only. Journalists are members of the public too, so the press's time can't be later than the public's.
@@ -31,6 +32,7 @@
 - Each audience's releases are numbered from 1 with no gaps, so the numbers give nothing away.
 - An accredited journalist can read all of the press's releases, including those from before they were accredited.
 - A journalist who is following is told `not_accredited` as soon as their accreditation ends, or is cut off if a line is being written, as when they have stopped reading.
+- A connection's seat is chosen at each request. So a journalist's connection in a public seat stays there until its next request, even if one of the token's four has closed.
 - `public_at` allows for all that staff had done when its line was made, even partway through a release.
 - Withdrawing a document doesn't erase it, and holds up whatever cites it. Released documents are kept for good.
 - Ids and journalists' names are 1 to 64 of `a-z`, `0-9`, `-`, `_` and `.`. Language tags are lower-case and compared exactly, so `fr-ch` doesn't count as `fr`.

@@ -86,7 +86,7 @@ For each audience, a report has a `state` (`released`, `expected` or `held`), th
 ### Errors and limits
 An `error` has a `code` and a `message`. A malformed line gets `bad_request`, and src/rejection.stet lists the other codes. The connection closes after `bad_request`, `bad_token`, `too_long` and `busy`, or after five idle minutes outside `follow` and `watch`. After `unsure`, or no reply, a change may have been saved, so check with `status` or `journalists`.
 
-The broker takes one connection for every 2 MiB of memory, or three for every four files that it may open if that's fewer. The public can have three quarters of them, and the public and the press together seven eighths, so that the rest are left for staff. A reader's request gets `busy` when their share is taken. A journalist who follows the public's feed counts as one of the public.
+The broker takes one connection for every 2 MiB of memory, or three for every four files that it may open if that's fewer. The public can have three quarters of them, and the public and the press together seven eighths, so that the rest are left for staff. A reader's request gets `busy` when their share is taken. A journalist who follows the public's feed counts as one of the public. One token holds at most four of the press's seats. Its further connections count toward the public's share, and can still read all that a journalist may.
 
 Readers' traffic isn't rationed, so busy readers slow everyone: 300 who kept fetching a 4 MB document made a release 0.7 s late. Reply times may show that the broker is busy, as with a large release to the press, though not what's in it.
 
@@ -115,7 +115,8 @@ A title can have 1,000 bytes, a body 256 KiB, and a document 16 languages and 64
 - The register's list of journalists never has one whose time has run out.
 
 **Connections**
-- The public never has more than three quarters of the seats, nor all readers more than seven eighths, and staff need none. That each request takes the right kind of seat, and gets one while there's room, is only tested.
+- The public never has more than three quarters of the seats, nor all readers more than seven eighths, and staff need none.
+- No token holds more than four of the press's seats, and every other reader's seat counts as the public's. A journalist who asks for a press seat is only given a public one when their token holds four, and nobody is refused a seat while there's one that they may have. That each request asks for the right kind of seat, under its own token, is only tested.
 
 The proofs take the store's and the listener's word for what they do. Those about saved data show that a new store starts out right and that each change keeps it so, and they don't cover a data folder that was edited by hand.
 

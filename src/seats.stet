@@ -1,9 +1,12 @@
-// Shares out the listener's connections, so that the public can't crowd out the press, and nobody
-// can crowd out the staff who would withdraw a document or revoke a token.
+// Shares out the listener's connections, so that neither the public nor one journalist can crowd
+// out the press, and nobody can crowd out the staff who would withdraw a document or revoke a
+// token.
 must only panic explicitly
 
 import net { ConnId }
 import ./accreditation { TokenHash }
+
+const max_seats_per_token = 4
 
 pub type Section = public | press(TokenHash) | staff
 
@@ -14,7 +17,7 @@ pub unique type Visitor { connection: ConnId } cleanup Seats.leave(connection)
 
 pub fn Visitor.new(connection: ConnId) -> Visitor { Visitor { connection } }
 
-// Gives up any seat that they had, and returns false if there's none for them in this section.
+// Gives up any seat that they had, and returns false if there's none for them.
 pub fn Visitor.sit(self, section: Section) -> Bool { Seats.sit(@connection, section) }
 
 pub type Seating {
@@ -30,6 +33,7 @@ pub type Seating {
 
 pub fn Seating.new(slots: Size) -> Seating { Seating { slots } }
 
+// A journalist whose token has all the press's seats that it may is given one of the public's.
 pub fn Seating.sit(edit self, connection: ConnId, section: Section) -> Bool {
   // Every reader who is let in is counted, and staff are never turned away.
   claim @readers.has(connection) == (result and section is not :staff)
@@ -38,10 +42,17 @@ pub fn Seating.sit(edit self, connection: ConnId, section: Section) -> Bool {
   claim if section is :staff { result }
   claim @seats_others_as(old self, connection)
 
+  // Nobody is turned away while there's a seat that they may have.
+  claim if not result and @readers.size < @slots * 7 / 8 { @public.size == @slots * 3 / 4 }
+  claim if section is :press(token) and not @press.has(connection) {
+    @press.values().count(holder => holder == token) == 4
+      or (not result and @readers.size == @slots * 7 / 8)
+  }
+
   @leave(connection)
   if section is :staff { return true }
   if @readers.size >= @slots * 7 / 8 { return false }
-  if section is :press(token) {
+  if section is :press(token) and @held_by(token) < max_seats_per_token {
     @press[connection] = token
   } else {
     if @public.size >= @slots * 3 / 4 { return false }
@@ -60,6 +71,8 @@ pub fn Seating.leave(edit self, connection: ConnId) {
   @press.swap_remove(connection)
   @readers.swap_remove(connection)
 }
+
+fn Seating.held_by(self, token: TokenHash) -> Int { @press.count((_, holder) => holder == token) }
 
 spec fn Seating.seats_others_as(self, before: Seating, connection: ConnId) -> Bool {
   @slots == before.slots and every other: ConnId {
