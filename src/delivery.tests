@@ -1,7 +1,8 @@
 import json
 import tasks
 import server/scenarios { wait, write_bytes }
-import ./protocol { DocumentHeading, Follow, Get, Request, Reschedule }
+import ./audience { Times }
+import ./protocol { DocumentHeading, Follow, Get, OneDocument, Request, Reschedule }
 import ./scene {
   accredit, announce, follow, get, outline, receive, revoke, send, sign_in, submit, translate,
   with_broker,
@@ -109,6 +110,32 @@ test "a journalist is told when the public will really get a document" {
     announce("audit", 0s, 2h)
     announce("tax", 0s, 1h, cites: ["audit"])
     expect scene.field(get("rita", :press, "tax").lines()[0], "public_at") == audit_time
+  })
+}
+
+test "the press is told that a document is withdrawn, until it's rescheduled" {
+  with_broker(() => {
+    scene.set_clock(scene.today("09:00"))
+    announce("decree", 0s, 3h)
+    announce("note", 0s, 3h, cites: ["decree"])
+    expect scene.ask("staff", :withdraw(OneDocument { id: "decree" })) == scene.ok
+
+    sign_in_journalist("rita")
+    decree = `{"type":"document","id":"decree","cites":[],"embargoed":true,"withdrawn":true}`
+    note = `{"type":"document","id":"note","cites":["decree"],"embargoed":true}`
+    expect get("rita", :press, "decree").lines()[0] == decree
+    expect outline(get("rita", :press, "decree")) == "decree de fr end"
+    expect get("rita", :press, "note").lines()[0] == note
+    feed = scene.ask("rita", :follow(Follow { audience: :press, after: 0 })).lines()
+    expect feed.has(decree) and feed.has(note)
+    expect outline(get("paul", :public, "decree")) == "not_found"
+    expect outline(get("paul", :public, "note")) == "not_found"
+
+    release = Times { public: scene.today("13:00") }
+    expect scene.ask("staff", :reschedule(Reschedule { id: "decree", release })) == scene.ok
+    public_at = `"public_at":"2027-01-08T13:00:00.000Z"`
+    expect get("rita", :press, "decree").contains(decree.replace(`"withdrawn":true`, public_at))
+    expect get("rita", :press, "note").contains(note.replace("true", "true,{public_at}"))
   })
 }
 
