@@ -107,6 +107,7 @@ pub fn Catalog.submit(edit self, draft: Draft, now: Moment) -> Int {
   claim if succeeds {
     @documents.row(draft.id) is some(saved)
       and saved.times == draft.release
+      and not saved.is_withdrawn
       and (every language in draft.languages { saved.required.has(language) })
       and every cited in draft.cites { saved.cites.has(cited) }
   }
@@ -146,6 +147,7 @@ pub fn Catalog.translate(edit self, id: DocumentId, revision: Int, translation: 
       and @documents.row(id) is some(saved)
       and was.revision == revision
       and saved.times == was.times
+      and saved.is_withdrawn == was.is_withdrawn
       and saved.has_same_needs(was)
   }
 
@@ -165,6 +167,7 @@ pub fn Catalog.reschedule(edit self, id: DocumentId, times: Times, now: Moment) 
       and @documents.row(id) is some(saved)
       and saved.times.public == times.public
       and (was.receipt(:press) is not none or saved.times.press == times.press)
+      and not saved.is_withdrawn
       and saved.has_same_needs(was)
   }
 
@@ -194,6 +197,7 @@ pub fn Catalog.withdraw(edit self, id: DocumentId) {
       and @documents.row(id) is some(saved)
       and saved.times.public is none
       and (was.receipt(:press) is not none or saved.times.press is none)
+      and saved.is_withdrawn
       and saved.has_same_needs(was)
   }
 

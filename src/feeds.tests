@@ -97,6 +97,7 @@ fn document_lines(expected: Model, name: Name, calendar: Calendar) -> List<Messa
       id: name.name,
       cites,
       embargoed,
+      withdrawn: entry.is_withdrawn,
       public_at: if embargoed { public_at } else { none },
     }),
     :text(wording(name, entry.revision, "de")),

@@ -27,6 +27,7 @@ pub data Entry {
   public: Int?,
   lacks_french: Bool,
   has_french: Bool = false,
+  is_withdrawn: Bool = false,
   cites: List<Name>,
   revision: Int,
 }
@@ -94,7 +95,10 @@ pub fn Model.apply(edit self, step: Step) -> Bool {
       (press, public) = plan.hours_from(@now)
       return @set_times(name, press, public)
     }
-    :withdraw(name) => return @set_times(name, none, none)
+    :withdraw(name) => {
+      if not @set_times(name, none, none) { return false }
+      @entries[name].is_withdrawn = true
+    }
     :wait_an_hour => @now += 1
   }
 
@@ -112,6 +116,7 @@ fn Model.set_times(edit self, name: Name, wanted_press: Int?, public: Int?) -> B
   if @is_too_early(name, press, public) { return false }
   @entries[name].press = press
   @entries[name].public = public
+  @entries[name].is_withdrawn = false
   true
 }
 

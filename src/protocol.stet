@@ -64,8 +64,11 @@ pub data DocumentHeading {
   id: DocumentId,
   cites: List<DocumentId>,
   embargoed: Bool,
+  withdrawn: Bool = false,
   public_at: Moment?,
 }
+
+pub DocumentHeading is Json { omits_defaults = true }
 
 pub fn refusal(reason: Rejection) -> Message {
   :error(Problem { code: reason.name, message: reason.message })

@@ -76,6 +76,12 @@ pub fn View.entry(self, id: DocumentId, forecast: Moment?) -> Entry? {
       and every language in stored.required { entry.languages.has(language) }
   }
 
+  // It says `withdrawn` exactly when the document is withdrawn, which the public never sees.
+  claim if result is some(entry) and @catalog.documents.row(id) is some(stored) {
+    entry.heading.withdrawn == (stored.is_withdrawn and stored.receipt(:public) is none)
+      and (@audience is :press or not entry.heading.withdrawn)
+  }
+
   // A citation never gives away the id of a document that this audience doesn't have.
   claim if @catalog.has_cited_first() and result is some(entry) {
     every cited in entry.heading.cites { @receipt(cited) is not none }
