@@ -3,7 +3,6 @@
 ## Open questions
 - **May a document be corrected once the press has it?** Not here: the public gets exactly what the press got. A correction, or a late translation, is a new document.
 - **Should journalists be told when a public time moves?** They aren't sent a notice. They see the new time if they ask for the document again, and the public feed shows when its embargo really ends.
-- **Should withdrawing a document take it away from the press?** It doesn't. Any journalist can still get one that the press was given, even a journalist who is accredited later. The alternative is to refuse it, and tell followers.
 - **Should a time that its offset takes outside the years 0000 to 9999 be refused?** It isn't, and is then sent in a form that isn't RFC 3339.
 
 ## Rules that must always hold
@@ -16,6 +15,7 @@
 7. Readers can't take the seats that are kept for staff, nor the public those kept for the press.
 8. No request gives a document a new release time that's more than an hour in the past.
 9. No token holds more than four of the press's seats.
+10. A `document` line says `withdrawn` exactly when the document is withdrawn.
 
 ## Other rules
 - There are two audiences only. Journalists are members of the public too, so the press's time can't be later than the public's.
@@ -33,7 +33,7 @@
 - An accredited journalist can read all of the press's releases, including those from before they were accredited.
 - A journalist who is following is told `not_accredited` as soon as their accreditation ends, or is cut off if a line is being written, as when they have stopped reading.
 - A connection's seat is chosen at each request. So a journalist's connection in a public seat stays there until its next request, even if one of the token's four has closed.
-- `public_at` allows for all that staff had done when its line was made, even partway through a release.
+- `public_at` and `withdrawn` allow for all that staff had done when their line was made, even partway through a release.
 - Withdrawing a document doesn't erase it, and holds up whatever cites it. Released documents are kept for good.
 - Ids and journalists' names are 1 to 64 of `a-z`, `0-9`, `-`, `_` and `.`. Language tags are lower-case and compared exactly, so `fr-ch` doesn't count as `fr`.
 - The log has documents' ids, but never a title, a text or a token.

@@ -104,6 +104,7 @@ pub fn Catalog.keeps_releases(self, before: Catalog) -> Bool {
 
 // Adds a document, or a new revision of one, and returns the revision's number.
 pub fn Catalog.submit(edit self, draft: Draft, now: Moment) -> Int {
+  claim if (old self).has_cited_first() { @has_cited_first() }
   claim if succeeds {
     @documents.row(draft.id) is some(saved)
       and saved.times == draft.release

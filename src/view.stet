@@ -102,6 +102,7 @@ pub fn View.entry(self, id: DocumentId, forecast: Moment?) -> Entry? {
     id,
     cites: document.cites,
     embargoed: not document.is_released_to(:public),
+    withdrawn: document.stage() is :withdrawn,
     public_at: document.embargo_end(forecast),
   }
 
