@@ -131,3 +131,34 @@ test "a document whose translation comes days late still goes out" {
     expect outline(get("paul", :public, "late")) == "late de end"
   })
 }
+
+// Each place in which a request has a time. They need a document called `tax`.
+const timed_requests: List<Text> = [
+  `{"type":"submit","id":"law","release":{"press":"TIME"},"languages":["de"]}`,
+  `{"type":"submit","id":"law","release":{"public":"TIME"},"languages":["de"]}`,
+  `{"type":"reschedule","id":"tax","release":{"press":"TIME"}}`,
+  `{"type":"reschedule","id":"tax","release":{"public":"TIME"}}`,
+  `{"type":"accredit","name":"rita","until":"TIME"}`,
+]
+
+fn listings() -> Text {
+  send("staff", `{"type":"pending"}`) + send("staff", `{"type":"journalists"}`)
+}
+
+test "a time outside the years 0000 to 9999 is a bad request" {
+  request = each(timed_requests)
+  outside = each("9999-12-31T23:59:59-12:00", "0000-01-01T00:00:00+01:00")
+  with_broker(() => {
+    _ = submit("tax", Times {})
+    expect outline(send("staff", request.replace("TIME", outside))) == "bad_request"
+  })
+}
+
+test "the last second of 9999 is accepted, and sent back" {
+  request = each(timed_requests)
+  with_broker(() => {
+    _ = submit("tax", Times {})
+    expect scene.error_code("staff", request.replace("TIME", "9999-12-31T23:59:59Z")) == ""
+    expect listings().contains(`"9999-12-31T23:59:59.000Z"`)
+  })
+}
