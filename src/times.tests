@@ -1,10 +1,11 @@
 // Which times a request may give.
+import json
 import time
 import server/scenarios { wait }
 import ./audience { Audience, Times }
 import ./document { Draft }
 import ./names { DocumentId }
-import ./protocol { Follow, OneDocument, Reschedule }
+import ./protocol { Follow, OneDocument, Request, Reschedule }
 import ./scene {
   accredit, ask, follow, get, outline, receive, send, set_clock, sign_in, today, translate,
   with_broker,
@@ -161,4 +162,23 @@ test "the last second of 9999 is accepted, and sent back" {
     expect scene.error_code("staff", request.replace("TIME", "9999-12-31T23:59:59Z")) == ""
     expect listings().contains(`"9999-12-31T23:59:59.000Z"`)
   })
+}
+
+type OffsetMinutes = Int where -1439 <= it <= 1439
+
+test "whatever its offset, a time is read exactly if it can be sent back as RFC 3339" (
+  offset: OffsetMinutes,
+) {
+  (hours, minutes) = (offset.abs() / 60, offset.abs() % 60)
+  zone = "{if offset < 0 { "-" } else { "+" }}{hours.zero_pad(2)}:{minutes.zero_pad(2)}"
+  for day in ["0000-01-01", "9999-12-31"] {
+    for time_of_day in ["00:00:00", "00:00:59.999999", "12:00:00", "23:59:00", "23:59:59.999999"] {
+      given = "{day}T{time_of_day}{zone}"
+      sent_back = json.encode(json.decode<Moment>(json.quote(given)))
+      is_rfc_3339 = time.parse(json.decode<Text>(sent_back)) is not none
+      for request in timed_requests {
+        expect (json.try_decode<Request>(request.replace("TIME", given)) is not none) == is_rfc_3339
+      }
+    }
+  }
 }
