@@ -3,7 +3,6 @@
 ## Open questions
 - **May a document be corrected once the press has it?** Not here: the public gets exactly what the press got. A correction, or a late translation, is a new document.
 - **Should journalists be told when a public time moves?** They aren't sent a notice. They see the new time if they ask for the document again, and the public feed shows when its embargo really ends.
-- **Should a time that its offset takes outside the years 0000 to 9999 be refused?** It isn't, and is then sent in a form that isn't RFC 3339.
 
 ## Rules that must always hold
 1. Nobody receives a document, or even its title, before their audience's release time.
@@ -35,5 +34,6 @@
 - A connection's seat is chosen at each request. So a journalist's connection in a public seat stays there until its next request, even if one of the token's four has closed.
 - `public_at` and `withdrawn` allow for all that staff had done when their line was made, even partway through a release.
 - Withdrawing a document doesn't erase it, and holds up whatever cites it. Released documents are kept for good.
+- A time outside the years 0000 to 9999 that's already in the data folder stays in force, and is still sent in a form that isn't RFC 3339.
 - Ids and journalists' names are 1 to 64 of `a-z`, `0-9`, `-`, `_` and `.`. Language tags are lower-case and compared exactly, so `fr-ch` doesn't count as `fr`.
 - The log has documents' ids, but never a title, a text or a token.

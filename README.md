@@ -38,7 +38,7 @@ Each line is one JSON object, and `>` marks what the client sends. In place of `
 
 ## The protocol
 
-Times are RFC 3339, with an offset. A field marked `?` may be left out.
+Times are RFC 3339, with an offset. One that's outside the years 0000 to 9999 in UTC gets `bad_request`. A field marked `?` may be left out.
 
 ### Readers
 `audience` is `public`, which anyone may read, or `press`, which needs a journalist's token.
@@ -125,7 +125,7 @@ The proofs take the store's and the listener's word for what they do. Those abou
 
 **Also checked on every change,** which isn't saved otherwise: nothing that has been released changes, no document's release number is below that of one it cites, and no document gets a new time that's more than 61 minutes back. (The extra minute allows for a clock that was just set back.)
 
-**Only tested:** turning messages into JSON and pieces, signing in and which token a connection has, passing each staff request on to the catalog or the register, telling a follower that their accreditation has ended, staff's reports, TLS, and what survives a crash, a power loss or a full disk. Releases, reports and every line that followers are sent are also compared with a plain model.
+**Only tested:** reading requests and the years that their times may have, turning messages into JSON and pieces, signing in and which token a connection has, passing each staff request on to the catalog or the register, telling a follower that their accreditation has ended, staff's reports, TLS, and what survives a crash, a power loss or a full disk. Releases, reports and every line that followers are sent are also compared with a plain model.
 
 ## The code
 - **main**, **talk**, **protocol** and **caller** start the server, read requests and sign callers in.

@@ -1,7 +1,7 @@
 // One document, and the rules that don't depend on any other. Its words are kept apart, in the
 // catalog, so that nothing which reads a Document can give them away.
 import server/store
-import ./audience { Audience, is_press_first, Times }
+import ./audience { Audience, is_press_first, RequestedTimes, Times }
 import ./names { DocumentId, Language }
 import ./rejection { Rejection }
 
@@ -17,7 +17,7 @@ pub type Citations = List<DocumentId>
 // A document as staff submit it.
 pub data Draft {
   id: DocumentId,
-  release: Times,
+  release: RequestedTimes,
   languages: RequiredLanguages,
   cites: Citations = [],
   replaces: Int? = none,  // the revision that this one takes the place of

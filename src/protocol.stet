@@ -1,7 +1,7 @@
 // What clients and the broker say to each other. Each line is a JSON object, whose "type" is the
 // name of a case here. README.md describes them.
 import json { Json }
-import ./audience { Audience, Times }
+import ./audience { Audience, RequestedTime, RequestedTimes }
 import ./document { Draft }
 import ./names { DocumentId, JournalistName, Language }
 import ./rejection { Rejection }
@@ -17,7 +17,7 @@ pub type Request =
   | status(OneDocument)
   | pending
   | watch
-  | accredit(Journalist)
+  | accredit(Accredit)
   | revoke(Revoke)
   | journalists
   | follow(Follow)
@@ -27,9 +27,9 @@ pub Request is Json { tag = :member("type") }
 
 pub data SignIn { token: Text }
 pub data Translate { id: DocumentId, revision: Int, language: Language, title: Title, body: Body }
-pub data Reschedule { id: DocumentId, release: Times }
+pub data Reschedule { id: DocumentId, release: RequestedTimes }
 pub data OneDocument { id: DocumentId }
-pub data Journalist { name: JournalistName, until: Moment }
+pub data Accredit { name: JournalistName, until: RequestedTime }
 pub data Revoke { name: JournalistName }
 pub data Follow { audience: Audience, after: Size? = none }
 pub data Get { audience: Audience, id: DocumentId }
@@ -56,6 +56,7 @@ pub type Role = staff | journalist
 pub data SignedIn { name: Text, role: Role }
 pub data Submitted { revision: Int }
 pub data Accredited { token: Text }
+pub data Journalist { name: JournalistName, until: Moment }
 pub data Journalists { journalists: List<Journalist> }
 pub data Following { latest: Int }
 pub data ReleaseHeading { number: Int, at: Moment }

@@ -12,9 +12,15 @@ import ./report { Standing }
 pub const ok = `{"type":"ok"}`
 const staff_token = "0123456789abcdef0123456789abcdef"
 
+pub const settings: List<Text> = [
+  "--listen",
+  "127.0.0.1:8090",
+  "NO_TLS=1",
+  "STAFF_TOKENS=anna:{staff_token}",
+]
+
 // Starts the broker, and signs in the connection "staff".
 pub fn with_broker(scenario: fn()) {
-  settings = ["--listen", "127.0.0.1:8090", "NO_TLS=1", "STAFF_TOKENS=anna:{staff_token}"]
   scenarios.run(main.main, settings: settings, () => {
     sign_in_staff("staff")
     scenario()

@@ -8,7 +8,7 @@ import ./caller { Staff }
 import ./catalog { Catalog }
 import ./document { Draft }
 import ./names { DocumentId, JournalistName }
-import ./protocol { Accredited, Journalist, Journalists, Message, Submitted, Translate }
+import ./protocol { Accredit, Accredited, Journalist, Journalists, Message, Submitted, Translate }
 import ./rejection { Rejection }
 import ./state { database, State }
 import ./translation { Translation }
@@ -54,8 +54,8 @@ pub fn withdraw(member: Staff, id: DocumentId) -> Message {
 
 // ## Journalists
 
-pub fn accredit(member: Staff, journalist: Journalist) -> Message {
-  Journalist { name, until } = journalist
+pub fn accredit(member: Staff, request: Accredit) -> Message {
+  Accredit { name, until } = request
   token = codec.hex(Random.bytes(16))
   change(member, "accredited {name} until {until}", (state, tx) => {
     state.register.accredit(accreditation.hash_token(token), Accreditation { name, until }, tx.now)

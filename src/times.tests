@@ -1,15 +1,21 @@
 // Which times a request may give.
 import json
 import time
+import server/rules
+import server/saved_state
+import server/saved_state_disk
 import server/scenarios { wait }
+import ./accreditation { Accreditation }
 import ./audience { Audience, Times }
 import ./document { Draft }
+import ./main
 import ./names { DocumentId }
 import ./protocol { Follow, OneDocument, Request, Reschedule }
 import ./scene {
   accredit, ask, follow, get, outline, receive, send, set_clock, sign_in, today, translate,
   with_broker,
 }
+import ./state { database }
 
 with scenarios
 
@@ -181,4 +187,37 @@ test "whatever its offset, a time is read exactly if it can be sent back as RFC 
       }
     }
   }
+}
+
+// No request can do this, but an older build's could.
+fn save_times_in_the_year_10000() {
+  far = moment("9999-12-31T12:00:00Z") + 24h
+  with saved_state.Store = saved_state_disk.open(database) {
+    database.change(rules.no_caller(), (state, tx) => {
+      _ = state.catalog.submit(Draft { id: "tax", release: Times {}, languages: ["de"] }, tx.now)
+      state.catalog.reschedule("tax", Times { press: tx.now, public: far }, tx.now)
+      rita = Accreditation { name: "rita", until: far }
+      state.register.accredit(accreditation.hash_token("secret"), rita, tx.now)
+    })
+  }
+}
+
+test "a data folder that holds a time outside those years still opens, and serves" {
+  scenarios.run(
+    () => {
+      save_times_in_the_year_10000()
+      main.main()
+    },
+    settings: scene.settings,
+    () => {
+      scene.sign_in_staff("staff")
+      translate("tax", "de")
+      expect outline(status("tax")) == "tax:released,expected end"
+      expect send("staff", `{"type":"journalists"}`).contains("rita")
+      _ = sign_in("rita", "secret")
+      expect outline(get("rita", :press, "tax")) == "tax de end"
+      expect reschedule("tax", Times { public: Clock.now() }) == "ok"
+      expect outline(get("paul", :public, "tax")) == "tax de end"
+    },
+  )
 }
