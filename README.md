@@ -109,7 +109,7 @@ A title can have 1,000 bytes, a body 256 KiB, and a document 16 languages and 64
 - The catalog gives out a title or a body for an audience only once the document is released to it, and only `get` and `follow` ask for one.
 - A release's `end` only comes after all of its documents, each with all of its languages, required or not. That a follower gets each release once and in order is only tested.
 - A `document` line has exactly the document's citations, all of which that audience has. It's `embargoed` exactly when the public doesn't have it. Only then can it have a `public_at`, which is never before the document's own public time. That it's the right time, and that the forecast which journalists share is kept up to date, are only tested.
-- A `document` line says `withdrawn` exactly when the document is withdrawn as the line is made, and never to the public. Withdrawing sets that mark, rescheduling or replacing clears it, and translating or releasing leaves it alone.
+- A `document` line says `withdrawn` exactly when the document is withdrawn, and never to the public. Withdrawing sets that mark, rescheduling or replacing clears it, and translating or releasing leaves it alone. That each line is made from a fresh view is only tested.
 - Submitting or editing a document changes nothing in the view of an audience that doesn't have it, until something is released. A release to the press changes nothing in the public's view. This leaves out the press's `public_at` and which refusal a reader gets, so tests compare the bytes of those. Nothing covers how long a reply takes.
 
 **Accreditation**
