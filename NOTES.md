@@ -1,8 +1,7 @@
 # Notes
 
 ## Open questions
-- **May a document be corrected once the press has it?** Not here: the public gets exactly what the press got. A correction, or a late translation, is a new document.
-- **Should journalists be told when a public time moves?** They aren't sent a notice. They see the new time if they ask for the document again, and the public feed shows when its embargo really ends.
+None.
 
 ## Rules that must always hold
 1. Nobody receives a document, or even its title, before their audience's release time.
@@ -15,6 +14,10 @@
 8. No request gives a document a new release time that's more than an hour in the past.
 9. No token holds more than four of the press's seats.
 10. A `document` line says `withdrawn` exactly when the document is withdrawn.
+11. An original never goes to the public without every correction of it that's pending then.
+12. No reader is sent even the id of a correction that their audience doesn't have.
+13. For a journalist who has read the press's whole feed, the last line about each document gives its true `embargoed`, `withdrawn` and `public_at`.
+14. Which ids a release has notices for is saved together with their cause, and never changes. The public's feed has no notices.
 
 ## Other rules
 - There are two audiences only. Journalists are members of the public too, so the press's time can't be later than the public's.
@@ -34,6 +37,10 @@
 - A connection's seat is chosen at each request. So a journalist's connection in a public seat stays there until its next request, even if one of the token's four has closed.
 - `public_at` and `withdrawn` allow for all that staff had done when their line was made, even partway through a release.
 - Withdrawing a document doesn't erase it, and holds up whatever cites it. Released documents are kept for good.
+- A correction holds its original back from when it's submitted, even if it has no times or translations yet.
+- A withdrawn correction that's rescheduled or rewritten holds its original back again, unless the public has that by then. While it's withdrawn, its own corrections don't hold the original back.
+- A report lists the holds for corrections after those for citations, ordered by id.
+- A change that an older build saved gets no notice afterwards. A journalist who read the document's line before that change has to ask for it again.
 - A time outside the years 0000 to 9999 that's already in the data folder stays in force, and is still sent in a form that isn't RFC 3339.
 - Ids and journalists' names are 1 to 64 of `a-z`, `0-9`, `-`, `_` and `.`. Language tags are lower-case and compared exactly, so `fr-ch` doesn't count as `fr`.
 - The log has documents' ids, but never a title, a text or a token.
