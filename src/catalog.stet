@@ -1,5 +1,5 @@
 // All the documents, and what has been released of them. Only this module can edit their tables.
-part consistency, releasing
+part consistency, corrections, releasing
 
 import server/store
 import ./audience { Audience, Times }
@@ -24,6 +24,7 @@ pub data DocumentIndexes {
   press_time: store.Index<Moment>,   // until the press has it
   public_time: store.Index<Moment>,  // until the public has it
   stage: store.Index<Text>,
+  original: store.Index<Text>,  // of a correction
 }
 
 pub DocumentIndexes is store.Indexes<DocumentId, Document> {
@@ -31,6 +32,7 @@ pub DocumentIndexes is store.Indexes<DocumentId, Document> {
     @stage.add(document.stage().name)
     if document.waits_until(:press) is some(time) { @press_time.add(time) }
     if document.waits_until(:public) is some(time) { @public_time.add(time) }
+    if document.corrects is some(original) { @original.add(original) }
   }
 }
 
@@ -108,6 +110,7 @@ pub fn Catalog.submit(edit self, draft: Draft, now: Moment) -> Int {
   claim if succeeds {
     @documents.row(draft.id) is some(saved)
       and saved.times == draft.release
+      and saved.corrects == draft.corrects
       and not saved.is_withdrawn
       and (every language in draft.languages { saved.required.has(language) })
       and every cited in draft.cites { saved.cites.has(cited) }
@@ -119,6 +122,7 @@ pub fn Catalog.submit(edit self, draft: Draft, now: Moment) -> Int {
   replaced = draft.replaces else {
     if @documents.has(draft.id) { fail Rejection.exists }
     refuse_backdating(Times {}, draft.release, now)
+    @check_correction(draft)
     @save(draft.id, Document(draft, 1))
     return 1
   }
@@ -127,6 +131,7 @@ pub fn Catalog.submit(edit self, draft: Draft, now: Moment) -> Int {
   if previous.is_final() { fail Rejection.released }
   if replaced != previous.revision { fail Rejection.stale }
   refuse_backdating(previous.times, draft.release, now)
+  @check_correction(draft)
   for language in previous.translated {
     invariant every key: (DocumentId, Language) {
       key.0 == draft.id or identical(@translations.row(key), (old @translations).row(key))

@@ -20,6 +20,7 @@ pub data Draft {
   release: RequestedTimes,
   languages: RequiredLanguages,
   cites: Citations = [],
+  corrects: DocumentId? = none,
   replaces: Int? = none,  // the revision that this one takes the place of
 }
 
@@ -33,6 +34,7 @@ pub type Document {
   pub readonly times: Times,
   pub readonly required: List<Language>,
   pub readonly cites: List<DocumentId>,
+  pub readonly corrects: DocumentId? = none,
   pub readonly translated: List<Language> = [],
   pub readonly is_withdrawn: Bool = false,
   to_press: Receipt? = none,
@@ -50,10 +52,15 @@ pub type Document {
     every language in @required { @translated.has(language) }
   }
 
+  // A correction cites its original, so it never reaches an audience first.
+  claim if @corrects is some(original) { @cites.has(original) }
+
 pub Document is store.Row
 
 // A revision starts with no translations, so that none of an older wording can go out with it.
 pub fn Document.new(draft: Draft, revision: Int) -> Document {
+  proved require if draft.corrects is some(original) { draft.cites.has(original) }
+
   // The other claims are about these fields, so they have to be what staff asked for.
   claim result.times == draft.release and result.translated.is_empty() and not result.is_final()
   claim every language: Language {
@@ -61,12 +68,14 @@ pub fn Document.new(draft: Draft, revision: Int) -> Document {
   }
 
   claim every id: DocumentId { result.cites.has(id) == draft.cites.has(id) }
+  claim result.corrects == draft.corrects
 
   Document {
     revision,
     times: draft.release,
     required: Set.of(draft.languages).keys(),
     cites: Set.of(draft.cites).keys(),
+    corrects: draft.corrects,
   }
 }
 
@@ -116,9 +125,12 @@ pub fn Document.embargo_end(self, forecast: Moment?) -> Moment? {
   if @is_released_to(:public) { none } else { max(try forecast, try @times.public) }
 }
 
-// Whether the two are one revision, and wait for the same languages and citations.
+// Whether the two are one revision, with the same languages, citations and original.
 pub spec fn Document.has_same_needs(self, other: Document) -> Bool {
-  @revision == other.revision and @required == other.required and @cites == other.cites
+  @revision == other.revision
+    and @required == other.required
+    and @cites == other.cites
+    and @corrects == other.corrects
 }
 
 // Whether the two are the same in all that staff decide, and so differ at most in their receipts.

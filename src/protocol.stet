@@ -64,6 +64,7 @@ pub data ReleaseHeading { number: Int, at: Moment }
 pub data DocumentHeading {
   id: DocumentId,
   cites: List<DocumentId>,
+  corrects: DocumentId? = none,
   embargoed: Bool,
   withdrawn: Bool = false,
   public_at: Moment?,

@@ -5,7 +5,14 @@ import ./document { Document, Stage }
 import ./forecast { Forecast }
 import ./names { DocumentId, Language }
 
-pub data Report { id: DocumentId, revision: Int, stage: Stage, press: Standing, public: Standing }
+pub data Report {
+  id: DocumentId,
+  revision: Int,
+  stage: Stage,
+  corrects: DocumentId?,
+  press: Standing,
+  public: Standing,
+}
 
 pub type Progress = released | expected | held
 
@@ -49,6 +56,7 @@ pub fn reports(catalog: Catalog, ids: [DocumentId], now: Moment) -> List<Report>
       id,
       revision: document.revision,
       stage: document.stage(),
+      corrects: document.corrects,
       press: standing(catalog, press, id, document, now),
       public: standing(catalog, public, id, document, now),
     }

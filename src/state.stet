@@ -72,6 +72,7 @@ pub State is saved_state.Stored {
 fn keeps_what_went_out(was: Document, now: Document) -> Bool {
   if not was.is_final() { return true }
   now.cites == was.cites
+    and now.corrects == was.corrects
     and now.translated == was.translated
     and (was.receipt(:press) is none or now.receipt(:press) == was.receipt(:press))
     and (was.receipt(:public) is none or now.receipt(:public) == was.receipt(:public))

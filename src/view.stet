@@ -71,6 +71,7 @@ pub fn View.entry(self, id: DocumentId, forecast: Moment?) -> Entry? {
   claim if result is some(entry) and @catalog.documents.row(id) is some(stored) {
     entry.heading.id == id
       and entry.heading.cites == stored.cites
+      and entry.heading.corrects == stored.corrects
       and entry.heading.embargoed == (stored.receipt(:public) is none)
       and is_permutation(entry.languages, stored.translated)
       and every language in stored.required { entry.languages.has(language) }
@@ -101,6 +102,7 @@ pub fn View.entry(self, id: DocumentId, forecast: Moment?) -> Entry? {
   heading = DocumentHeading {
     id,
     cites: document.cites,
+    corrects: document.corrects,
     embargoed: not document.is_released_to(:public),
     withdrawn: document.stage() is :withdrawn,
     public_at: document.embargo_end(forecast),

@@ -1,0 +1,20 @@
+// Which documents may be corrected, and which corrections each one has.
+part of catalog
+
+const max_corrections = 16
+
+// All that correct this document itself, even those that are withdrawn, in the order of their ids.
+fn Catalog.corrections(self, original: DocumentId) -> List<DocumentId> {
+  @documents.all_with_key(it => it.original, original).keys()
+}
+
+fn Catalog.check_correction(self, draft: Draft) {
+  original = draft.corrects else return
+  if not @is_released(original, :press) { fail Rejection.not_released }
+
+  has_languages = @document(original).required.all(language => draft.languages.has(language))
+  if not has_languages or not draft.cites.has(original) { fail Rejection.bad_correction }
+
+  others = @corrections(original).count(id => id != draft.id)
+  if others >= max_corrections { fail Rejection.too_many_corrections }
+}
