@@ -3,7 +3,7 @@ import graph
 import ./names { DocumentId }
 
 // The documents whose time has come and whose translations are in, each with those of its citations
-// that the audience doesn't have yet.
+// that the audience doesn't have yet. Here, a correction that it waits for counts as a citation.
 pub type Ready = Map<DocumentId, List<DocumentId>>
 
 // Whether these documents are all ready, and wait for nothing but one another.

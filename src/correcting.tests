@@ -1,9 +1,13 @@
 // What staff and readers see when a document is corrected.
+import json
 import tasks
 import server/scenarios
 import ./document { Draft }
+import ./names { DocumentId }
 import ./scene { outline, receive }
-import ./tax_day { announce, correction, draft, heading, status, submit, with_tax, withdraw }
+import ./tax_day {
+  announce, correction, draft, heading, reschedule, status, submit, wait_until, with_tax, withdraw,
+}
 
 with scenarios
 
@@ -70,5 +74,63 @@ test "of two colleagues who submit the sixteenth correction at once, only one su
     })
 
     expect [one, other].sorted() == ["submitted", "too_many_corrections"]
+  })
+}
+
+// The public's part of a document's own report.
+fn public_standing(id: DocumentId) -> Text { json.parse(status(id).lines()[0]).at("public").json() }
+
+test "an original, and what cites it, wait for a correction that's late" {
+  is_given_up = each(false, true)
+  with_tax(() => {
+    announce(Draft { ..draft("note", "09:00", "12:00"), cites: ["tax"] })
+    expect submit(correction("tax-fix", "tax", "10:00", "12:00")) == "submitted"
+    scene.translate("tax-fix", "de")
+    expect outline(status("tax")) == "tax:released,held tax-fix:held,held end"
+    expect public_standing("tax").contains(`"holds":[{"reason":"held_correction","id":"tax-fix"}]`)
+
+    wait_until("12:00")
+    expect receive("paul") == ""
+    expect outline(status("note"))
+      == "note:released,held! tax:released,held! tax-fix:held!,held! end"
+
+    wait_until("12:30")
+    if is_given_up {
+      withdraw("tax-fix")
+      expect receive("paul") == "#1 note de fr tax de fr end"
+    } else {
+      scene.translate("tax-fix", "fr")
+      expect receive("paul") == "#1 note de fr tax de fr tax-fix de fr end"
+    }
+  })
+}
+
+test "an original waits for the correction of its correction, until that's withdrawn" {
+  with_tax(() => {
+    announce(correction("tax-fix", "tax", "09:00", "12:00"))
+    announce(correction("tax-fix2", "tax-fix", "09:00", "13:00"))
+    for id in ["tax", "tax-fix", "tax-fix2"] {
+      expect scene.field(heading(:press, id), "public_at") == "2027-01-08T13:00:00.000Z"
+    }
+
+    expect public_standing("tax")
+      == `{"state":"expected","due":"2027-01-08T12:00:00.000Z","at":"2027-01-08T13:00:00.000Z",`
+        + `"overdue":false,"holds":[{"reason":"later_correction","id":"tax-fix"}]}`
+
+    withdraw("tax-fix2")
+    wait_until("12:00")
+    expect receive("paul") == "#1 tax de fr tax-fix de fr end"
+  })
+}
+
+test "a withdrawn correction holds its original again once it's rescheduled" {
+  with_tax(() => {
+    announce(correction("tax-fix", "tax", "09:00", "12:00"))
+    withdraw("tax-fix")
+    reschedule("tax-fix", "13:00")
+    wait_until("12:00")
+    expect receive("paul") == ""
+    wait_until("13:00")
+    expect receive("paul") == "#1 tax de fr tax-fix de fr end"
   })
 }

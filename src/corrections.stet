@@ -8,6 +8,17 @@ fn Catalog.corrections(self, original: DocumentId) -> List<DocumentId> {
   @documents.all_with_key(it => it.original, original).keys()
 }
 
+// The corrections that an original can't go to this audience without. Only the public waits for
+// any, since the press has the original first.
+pub fn Catalog.awaited_corrections(
+  self,
+  original: DocumentId,
+  audience: Audience,
+) -> List<DocumentId> {
+  if audience is :press { return [] }
+  @corrections(original).filter(id => @documents.read(id, document => document.stage()) == :pending)
+}
+
 fn Catalog.check_correction(self, draft: Draft) {
   original = draft.corrects else return
   if not @is_released(original, :press) { fail Rejection.not_released }

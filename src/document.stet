@@ -108,7 +108,7 @@ pub fn Document.waits_until(self, audience: Audience) -> Moment? {
   if @is_released_to(audience) { none } else { @times.for_audience(audience) }
 }
 
-// Whether nothing but its citations could hold it up.
+// Whether nothing but another document could hold it up.
 pub fn Document.is_ready(self, audience: Audience, now: Moment) -> Bool {
   spec is_public_time = @times.public is some(public) and public <= now
   spec is_press_time = @times.press is some(press) and press <= now

@@ -56,7 +56,7 @@ fn translate(name: Name, revision: Int, language: Language) -> Bool {
 // Returns whether the broker accepted the step.
 fn take_step(step: Step, expected: Model, calendar: Calendar) -> Bool {
   match step {
-    :submit(name, plan, needs_french, cites) => {
+    :submit(name, plan, needs_french, cites) | :correct(name, plan, needs_french, cites) => {
       (press, public) = plan.hours_from(expected.now)
       replaces = expected.entries.get(name)?.revision
       draft = Draft {
@@ -64,6 +64,7 @@ fn take_step(step: Step, expected: Model, calendar: Calendar) -> Bool {
         release: calendar.times(press, public),
         languages: if needs_french { ["de", "fr"] } else { ["de"] },
         cites: [cites.0.name, cites.1.name],
+        corrects: step.original()?.name,
         replaces,
       }
 
@@ -96,6 +97,7 @@ fn document_lines(expected: Model, name: Name, calendar: Calendar) -> List<Messa
     :document(DocumentHeading {
       id: name.name,
       cites,
+      corrects: entry.corrects?.name,
       embargoed,
       withdrawn: entry.is_withdrawn,
       public_at: if embargoed { public_at } else { none },
@@ -150,14 +152,14 @@ const opening: List<Step> = [
 
 const closing: List<Step> = [:translate(:b, :fr), :wait_an_hour]
 
-test "followers are sent what the model expects, and again after a power loss" (steps: Steps) {
+fn expect_modeled_feeds(steps: [Step]) {
   with_broker(() => {
     token = accredit("rita", 24h)
     calendar = Calendar { start: Clock.now() }
     var expected = Model {}
     expect_whole_feeds(expected, token, calendar)
 
-    for step in opening + steps + closing {
+    for step in steps {
       before = copy expected
       expect take_step(step, before, calendar) == expected.apply(step)
       expected.release()
@@ -172,6 +174,15 @@ test "followers are sent what the model expects, and again after a power loss" (
     start([])
     expect_whole_feeds(expected, token, calendar)
   })
+}
+
+test "followers are sent what the model expects, and again after a power loss" (steps: Steps) {
+  expect_modeled_feeds(opening + steps + closing)
+}
+
+test "they are also sent what it expects once there's a correction" (steps: Steps) {
+  last_citation = Step.submit(:d, Plan { press: 0, lead: 1 }, false, (:d, :d))
+  expect_modeled_feeds(model.correction_opening + steps + [last_citation, :wait_an_hour])
 }
 
 data Briefing { lead: Delay?, cites: (Name, Name) }

@@ -9,20 +9,19 @@ pub type Outlook = released | expected(Moment) | held
 
 pub type Forecast { pub readonly audience: Audience, outlooks: Map<DocumentId, Outlook> }
 
-// Covers the given documents, and follows citations from each one that isn't released.
+// Covers the given documents, and follows what each one that isn't released waits for.
 pub fn Forecast.new(catalog: Catalog, audience: Audience, starts: [DocumentId]) -> Forecast {
-  ids = graph.reachable(starts, id => open_citations(catalog, audience, id)).keys()
+  ids = graph.reachable(starts, id => awaited(catalog, audience, id)).keys()
   var outlooks = ids.map(id => own_outlook(catalog, audience, id))
   nodes = Map.of_pairs(List.filled_by(ids.size, node => (ids[node], Int(node))))
-  citations =
-    Graph.of_lists(ids.map(id => open_citations(catalog, audience, id).map(cited => nodes[cited])))
+  waits = Graph.of_lists(ids.map(id => awaited(catalog, audience, id).map(other => nodes[other])))
 
-  // Documents that cite one another share an outlook, and each such ring comes after all it cites.
-  for ring in citations.strongly_connected_components().to_lists() {
+  // Documents that wait for one another share an outlook, and each ring comes after all it awaits.
+  for ring in waits.strongly_connected_components().to_lists() {
     var common = Outlook.released
     for node in ring {
       common = later_of(common, outlooks[node])
-      for cited in citations.successors(node) { common = later_of(common, outlooks[cited]) }
+      for other in waits.successors(node) { common = later_of(common, outlooks[other]) }
     }
 
     for node in ring { outlooks[node] = common }
@@ -44,12 +43,14 @@ pub fn Forecast.unreleased(self) -> List<DocumentId> {
   @outlooks.keys().filter(id => @outlook(id) is not :released)
 }
 
-fn open_citations(catalog: Catalog, audience: Audience, id: DocumentId) -> List<DocumentId> {
+// The documents that this one can't go before, or nothing if it has gone.
+fn awaited(catalog: Catalog, audience: Audience, id: DocumentId) -> List<DocumentId> {
   document = catalog.documents.get(id) else return []
-  if document.is_released_to(audience) { [] } else { document.cites }
+  if document.is_released_to(audience) { return [] }
+  document.cites + catalog.awaited_corrections(id, audience)
 }
 
-// The outlook that a document would have if it cited nothing.
+// The outlook that a document would have if it waited for no other.
 fn own_outlook(catalog: Catalog, audience: Audience, id: DocumentId) -> Outlook {
   document = catalog.documents.get(id) else return :held
   if document.is_released_to(audience) { return :released }

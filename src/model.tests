@@ -17,18 +17,24 @@ pub data Plan { press: Delay?, lead: Delay?, back: Delay = 0 }
 
 pub type Step =
   | submit(name: Name, plan: Plan, needs_french: Bool, cites: (Name, Name))
+  | correct(name: Name, plan: Plan, needs_french: Bool, cites: (Name, Name))  // the first of them
   | translate(name: Name, tongue: Tongue)
   | reschedule(name: Name, plan: Plan)
   | withdraw(name: Name)
   | wait_an_hour
 
+pub fn Step.original(self) -> Name? {
+  if self is :correct(_, _, _, cites) { cites.0 } else { none }
+}
+
 pub data Entry {
   press: Int?,
   public: Int?,
-  lacks_french: Bool,
+  needs_french: Bool,
   has_french: Bool = false,
   is_withdrawn: Bool = false,
   cites: List<Name>,
+  corrects: Name?,
   revision: Int,
 }
 
@@ -39,15 +45,23 @@ pub data Model {
   release_counts: Map<Audience, Int> = Map(),
 }
 
-// A document can go if its time has come, it's translated, and all that it cites can go too.
+// A document can go if its time has come, it's translated, and all that it cites can go too. So
+// must each of its corrections that isn't withdrawn.
 fn Model.can_go(self, audience: Audience, name: Name, path: [Name]) -> Bool {
   if @sent.has((audience, name)) or path.has(name) { return true }
   entry = @entries.get(name) else return false
   is_public_time = entry.public is some(public) and public <= @now
   is_press_time = entry.press is some(press) and press <= @now
   (is_public_time or (audience is :press and is_press_time))
-    and not entry.lacks_french
+    and (entry.has_french or not entry.needs_french)
     and entry.cites.all(cited => @can_go(audience, cited, path + [name]))
+    and @live_corrections(name).all(correction => @can_go(audience, correction, path + [name]))
+}
+
+pub fn Model.live_corrections(self, original: Name) -> List<Name> {
+  Name.all.filter(name => {
+    @entries.get(name) is some(entry) and entry.corrects == original and not entry.is_withdrawn
+  })
 }
 
 pub fn Model.release(edit self) {
@@ -72,24 +86,27 @@ pub fn Model.future(self) -> Model {
 // Returns whether the step is allowed.
 pub fn Model.apply(edit self, step: Step) -> Bool {
   match step {
-    :submit(name, plan, needs_french, cites) => {
+    :submit(name, plan, needs_french, cites) | :correct(name, plan, needs_french, cites) => {
       if @sent.has((:press, name)) { return false }
       (press, public) = plan.hours_from(@now)
       if @is_too_early(name, press, public) { return false }
+      if step.original() is some(original) {
+        if not @sent.has((:press, original)) { return false }
+        if @entries[original].needs_french and not needs_french { return false }
+      }
+
       @entries[name] = Entry {
         press,
         public,
-        lacks_french: needs_french,
+        needs_french,
         cites: [cites.0, cites.1],
+        corrects: step.original(),
         revision: (@entries.get(name)?.revision else 0) + 1,
       }
     }
     :translate(name, tongue) => {
       if @sent.has((:press, name)) or not @entries.has(name) { return false }
-      if tongue is :fr {
-        @entries[name].lacks_french = false
-        @entries[name].has_french = true
-      }
+      if tongue is :fr { @entries[name].has_french = true }
     }
     :reschedule(name, plan) => {
       (press, public) = plan.hours_from(@now)
@@ -138,13 +155,14 @@ pub fn Plan.hours_from(self, now: Int) -> (Int?, Int?) {
 
 fn apply(edit catalog: Catalog, step: Step, now: Int) {
   match step {
-    :submit(name, plan, needs_french, cites) => {
+    :submit(name, plan, needs_french, cites) | :correct(name, plan, needs_french, cites) => {
       (press, public) = plan.hours_from(now)
       draft = Draft {
         id: name.name,
         release: hours(press, public),
         languages: if needs_french { ["de", "fr"] } else { ["de"] },
         cites: [cites.0.name, cites.1.name],
+        corrects: step.original()?.name,
         replaces: catalog.documents.get(name.name)?.revision,
       }
 
@@ -182,7 +200,7 @@ fn expect_true_reports(catalog: Catalog, model: Model) {
   }
 }
 
-test "releases and reports agree with the model" (steps: List<Step>) {
+fn expect_agreement(steps: [Step]) {
   var catalog = Catalog(), model = Model {}
   for step in steps {
     expect is_accepted(edit catalog, step, model.now) == model.apply(step)
@@ -201,4 +219,18 @@ test "releases and reports agree with the model" (steps: List<Step>) {
 
     expect_true_reports(catalog, model)
   }
+}
+
+test "releases and reports agree with the model" (steps: List<Step>) { expect_agreement(steps) }
+
+// Few random steps would correct anything. After these, the press has `a`, and `b` which cites it.
+// The correction `c` holds both back from the public, and waits for `d` to be submitted.
+pub const correction_opening: List<Step> = [
+  :submit(:a, Plan { press: 0, lead: 1 }, false, (:a, :a)),
+  :submit(:b, Plan { press: 0, lead: 2 }, false, (:a, :a)),
+  :correct(:c, Plan { press: 0, lead: 1 }, false, (:a, :d)),
+]
+
+test "they also agree once there's something to correct" (steps: List<Step>) {
+  expect_agreement(correction_opening[..each(1..=3)] + steps)
 }

@@ -210,6 +210,7 @@ fn Catalog.ready_for(self, audience: Audience, now: Moment) -> citations.Ready {
     document = @documents.get(id) else panic("an index only lists rows of its table")
     if document.is_ready(audience, now) and not document.is_released_to(audience) {
       ready[id] = document.cites.filter(cited => not @is_released(cited, audience))
+        + @awaited_corrections(id, audience)
     }
   }
 

@@ -24,18 +24,21 @@ pub data Standing {
   holds: List<Hold> = [],
 }
 
-// A hold names only a direct citation, whose own report then says what's wrong with it.
+// A hold names only a direct citation or correction, whose own report says what's wrong with it.
 pub type Hold =
   | no_time
   | translation(MissingLanguage)
   | missing_citation(Cited)
   | held_citation(Cited)
   | later_citation(Cited)
+  | held_correction(Correction)
+  | later_correction(Correction)
 
 pub Hold is Json { tag = :member("reason") }
 
 pub data MissingLanguage { language: Language }
 pub data Cited { id: DocumentId }
+pub data Correction { id: DocumentId }
 
 // Reports on a document, and then on all that it's waiting for, however indirectly.
 pub fn explain(catalog: Catalog, id: DocumentId, now: Moment) -> List<Report> {
@@ -87,6 +90,10 @@ fn standing(
     }
   }
 
+  for correction in catalog.awaited_corrections(id, forecast.audience) {
+    holds.push(correction_hold(forecast, correction, due) else continue)
+  }
+
   at = forecast.expected_time(id)
   overdue = due is some(time) and time <= now
   Standing { state: if at is none { :held } else { :expected }, due, at, overdue, holds }
@@ -96,7 +103,17 @@ fn citation_hold(catalog: Catalog, forecast: Forecast, id: DocumentId, due: Mome
   match forecast.outlook(id) {
     :held if catalog.documents.has(id) => :held_citation(Cited { id })
     :held => :missing_citation(Cited { id })
-    :expected(time) if due is some(wanted) and time > wanted => :later_citation(Cited { id })
+    :expected(time) if is_later(time, due) => :later_citation(Cited { id })
     :expected(_) | :released => none
   }
 }
+
+fn correction_hold(forecast: Forecast, id: DocumentId, due: Moment?) -> Hold? {
+  match forecast.outlook(id) {
+    :held => :held_correction(Correction { id })
+    :expected(time) if is_later(time, due) => :later_correction(Correction { id })
+    :expected(_) | :released => none
+  }
+}
+
+fn is_later(time: Moment, due: Moment?) -> Bool { due is some(wanted) and time > wanted }

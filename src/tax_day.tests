@@ -19,6 +19,11 @@ pub fn with_tax(scenario: fn()) {
   })
 }
 
+pub fn wait_until(time_of_day: Str) {
+  scene.set_clock(today(time_of_day) - 5s)
+  wait(5s)
+}
+
 pub fn draft(id: DocumentId, press: Str, public: Str) -> Draft {
   Draft {
     id,
@@ -36,6 +41,11 @@ pub fn submit(wanted: Draft) -> Text { outline(ask("staff", :submit(wanted))) }
 pub fn announce(wanted: Draft) {
   expect submit(wanted) == "submitted"
   for language in wanted.languages { scene.translate(wanted.id, language) }
+}
+
+pub fn reschedule(id: DocumentId, public: Str) {
+  plan = Reschedule { id, release: Times { public: today(public) } }
+  expect ask("staff", :reschedule(plan)) == scene.ok
 }
 
 pub fn withdraw(id: DocumentId) {
