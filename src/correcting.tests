@@ -2,11 +2,14 @@
 import json
 import tasks
 import server/scenarios
+import ./audience { Audience }
 import ./document { Draft }
 import ./names { DocumentId }
-import ./scene { outline, receive }
+import ./protocol { Follow, Get }
+import ./scene { listen, outline, receive }
 import ./tax_day {
-  announce, correction, draft, heading, reschedule, status, submit, wait_until, with_tax, withdraw,
+  announce, ask_as_journalist, correction, draft, heading, reschedule, status, submit, wait_until,
+  with_tax, withdraw,
 }
 
 with scenarios
@@ -98,6 +101,7 @@ test "an original, and what cites it, wait for a correction that's late" {
     if is_given_up {
       withdraw("tax-fix")
       expect receive("paul") == "#1 note de fr tax de fr end"
+      expect not heading(:public, "tax").contains("corrected_by")
     } else {
       scene.translate("tax-fix", "fr")
       expect receive("paul") == "#1 note de fr tax de fr tax-fix de fr end"
@@ -117,7 +121,10 @@ test "an original waits for the correction of its correction, until that's withd
       == `{"state":"expected","due":"2027-01-08T12:00:00.000Z","at":"2027-01-08T13:00:00.000Z",`
         + `"overdue":false,"holds":[{"reason":"later_correction","id":"tax-fix"}]}`
 
+    expect heading(:press, "tax").contains(`"corrected_by":["tax-fix"]`)
+    expect heading(:press, "tax-fix").contains(`"corrected_by":["tax-fix2"]`)
     withdraw("tax-fix2")
+    expect not heading(:press, "tax-fix").contains("corrected_by")
     wait_until("12:00")
     expect receive("paul") == "#1 tax de fr tax-fix de fr end"
   })
@@ -132,5 +139,46 @@ test "a withdrawn correction holds its original again once it's rescheduled" {
     expect receive("paul") == ""
     wait_until("13:00")
     expect receive("paul") == "#1 tax de fr tax-fix de fr end"
+  })
+}
+
+// All that a journalist can read about "tax" by asking for this audience.
+fn tax_and_feed(audience: Audience) -> Text {
+  ask_as_journalist(:get(Get { audience, id: "tax" }))
+    + ask_as_journalist(:follow(Follow { audience, after: 0 }))
+}
+
+test "a correction is named to nobody before its time, and its original keeps its words" {
+  with_tax(() => {
+    get_tax = protocol.Request.get(Get { audience: :press, id: "tax" })
+    texts = ask_as_journalist(get_tax).lines()[1..].join("\n")
+    announce(correction("tax-fix", "tax", "10:00", "12:00"))
+    wait_until("09:59")
+    seen = listen("rita") + listen("paul") + tax_and_feed(:press) + tax_and_feed(:public)
+    expect not seen.contains("tax-fix")
+
+    wait_until("10:00")
+    expect listen("rita").contains(`"id":"tax-fix","cites":["tax"],"corrects":"tax"`)
+    expect heading(:press, "tax").contains(`"cites":[],"corrected_by":["tax-fix"]`)
+    expect ask_as_journalist(get_tax).ends_with(texts)
+
+    wait_until("12:00")
+    expect receive("paul") == "#1 tax de fr tax-fix de fr end"
+  })
+}
+
+test "a published original stays published, and lists corrections in each audience's own order" {
+  with_tax(() => {
+    wait_until("13:00")
+    expect receive("paul") == "#1 tax de fr end"
+    before = tax_and_feed(:public)
+    for id in ["z-fix", "a-fix"] { announce(correction(id, "tax", "13:00", "14:00")) }
+    expect heading(:press, "tax").contains(`"corrected_by":["z-fix","a-fix"],"embargoed":false`)
+    wait_until("13:59")
+    expect tax_and_feed(:public) == before
+
+    wait_until("14:00")
+    expect receive("paul") == "#2 a-fix de fr z-fix de fr end"
+    expect heading(:public, "tax").contains(`"corrected_by":["a-fix","z-fix"]`)
   })
 }

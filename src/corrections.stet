@@ -19,6 +19,21 @@ pub fn Catalog.awaited_corrections(
   @corrections(original).filter(id => @documents.read(id, document => document.stage()) == :pending)
 }
 
+// The corrections that this audience has and that aren't withdrawn, in the order that it got them.
+pub fn Catalog.released_corrections(
+  self,
+  original: DocumentId,
+  audience: Audience,
+) -> List<DocumentId> {
+  numbered = @corrections(original).filter_map(id => {
+    document = @documents.get(id) else panic("an index only lists rows of its table")
+    if document.stage() is :withdrawn { return none }
+    ((try document.receipt(audience)).number, id)
+  })
+
+  numbered.sorted().map(((_, id)) => id)
+}
+
 fn Catalog.check_correction(self, draft: Draft) {
   original = draft.corrects else return
   if not @is_released(original, :press) { fail Rejection.not_released }

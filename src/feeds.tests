@@ -87,7 +87,25 @@ fn take_step(step: Step, expected: Model, calendar: Calendar) -> Bool {
   }
 }
 
-fn document_lines(expected: Model, name: Name, calendar: Calendar) -> List<Message> {
+fn corrected_by(expected: Model, audience: Audience, original: Name) -> List<DocumentId> {
+  var ids = List<DocumentId>()
+  for number in 1..=latest(expected, audience) {
+    for name in expected.live_corrections(original) {
+      if expected.sent.get((audience, name)) is some((own, _)) and own == number {
+        ids.push(name.name)
+      }
+    }
+  }
+
+  ids
+}
+
+fn document_lines(
+  expected: Model,
+  audience: Audience,
+  name: Name,
+  calendar: Calendar,
+) -> List<Message> {
   entry = expected.entries[name]
   var cites: List<DocumentId> = entry.cites.map(cited => cited.name)
   cites.dedup()
@@ -98,6 +116,7 @@ fn document_lines(expected: Model, name: Name, calendar: Calendar) -> List<Messa
       id: name.name,
       cites,
       corrects: entry.corrects?.name,
+      corrected_by: corrected_by(expected, audience, name),
       embargoed,
       withdrawn: entry.is_withdrawn,
       public_at: if embargoed { public_at } else { none },
@@ -126,7 +145,7 @@ fn feed_lines(
     )
     (_, hour) = expected.sent[(audience, names[0])]
     lines.push(:release(ReleaseHeading { number, at: calendar.at(hour) }))
-    for name in names { lines += document_lines(expected, name, calendar) }
+    for name in names { lines += document_lines(expected, audience, name, calendar) }
     lines.push(:end)
   }
 
@@ -227,6 +246,7 @@ test "each line is true when it's made, whatever staff do partway through a rele
 
     // The first three lines are the release's own and the long document's.
     lines = calendar.read(listen(Audience.press.name))[3..]
-    expect lines == Name.all.flat_map(name => document_lines(expected, name, calendar)) + [:end]
+    expect lines
+      == Name.all.flat_map(name => document_lines(expected, :press, name, calendar)) + [:end]
   })
 }

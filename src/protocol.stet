@@ -65,6 +65,7 @@ pub data DocumentHeading {
   id: DocumentId,
   cites: List<DocumentId>,
   corrects: DocumentId? = none,
+  corrected_by: List<DocumentId> = [],
   embargoed: Bool,
   withdrawn: Bool = false,
   public_at: Moment?,

@@ -14,6 +14,7 @@ type Delay = now | soon | unset
 
 type Action =
   | submit(Secret, Delay, Cited)
+  | correct(Secret, Delay, Cited)
   | translate(Secret)
   | reschedule(Secret, Delay)
   | withdraw(Secret)
@@ -32,12 +33,16 @@ table duration(delay: Delay) -> Duration? {
 // overdue, because it cites a document that never comes.
 fn act(action: Action, outsider: Audience, is_overdue: Bool) {
   match action {
-    :submit(secret, delay, cited) => _ = ask("staff", :submit(Draft {
-      id: secret.name,
-      release: hidden_times(outsider, is_overdue, delay),
-      languages: ["de"],
-      cites: if is_overdue { [cited.name, "missing"] } else { [cited.name] },
-    }))
+    :submit(secret, delay, cited) | :correct(secret, delay, cited) => _ = ask(
+      "staff",
+      :submit(Draft {
+        id: secret.name,
+        release: hidden_times(outsider, is_overdue, delay),
+        languages: ["de"],
+        cites: if is_overdue { [cited.name, "missing"] } else { [cited.name] },
+        corrects: if action is :correct(_, _, _) { hidden_original(outsider, cited) } else { none },
+      }),
+    )
     :translate(secret) => _ = send("staff", scene.translate_request(secret.name, "de"))
     :reschedule(secret, delay) => {
       release = hidden_times(outsider, is_overdue, delay)
@@ -47,6 +52,11 @@ fn act(action: Action, outsider: Audience, is_overdue: Bool) {
     :accredit => _ = accredit("urs", 1s)
     :wait => wait(2s)
   }
+}
+
+// The press may see a correction move the budget's public time, so correcting.tests has that case.
+fn hidden_original(outsider: Audience, cited: Cited) -> DocumentId? {
+  if outsider is :press and cited is :budget { none } else { cited.name }
 }
 
 fn hidden_times(outsider: Audience, is_overdue: Bool, delay: Delay) -> Times {

@@ -19,9 +19,11 @@ pub fn with_tax(scenario: fn()) {
   })
 }
 
+// A short wait isn't skipped, since jobs take seconds to catch up with a small jump of the clock.
 pub fn wait_until(time_of_day: Str) {
-  scene.set_clock(today(time_of_day) - 5s)
-  wait(5s)
+  goal = today(time_of_day)
+  if goal - Clock.now() > 2m { scene.set_clock(goal - 5s) }
+  wait(goal - Clock.now())
 }
 
 pub fn draft(id: DocumentId, press: Str, public: Str) -> Draft {

@@ -103,6 +103,7 @@ pub fn View.entry(self, id: DocumentId, forecast: Moment?) -> Entry? {
     id,
     cites: document.cites,
     corrects: document.corrects,
+    corrected_by: @catalog.released_corrections(id, @audience),
     embargoed: not document.is_released_to(:public),
     withdrawn: document.stage() is :withdrawn,
     public_at: document.embargo_end(forecast),
