@@ -18,7 +18,11 @@ const max_backdating = 1h
 
 // The documents that went to an audience at one moment. Each audience's releases are numbered from
 // 1 by themselves, so that a gap can't tell the public that the press has been given something.
-pub data Release { at: Moment, documents: List<DocumentId> }
+pub data Release {
+  at: Moment,
+  documents: List<DocumentId>,
+  notices: List<DocumentId> = [],  // those that the press already had, and whose embargo changed
+}
 
 pub data DocumentIndexes {
   press_time: store.Index<Moment>,   // until the press has it

@@ -36,10 +36,17 @@ test "optional languages leave room for the required ones" {
   expect catalog.document("budget").missing_languages().is_empty()
 }
 
-// Releases what's due, and returns all of the audience's releases so far, as in "a b | c".
+// Releases what's due, and returns all of the audience's releases so far, as in "a b | c ~a",
+// where "~a" is a notice.
 fn Catalog.feed_at(edit self, now: Moment, audience: Audience) -> Text {
   @release_due(now)
-  @releases.all().under(audience.name).map(row => row.value().documents.join(" ")).join(" | ")
+  @releases.all()
+    .under(audience.name)
+    .values()
+    .map(release => {
+      (release.documents.map(id => "{id}") + release.notices.map(id => "~{id}")).join(" ")
+    })
+    .join(" | ")
 }
 
 test "each audience gets a document at its own time, and once" {
@@ -49,7 +56,8 @@ test "each audience gets a document at its own time, and once" {
   expect catalog.feed_at(hour(8), :press) == "budget"
   expect catalog.feed_at(hour(10) - 1us, :public) == ""
   expect catalog.feed_at(hour(10), :public) == "budget"
-  expect catalog.feed_at(hour(11), each(Audience.all)) == "budget"
+  expect catalog.feed_at(hour(11), :public) == "budget"
+  expect catalog.feed_at(hour(11), :press) == "budget | ~budget"
 }
 
 test "the press falls back on the public's time, but not the public on the press's" {

@@ -29,6 +29,7 @@ spec fn is_from_view(message: Message) -> Bool {
     }
     :document(line) => last View.entry returned some(entry) and line == entry.heading
     :text(line) => last Reader.read_text returned text and line == text
+    :notice(line) => last View.notice returned some(notice) and line == notice
     :end => true
     else => false
   }
@@ -133,6 +134,7 @@ fn Reader.send_release(self, edit connection: Connection, number: Int, release: 
 
   @send(edit connection, :release(ReleaseHeading { number, at: release.at }))
   @send_documents(edit connection, release.documents)
+  @send_notices(edit connection, release.notices)
   @send(edit connection, :end)
 }
 
@@ -175,6 +177,16 @@ fn Reader.send_document(self, edit connection: Connection, entry: Entry) {
   @send(edit connection, :document(entry.heading))
   for language in entry.languages {
     @send(edit connection, :text(@read_text(entry.heading.id, language)))
+  }
+}
+
+// Each line is made just before it's sent, so nobody who is catching up is given an outdated time.
+fn Reader.send_notices(self, edit connection: Connection, ids: [DocumentId]) {
+  for id in ids {
+    notice = @look(view => view.notice(id, view.public_time(id)))
+      else panic("a notice is about a document that its audience has")
+
+    @send(edit connection, :notice(notice))
   }
 }
 

@@ -27,7 +27,7 @@ test "the press gets a document at its time, and the public at its own" {
     wait(8500ms)
     expect receive("paul") == ""
     expect receive("paul") == "#1 budget de fr end"
-    expect receive("rita") == ""
+    expect receive("rita") == "#2 ~budget end"
   })
 }
 

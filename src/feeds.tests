@@ -4,11 +4,11 @@ import json
 import server/scenarios { close, power_loss, start, wait }
 import ./audience { Audience, Times }
 import ./document { Draft }
-import ./model { Delay, Model, Name, Plan, Step }
+import ./model { Delay, Embargo, Model, Name, Plan, Step }
 import ./names { DocumentId, Language }
 import ./protocol {
-  DocumentHeading, Follow, Following, Message, OneDocument, ReleaseHeading, Request, Reschedule,
-  Translate,
+  DocumentHeading, Follow, Following, Message, Notice, OneDocument, ReleaseHeading, Request,
+  Reschedule, Translate,
 }
 import ./scene { accredit, ask, listen, outline, sign_in, with_broker }
 import ./translation { Translation }
@@ -89,7 +89,7 @@ fn take_step(step: Step, expected: Model, calendar: Calendar) -> Bool {
 
 fn corrected_by(expected: Model, audience: Audience, original: Name) -> List<DocumentId> {
   var ids = List<DocumentId>()
-  for number in 1..=latest(expected, audience) {
+  for number in 1..=expected.latest(audience) {
     for name in expected.live_corrections(original) {
       if expected.sent.get((audience, name)) is some((own, _)) and own == number {
         ids.push(name.name)
@@ -109,8 +109,7 @@ fn document_lines(
   entry = expected.entries[name]
   var cites: List<DocumentId> = entry.cites.map(cited => cited.name)
   cites.dedup()
-  embargoed = not expected.sent.has((:public, name))
-  public_at = expected.future().sent.get((:public, name)).map(sent => calendar.at(sent.1))
+  Embargo { embargoed, withdrawn, public_at } = expected.embargo(name)
   var lines: List<Message> = [
     :document(DocumentHeading {
       id: name.name,
@@ -118,8 +117,8 @@ fn document_lines(
       corrects: entry.corrects?.name,
       corrected_by: corrected_by(expected, audience, name),
       embargoed,
-      withdrawn: entry.is_withdrawn,
-      public_at: if embargoed { public_at } else { none },
+      withdrawn,
+      public_at: public_at.map(hour => calendar.at(hour)),
     }),
     :text(wording(name, entry.revision, "de")),
   ]
@@ -128,8 +127,14 @@ fn document_lines(
   lines
 }
 
-fn latest(expected: Model, audience: Audience) -> Int {
-  expected.release_counts.get(audience) else 0
+fn notice_line(expected: Model, name: Name, calendar: Calendar) -> Message {
+  Embargo { embargoed, withdrawn, public_at } = expected.embargo(name)
+  :notice(Notice {
+    id: name.name,
+    embargoed,
+    withdrawn,
+    public_at: public_at.map(hour => calendar.at(hour)),
+  })
 }
 
 fn feed_lines(
@@ -139,13 +144,17 @@ fn feed_lines(
   calendar: Calendar,
 ) -> List<Message> {
   var lines = List<Message>()
-  for number in after + 1..=latest(expected, audience) {
+  for number in after + 1..=expected.latest(audience) {
     names = Name.all.filter(
       name => expected.sent.get((audience, name)) is some((own, _)) and own == number
     )
-    (_, hour) = expected.sent[(audience, names[0])]
+    hour = expected.release_hours[(audience, number)]
     lines.push(:release(ReleaseHeading { number, at: calendar.at(hour) }))
     for name in names { lines += document_lines(expected, audience, name, calendar) }
+    for name in expected.notices.get((audience, number)) else [] {
+      lines.push(notice_line(expected, name, calendar))
+    }
+
     lines.push(:end)
   }
 
@@ -156,7 +165,7 @@ fn feed_lines(
 fn expect_whole_feeds(expected: Model, token: Str, calendar: Calendar) {
   _ = sign_in(Audience.press.name, token)
   for audience in Audience.all {
-    greeting: List<Message> = [:following(Following { latest: latest(expected, audience) })]
+    greeting: List<Message> = [:following(Following { latest: expected.latest(audience) })]
     expect calendar.read(ask(audience.name, :follow(Follow { audience, after: 0 })))
       == greeting + feed_lines(expected, audience, 0, calendar)
   }
@@ -184,7 +193,7 @@ fn expect_modeled_feeds(steps: [Step]) {
       expected.release()
       for audience in Audience.all {
         expect calendar.read(listen(audience.name))
-          == feed_lines(expected, audience, latest(before, audience), calendar)
+          == feed_lines(expected, audience, before.latest(audience), calendar)
       }
     }
 
@@ -246,7 +255,7 @@ test "each line is true when it's made, whatever staff do partway through a rele
 
     // The first three lines are the release's own and the long document's.
     lines = calendar.read(listen(Audience.press.name))[3..]
-    expect lines
-      == Name.all.flat_map(name => document_lines(expected, :press, name, calendar)) + [:end]
+    documents = Name.all.flat_map(name => document_lines(expected, :press, name, calendar))
+    expect lines == documents + [:end] + feed_lines(expected, :press, 1, calendar)
   })
 }

@@ -38,11 +38,16 @@ pub data Entry {
   revision: Int,
 }
 
+pub data Embargo { embargoed: Bool, withdrawn: Bool, public_at: Int? }
+
 pub data Model {
   now: Int = 0,
   entries: Map<Name, Entry> = Map(),
   sent: Map<(Audience, Name), (Int, Int)> = Map(),  // each one's release number and hour
   release_counts: Map<Audience, Int> = Map(),
+  release_hours: Map<(Audience, Int), Int> = Map(),
+  told: Map<Name, Embargo> = Map(),  // how each of the press's documents stood after the last step
+  notices: Map<(Audience, Int), List<Name>> = Map(),
 }
 
 // A document can go if its time has come, it's translated, and all that it cites can go too. So
@@ -65,9 +70,36 @@ pub fn Model.live_corrections(self, original: Name) -> List<Name> {
 }
 
 pub fn Model.release(edit self) {
+  number = @latest(:press) + 1
+  @send_documents()
+  for name in Name.all.filter(name => @sent.has((:press, name))) {
+    embargo = @embargo(name)
+    if @told.get(name) is some(told) and told.embargoed != embargo.embargoed {
+      @add_release(:press, number)
+      @notices.get_or_insert((:press, number), []).push(name)
+    }
+
+    @told[name] = embargo
+  }
+}
+
+pub fn Model.embargo(self, name: Name) -> Embargo {
+  embargoed = not @sent.has((:public, name))
+  public_at = if embargoed { @future().sent.get((:public, name)).map(sent => sent.1) } else { none }
+  Embargo { embargoed, withdrawn: @entries[name].is_withdrawn, public_at }
+}
+
+pub fn Model.latest(self, audience: Audience) -> Int { @release_counts.get(audience) else 0 }
+
+fn Model.add_release(edit self, audience: Audience, number: Int) {
+  @release_counts[audience] = number
+  @release_hours[(audience, number)] = @now
+}
+
+fn Model.send_documents(edit self) {
   for audience in Audience.all {
     going = Name.all.filter(name => not @sent.has((audience, name)) and @can_go(audience, name, []))
-    if not going.is_empty() { @release_counts.increment(audience) }
+    if not going.is_empty() { @add_release(audience, @latest(audience) + 1) }
     for name in going { @sent[(audience, name)] = (@release_counts[audience], @now) }
   }
 }
@@ -77,7 +109,7 @@ pub fn Model.future(self) -> Model {
   var future = copy self
   for _ in 0..4 {
     future.now += 1
-    future.release()
+    future.send_documents()
   }
 
   future
@@ -208,6 +240,11 @@ fn expect_agreement(steps: [Step]) {
     model.release()
 
     for audience in Audience.all {
+      latest = model.latest(audience)
+      expect catalog.latest_release(audience) == latest
+      expect (catalog.release(audience, latest)?.notices else []).join(" ")
+        == (model.notices.get((audience, latest)) else []).map(name => name.name).join(" ")
+
       for name in Name.all {
         sent = model.sent.get((audience, name))
         expect catalog.is_released(name.name, audience) == (sent is not none)

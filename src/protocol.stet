@@ -45,6 +45,7 @@ pub type Message =
   | release(ReleaseHeading)
   | document(DocumentHeading)
   | text(Translation)
+  | notice(Notice)
   | end
   | stopped
   | report(Report)
@@ -72,6 +73,10 @@ pub data DocumentHeading {
 }
 
 pub DocumentHeading is Json { omits_defaults = true }
+
+pub data Notice { id: DocumentId, embargoed: Bool, withdrawn: Bool = false, public_at: Moment? }
+
+pub Notice is Json { omits_defaults = true }
 
 pub fn refusal(reason: Rejection) -> Message {
   :error(Problem { code: reason.name, message: reason.message })

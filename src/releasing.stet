@@ -36,7 +36,8 @@ pub fn Catalog.release_due(edit self, now: Moment) {
     }
   }
 
-  @release_to(:press, now)
+  press_number = @latest_release(:press) + 1
+  _ = @release_to(:press, now)
   spec halfway = @documents
 
   // What one audience is given makes no difference to what can go to the other.
@@ -44,7 +45,8 @@ pub fn Catalog.release_due(edit self, now: Moment) {
     if can_go(halfway, group, :public, now) { can_go(old @documents, group, :public, now) }
   }
 
-  @release_to(:public, now)
+  published = @release_to(:public, now)
+  @give_notice(published, press_number, now)
   prove every group: List<DocumentId> {
     if can_go(@documents, group, :press, now) { can_go(halfway, group, :press, now) }
   }
@@ -70,7 +72,22 @@ fn earlier(one: Moment?, other: Moment?) -> Moment? {
   min(one else return other, other else return one)
 }
 
-fn Catalog.release_to(edit self, audience: Audience, now: Moment) {
+// Adds notices to the press's release of this moment, which has the given number, and makes that
+// release if no document did. Only what the press had before it gets one.
+fn Catalog.give_notice(edit self, changed: [DocumentId], number: Int, now: Moment) {
+  notices = Set.of(changed).keys().filter(id => @press_had_before(id, number)).sorted()
+  if notices.is_empty() { return }
+
+  documents = @release(:press, number)?.documents else []
+  @releases.put((Audience.press.name, number), Release { at: now, documents, notices })
+}
+
+fn Catalog.press_had_before(self, id: DocumentId, number: Int) -> Bool {
+  @documents.get(id)?.receipt(:press) is some(receipt) and receipt.number < number
+}
+
+// Returns the documents that it released.
+fn Catalog.release_to(edit self, audience: Audience, now: Moment) -> List<DocumentId> {
   // **Citations.** Whatever this releases is ready now, and all that it cites is then released too.
   claim every id: DocumentId {
     if has_gone(@documents, id, audience) and not has_gone(old @documents, id, audience) {
@@ -120,7 +137,7 @@ fn Catalog.release_to(edit self, audience: Audience, now: Moment) {
   }
 
   ids = @free_to_go(audience, now)
-  if ids.is_empty() { return }
+  if ids.is_empty() { return ids }
 
   receipt = Receipt { number: @latest_release(audience) + 1, at: now }
   for at, id in ids {
@@ -155,6 +172,7 @@ fn Catalog.release_to(edit self, audience: Audience, now: Moment) {
   prove is_all_held(@documents, audience, now)
   proof release_keeps_order(old @documents, @documents, ids, audience, @releases, now)
   @releases.insert((audience.name, receipt.number), Release { at: now, documents: ids.sorted() })
+  ids
 }
 
 // The largest group that can go.

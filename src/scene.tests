@@ -103,7 +103,7 @@ pub fn announce(id: DocumentId, press: Duration?, public: Duration?, cites: Cita
   for language in ["de", "fr"] { translate(id, language) }
 }
 
-// Shortens each message to one word, as in "#1 budget de fr end".
+// Shortens each message to one word, as in "#1 budget de fr end". A notice is "~budget".
 pub fn outline(lines: Str) -> Text { lines.lines().map(line => word_for(line)).join(" ") }
 
 fn word_for(line: Str) -> Text {
@@ -111,6 +111,7 @@ fn word_for(line: Str) -> Text {
     :release(heading) => "#{heading.number}"
     :document(heading) => heading.id
     :text(translation) => translation.language
+    :notice(notice) => "~{notice.id}"
     :report(entry) => "{entry.id}:{standing_word(entry.press)},{standing_word(entry.public)}"
     :error(problem) => problem.code
     else => field(line, "type")

@@ -5,7 +5,7 @@ import ./catalog { Catalog, Release }
 import ./document { Receipt }
 import ./embargoes
 import ./names { DocumentId, Language }
-import ./protocol { DocumentHeading }
+import ./protocol { DocumentHeading, Notice }
 import ./translation { Translation }
 
 pub type View { catalog: read Catalog, audience: Audience }
@@ -110,6 +110,12 @@ pub fn View.entry(self, id: DocumentId, forecast: Moment?) -> Entry? {
   }
 
   Entry { heading, languages: document.translated.sorted() }
+}
+
+// A notice says what the document's own line would say of its embargo.
+pub fn View.notice(self, id: DocumentId, forecast: Moment?) -> Notice? {
+  DocumentHeading { embargoed, withdrawn, public_at, .. } = (try @entry(id, forecast)).heading
+  Notice { id, embargoed, withdrawn, public_at }
 }
 
 pub fn View.text(self, id: DocumentId, language: Language) -> Translation? {
