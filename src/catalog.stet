@@ -28,7 +28,8 @@ pub data DocumentIndexes {
   press_time: store.Index<Moment>,   // until the press has it
   public_time: store.Index<Moment>,  // until the public has it
   stage: store.Index<Text>,
-  original: store.Index<Text>,  // of a correction
+  original: store.Index<Text>,           // of a correction
+  unsent_correction: store.Index<Text>,  // its stage, until the press has it
 }
 
 pub DocumentIndexes is store.Indexes<DocumentId, Document> {
@@ -36,7 +37,10 @@ pub DocumentIndexes is store.Indexes<DocumentId, Document> {
     @stage.add(document.stage().name)
     if document.waits_until(:press) is some(time) { @press_time.add(time) }
     if document.waits_until(:public) is some(time) { @public_time.add(time) }
-    if document.corrects is some(original) { @original.add(original) }
+    if document.corrects is some(original) {
+      @original.add(original)
+      if not document.is_released_to(:press) { @unsent_correction.add(document.stage().name) }
+    }
   }
 }
 

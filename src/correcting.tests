@@ -53,6 +53,7 @@ fn numbered_fix(number: Int) -> Draft {
 test "an original has at most sixteen corrections, counting withdrawn ones" {
   with_tax(() => {
     for number in 1..=16 { expect submit(numbered_fix(number)) == "submitted" }
+    expect receive("rita") == "#2 ~tax end"
     expect submit(numbered_fix(17)) == "too_many_corrections"
     expect submit(Draft { ..numbered_fix(17), cites: [] }) == "bad_correction"
     withdraw("fix-1")

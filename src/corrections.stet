@@ -34,6 +34,11 @@ pub fn Catalog.released_corrections(
   numbered.sorted().map(((_, id)) => id)
 }
 
+// The pending corrections, of any original, that the press doesn't have yet.
+pub fn Catalog.unsent_corrections(self) -> List<DocumentId> {
+  @documents.all_with_key(it => it.unsent_correction, Stage.pending.name).keys()
+}
+
 fn Catalog.check_correction(self, draft: Draft) {
   original = draft.corrects else return
   if not @is_released(original, :press) { fail Rejection.not_released }

@@ -94,3 +94,18 @@ test "whatever fails, a confirmed revocation stays in force" {
     if reply == scene.ok { expect outline(sign_in("rita", token)) == "bad_token" }
   })
 }
+
+test "whatever fails, a withdrawal and its notice are saved together, or neither is" {
+  with_broker(() => {
+    token = accredit("rita", 1h)
+    announce("tax", 0s, 1h)
+    reply = simulate(() => send("staff", `{"type":"withdraw","id":"tax"}`))
+
+    wait(1m)
+    _ = sign_in("rita", token)
+    is_withdrawn = scene.get("rita", :press, "tax").contains(`"withdrawn":true`)
+    expect is_withdrawn or reply != scene.ok
+    expect follow("rita", :press, after: 1)
+      == if is_withdrawn { "following #2 ~tax end" } else { "following" }
+  })
+}

@@ -44,7 +44,7 @@ pub fn Forecast.unreleased(self) -> List<DocumentId> {
 }
 
 // The documents that this one can't go before, or nothing if it has gone.
-fn awaited(catalog: Catalog, audience: Audience, id: DocumentId) -> List<DocumentId> {
+pub fn awaited(catalog: Catalog, audience: Audience, id: DocumentId) -> List<DocumentId> {
   document = catalog.documents.get(id) else return []
   if document.is_released_to(audience) { return [] }
   document.cites + catalog.awaited_corrections(id, audience)

@@ -34,7 +34,7 @@ fn release_on_time() {
     state => state.catalog.timer.times(),
     (state, tx, _) => {
       tx.allow_when_full()
-      state.release_due()
+      state.release_due(moved: [])
     },
   )
 }

@@ -3,6 +3,7 @@
 import ./audience { Audience }
 import ./catalog { Catalog }
 import ./document { Draft }
+import ./moves
 import ./report
 import ./samples { hour, hours, words }
 
@@ -25,6 +26,14 @@ pub type Step =
 
 pub fn Step.original(self) -> Name? {
   if self is :correct(_, _, _, cites) { cites.0 } else { none }
+}
+
+fn Step.edited(self) -> Name? {
+  match self {
+    :submit(name, _, _, _) | :correct(name, _, _, _) => name
+    :translate(name, _) | :reschedule(name, _) | :withdraw(name) => name
+    :wait_an_hour => none
+  }
 }
 
 pub data Entry {
@@ -74,7 +83,7 @@ pub fn Model.release(edit self) {
   @send_documents()
   for name in Name.all.filter(name => @sent.has((:press, name))) {
     embargo = @embargo(name)
-    if @told.get(name) is some(told) and told.embargoed != embargo.embargoed {
+    if @told.get(name) is some(told) and told != embargo {
       @add_release(:press, number)
       @notices.get_or_insert((:press, number), []).push(name)
     }
@@ -235,8 +244,10 @@ fn expect_true_reports(catalog: Catalog, model: Model) {
 fn expect_agreement(steps: [Step]) {
   var catalog = Catalog(), model = Model {}
   for step in steps {
+    before = copy catalog
     expect is_accepted(edit catalog, step, model.now) == model.apply(step)
-    catalog.release_due(hour(model.now))
+    moved = step.edited().map(name => moves.moved_by_edit(before, catalog, name.name)) else []
+    catalog.release_due(hour(model.now), moved)
     model.release()
 
     for audience in Audience.all {

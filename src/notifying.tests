@@ -1,7 +1,12 @@
 // What followers are sent when an embargo changes.
 import server/scenarios
+import ./document { Draft }
+import ./protocol { Follow }
 import ./scene { listen, outline, receive }
-import ./tax_day { announce, correction, draft, reschedule, wait_until, with_tax }
+import ./tax_day {
+  announce, ask_as_journalist, correction, draft, reschedule, submit, wait_until, with_tax,
+  withdraw,
+}
 
 with scenarios
 
@@ -15,6 +20,14 @@ fn expect_notices(number: Int, notices: [Text]) {
 fn notice(id: Str, fields: Str) -> Text { `{"type":"notice","id":"` + id + `",` + fields + "}" }
 
 fn published(id: Str) -> Text { notice(id, `"embargoed":false`) }
+
+fn held(id: Str) -> Text { notice(id, `"embargoed":true`) }
+
+fn withdrawn(id: Str) -> Text { notice(id, `"embargoed":true,"withdrawn":true`) }
+
+fn expected(id: Str, time_of_day: Str) -> Text {
+  notice(id, `"embargoed":true,"public_at":"2027-01-08T` + time_of_day + `:00.000Z"`)
+}
 
 test "an embargo that's ended early is news to the press, but not to a revoked journalist" {
   with_tax(() => {
@@ -45,5 +58,121 @@ test "correcting a published original makes no notice for it" {
     expect receive("rita") == "#3 z-fix de fr end #4 a-fix de fr end"
     wait_until("14:00")
     expect_notices(5, [published("a-fix"), published("z-fix")])
+  })
+}
+
+test "each change to an embargo makes one notice, and a request that changes nothing makes none" {
+  with_tax(() => {
+    for _ in 0..2 { reschedule("tax", "14:00") }
+    expect_notices(2, [expected("tax", "14:00")])
+    for _ in 0..2 { withdraw("tax") }
+    expect_notices(3, [withdrawn("tax")])
+    reschedule("tax", "13:00")
+    expect_notices(4, [expected("tax", "13:00")])
+    expect ask_as_journalist(:follow(Follow { audience: :public }))
+      == `{"type":"following","latest":0}`
+
+    wait_until("13:00")
+    expect receive("paul") == "#1 tax de fr end"
+    expect_notices(5, [published("tax")])
+  })
+}
+
+test "notices reach what cites a document, survive a crash, and say what's true when they're read" {
+  with_tax(() => {
+    announce(Draft { ..draft("note", "09:00", "12:00"), cites: ["tax"] })
+    announce(Draft { ..draft("annex", "09:00", "15:00"), cites: ["tax"] })
+    announce(Draft { ..draft("secret", "11:00", "12:00"), cites: ["tax"] })
+    expect receive("rita") == "#2 note de fr end #3 annex de fr end"
+    reschedule("tax", "14:00")
+    expect_notices(4, [expected("note", "14:00"), expected("tax", "14:00")])
+    withdraw("tax")
+    latest: List<Text> = [held("annex"), held("note"), withdrawn("tax")]
+    expect_notices(5, latest)
+
+    scenarios.close("staff")
+    scenarios.kill()
+    scenarios.start([])
+    scene.sign_in_staff("staff")
+    feed = ask_as_journalist(:follow(Follow { audience: :press, after: 3 }))
+    expect feed.starts_with(`{"type":"following","latest":5}`)
+    expect outline(feed) == "following #4 ~note ~tax end #5 ~annex ~note ~tax end"
+    expect feed.lines().filter(line => line.contains("notice")).join("")
+      == (latest[1..] + latest).join("")
+  })
+}
+
+test "a correction that the press doesn't have moves its original, and nothing more" {
+  with_tax(() => {
+    expect submit(correction("tax-fix", "tax", "10:00", "12:00")) == "submitted"
+    expect_notices(2, [held("tax")])
+    scene.translate("tax-fix", "de")
+    expect receive("rita") == ""
+    scene.translate("tax-fix", "fr")
+    expect_notices(3, [expected("tax", "12:00")])
+    wait_until("10:00")
+    expect receive("rita") == "#4 tax-fix de fr end"
+    wait_until("12:00")
+    expect_notices(5, [published("tax"), published("tax-fix")])
+  })
+}
+
+test "a request and all that it sets free make one release" {
+  is_given_up = each(false, true)
+  with_tax(() => {
+    expect submit(correction("tax-fix", "tax", "10:00", "12:00")) == "submitted"
+    scene.translate("tax-fix", "de")
+    wait_until("12:30")
+    expect_notices(2, [held("tax")])
+    if is_given_up {
+      withdraw("tax-fix")
+      expect_notices(3, [published("tax")])
+      expect receive("paul") == "#1 tax de fr end"
+    } else {
+      scene.translate("tax-fix", "fr")
+      lines = listen("rita")
+      expect outline(lines) == "#3 tax-fix de fr ~tax end" and lines.count(`"embargoed":false`) == 2
+      expect receive("paul") == "#1 tax de fr tax-fix de fr end"
+    }
+  })
+}
+
+test "withdrawing a correction's correction moves all that waited for it, in one release" {
+  with_tax(() => {
+    announce(correction("tax-fix", "tax", "09:00", "12:00"))
+    announce(correction("tax-fix2", "tax-fix", "09:00", "13:00"))
+    expect receive("rita")
+      == "#2 ~tax end #3 tax-fix de fr ~tax end "
+        + "#4 ~tax ~tax-fix end #5 tax-fix2 de fr ~tax ~tax-fix end"
+
+    withdraw("tax-fix2")
+    expect_notices(6, [
+      expected("tax", "12:00"),
+      expected("tax-fix", "12:00"),
+      withdrawn("tax-fix2"),
+    ])
+  })
+}
+
+test "a document that only a hidden correction leads to moves the original" {
+  with_tax(() => {
+    announce(Draft { ..correction("tax-fix", "tax", "10:00", "12:00"), cites: ["tax", "annex"] })
+    announce(Draft { ..draft("annex", "10:00", "12:00"), cites: ["table"] })
+    expect_notices(2, [held("tax")])
+    announce(draft("table", "10:00", "13:00"))
+    expect_notices(3, [expected("tax", "13:00")])
+  })
+}
+
+test "a rewrite that corrects another original moves both" {
+  with_tax(() => {
+    announce(draft("vote", "09:00", "15:00"))
+    expect submit(correction("fix", "tax", "10:00", "12:00")) == "submitted"
+    expect receive("rita") == "#2 vote de fr end #3 ~tax end"
+    expect submit(Draft { ..correction("fix", "vote", "10:00", "12:00"), replaces: 1 })
+      == "submitted"
+    expect_notices(4, [expected("tax", "12:00"), held("vote")])
+    expect submit(Draft { ..draft("fix", "10:00", "12:00"), replaces: 2 }) == "submitted"
+    expect_notices(5, [expected("vote", "15:00")])
   })
 }

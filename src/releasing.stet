@@ -2,8 +2,9 @@
 part of catalog
 
 // Releases all that can go now, and sets the timer for the next release time. It has to follow each
-// of staff's edits.
-pub fn Catalog.release_due(edit self, now: Moment) {
+// of staff's edits. The press gets a notice for each document that the edit `moved`, and for each
+// that goes to the public.
+pub fn Catalog.release_due(edit self, now: Moment, moved: [DocumentId] = []) {
   claim only_adds_receipts(old @documents, @documents)
   claim only_adds_releases(old @releases, @releases)
   claim if (old self).has_all_words() { @has_all_words() }
@@ -46,7 +47,7 @@ pub fn Catalog.release_due(edit self, now: Moment) {
   }
 
   published = @release_to(:public, now)
-  @give_notice(published, press_number, now)
+  @give_notice(moved + published, press_number, now)
   prove every group: List<DocumentId> {
     if can_go(@documents, group, :press, now) { can_go(halfway, group, :press, now) }
   }

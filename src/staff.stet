@@ -7,6 +7,7 @@ import ./audience { Times }
 import ./caller { Staff }
 import ./catalog { Catalog }
 import ./document { Draft }
+import ./moves
 import ./names { DocumentId, JournalistName }
 import ./protocol { Accredit, Accredited, Journalist, Journalists, Message, Submitted, Translate }
 import ./rejection { Rejection }
@@ -16,7 +17,7 @@ import ./translation { Translation }
 // ## Documents
 
 pub fn submit(member: Staff, draft: Draft) -> Message {
-  revision = edit_catalog(member, "submitted {draft.id}", (catalog, _) => {
+  revision = edit_catalog(member, draft.id, "submitted {draft.id}", (catalog, _) => {
     catalog.submit(draft, Clock.now())
   })
 
@@ -25,7 +26,7 @@ pub fn submit(member: Staff, draft: Draft) -> Message {
 
 pub fn translate(member: Staff, request: Translate) -> Message {
   Translate { id, revision, language, title, body } = request
-  edit_catalog(member, "translated {id} into {language}", (catalog, _) => {
+  edit_catalog(member, id, "translated {id} into {language}", (catalog, _) => {
     catalog.translate(id, revision, Translation { language, title, body })
   })
 
@@ -35,7 +36,7 @@ pub fn translate(member: Staff, request: Translate) -> Message {
 // Releases go on when the store is full, so the two commands that can stop one have to work then
 // too.
 pub fn reschedule(member: Staff, id: DocumentId, times: Times) -> Message {
-  edit_catalog(member, "rescheduled {id}", (catalog, tx) => {
+  edit_catalog(member, id, "rescheduled {id}", (catalog, tx) => {
     tx.allow_when_full()
     catalog.reschedule(id, times, Clock.now())
   })
@@ -44,7 +45,7 @@ pub fn reschedule(member: Staff, id: DocumentId, times: Times) -> Message {
 }
 
 pub fn withdraw(member: Staff, id: DocumentId) -> Message {
-  edit_catalog(member, "withdrew {id}", (catalog, tx) => {
+  edit_catalog(member, id, "withdrew {id}", (catalog, tx) => {
     tx.allow_when_full()
     catalog.withdraw(id)
   })
@@ -81,15 +82,17 @@ pub fn list_journalists(_member: Staff) -> Message {
 
 // ## Saving
 
-// Edits the catalog, and in the same change releases whatever that sets free.
+// Edits one document. The same change releases whatever that sets free, and saves the notices.
 fn edit_catalog<T: Copy + Owned>(
   member: Staff,
+  id: DocumentId,
   action: LogLine,
   apply: saved_state.Edit<Catalog, T, Rejection>,
 ) -> T {
   change(member, action, (state, tx) => {
+    before = copy state.catalog
     outcome = apply(edit state.catalog, edit tx)
-    state.release_due()
+    state.release_due(moves.moved_by_edit(before, state.catalog, id))
     outcome
   })
 }

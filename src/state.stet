@@ -5,6 +5,7 @@ import ./accreditation { Register }
 import ./audience { Audience }
 import ./catalog { Catalog, Documents }
 import ./document { Document }
+import ./names { DocumentId }
 
 pub type State { pub catalog: Catalog = Catalog(), pub register: Register = Register() }
 
@@ -14,10 +15,10 @@ pub const database = saved_state.Database<State>.new()
 
 // This doesn't go by the change's own time, which stands still when the clock is set back a little,
 // and could then let a document out up to a minute early.
-pub fn State.release_due(edit self) {
-  claim before Catalog.release_due(_, now) { last Clock.now returned now }
+pub fn State.release_due(edit self, moved: [DocumentId]) {
+  claim before Catalog.release_due(_, now, _) { last Clock.now returned now }
 
-  @catalog.release_due(Clock.now())
+  @catalog.release_due(Clock.now(), moved)
 }
 
 pub State is saved_state.Stored {

@@ -1,0 +1,52 @@
+// Finds the documents whose embargo an edit has changed. Forecasting them all at each edit would
+// make every request slow, so it only compares those that wait for the edited one.
+import graph
+import ./catalog { Catalog }
+import ./citations
+import ./document { Stage }
+import ./forecast { awaited, Forecast }
+import ./names { DocumentId }
+
+// The two catalogs differ by an edit of one document, after which nothing has been released yet.
+// Releasing then changes only the embargoes that it ends, since whatever is left behind is held, or
+// expected later than all that went.
+pub fn moved_by_edit(before: Catalog, after: Catalog, edited: DocumentId) -> List<DocumentId> {
+  // An original may have started or stopped waiting for it.
+  originals = [before.documents.get(edited)?.corrects, after.documents.get(edited)?.corrects]
+  touched = [edited] + originals.filter_map(original => original)
+  if not touched.any(id => is_embargoed(after, id)) and not holds_a_correction(after, edited) {
+    return []
+  }
+
+  ids = with_all_waiting(after, touched).filter(id => is_embargoed(after, id))
+  (was, now) = (embargoes(before, ids), embargoes(after, ids))
+  ids.filter(id => was[id] != now[id])
+}
+
+fn is_embargoed(catalog: Catalog, id: DocumentId) -> Bool {
+  catalog.documents.read(id, document => {
+    document.is_released_to(:press) and not document.is_released_to(:public)
+  }) == true
+}
+
+// The press has all that its documents cite, so only through a correction can they wait for one
+// that it doesn't have.
+fn holds_a_correction(catalog: Catalog, id: DocumentId) -> Bool {
+  graph.reachable(catalog.unsent_corrections(), other => awaited(catalog, :press, other)).has(id)
+}
+
+// Adds each pending document that the public can't have before one of these, however indirectly.
+fn with_all_waiting(catalog: Catalog, ids: [DocumentId]) -> List<DocumentId> {
+  waits = Map.of(catalog.pending(), id => (id, awaited(catalog, :public, id)))
+  waiting = citations.citers_by_document(waits)
+  graph.reachable(ids, id => waiting.get(id) else []).keys()
+}
+
+// What each one's line would say. Its stage decides both `embargoed` and `withdrawn`.
+fn embargoes(catalog: Catalog, ids: [DocumentId]) -> Map<DocumentId, (Stage, Moment?)> {
+  publication = Forecast(catalog, :public, ids)
+  Map.of(ids, id => {
+    document = catalog.documents.get(id) else panic("the press has each of these")
+    (id, (document.stage(), document.embargo_end(publication.expected_time(id))))
+  })
+}
