@@ -114,6 +114,23 @@ def longest_embargo(staff):
         reports = (time.time() - began) / report_time
         assert reports < 10, f"200 of {kind} took as long as {reports:.0f} reports"
 
+    move_all(staff, journalist, names)
+
+
+def move_all(staff, journalist, names):
+    """Each of these waits for the first, so one request about that moves them all."""
+    first = names[0]
+    correction = dict(id="fix", release={}, languages=["de"], corrects=first)
+    assert staff.error_code("submit", **correction) == "bad_correction"
+    assert staff.error_code("submit", cites=[first], **correction) == "too_many_pending"
+
+    for kind, fields in [("withdraw", {}), ("reschedule", {"release": {"public": FUTURE}})]:
+        with timed(f"a {kind} that moves them all"):
+            staff.ask(kind, id=first, **fields)
+            notices = journalist.read_to_end("notice")
+        assert [notice["id"] for notice in notices] == names
+        assert all(("public_at" in notice) == (kind == "reschedule") for notice in notices)
+
 
 with running(NO_TLS="1"):
     for check in [many_readers, largest_document, largest_ring, longest_embargo]:
