@@ -1,5 +1,5 @@
 // All the documents, and what has been released of them. Only this module can edit their tables.
-part consistency, corrections, releasing
+part consistency, corrections, notices, releasing
 
 import server/store
 import ./audience { Audience, Times }
@@ -18,11 +18,7 @@ const max_backdating = 1h
 
 // The documents that went to an audience at one moment. Each audience's releases are numbered from
 // 1 by themselves, so that a gap can't tell the public that the press has been given something.
-pub data Release {
-  at: Moment,
-  documents: List<DocumentId>,
-  notices: List<DocumentId> = [],  // those that the press already had, and whose embargo changed
-}
+pub data Release { at: Moment, documents: List<DocumentId>, notices: Notices = :listed([]) }
 
 pub data DocumentIndexes {
   press_time: store.Index<Moment>,   // until the press has it

@@ -40,13 +40,12 @@ test "optional languages leave room for the required ones" {
 // where "~a" is a notice.
 fn Catalog.feed_at(edit self, now: Moment, audience: Audience) -> Text {
   @release_due(now)
-  @releases.all()
-    .under(audience.name)
-    .values()
-    .map(release => {
-      (release.documents.map(id => "{id}") + release.notices.map(id => "~{id}")).join(" ")
-    })
-    .join(" | ")
+  outlines = @releases.all().under(audience.name).map(row => {
+    notices = @noticed(audience, row.key().1).map(id => "~{id}")
+    (row.value().documents.map(id => "{id}") + notices).join(" ")
+  })
+
+  outlines.join(" | ")
 }
 
 test "each audience gets a document at its own time, and once" {

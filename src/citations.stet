@@ -55,7 +55,7 @@ fn held_up(ready: Ready) -> Set<DocumentId> {
   graph.reachable(unready, id => citers.get(id) else [])
 }
 
-pub fn citers_by_document(ready: Ready) -> Map<DocumentId, List<DocumentId>> {
+fn citers_by_document(ready: Ready) -> Map<DocumentId, List<DocumentId>> {
   claim every id, cites in ready {
     every cited in cites { result.has(cited) and result[cited].has(id) }
   }

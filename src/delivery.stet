@@ -134,7 +134,7 @@ fn Reader.send_release(self, edit connection: Connection, number: Int, release: 
 
   @send(edit connection, :release(ReleaseHeading { number, at: release.at }))
   @send_documents(edit connection, release.documents)
-  @send_notices(edit connection, release.notices)
+  @send_notices(edit connection, @look(view => view.noticed(number)))
   @send(edit connection, :end)
 }
 

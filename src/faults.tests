@@ -1,5 +1,7 @@
 // What the broker does when the machine, the disk or the clock fails it.
 import server/scenarios { move_clock, power_loss, set_disk_fault, start, wait }
+import ./document { Citations, Draft }
+import ./protocol { Reschedule }
 import ./scene {
   accredit, announce, follow, outline, receive, send, sign_in, sign_in_staff, submit, translate,
   translate_request, with_broker,
@@ -108,4 +110,40 @@ test "whatever fails, a withdrawal and its notice are saved together, or neither
     expect follow("rita", :press, after: 1)
       == if is_withdrawn { "following #2 ~tax end" } else { "following" }
   })
+}
+
+test "with the disk full, a document that many others wait for can still be moved" {
+  (count, id_size) = each((7, 64), (8, 64), (40, 64), (199, 3))
+  with_broker(() => {
+    _ = sign_in("rita", accredit("rita", 1h))
+    announce("tax", 0s, 1h)
+    for number in 0..count { announce(number.zero_pad(id_size), 0s, 1h, cites: ["tax"]) }
+    expect follow("rita", :press, after: count + 1) == "following"
+    fill_disk()
+
+    notices = List.filled_by(count, number => "~{number.zero_pad(id_size)}").join(" ") + " ~tax"
+    expect send("staff", `{"type":"withdraw","id":"tax"}`) == scene.ok
+    expect receive("rita") == "#{count + 2} {notices} end"
+    plan = Reschedule { id: "tax", release: scene.times_in(none, 2h) }
+    expect scene.ask("staff", :reschedule(plan)) == scene.ok
+    expect receive("rita") == "#{count + 3} {notices} end"
+  })
+}
+
+// Unlike `set_disk_fault`, this leaves the store the room that it has set aside.
+fn fill_disk() {
+  scenarios.main_host().edit_disk(disk => disk.free_bytes = 0)
+  cites: Citations = List.filled_by(64, number => number.zero_pad(64))
+  for number in 0..100 {
+    filler = Draft {
+      id: "filler-{number}",
+      release: scene.times_in(none, none),
+      languages: ["de"],
+      cites,
+    }
+
+    if outline(scene.ask("staff", :submit(filler))) == "try_later" { return }
+  }
+
+  panic("the disk never filled up")
 }

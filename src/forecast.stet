@@ -13,8 +13,10 @@ pub type Forecast { pub readonly audience: Audience, outlooks: Map<DocumentId, O
 pub fn Forecast.new(catalog: Catalog, audience: Audience, starts: [DocumentId]) -> Forecast {
   ids = graph.reachable(starts, id => awaited(catalog, audience, id)).keys()
   var outlooks = ids.map(id => own_outlook(catalog, audience, id))
-  nodes = Map.of_pairs(List.filled_by(ids.size, node => (ids[node], Int(node))))
-  waits = Graph.of_lists(ids.map(id => awaited(catalog, audience, id).map(other => nodes[other])))
+  nodes = number_all(ids)
+  waits = Graph.of(ids, (edges, id) => {
+    for other in awaited(catalog, audience, id) { edges.add(nodes[other]) }
+  })
 
   // Documents that wait for one another share an outlook, and each ring comes after all it awaits.
   for ring in waits.strongly_connected_components().to_lists() {
@@ -41,6 +43,11 @@ pub fn Forecast.expected_time(self, id: DocumentId) -> Moment? {
 // The ids that it covers and that have yet to go, nearest to its starts first.
 pub fn Forecast.unreleased(self) -> List<DocumentId> {
   @outlooks.keys().filter(id => @outlook(id) is not :released)
+}
+
+// Gives each id its position, as a graph's node.
+pub fn number_all(ids: [DocumentId]) -> Map<DocumentId, Int> {
+  Map.of_pairs(List.filled_by(ids.size, node => (ids[node], Int(node))))
 }
 
 // The documents that this one can't go before, or nothing if it has gone.

@@ -253,7 +253,7 @@ fn expect_agreement(steps: [Step]) {
     for audience in Audience.all {
       latest = model.latest(audience)
       expect catalog.latest_release(audience) == latest
-      expect (catalog.release(audience, latest)?.notices else []).join(" ")
+      expect catalog.noticed(audience, latest).join(" ")
         == (model.notices.get((audience, latest)) else []).map(name => name.name).join(" ")
 
       for name in Name.all {

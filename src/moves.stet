@@ -1,8 +1,7 @@
 // Finds the documents whose embargo an edit has changed. Forecasting them all at each edit would
 // make every request slow, so it only compares those that wait for the edited one.
-import graph
+import graph { Graph }
 import ./catalog { Catalog }
-import ./citations
 import ./document { Stage }
 import ./forecast { awaited, Forecast }
 import ./names { DocumentId }
@@ -36,10 +35,16 @@ fn holds_a_correction(catalog: Catalog, id: DocumentId) -> Bool {
 }
 
 // Adds each pending document that the public can't have before one of these, however indirectly.
-fn with_all_waiting(catalog: Catalog, ids: [DocumentId]) -> List<DocumentId> {
-  waits = Map.of(catalog.pending(), id => (id, awaited(catalog, :public, id)))
-  waiting = citations.citers_by_document(waits)
-  graph.reachable(ids, id => waiting.get(id) else []).keys()
+fn with_all_waiting(catalog: Catalog, goals: [DocumentId]) -> List<DocumentId> {
+  // The graph has numbers in place of ids, so that it fits in memory when the store is full.
+  ids = Set.of(goals + catalog.pending()).keys()
+  nodes = forecast.number_all(ids)
+  waits = Graph.of(ids, (edges, id) => {
+    edges.add_all(awaited(catalog, :public, id).filter_map(other => nodes.get(other)))
+  })
+
+  is_waiting = waits.ancestors(ids.map(id => goals.has(id)))
+  ids.filter(id => is_waiting[nodes[id]])
 }
 
 // What each one's line would say. Its stage decides both `embargoed` and `withdrawn`.

@@ -38,6 +38,7 @@ pub fn Catalog.release_due(edit self, now: Moment, moved: [DocumentId] = []) {
   }
 
   press_number = @latest_release(:press) + 1
+  public_number = @latest_release(:public) + 1
   _ = @release_to(:press, now)
   spec halfway = @documents
 
@@ -47,7 +48,7 @@ pub fn Catalog.release_due(edit self, now: Moment, moved: [DocumentId] = []) {
   }
 
   published = @release_to(:public, now)
-  @give_notice(moved + published, press_number, now)
+  @give_notice(moved + published, press_number, public_number, now)
   prove every group: List<DocumentId> {
     if can_go(@documents, group, :press, now) { can_go(halfway, group, :press, now) }
   }
@@ -71,20 +72,6 @@ pub fn Catalog.release_due(edit self, now: Moment, moved: [DocumentId] = []) {
 
 fn earlier(one: Moment?, other: Moment?) -> Moment? {
   min(one else return other, other else return one)
-}
-
-// Adds notices to the press's release of this moment, which has the given number, and makes that
-// release if no document did. Only what the press had before it gets one.
-fn Catalog.give_notice(edit self, changed: [DocumentId], number: Int, now: Moment) {
-  notices = Set.of(changed).keys().filter(id => @press_had_before(id, number)).sorted()
-  if notices.is_empty() { return }
-
-  documents = @release(:press, number)?.documents else []
-  @releases.put((Audience.press.name, number), Release { at: now, documents, notices })
-}
-
-fn Catalog.press_had_before(self, id: DocumentId, number: Int) -> Bool {
-  @documents.get(id)?.receipt(:press) is some(receipt) and receipt.number < number
 }
 
 // Returns the documents that it released.

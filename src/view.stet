@@ -48,6 +48,9 @@ pub fn View.release(self, number: Int) -> Release? {
   @catalog.release(@audience, number)
 }
 
+// The documents that a release has notices for.
+pub fn View.noticed(self, number: Int) -> List<DocumentId> { @catalog.noticed(@audience, number) }
+
 pub fn View.has(self, id: DocumentId) -> Bool {
   claim result == (@receipt(id) is not none)
 
