@@ -120,6 +120,8 @@ pub fn Catalog.submit(edit self, draft: Draft, now: Moment) -> Int {
       and every cited in draft.cites { saved.cites.has(cited) }
   }
 
+  claim if succeeds { (old self).allows_correction(draft) }
+
   spec is_backdated = (old self).would_backdate(draft.id, draft.release, now)
   claim if is_backdated { fails } else { never fails Rejection.past }
 

@@ -71,9 +71,10 @@ pub fn Reader.follow(self, edit connection: Connection, after: Size?) -> Message
   claim before View.new(_, audience) { audience == @audience }
   claim before Reader.send(reader, _, message) { reader == self and is_from_view(message) }
 
-  // An `end` comes straight after a release's documents, once they have all been sent.
+  // An `end` comes straight after a release's documents and notices, once all have been sent.
   claim before Reader.send(_, _, message) {
-    message is not :end or last Reader.send_documents returned _
+    message is not :end
+      or (last Reader.send_documents returned _ and last Reader.send_notices returned _)
   }
 
   // The documents after a release's line are that release's.
@@ -132,6 +133,15 @@ fn Reader.send_release(self, edit connection: Connection, number: Int, release: 
     message is not :end or Reader.send_documents(ids: release.documents) returned _
   }
 
+  claim before Reader.send(_, _, message) {
+    message is not :end
+      or any View.noticed(_, asked) returned noticed {
+        asked == number and Reader.send_notices(ids: noticed) returned _
+      }
+  }
+
+  claim before Reader.send_notices { Reader.send_documents returned _ }
+
   @send(edit connection, :release(ReleaseHeading { number, at: release.at }))
   @send_documents(edit connection, release.documents)
   @send_notices(edit connection, @look(view => view.noticed(number)))
@@ -182,6 +192,16 @@ fn Reader.send_document(self, edit connection: Connection, entry: Entry) {
 
 // Each line is made just before it's sent, so nobody who is catching up is given an outdated time.
 fn Reader.send_notices(self, edit connection: Connection, ids: [DocumentId]) {
+  claim before View.notice(view, id, forecast) {
+    last View.public_time(asked, id) returned forecast and identical(asked, view)
+  }
+
+  claim if succeeds {
+    every id in ids {
+      any Reader.send(_, _, message) returned _ { message is :notice(line) and line.id == id }
+    }
+  }
+
   for id in ids {
     notice = @look(view => view.notice(id, view.public_time(id)))
       else panic("a notice is about a document that its audience has")

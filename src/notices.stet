@@ -20,6 +20,16 @@ fn Catalog.give_notice(
   public_number: Int,
   now: Moment,
 ) {
+  claim @releases.differs_only_at(old @releases, (Audience.press.name, number))
+  claim @releases.has_same_origin(old @releases)
+  claim @has_same_releases(old self, :public)
+  claim if changed.is_empty() { identical(@releases, old @releases) }
+  claim if (old self).has_true_feeds() { @has_true_feeds() }
+  claim if (old self).has_cited_first() { @has_cited_first() }
+  claim if (old self).has_no_gaps() and 1 <= number <= count_for(old @releases, :press) + 1 {
+    @has_no_gaps()
+  }
+
   ids = Set.of(changed.filter(id => @press_had_before(id, number)))
   if ids.is_empty() { return }
 
@@ -29,8 +39,8 @@ fn Catalog.give_notice(
     :marked(public_number, mark(@embargoed_before(number, public_number), ids))
   }
 
-  documents = @release(:press, number)?.documents else []
-  @releases.put((Audience.press.name, number), Release { at: now, documents, notices })
+  release = @release(:press, number) else Release { at: now, documents: [] }
+  @releases.put((Audience.press.name, number), Release { ..release, notices })
 }
 
 // The documents that a release has notices for, in the order of their ids.

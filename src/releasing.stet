@@ -12,6 +12,7 @@ pub fn Catalog.release_due(edit self, now: Moment, moved: [DocumentId] = []) {
   claim if (old self).has_no_gaps() { @has_no_gaps() }
   claim if (old self).has_cited_first() { @has_cited_first() }
   claim @is_on_schedule()
+  claim @leaves_no_correction_behind(old self)
   claim @timer.stored_round() > (old @timer).stored_round()
 
   // **No needless hold.** Whatever can go does.
@@ -23,9 +24,13 @@ pub fn Catalog.release_due(edit self, now: Moment, moved: [DocumentId] = []) {
     }
   }
 
-  // What goes to one audience leaves the other's releases alone.
-  claim every audience: Audience {
-    if (old self).holds_all(audience, now) { @has_same_releases(old self, audience) }
+  // Neither documents nor notices for the press affect the public's releases. The press only gets a
+  // release when something goes to either audience, or has moved.
+  claim if (old self).holds_all(:public, now) {
+    @has_same_releases(old self, :public)
+      and if (old self).holds_all(:press, now) and moved.is_empty() {
+        @has_same_releases(old self, :press)
+      }
   }
 
   // The timer isn't set for later than any release time that's still to come, to the millisecond.
@@ -39,6 +44,8 @@ pub fn Catalog.release_due(edit self, now: Moment, moved: [DocumentId] = []) {
 
   press_number = @latest_release(:press) + 1
   public_number = @latest_release(:public) + 1
+  if @release(:press, press_number) is not none { panic("releases are numbered with no gaps") }
+
   _ = @release_to(:press, now)
   spec halfway = @documents
 
@@ -83,6 +90,14 @@ fn Catalog.release_to(edit self, audience: Audience, now: Moment) -> List<Docume
         and document.is_ready(audience, now)
         and every cited in document.cites { has_gone(@documents, cited, audience) }
     }
+  }
+
+  // **Corrections.** An original doesn't go to the public without those that are pending.
+  claim @leaves_no_correction_behind(old self)
+
+  claim every id: DocumentId {
+    result.has(id)
+      == (has_gone(@documents, id, audience) and not has_gone(old @documents, id, audience))
   }
 
   // **Together.** All that it releases is in one release, which lists nothing else.
@@ -199,7 +214,7 @@ fn Catalog.free_to_go(self, audience: Audience, now: Moment) -> List<DocumentId>
   free
 }
 
-// Exactly the documents that are ready, each with exactly the citations that it still awaits.
+// Exactly the documents that are ready, each with exactly those that it still awaits.
 fn Catalog.ready_for(self, audience: Audience, now: Moment) -> citations.Ready {
   claim every id: DocumentId { result.has(id) == is_ready(@documents, id, audience, now) }
   claim every id, awaited in result { awaits(@documents, id, audience, awaited) }
@@ -265,7 +280,8 @@ spec fn is_ready(documents: Documents, id: DocumentId, audience: Audience, now: 
     and document.receipt(audience) is none
 }
 
-// Whether `awaited` is what the document cites and the audience doesn't have.
+// Whether `awaited` is what the document cites and the audience doesn't have, along with the
+// corrections that hold it back.
 spec fn awaits(
   documents: Documents,
   id: DocumentId,
@@ -276,16 +292,23 @@ spec fn awaits(
     and (every cited in document.cites {
       awaited.has(cited) or has_gone(documents, cited, audience)
     })
-    and every cited in awaited {
-      document.cites.has(cited) and not has_gone(documents, cited, audience)
+    and (every other: DocumentId {
+      awaited.has(other) or not holds_back(documents, other, id, audience)
+    })
+    and every other in awaited {
+      (document.cites.has(other) and not has_gone(documents, other, audience))
+        or holds_back(documents, other, id, audience)
     }
 }
 
-// Whether these are all ready, and cite nothing but one another and what the audience has.
+// Whether these are all ready, and wait for nothing but one another and what the audience has.
 spec fn can_go(documents: Documents, group: [DocumentId], audience: Audience, now: Moment) -> Bool {
   every id in group {
     is_ready(documents, id, audience, now)
       and documents.row(id) is some(document)
+      and (every other: DocumentId {
+        group.has(other) or not holds_back(documents, other, id, audience)
+      })
       and every cited in document.cites { group.has(cited) or has_gone(documents, cited, audience) }
   }
 }
@@ -301,6 +324,9 @@ spec fn can_follow(
   every id in group {
     is_ready(documents, id, audience, now)
       and documents.row(id) is some(document)
+      and (every other: DocumentId {
+        first.has(other) or group.has(other) or not holds_back(documents, other, id, audience)
+      })
       and every cited in document.cites {
         first.has(cited) or group.has(cited) or has_gone(documents, cited, audience)
       }

@@ -4,6 +4,7 @@ import ./audience { Audience, Times }
 import ./catalog { Catalog, Release }
 import ./document { Draft }
 import ./names { DocumentId, Language }
+import ./protocol { Notice }
 import ./translation { Translation }
 import ./view { Entry, View }
 
@@ -33,9 +34,18 @@ fn Edit.apply(self, edit catalog: Catalog) {
 }
 
 // The arguments of a View's methods, and their results. Add a field for a new method. Only
-// `public_time` is left out. It's proved to be none for the public, and tested for the press.
+// `public_time` and `noticed` are left out. They're proved to tell the public nothing, and tested
+// for the press.
 pub data Question { number: Int, id: DocumentId, language: Language, forecast: Moment? }
-data Answer { latest: Int, release: Release?, has: Bool, entry: Entry?, text: Translation? }
+
+data Answer {
+  latest: Int,
+  release: Release?,
+  has: Bool,
+  entry: Entry?,
+  notice: Notice?,
+  text: Translation?,
+}
 
 fn answer(view: View, question: Question) -> Answer {
   Answer {
@@ -43,6 +53,7 @@ fn answer(view: View, question: Question) -> Answer {
     release: view.release(question.number),
     has: view.has(question.id),
     entry: view.entry(question.id, question.forecast),
+    notice: view.notice(question.id, question.forecast),
     text: view.text(question.id, question.language),
   }
 }
@@ -60,6 +71,7 @@ pub fn hidden_edit_changes_no_answer(
   before = answer(View(catalog, audience), question)
   change.apply(edit catalog) catch _ { return true }  // A change that's refused isn't saved.
   after = answer(View(catalog, audience), question)
+  proof lists_same_corrections(old catalog, catalog, question.id, audience)
   prove before.entry == after.entry
   before == after
 }
@@ -76,9 +88,39 @@ pub fn release_to_press_changes_no_public_answer(
   before = answer(View(catalog, :public), question)
   catalog.release_due(now)
   after = answer(View(catalog, :public), question)
+  proof lists_same_corrections(old catalog, catalog, question.id, :public)
   prove if is_press_only { before.release == after.release }
   prove if is_press_only { before.has == after.has }
   prove if is_press_only { before.entry?.heading == after.entry?.heading }
   prove if is_press_only { before.entry == after.entry }
   proof_only(not is_press_only or before == after)
+}
+
+// Whether each document that the audience has in either catalog stands the same in both.
+spec fn agree_on_released(one: Catalog, other: Catalog, audience: Audience) -> Bool {
+  every id: DocumentId {
+    (was, now) = (one.documents.row(id), other.documents.row(id))
+    was?.receipt(audience) == now?.receipt(audience)
+      and (was?.receipt(audience) is none
+        or (was?.corrects == now?.corrects and was?.stage() == now?.stage()))
+  }
+}
+
+proof fn lists_same_corrections(
+  before: Catalog,
+  after: Catalog,
+  id: DocumentId,
+  audience: Audience,
+) {
+  claim if agree_on_released(before, after, audience) {
+    before.released_corrections(id, audience) == after.released_corrections(id, audience)
+  }
+
+  if agree_on_released(before, after, audience) {
+    same_members_sorted(
+      before.released_corrections(id, audience),
+      after.released_corrections(id, audience),
+      (one, other) => before.comes_before(one, other, audience),
+    )
+  }
 }

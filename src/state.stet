@@ -62,6 +62,7 @@ pub State is saved_state.Stored {
       proved require if before.catalog.has_no_gaps() { after.catalog.has_no_gaps() }
       proved require if before.catalog.has_cited_first() { after.catalog.has_cited_first() }
       proved require if before.catalog.is_on_schedule() { after.catalog.is_on_schedule() }
+      proved require after.catalog.leaves_no_correction_behind(before.catalog)
 
       // Watchers and the journalists' forecast go by the round, so no edit may leave it as it was.
       proved require identical(documents, before.catalog.documents)

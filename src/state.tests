@@ -67,3 +67,15 @@ test "a document can keep a time that's long past, but can't be given one" {
   add(edit other.catalog, "budget", each(hours(7, 8), hours(8, 9)))
   expect not is_allowed(other, state_at(hour(7)), hour(99))
 }
+
+test "a release can't be given a notice afterwards" {
+  var quiet = State {}
+  add(edit quiet.catalog, "budget", hours(8, 12))
+  add(edit quiet.catalog, "tax", hours(9, 12))
+  quiet.catalog.release_due(hour(8))
+  earlier = copy quiet
+  var noticed = copy quiet
+  quiet.catalog.release_due(hour(9))
+  noticed.catalog.release_due(hour(9), moved: ["budget"])
+  expect is_allowed(earlier, noticed) and not is_allowed(quiet, noticed)
+}

@@ -49,7 +49,11 @@ pub fn View.release(self, number: Int) -> Release? {
 }
 
 // The documents that a release has notices for.
-pub fn View.noticed(self, number: Int) -> List<DocumentId> { @catalog.noticed(@audience, number) }
+pub fn View.noticed(self, number: Int) -> List<DocumentId> {
+  claim @audience is :press or result.is_empty()
+
+  @catalog.noticed(@audience, number)
+}
 
 pub fn View.has(self, id: DocumentId) -> Bool {
   claim result == (@receipt(id) is not none)
@@ -91,6 +95,19 @@ pub fn View.entry(self, id: DocumentId, forecast: Moment?) -> Entry? {
     every cited in entry.heading.cites { @receipt(cited) is not none }
   }
 
+  // **Corrections.** Nor does it name an original or a correction that this audience doesn't have.
+  claim if @catalog.has_cited_first() and result?.heading.corrects is some(original) {
+    @receipt(original) is not none
+  }
+
+  claim if result is some(entry) {
+    every correction in entry.heading.corrected_by { @receipt(correction) is not none }
+  }
+
+  claim if result is some(entry) {
+    entry.heading.corrected_by == @catalog.released_corrections(id, @audience)
+  }
+
   // Only the press is told a public time, and never one before the time that staff have set.
   claim if result is some(entry) and entry.heading.public_at is some(told) {
     @audience is :press
@@ -117,6 +134,15 @@ pub fn View.entry(self, id: DocumentId, forecast: Moment?) -> Entry? {
 
 // A notice says what the document's own line would say of its embargo.
 pub fn View.notice(self, id: DocumentId, forecast: Moment?) -> Notice? {
+  claim (result is not none) == (@receipt(id) is not none)
+  claim if result is some(notice) {
+    @entry(id, forecast) is some(entry)
+      and notice.id == id
+      and notice.embargoed == entry.heading.embargoed
+      and notice.withdrawn == entry.heading.withdrawn
+      and notice.public_at == entry.heading.public_at
+  }
+
   DocumentHeading { embargoed, withdrawn, public_at, .. } = (try @entry(id, forecast)).heading
   Notice { id, embargoed, withdrawn, public_at }
 }
