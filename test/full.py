@@ -27,7 +27,7 @@ def expect_notices(public_at):
     assert {notice.get("public_at") for notice in notices} == {public_at}
 
 
-with running(NO_TLS="1", STET_MEMORY="192M"):
+with running(NO_TLS="1", STET_MEMORY="128M"):
     staff = Client(STAFF_TOKEN)
     token = staff.ask("accredit", name="rita", until=FUTURE)["token"]
     names = [f"tax-{i:04}" for i in range(4999)]  # which leaves one place for the filler
