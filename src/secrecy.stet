@@ -76,17 +76,18 @@ pub fn hidden_edit_changes_no_answer(
   before == after
 }
 
-// The public can't tell that the press has been given something.
+// The public can't tell that the press has been given a document or a notice.
 pub fn release_to_press_changes_no_public_answer(
   edit catalog: Catalog,
   question: Question,
   now: Moment,
+  moved: [DocumentId],
 ) -> ProofOnly<Bool> fails nothing {
   claim result
 
   spec is_press_only = catalog.holds_all(:public, now)
   before = answer(View(catalog, :public), question)
-  catalog.release_due(now)
+  catalog.release_due(now, moved)
   after = answer(View(catalog, :public), question)
   proof lists_same_corrections(old catalog, catalog, question.id, :public)
   prove if is_press_only { before.release == after.release }
