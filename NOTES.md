@@ -1,7 +1,7 @@
 # Notes
 
 ## Open questions
-None.
+- **On a full disk, should a request be saved if the release that it sets free can't be?** Here they're saved together or not at all. So withdrawing a correction that many overdue documents wait for can get `try_later` then, as rescheduling could already. Staff can withdraw the original first, so that nothing is set free.
 
 ## Rules that must always hold
 1. Nobody receives a document, or even its title, before their audience's release time.

@@ -1,6 +1,6 @@
 # Embargoed announcement broker
 
-A TCP server that releases a chancellery's announcements to accredited journalists first, and to the public later. It holds each document until its time has come, its required translations are in, and everything that it cites can go too. It then pushes it to the audience, and tells staff what is holding up the rest.
+A TCP server that releases a chancellery's announcements to accredited journalists first, and to the public later. It holds each document until its time has come, its required translations are in, and everything that it cites can go too. It then pushes it to the audience, and tells staff what is holding up the rest. Staff can correct what has gone out, and journalists get a notice when an embargo changes.
 
 ## Running it
 
@@ -49,22 +49,26 @@ Times are RFC 3339, with an offset. One that's outside the years 0000 to 9999 in
 | `get` | `audience`, `id` | A `document`, a `text` for each language, and `end`. One that's under embargo is `not_found`, like one that doesn't exist. |
 | `follow` | `audience`, `after?` | `following`, and then each release whose number is above `after`. Without `after`, only new ones. |
 
-A release is all the documents that could go at one moment. It's a `release` line with a `number` and a time `at`, then each `document` with its `text` lines, and then `end`. **Use a release only once its `end` has come.** If the connection breaks or an `error` comes first, follow again after the last whole one.
+A release is all the documents that could go at one moment. It's a `release` line with a `number` and a time `at`, then each `document` with its `text` lines, then any `notice` lines, and then `end`. **Use a release only once its `end` has come.** If the connection breaks or an `error` comes first, follow again after the last whole one.
 
-A `document` that the public doesn't have yet is marked `embargoed`. Its `public_at`, if that's known, is when the public is expected to get it, allowing for what it cites.
+A `document` that the public doesn't have yet is marked `embargoed`. Its `public_at`, if that's known, is when the public is expected to get it, allowing for what it cites and for its corrections.
 
-The press keeps what it was given, but while a document is withdrawn its line has `"withdrawn":true`, in `get` and in any release. Otherwise the field is left out, even if it cites a withdrawn document. Those who were already sent the line get no notice.
+The press keeps what it was given, but while a document is withdrawn its line has `"withdrawn":true`, in `get` and in any release. Otherwise the field is left out, even if it cites a withdrawn document.
+
+A correction's line has `corrects`, the id of its original. The original's has `corrected_by`: those of its own corrections that the audience has and that aren't withdrawn, by release number and then by id. Both are left out when empty.
+
+When `embargoed`, `withdrawn` or `public_at` changes for a document that the press already had, for any reason, the press's feed gets a `notice`. It has the `id` and those three fields, as in `{"type":"notice","id":"tax","embargoed":false}`. The notices of one moment are in one release, ordered by id, and that release may have no documents. Every line says what's true when it's made, so an old notice never gives an outdated time. The public's feed has no notices.
 
 `follow` and `watch` go on until the client closes its sending side, or sends another request, which is answered after a `stopped` line.
 
 ### Staff
 | Request | Fields | What it does |
 |-|-|-|
-| `submit` | `id`, `release`, `languages`, `cites?`, `replaces?` | Adds a document, and replies `submitted` with its `revision`. `release` has the times `press?` and `public?`. It may cite ids that have yet to be submitted. To rewrite a document, give its current revision as `replaces`, which drops all of its translations. |
+| `submit` | `id`, `release`, `languages`, `cites?`, `corrects?`, `replaces?` | Adds a document, and replies `submitted` with its `revision`. `release` has the times `press?` and `public?`. It may cite ids that have yet to be submitted. To rewrite a document, give its current revision as `replaces`, which drops all of its translations. |
 | `translate` | `id`, `revision`, `language`, `title`, `body` | Adds or replaces the text in one language, including the original's. |
 | `reschedule` | `id`, `release` | Replaces both times, or only the public's if the press has the document. |
 | `withdraw` | `id` | Keeps it from whoever doesn't have it yet, until it's rescheduled or replaced. |
-| `status` | `id` | Sends a `report` on it and on each unpublished document that it leads to, and `end`. |
+| `status` | `id` | Sends a `report` on it and on each unpublished document that it waits for, however indirectly, and `end`. |
 | `pending` | | Sends a `report` on each document that's neither published nor withdrawn, and `end`. |
 | `watch` | | The same, and then the reports that change, with an `end` after each batch. |
 | `accredit` | `name`, `until` | Replies `accredited`, with a new `token` that replaces any that the journalist had. |
@@ -75,6 +79,14 @@ The reply is `ok` where no other is given.
 
 `submit` and `reschedule` get `past`, and change nothing, if either audience's time would be more than an hour before the broker's clock. A time that the document already has for that audience (its report's `due`) may be repeated, however old. `exists`, `not_found`, `stale` and `released` come before `past`.
 
+A correction is an ordinary document whose `corrects` is the id of an original, and its report has that too. A rewrite sets it afresh. An original that the public doesn't have yet waits for each of its corrections that isn't withdrawn, so they reach the public together. A published original stays published. These refusals come in this order, after `past` and before `too_many_pending`:
+
+| Code | Meaning |
+|-|-|
+| `not_released` | The press doesn't have the original, or there's no such document. |
+| `bad_correction` | It doesn't cite the original, or doesn't require all of the original's required languages. |
+| `too_many_corrections` | The original has 16 others, counting withdrawn ones. |
+
 For each audience, a report has a `state` (`released`, `expected` or `held`), the time that it's `due`, the time `at` which it went or is expected to, whether it's `overdue`, and its `holds`:
 
 | `reason` | Meaning |
@@ -84,6 +96,7 @@ For each audience, a report has a `state` (`released`, `expected` or `held`), th
 | `missing_citation` | Nothing has been submitted as the cited `id`. |
 | `held_citation` | The cited `id` is held. Its own report says why. |
 | `later_citation` | The cited `id` is expected after this document's time. |
+| `held_correction`, `later_correction` | The same two, for a correction `id`. Only the public waits for those. |
 
 ### Errors and limits
 An `error` has a `code` and a `message`. A malformed line gets `bad_request`, and src/rejection.stet lists the other codes. The connection closes after `bad_request`, `bad_token`, `too_long` and `busy`, or after five idle minutes outside `follow` and `watch`. After `unsure`, or no reply, a change may have been saved, so check with `status` or `journalists`.
@@ -94,27 +107,35 @@ Readers' traffic isn't rationed, so busy readers slow everyone: 300 who kept fet
 
 A title can have 1,000 bytes, a body 256 KiB, and a document 16 languages and 64 citations. At most 5,000 documents can be pending. If all of those are overdue, with 64 citations each, a change takes about 0.4 s. Releasing them all at once, with 16 languages each, takes 2 s with 512 MiB of memory, and was over 20 s late with 256 MiB. A request can have 4 MiB from staff, and 4 KiB from anyone else.
 
+A request that moves all 5,000, with 64 citations each, takes 0.3 to 0.5 s until a journalist has the last notice, or 1.3 s if it publishes them all. Any request that could move an embargo looks through the pending documents, which takes 6 ms for about 5,000 with one citation each.
+
+When the store is full, `reschedule` and `withdraw` still work, however many documents they move. That has three limits. On a full disk, one that also sets a large release free can get `try_later`. A release's notices take a bit for each document that only the press has, counting withdrawn ones, and a full store takes about 2 KiB a change. And to send notices while memory is full, with 5,000 embargoed documents of 64 citations each, the broker needs 512 MiB: with 256 MiB, they were saved but the journalist was cut off.
+
 ## What's proved
 **Releasing**
 - A document is never marked as released to an audience before that audience's time by the machine's clock, or while a language that staff required is missing.
-- Submitting, rescheduling or withdrawing a document leaves it with the times that were asked for, leaving aside the press's once the press has it. Translating, rescheduling or withdrawing it doesn't change its required languages or its citations, and a translation only counts toward the revision that it names.
+- Submitting, rescheduling or withdrawing a document leaves it with the times that were asked for, leaving aside the press's once the press has it. Translating, rescheduling or withdrawing it doesn't change its required languages, its citations or what it corrects, and a translation only counts toward the revision that it names.
 - Neither submitting nor rescheduling gives a document a new release time that's more than an hour before the time that the catalog is told. Until the press has the document, nothing else makes them fail with `past`. That the catalog is told the clock's time, and which refusal comes first, are only tested.
 - All that a released document cites is in the same release or an earlier one. So documents that cite one another share a release.
+- A correction is only accepted if the press has its original, and it cites that and requires all of its required languages. That nothing else is refused, the limit of 16 and the order of the refusals are only tested.
+- No command or job gives the public an original and leaves a correction of it pending.
 - Each time that the broker looks, it finds and releases every document that can go. After every change, its timer is set to look again by the time that anything else can go, to the millisecond. That the job then runs on time is only tested.
-- No command or job changes or removes a release, or a released document's words, citations or release number.
+- No command or job changes or removes a release, or a released document's words, citations, original or release number. Over eight notices are saved as bits, and that those always read back as the same ids is only tested.
 - Each audience's releases are numbered from 1 with no gaps, and each of its documents is in exactly one. Each language that a document counts as translated has a text in that language.
 
 **What readers are sent**
-- Each `following`, `release`, `document` and `text` line says just what the *view* of the reader's own audience answered.
+- Each `following`, `release`, `document`, `text` and `notice` line says just what the *view* of the reader's own audience answered.
 - The catalog gives out a title or a body for an audience only once the document is released to it, and only `get` and `follow` ask for one.
-- A release's `end` only comes after all of its documents, each with all of its languages, required or not. That a follower gets each release once and in order is only tested.
+- A release's `end` only comes after all of its documents, each with all of its languages, required or not, and then a notice for each id that the view lists. It lists none for the public. That a follower gets each release once and in order is only tested.
 - A `document` line has exactly the document's citations, all of which that audience has. It's `embargoed` exactly when the public doesn't have it. Only then can it have a `public_at`, which is never before the document's own public time. That it's the right time, and that the forecast which journalists share is kept up to date, are only tested.
 - A `document` line says `withdrawn` exactly when the document is withdrawn, and never to the public. Withdrawing sets that mark, rescheduling or replacing clears it, and translating or releasing leaves it alone. That each line is made from a fresh view is only tested.
-- Submitting or editing a document changes nothing in the view of an audience that doesn't have it, until something is released. A release to the press changes nothing in the public's view. This leaves out the press's `public_at` and which refusal a reader gets, so tests compare the bytes of those. Nothing covers how long a reply takes.
+- A `document` line's `corrects` is the document's original. Its `corrected_by` is exactly the document's corrections that this audience has and that aren't withdrawn, by release number and then by id. No line names an original or a correction that the audience doesn't have.
+- A `notice` is only about a document that its audience has, and says what that document's line would. That a release has notices for exactly the documents that changed, so that a journalist's last line about each is true, is only tested.
+- Submitting or editing a document, even a correction, changes nothing in the view of an audience that doesn't have it, until something is released. A release to the press, of documents or notices, changes nothing in the public's view. This leaves out the press's `public_at`, which documents it gets notices for, and which refusal a reader gets, so tests compare the bytes of those. Nothing covers how long a reply takes.
 
 **Accreditation**
 - The press is exactly those whose token is on the register and hasn't expired. Revoking or replacing a journalist's token takes it off the register.
-- Those four kinds of line are written in pieces of at most 16 KiB. Each piece follows a check of that reader's token against a fresh reading of the register and the clock. That a piece which is still waiting for room is dropped when the accreditation ends is only tested.
+- Those five kinds of line are written in pieces of at most 16 KiB. Each piece follows a check of that reader's token against a fresh reading of the register and the clock. That a piece which is still waiting for room is dropped when the accreditation ends is only tested.
 - The register's list of journalists never has one whose time has run out.
 
 **Connections**
@@ -125,7 +146,7 @@ The proofs take the store's and the listener's word for what they do. Those abou
 
 **Also checked on every change,** which isn't saved otherwise: nothing that has been released changes, no document's release number is below that of one it cites, and no document gets a new time that's more than 61 minutes back. (The extra minute allows for a clock that was just set back.)
 
-**Only tested:** reading requests and the years that their times may have, turning messages into JSON and pieces, signing in and which token a connection has, passing each staff request on to the catalog or the register, telling a follower that their accreditation has ended, staff's reports, TLS, and what survives a crash, a power loss or a full disk. Releases, reports and every line that followers are sent are also compared with a plain model.
+**Only tested:** reading requests and the years that their times may have, turning messages into JSON and pieces, signing in and which token a connection has, passing each staff request on to the catalog or the register, telling a follower that their accreditation has ended, staff's reports, TLS, and what survives a crash, a power loss, a full disk or full memory. Releases, reports and every line that followers are sent are also compared with a plain model.
 
 ## The code
 - **main**, **talk**, **protocol** and **caller** start the server, read requests and sign callers in.
@@ -133,8 +154,9 @@ The proofs take the store's and the listener's word for what they do. Those abou
 - **staff** makes changes, **board** sends reports, and **delivery** sends documents.
 - **view** is what one audience may know, and **secrecy** proves that it shows nothing else.
 - **document**, **citations** and **catalog**, with its part **releasing**, decide what's released, and **timer** says when to look next.
+- **corrections** and **notices** are the catalog's parts for those, and **moves** finds the embargoes that an edit changed.
 - **consistency** says what's true of the catalog between changes.
 - **forecast** and **report** work out what's held up, and why, and **embargoes** keeps the forecast that journalists share.
 - **accreditation** is the register of journalists, and **state** has the rules on every change.
 
-The scripts in test/ run the built server, and need Python 3 and `openssl`. NOTES.md has the open questions.
+The scripts in test/ run the built server, and need Python 3 and `openssl`. NOTES.md has the open question, and the rules.
