@@ -68,7 +68,7 @@ fn take_step(step: Step, expected: Model, calendar: Calendar) -> Bool {
         replaces,
       }
 
-      is_accepted(:submit(draft)) and translate(name, (replaces else 0) + 1, "de")
+      is_accepted(:submit(draft))
     }
     :translate(name, tongue) =>
       translate(name, expected.entries.get(name)?.revision else 1, tongue.name)
@@ -187,7 +187,7 @@ fn expect_modeled_feeds(steps: [Step]) {
     var expected = Model {}
     expect_whole_feeds(expected, token, calendar)
 
-    for step in steps {
+    for step in model.with_german(steps) {
       before = copy expected
       expect take_step(step, before, calendar) == expected.apply(step)
       expected.release()
@@ -211,6 +211,11 @@ test "followers are sent what the model expects, and again after a power loss" (
 test "they are also sent what it expects once there's a correction" (steps: Steps) {
   last_citation = Step.submit(:d, Plan { press: 0, lead: 1 }, false, (:d, :d))
   expect_modeled_feeds(model.correction_opening + steps + [last_citation, :wait_an_hour])
+}
+
+test "a rewrite's notices and the release that its translation sets off are two moments" {
+  rewrite = Step.submit(:c, Plan { press: 0, lead: none }, false, (:a, :b))
+  expect_modeled_feeds(model.correction_opening + [rewrite])
 }
 
 data Briefing { lead: Delay?, cites: (Name, Name) }
@@ -248,7 +253,7 @@ test "each line is true when it's made, whatever staff do partway through a rele
       steps.push(if lead is none { :withdraw(name) } else { :reschedule(name, plan) })
     }
 
-    for step in steps {
+    for step in model.with_german(steps) {
       expect take_step(step, expected, calendar) == expected.apply(step)
       expected.release()
     }

@@ -36,10 +36,23 @@ fn Step.edited(self) -> Name? {
   }
 }
 
+// Follows each submission with its German. That's a step of its own, since each request can cause
+// notices.
+pub fn with_german(steps: [Step]) -> List<Step> {
+  var all = List<Step>()
+  for step in steps {
+    all.push(step)
+    if step is :submit(name, _, _, _) | :correct(name, _, _, _) { all.push(:translate(name, :de)) }
+  }
+
+  all
+}
+
 pub data Entry {
   press: Int?,
   public: Int?,
   needs_french: Bool,
+  has_german: Bool = false,
   has_french: Bool = false,
   is_withdrawn: Bool = false,
   cites: List<Name>,
@@ -67,6 +80,7 @@ fn Model.can_go(self, audience: Audience, name: Name, path: [Name]) -> Bool {
   is_public_time = entry.public is some(public) and public <= @now
   is_press_time = entry.press is some(press) and press <= @now
   (is_public_time or (audience is :press and is_press_time))
+    and entry.has_german
     and (entry.has_french or not entry.needs_french)
     and entry.cites.all(cited => @can_go(audience, cited, path + [name]))
     and @live_corrections(name).all(correction => @can_go(audience, correction, path + [name]))
@@ -147,7 +161,11 @@ pub fn Model.apply(edit self, step: Step) -> Bool {
     }
     :translate(name, tongue) => {
       if @sent.has((:press, name)) or not @entries.has(name) { return false }
-      if tongue is :fr { @entries[name].has_french = true }
+      if tongue is :fr {
+        @entries[name].has_french = true
+      } else {
+        @entries[name].has_german = true
+      }
     }
     :reschedule(name, plan) => {
       (press, public) = plan.hours_from(@now)
@@ -207,8 +225,7 @@ fn apply(edit catalog: Catalog, step: Step, now: Int) {
         replaces: catalog.documents.get(name.name)?.revision,
       }
 
-      revision = catalog.submit(draft, hour(now))
-      catalog.translate(name.name, revision, words("de"))
+      _ = catalog.submit(draft, hour(now))
     }
     :translate(name, tongue) =>
       catalog.translate(name.name, catalog.document(name.name).revision, words(tongue.name))
@@ -243,7 +260,7 @@ fn expect_true_reports(catalog: Catalog, model: Model) {
 
 fn expect_agreement(steps: [Step]) {
   var catalog = Catalog(), model = Model {}
-  for step in steps {
+  for step in with_german(steps) {
     before = copy catalog
     expect is_accepted(edit catalog, step, model.now) == model.apply(step)
     moved = step.edited().map(name => moves.moved_by_edit(before, catalog, name.name)) else []
