@@ -1,7 +1,7 @@
 # Notes
 
 ## Open questions
-- **On a full disk, should a request be saved if the release that it sets free can't be?** Here they're saved together or not at all. So withdrawing a correction that many overdue documents wait for can get `try_later` then, as rescheduling could already. Staff can withdraw the original first, so that nothing is set free.
+- **May `waits_for` name a correction that the press doesn't have yet?** The ticket asks for every id in the report's holds, but rule 12 forbids that one, so it's left out until the press has the correction. Until then, its original looks as if it had been postponed itself. (If documents that cite one another all wait for each other until the same time, a journalist could still guess that there's a correction, though not its id.)
 
 ## Rules that must always hold
 1. Nobody receives a document, or even its title, before their audience's release time.
@@ -18,6 +18,8 @@
 12. No reader is sent even the id of a correction that their audience doesn't have.
 13. For a journalist who has read the press's whole feed, the last line about each document gives its true `embargoed`, `withdrawn` and `public_at`.
 14. Which ids a release has notices for is saved together with their cause, and never changes. The public's feed has no notices.
+15. A line never says that a document waits for one that isn't holding it up at that moment.
+16. No line that the public is sent has `waits_for`.
 
 ## Other rules
 - There are two audiences only. Journalists are members of the public too, so the press's time can't be later than the public's.
@@ -35,11 +37,12 @@
 - An accredited journalist can read all of the press's releases, including those from before they were accredited.
 - A journalist who is following is told `not_accredited` as soon as their accreditation ends, or is cut off if a line is being written, as when they have stopped reading.
 - A connection's seat is chosen at each request. So a journalist's connection in a public seat stays there until its next request, even if one of the token's four has closed.
-- `public_at` and `withdrawn` allow for all that staff had done when their line was made, even partway through a release.
+- `public_at`, `withdrawn` and `waits_for` allow for all that staff had done when their line was made, even partway through a release.
 - Withdrawing a document doesn't erase it, and holds up whatever cites it. Released documents are kept for good.
 - A correction holds its original back from when it's submitted, even if it has no times or translations yet.
 - A withdrawn correction that's rescheduled or rewritten holds its original back again, unless the public has that by then. While it's withdrawn, its own corrections don't hold the original back.
 - A report lists the holds for corrections after those for citations, ordered by id.
+- What holds a document up is what its report says. So documents that cite one another can each be in the other's `waits_for`, even if only one of them is the cause.
 - A change that an older build saved gets no notice afterwards. A journalist who read the document's line before that change has to ask for it again.
 - A time outside the years 0000 to 9999 that's already in the data folder stays in force, and is still sent in a form that isn't RFC 3339.
 - Ids and journalists' names are 1 to 64 of `a-z`, `0-9`, `-`, `_` and `.`. Language tags are lower-case and compared exactly, so `fr-ch` doesn't count as `fr`.

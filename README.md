@@ -109,7 +109,7 @@ A title can have 1,000 bytes, a body 256 KiB, and a document 16 languages and 64
 
 A request that moves all 5,000, with 64 citations each, takes 0.3 to 0.5 s until a journalist has the last notice, or 1.3 s if it publishes them all. Any request that could move an embargo looks through the pending documents, which takes 6 ms for about 5,000 with one citation each.
 
-When the store is full, `reschedule` and `withdraw` still work, however many documents they move. That has three limits. On a full disk, one that also sets a large release free can get `try_later`. A release's notices take a bit for each document that only the press has, counting withdrawn ones, and a full store takes about 2 KiB a change. And to send notices while memory is full, with 5,000 embargoed documents of 64 citations each, the broker needs 512 MiB: with 256 MiB, they were saved but the journalist was cut off.
+When the store is full, `reschedule` and `withdraw` still work, however many documents they move. That has three limits. A request and the release that it sets free are saved together or not at all, so on a full disk, one that sets a large release free can get `try_later`. A release's notices take a bit for each document that only the press has, counting withdrawn ones, and a full store takes about 2 KiB a change. And to send notices while memory is full, with 5,000 embargoed documents of 64 citations each, the broker needs 512 MiB: with 256 MiB, they were saved but the journalist was cut off.
 
 ## What's proved
 **Releasing**
