@@ -161,7 +161,7 @@ fn Reader.send_documents(self, edit connection: Connection, ids: [DocumentId]) {
   }
 
   for id in ids {
-    entry = @look(view => view.entry(id, view.public_time(id)))
+    entry = @look(view => view.entry(id, view.public_time(id), view.waits_for(id)))
       else panic("a released document stays released")
 
     @send_document(edit connection, entry)
@@ -203,7 +203,7 @@ fn Reader.send_notices(self, edit connection: Connection, ids: [DocumentId]) {
   }
 
   for id in ids {
-    notice = @look(view => view.notice(id, view.public_time(id)))
+    notice = @look(view => view.notice(id, view.public_time(id), view.waits_for(id)))
       else panic("a notice is about a document that its audience has")
 
     @send(edit connection, :notice(notice))

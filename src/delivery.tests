@@ -122,7 +122,8 @@ test "the press is told that a document is withdrawn, until it's rescheduled" {
 
     sign_in_journalist("rita")
     decree = `{"type":"document","id":"decree","cites":[],"embargoed":true,"withdrawn":true}`
-    note = `{"type":"document","id":"note","cites":["decree"],"embargoed":true}`
+    note =
+      `{"type":"document","id":"note","cites":["decree"],"embargoed":true,"waits_for":["decree"]}`
     expect get("rita", :press, "decree").lines()[0] == decree
     expect outline(get("rita", :press, "decree")) == "decree de fr end"
     expect get("rita", :press, "note").lines()[0] == note
@@ -279,6 +280,7 @@ test "a journalist who stalls in a release isn't told a public time that has bee
       cites: ["budget"],
       embargoed: true,
       public_at: release.public,
+      waits_for: if moved == "budget" { [moved] } else { [] },
     }
 
     expect scene.listen("rita").contains(Message.document(heading).line())

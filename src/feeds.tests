@@ -119,6 +119,7 @@ fn document_lines(
       embargoed,
       withdrawn,
       public_at: public_at.map(hour => calendar.at(hour)),
+      waits_for: expected.waits_for(name).map(other => other.name),
     }),
     :text(wording(name, entry.revision, "de")),
   ]
@@ -134,6 +135,7 @@ fn notice_line(expected: Model, name: Name, calendar: Calendar) -> Message {
     embargoed,
     withdrawn,
     public_at: public_at.map(hour => calendar.at(hour)),
+    waits_for: expected.waits_for(name).map(other => other.name),
   })
 }
 

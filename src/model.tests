@@ -1,11 +1,13 @@
 // Compares the catalog and its reports with a slow, plain model, which is written from the spec's
 // words and calls none of the code that it checks.
+import json
 import ./audience { Audience }
 import ./catalog { Catalog }
 import ./document { Draft }
 import ./moves
 import ./report
 import ./samples { hour, hours, words }
+import ./view { View }
 
 // With so few of each, random steps often meet, and make rings.
 pub type Name = a | b | c | d
@@ -110,6 +112,19 @@ pub fn Model.embargo(self, name: Name) -> Embargo {
   embargoed = not @sent.has((:public, name))
   public_at = if embargoed { @future().sent.get((:public, name)).map(sent => sent.1) } else { none }
   Embargo { embargoed, withdrawn: @entries[name].is_withdrawn, public_at }
+}
+
+// Those of its citations and corrections that the press has, and that the public would get after
+// its own time, or never.
+pub fn Model.waits_for(self, name: Name) -> List<Name> {
+  if @sent.has((:public, name)) { return [] }
+  (entry, future) = (@entries[name], @future())
+  Name.all.filter(other => {
+    is_needed = entry.cites.has(other) or @live_corrections(name).has(other)
+    if other == name or not is_needed or not @sent.has((:press, other)) { return false }
+    (_, at) = future.sent.get((:public, other)) else return true
+    entry.public is some(due) and at > due and not @sent.has((:public, other))
+  })
 }
 
 pub fn Model.latest(self, audience: Audience) -> Int { @release_counts.get(audience) else 0 }
@@ -258,6 +273,26 @@ fn expect_true_reports(catalog: Catalog, model: Model) {
   }
 }
 
+// A journalist is told the ids in a document's holds for the public, apart from those they don't
+// have.
+fn expect_true_waits(catalog: Catalog, model: Model) {
+  future = model.future()
+  briefed = Name.all.filter(name => model.sent.has((:press, name)))
+  for name in briefed {
+    holds = json.encode(report.reports(catalog, [name.name], hour(model.now))[0].public.holds)
+    awaited = briefed.filter(other => holds.contains(`"id":` + json.quote(other.name)))
+    expect View(catalog, :press).waits_for(name.name).join(" ")
+      == awaited.map(other => other.name).join(" ")
+
+    // Whatever reports say, the document then misses its own time, and doesn't go before the other.
+    (_, at) = future.sent.get((:public, name)) else continue
+    for other in awaited {
+      expect at != model.entries[name].public
+      expect future.sent.get((:public, other)) is some((_, theirs)) and model.now < theirs <= at
+    }
+  }
+}
+
 fn expect_agreement(steps: [Step]) {
   var catalog = Catalog(), model = Model {}
   for step in with_german(steps) {
@@ -283,6 +318,7 @@ fn expect_agreement(steps: [Step]) {
     }
 
     expect_true_reports(catalog, model)
+    expect_true_waits(catalog, model)
   }
 }
 

@@ -29,6 +29,8 @@ fn expected(id: Str, time_of_day: Str) -> Text {
   notice(id, `"embargoed":true,"public_at":"2027-01-08T` + time_of_day + `:00.000Z"`)
 }
 
+fn waiting_for_tax(line: Str) -> Text { line.replace("}", `,"waits_for":["tax"]}`) }
+
 test "an embargo that's ended early is news to the press, but not to a revoked journalist" {
   with_tax(() => {
     _ = scene.sign_in("urs", scene.accredit("urs", 24h))
@@ -85,9 +87,13 @@ test "notices reach what cites a document, survive a crash, and say what's true 
     announce(Draft { ..draft("secret", "11:00", "12:00"), cites: ["tax"] })
     expect receive("rita") == "#2 note de fr end #3 annex de fr end"
     reschedule("tax", "14:00")
-    expect_notices(4, [expected("note", "14:00"), expected("tax", "14:00")])
+    expect_notices(4, [waiting_for_tax(expected("note", "14:00")), expected("tax", "14:00")])
     withdraw("tax")
-    latest: List<Text> = [held("annex"), held("note"), withdrawn("tax")]
+    latest: List<Text> = [
+      waiting_for_tax(held("annex")),
+      waiting_for_tax(held("note")),
+      withdrawn("tax"),
+    ]
     expect_notices(5, latest)
 
     scenarios.close("staff")

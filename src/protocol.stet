@@ -70,11 +70,18 @@ pub data DocumentHeading {
   embargoed: Bool,
   withdrawn: Bool = false,
   public_at: Moment?,
+  waits_for: List<DocumentId> = [],
 }
 
 pub DocumentHeading is Json { omits_defaults = true }
 
-pub data Notice { id: DocumentId, embargoed: Bool, withdrawn: Bool = false, public_at: Moment? }
+pub data Notice {
+  id: DocumentId,
+  embargoed: Bool,
+  withdrawn: Bool = false,
+  public_at: Moment?,
+  waits_for: List<DocumentId> = [],
+}
 
 pub Notice is Json { omits_defaults = true }
 

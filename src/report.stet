@@ -116,4 +116,4 @@ fn correction_hold(forecast: Forecast, id: DocumentId, due: Moment?) -> Hold? {
   }
 }
 
-fn is_later(time: Moment, due: Moment?) -> Bool { due is some(wanted) and time > wanted }
+pub fn is_later(time: Moment, due: Moment?) -> Bool { due is some(wanted) and time > wanted }

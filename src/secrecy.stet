@@ -34,9 +34,15 @@ fn Edit.apply(self, edit catalog: Catalog) {
 }
 
 // The arguments of a View's methods, and their results. Add a field for a new method. Only
-// `public_time` and `noticed` are left out. They're proved to tell the public nothing, and tested
-// for the press.
-pub data Question { number: Int, id: DocumentId, language: Language, forecast: Moment? }
+// `public_time`, `waits_for` and `noticed` are left out. They're proved to tell the public nothing,
+// and tested for the press.
+pub data Question {
+  number: Int,
+  id: DocumentId,
+  language: Language,
+  forecast: Moment?,
+  waits_for: List<DocumentId>,
+}
 
 data Answer {
   latest: Int,
@@ -52,8 +58,8 @@ fn answer(view: View, question: Question) -> Answer {
     latest: view.latest_release(),
     release: view.release(question.number),
     has: view.has(question.id),
-    entry: view.entry(question.id, question.forecast),
-    notice: view.notice(question.id, question.forecast),
+    entry: view.entry(question.id, question.forecast, question.waits_for),
+    notice: view.notice(question.id, question.forecast, question.waits_for),
     text: view.text(question.id, question.language),
   }
 }

@@ -4,8 +4,10 @@ import ./audience { Audience }
 import ./catalog { Catalog, Release }
 import ./document { Receipt }
 import ./embargoes
+import ./forecast { awaited }
 import ./names { DocumentId, Language }
 import ./protocol { DocumentHeading, Notice }
+import ./report
 import ./translation { Translation }
 
 pub type View { catalog: read Catalog, audience: Audience }
@@ -61,17 +63,34 @@ pub fn View.has(self, id: DocumentId) -> Bool {
   @catalog.is_released(id, @audience)
 }
 
+fn View.has_embargoed(self, id: DocumentId) -> Bool {
+  @has(id) and not @catalog.is_released(id, :public)
+}
+
 // When the public is expected to get a document, if that's known.
 pub fn View.public_time(self, id: DocumentId) -> Moment? {
   // Whatever it's asked, only the press gets an answer, and only about documents that it has.
   claim if result is not none { @audience is :press and @receipt(id) is not none }
 
-  if not @has(id) or @catalog.is_released(id, :public) { return none }
+  if not @has_embargoed(id) { return none }
   embargoes.expected_end(@catalog, id)
 }
 
-// `forecast` is the document's `public_time`.
-pub fn View.entry(self, id: DocumentId, forecast: Moment?) -> Entry? {
+// The ids in the holds of a document's report for the public, apart from any correction that this
+// audience doesn't have.
+pub fn View.waits_for(self, id: DocumentId) -> List<DocumentId> {
+  if not @has_embargoed(id) { return [] }
+  due = @catalog.documents.get(id)?.times.public
+  holding = awaited(@catalog, :public, id).filter(other => {
+    if other == id or not @has_embargoed(other) { return false }
+    report.is_later(@public_time(other) else return true, due)
+  })
+
+  Set.of(holding).keys().sorted()
+}
+
+// `forecast` and `waits_for` are what `public_time` and `waits_for` say of the document.
+pub fn View.entry(self, id: DocumentId, forecast: Moment?, waits_for: [DocumentId]) -> Entry? {
   claim (result is not none) == (@receipt(id) is not none)
 
   // It has all of the document's citations and languages, and says truly whether it's public.
@@ -127,24 +146,26 @@ pub fn View.entry(self, id: DocumentId, forecast: Moment?) -> Entry? {
     embargoed: not document.is_released_to(:public),
     withdrawn: document.stage() is :withdrawn,
     public_at: document.embargo_end(forecast),
+    waits_for,
   }
 
   Entry { heading, languages: document.translated.sorted() }
 }
 
 // A notice says what the document's own line would say of its embargo.
-pub fn View.notice(self, id: DocumentId, forecast: Moment?) -> Notice? {
+pub fn View.notice(self, id: DocumentId, forecast: Moment?, waits_for: [DocumentId]) -> Notice? {
   claim (result is not none) == (@receipt(id) is not none)
   claim if result is some(notice) {
-    @entry(id, forecast) is some(entry)
+    @entry(id, forecast, waits_for) is some(entry)
       and notice.id == id
       and notice.embargoed == entry.heading.embargoed
       and notice.withdrawn == entry.heading.withdrawn
       and notice.public_at == entry.heading.public_at
   }
 
-  DocumentHeading { embargoed, withdrawn, public_at, .. } = (try @entry(id, forecast)).heading
-  Notice { id, embargoed, withdrawn, public_at }
+  DocumentHeading { embargoed, withdrawn, public_at, .. } =
+    (try @entry(id, forecast, waits_for)).heading
+  Notice { id, embargoed, withdrawn, public_at, waits_for }
 }
 
 pub fn View.text(self, id: DocumentId, language: Language) -> Translation? {
