@@ -64,7 +64,9 @@ pub fn View.has(self, id: DocumentId) -> Bool {
 }
 
 fn View.has_embargoed(self, id: DocumentId) -> Bool {
-  @has(id) and not @catalog.is_released(id, :public)
+  @catalog.documents.read(id, document => {
+    document.is_released_to(@audience) and not document.is_released_to(:public)
+  }) == true
 }
 
 // When the public is expected to get a document, if that's known.
@@ -80,10 +82,14 @@ pub fn View.public_time(self, id: DocumentId) -> Moment? {
 // audience doesn't have.
 pub fn View.waits_for(self, id: DocumentId) -> List<DocumentId> {
   if not @has_embargoed(id) { return [] }
-  due = @catalog.documents.get(id)?.times.public
+  due = @catalog.documents.read(id, document => document.times)?.public
+
+  // Most documents are on time, and their lines needn't look up every citation.
+  if due is not none and @public_time(id) == due { return [] }
+
   holding = awaited(@catalog, :public, id).filter(other => {
     if other == id or not @has_embargoed(other) { return false }
-    report.is_later(@public_time(other) else return true, due)
+    report.is_later(embargoes.expected_end(@catalog, other) else return true, due)
   })
 
   Set.of(holding).keys().sorted()

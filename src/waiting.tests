@@ -1,4 +1,5 @@
 // What journalists are told that a document is waiting for.
+import json
 import server/scenarios
 import ./document { Draft }
 import ./protocol { Follow }
@@ -7,6 +8,7 @@ import ./tax_day {
   announce, ask_as_journalist, correction, draft, heading, reschedule, status, submit, wait_until,
   with_tax, withdraw,
 }
+import ./names { DocumentId }
 
 with scenarios
 
@@ -141,5 +143,15 @@ test "a journalist who catches up, even after a crash, is told what's awaited no
     reschedule("tax", "12:00")
     expect whole_feed()
       == "following #1 tax de fr end #2 note de fr end #3 ~note ~tax end #4 ~note ~tax end"
+  })
+}
+
+test "a line can name 64 citations and 16 corrections" {
+  with_tax(() => {
+    ids: List<DocumentId> = List.filled_by(80, number => number.zero_pad(64))
+    for id in ids[16..] { announce(draft(id, "09:00", "13:00")) }
+    announce(Draft { ..draft("law", "09:00", "12:00"), cites: ids[16..].reversed() })
+    for id in ids[..16] { announce(correction(id, "law", "09:00", "13:00")) }
+    expect waits(heading(:press, "law")) == "law" + json.encode(ids)
   })
 }

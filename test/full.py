@@ -25,6 +25,7 @@ def expect_notices(public_at):
     notices = journalist.read_to_end("notice")
     assert [notice["id"] for notice in notices] == names
     assert {notice.get("public_at") for notice in notices} == {public_at}
+    assert all(notice["waits_for"] == names[:1] for notice in notices[1:])
 
 
 with running(NO_TLS="1", STET_MEMORY="128M"):

@@ -130,6 +130,9 @@ def move_all(staff, journalist, names):
             notices = journalist.read_to_end("notice")
         assert [notice["id"] for notice in notices] == names
         assert all(("public_at" in notice) == (kind == "reschedule") for notice in notices)
+        for i, notice in enumerate(notices):
+            awaited = names[max(i - 64, 0) : i] if kind == "withdraw" and i > 0 else None
+            assert notice.get("waits_for") == awaited
 
 
 with running(NO_TLS="1"):
