@@ -7,7 +7,12 @@ import ./names { DocumentId }
 
 pub type Outlook = released | expected(Moment) | held
 
-pub type Forecast { pub readonly audience: Audience, outlooks: Map<DocumentId, Outlook> }
+// It keeps the graph's numbering, since a second map of ids may not fit when the store is full.
+pub type Forecast {
+  pub readonly audience: Audience,
+  nodes: Map<DocumentId, Int>,
+  outlooks: List<Outlook>,
+}
 
 // Covers the given documents, and follows what each one that isn't released waits for.
 pub fn Forecast.new(catalog: Catalog, audience: Audience, starts: [DocumentId]) -> Forecast {
@@ -29,11 +34,11 @@ pub fn Forecast.new(catalog: Catalog, audience: Audience, starts: [DocumentId]) 
     for node in ring { outlooks[node] = common }
   }
 
-  Forecast { audience, outlooks: Map.of(ids, id => (id, outlooks[nodes[id]])) }
+  Forecast { audience, nodes, outlooks }
 }
 
 pub fn Forecast.outlook(self, id: DocumentId) -> Outlook {
-  @outlooks.get(id) else panic("the forecast doesn't cover that document")
+  @outlooks[@nodes.get(id) else panic("the forecast doesn't cover that document")]
 }
 
 pub fn Forecast.expected_time(self, id: DocumentId) -> Moment? {
@@ -42,7 +47,7 @@ pub fn Forecast.expected_time(self, id: DocumentId) -> Moment? {
 
 // The ids that it covers and that have yet to go, nearest to its starts first.
 pub fn Forecast.unreleased(self) -> List<DocumentId> {
-  @outlooks.keys().filter(id => @outlook(id) is not :released)
+  @nodes.keys().filter(id => @outlook(id) is not :released)
 }
 
 // Gives each id its position, as a graph's node.

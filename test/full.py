@@ -40,7 +40,8 @@ with running(NO_TLS="1", STET_MEMORY="128M"):
     journalist = Client(token)
     journalist.ask("follow", audience="press")
     fill_store()
-    staff.ask("withdraw", id=names[0])
-    expect_notices(None)
-    staff.ask("reschedule", id=names[0], release={"public": LATER})
-    expect_notices(LATER)
+    for _ in range(10):  # A forecast that barely fits in memory only fails now and then.
+        staff.ask("withdraw", id=names[0])
+        expect_notices(None)
+        staff.ask("reschedule", id=names[0], release={"public": LATER})
+        expect_notices(LATER)
