@@ -27,9 +27,15 @@ spec fn is_from_view(message: Message) -> Bool {
     :release(line) => any View.release(_, number) returned some(release) {
       line.number == number and line.at == release.at
     }
-    :document(line) => last View.entry returned some(entry) and line == entry.heading
+    :document(line) => last View.entry returned some(entry)
+      and line == entry.heading
+      and last View.waits_for(_, line.id) returned ids
+      and line.waits_for == ids
     :text(line) => last Reader.read_text returned text and line == text
-    :notice(line) => last View.notice returned some(notice) and line == notice
+    :notice(line) => last View.notice returned some(notice)
+      and line == notice
+      and last View.waits_for(_, line.id) returned ids
+      and line.waits_for == ids
     :end => true
     else => false
   }
@@ -149,9 +155,12 @@ fn Reader.send_release(self, edit connection: Connection, number: Int, release: 
 }
 
 fn Reader.send_documents(self, edit connection: Connection, ids: [DocumentId]) {
-  // A line's public time is forecast from the same catalog as the rest of it.
-  claim before View.entry(view, id, forecast) {
-    last View.public_time(asked, id) returned forecast and identical(asked, view)
+  // A line's public time and `waits_for` are forecast from the same catalog as the rest of it.
+  claim before View.entry(view, id, forecast, _) {
+    last View.public_time(asked, id) returned forecast
+      and identical(asked, view)
+      and last View.waits_for(also_asked, id) returned _
+      and identical(also_asked, view)
   }
 
   claim if succeeds {
@@ -192,8 +201,11 @@ fn Reader.send_document(self, edit connection: Connection, entry: Entry) {
 
 // Each line is made just before it's sent, so nobody who is catching up is given an outdated time.
 fn Reader.send_notices(self, edit connection: Connection, ids: [DocumentId]) {
-  claim before View.notice(view, id, forecast) {
-    last View.public_time(asked, id) returned forecast and identical(asked, view)
+  claim before View.notice(view, id, forecast, _) {
+    last View.public_time(asked, id) returned forecast
+      and identical(asked, view)
+      and last View.waits_for(also_asked, id) returned _
+      and identical(also_asked, view)
   }
 
   claim if succeeds {

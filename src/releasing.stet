@@ -301,6 +301,22 @@ spec fn awaits(
     }
 }
 
+// Whether the public doesn't have `other`, which `id` cites or has as a pending correction.
+pub spec fn Catalog.needs_for_public(self, id: DocumentId, other: DocumentId) -> Bool {
+  // The document can't go without it, whatever the time.
+  claim if result {
+    every group: List<DocumentId> {
+      every now: Moment {
+        if group.has(id) and can_go(@documents, group, :public, now) { group.has(other) }
+      }
+    }
+  }
+
+  is_cited = @documents.row(id) is some(document) and document.cites.has(other)
+  (is_cited and not has_gone(@documents, other, :public))
+    or holds_back(@documents, other, id, :public)
+}
+
 // Whether these are all ready, and wait for nothing but one another and what the audience has.
 spec fn can_go(documents: Documents, group: [DocumentId], audience: Audience, now: Moment) -> Bool {
   every id in group {

@@ -81,11 +81,25 @@ pub fn View.public_time(self, id: DocumentId) -> Moment? {
 // The ids in the holds of a document's report for the public, apart from any correction that this
 // audience doesn't have.
 pub fn View.waits_for(self, id: DocumentId) -> List<DocumentId> {
+  // **Corrections.** It names nothing that this audience doesn't have.
+  claim every other in result { @receipt(other) is not none }
+
+  // Only the press gets an answer, and only about documents that it has and the public doesn't.
+  claim if not result.is_empty() {
+    @audience is :press
+      and @catalog.documents.row(id) is some(stored)
+      and stored.receipt(:press) is not none
+      and stored.receipt(:public) is none
+  }
+
+  claim every other in result { other != id and @catalog.needs_for_public(id, other) }
+  claim result.strictly_sorted((one, other) => one < other)
+
   if not @has_embargoed(id) { return [] }
   due = @catalog.documents.read(id, document => document.times)?.public
 
   // Most documents are on time, and their lines needn't look up every citation.
-  if due is not none and @public_time(id) == due { return [] }
+  if due is not none and embargoes.expected_end(@catalog, id) == due { return [] }
 
   holding = awaited(@catalog, :public, id).filter(other => {
     if other == id or not @has_embargoed(other) { return false }
@@ -133,6 +147,8 @@ pub fn View.entry(self, id: DocumentId, forecast: Moment?, waits_for: [DocumentI
     entry.heading.corrected_by == @catalog.released_corrections(id, @audience)
   }
 
+  claim if result is some(entry) { entry.heading.waits_for == waits_for }
+
   // Only the press is told a public time, and never one before the time that staff have set.
   claim if result is some(entry) and entry.heading.public_at is some(told) {
     @audience is :press
@@ -167,6 +183,7 @@ pub fn View.notice(self, id: DocumentId, forecast: Moment?, waits_for: [Document
       and notice.embargoed == entry.heading.embargoed
       and notice.withdrawn == entry.heading.withdrawn
       and notice.public_at == entry.heading.public_at
+      and notice.waits_for == entry.heading.waits_for
   }
 
   DocumentHeading { embargoed, withdrawn, public_at, .. } =
