@@ -57,7 +57,9 @@ The press keeps what it was given, but while a document is withdrawn its line ha
 
 A correction's line has `corrects`, the id of its original. The original's has `corrected_by`: those of its own corrections that the audience has and that aren't withdrawn, by release number and then by id. Both are left out when empty.
 
-When `embargoed`, `withdrawn` or `public_at` changes for a document that the press already had, for any reason, the press's feed gets a `notice`. It has the `id` and those three fields, as in `{"type":"notice","id":"tax","embargoed":false}`. The notices of one moment are in one release, ordered by id, and that release may have no documents. Every line says what's true when it's made, so an old notice never gives an outdated time. The public's feed has no notices.
+An embargoed document's `waits_for` has the ids in its report's holds for the public (see Staff), each once and in order, as in `"waits_for":["note","tax"]`. So it only has what the document waits for directly, and a withdrawn one has it too. A correction is never named until the press has it. The field is left out when empty.
+
+When `embargoed`, `withdrawn` or `public_at` changes for a document that the press already had, for any reason, the press's feed gets a `notice`. It has the `id`, those three fields and `waits_for`, as in `{"type":"notice","id":"tax","embargoed":false}`. The notices of one moment are in one release, ordered by id, and that release may have no documents. Every line says what's true when it's made, so an old notice never gives an outdated time. A change to `waits_for` alone makes no notice, so use `get` for the latest. The public's feed has no notices.
 
 `follow` and `watch` go on until the client closes its sending side, or sends another request, which is answered after a `stopped` line.
 
@@ -107,7 +109,7 @@ Readers' traffic isn't rationed, so busy readers slow everyone: 300 who kept fet
 
 A title can have 1,000 bytes, a body 256 KiB, and a document 16 languages and 64 citations. At most 5,000 documents can be pending. If all of those are overdue, with 64 citations each, a change takes about 0.4 s. Releasing them all at once, with 16 languages each, takes 2 s with 512 MiB of memory, and was over 20 s late with 256 MiB. A request can have 4 MiB from staff, and 4 KiB from anyone else.
 
-A request that moves all 5,000, with 64 citations each, takes 0.3 to 0.5 s until a journalist has the last notice, or 1.3 s if it publishes them all. Any request that could move an embargo looks through the pending documents, which takes 6 ms for about 5,000 with one citation each.
+A request that moves all 5,000, with 64 citations each, takes 0.3 to 0.5 s until a journalist has the last notice, 0.7 to 0.9 s if each then waits for all 64, or 1.3 s if it publishes them all. Any request that could move an embargo looks through the pending documents, which takes 6 ms for about 5,000 with one citation each.
 
 When the store is full, `reschedule` and `withdraw` still work, however many documents they move. That has three limits. A request and the release that it sets free are saved together or not at all, so on a full disk, one that sets a large release free can get `try_later`. A release's notices take a bit for each document that only the press has, counting withdrawn ones, and a full store takes about 2 KiB a change. And to send notices while memory is full, with 5,000 embargoed documents of 64 citations each, the broker needs 512 MiB: with 256 MiB, they were saved but the journalist was cut off.
 
@@ -130,8 +132,9 @@ When the store is full, `reschedule` and `withdraw` still work, however many doc
 - A `document` line has exactly the document's citations, all of which that audience has. It's `embargoed` exactly when the public doesn't have it. Only then can it have a `public_at`, which is never before the document's own public time. That it's the right time, and that the forecast which journalists share is kept up to date, are only tested.
 - A `document` line says `withdrawn` exactly when the document is withdrawn, and never to the public. Withdrawing sets that mark, rescheduling or replacing clears it, and translating or releasing leaves it alone. That each line is made from a fresh view is only tested.
 - A `document` line's `corrects` is the document's original. Its `corrected_by` is exactly the document's corrections that this audience has and that aren't withdrawn, by release number and then by id. No line names an original or a correction that the audience doesn't have.
-- A `notice` is only about a document that its audience has, and says what that document's line would. That a release has notices for exactly the documents that changed, so that a journalist's last line about each is true, is only tested.
-- Submitting or editing a document, even a correction, changes nothing in the view of an audience that doesn't have it, until something is released. A release to the press, of documents or notices, changes nothing in the public's view. This leaves out the press's `public_at`, which documents it gets notices for, and which refusal a reader gets, so tests compare the bytes of those. Nothing covers how long a reply takes.
+- Each id in a line's `waits_for` is of another document that the press has and the public doesn't, and without which this one can't go to the public: a direct citation or a pending correction. They come once each, in order. The field is empty for the public, and for a document that the public has. That it has just those that the report says are late or held, and so that each is holding the document up at that moment, is only tested.
+- A `notice` is only about a document that its audience has, and says what that document's line would. That a release has notices for exactly the documents that changed, so that a journalist's last line about each is true apart from its `waits_for`, is only tested.
+- Submitting or editing a document, even a correction, changes nothing in the view of an audience that doesn't have it, until something is released. A release to the press, of documents or notices, changes nothing in the public's view. This leaves out the press's `public_at` and `waits_for`, which documents it gets notices for, and which refusal a reader gets, so tests compare the bytes of those. Nothing covers how long a reply takes.
 
 **Accreditation**
 - The press is exactly those whose token is on the register and hasn't expired. Revoking or replacing a journalist's token takes it off the register.
