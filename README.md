@@ -114,40 +114,43 @@ A request that moves all 5,000, with 64 citations each, takes 0.3 to 0.5 s until
 When the store is full, `reschedule` and `withdraw` still work, however many documents they move. That has three limits. A request and the release that it sets free are saved together or not at all, so on a full disk, one that sets a large release free can get `try_later`. A release's notices take a bit for each document that only the press has, counting withdrawn ones, and a full store takes about 2 KiB a change. And to send notices while memory is full, with 5,000 embargoed documents of 64 citations each, the broker needs 512 MiB: with 256 MiB, they were saved but the journalist was cut off.
 
 ## What's proved
+The proofs assume that the store and the listener work, that nobody edits the data folder by hand, and that each change has the memory and disk that it needs. So they don't show that a release or a withdrawal goes through when the store is full, and REVIEWS.md has a case where neither does.
+
 **Releasing**
 - A document is never marked as released to an audience before that audience's time by the machine's clock, or while a language that staff required is missing.
 - Submitting, rescheduling or withdrawing a document leaves it with the times that were asked for, leaving aside the press's once the press has it. Translating, rescheduling or withdrawing it doesn't change its required languages, its citations or what it corrects, and a translation only counts toward the revision that it names.
-- Neither submitting nor rescheduling gives a document a new release time that's more than an hour before the time that the catalog is told. Until the press has the document, nothing else makes them fail with `past`. That the catalog is told the clock's time, and which refusal comes first, are only tested.
+- Neither submitting nor rescheduling gives a document a new release time that's more than an hour ago. Until the press has the document, nothing else makes them fail with `past`. That the hour is counted from the machine's clock, and which refusal comes first, are only tested.
 - All that a released document cites is in the same release or an earlier one. So documents that cite one another share a release.
 - A correction is only accepted if the press has its original, and it cites that and requires all of its required languages. That nothing else is refused, the limit of 16 and the order of the refusals are only tested.
-- No command or job gives the public an original and leaves a correction of it pending.
-- Each time that the broker looks, it finds and releases every document that can go. After every change, its timer is set to look again by the time that anything else can go, to the millisecond. That the job then runs on time is only tested.
-- No command or job changes or removes a release, or a released document's words, citations, original or release number. Over eight notices are saved as bits, and that those always read back as the same ids is only tested.
+- An original never goes to the public without the corrections of it that are pending then.
+- Each time that the broker looks, it finds and releases every document that can go. After every change, its timer is set to look again by the time that anything else can go, to the millisecond. That it then does look on time is only tested.
+- Nothing changes or removes a release, or a released document's words, citations, original or release number. If a release has over eight notices, it's only tested that they're always for the same documents.
 - Each audience's releases are numbered from 1 with no gaps, and each of its documents is in exactly one. Each language that a document counts as translated has a text in that language.
 
 **What readers are sent**
-- Each `following`, `release`, `document`, `text` and `notice` line says just what the *view* of the reader's own audience answered.
-- The catalog gives out a title or a body for an audience only once the document is released to it, and only `get` and `follow` ask for one.
-- A release's `end` only comes after all of its documents, each with all of its languages, required or not, and then a notice for each id that the view lists. It lists none for the public. That a follower gets each release once and in order is only tested.
-- A `document` line has exactly the document's citations, all of which that audience has. It's `embargoed` exactly when the public doesn't have it. Only then can it have a `public_at`, which is never before the document's own public time. That it's the right time, and that the forecast which journalists share is kept up to date, are only tested.
-- A `document` line says `withdrawn` exactly when the document is withdrawn, and never to the public. Withdrawing sets that mark, rescheduling or replacing clears it, and translating or releasing leaves it alone. That each line is made from a fresh view is only tested.
+- Each `following`, `release`, `document`, `text` and `notice` line is made only from what the audience that the reader asked for may know. That each line is up to date when it's made is only tested.
+- A title or a body is only sent for an audience that the document has been released to, and only by `get` and `follow`.
+- A release's `end` only comes after all of its documents, each with all of its languages, required or not, and then all of its notices. The public's releases have no notices. That a follower gets each release once and in order is only tested.
+- A `document` line has exactly the document's citations, all of which that audience has. It's `embargoed` exactly when the public doesn't have it. Only then can it have a `public_at`, which is never before the document's own public time. That it's the right time is only tested.
+- A `document` line says `withdrawn` exactly when the document is withdrawn, and never to the public. Withdrawing sets that mark, rescheduling or replacing clears it, and translating or releasing leaves it alone.
 - A `document` line's `corrects` is the document's original. Its `corrected_by` is exactly the document's corrections that this audience has and that aren't withdrawn, by release number and then by id. No line names an original or a correction that the audience doesn't have.
-- Each id in a line's `waits_for` is of another document that the press has and the public doesn't, and without which this one can't go to the public: a direct citation or a pending correction. They come once each, in order. The field is empty for the public, and for a document that the public has. That it has just those that the report says are late or held, and so that each is holding the document up at that moment, is only tested.
-- A `notice` is only about a document that its audience has, and says what that document's line would. That a release has notices for exactly the documents that changed, so that a journalist's last line about each is true apart from its `waits_for`, is only tested.
-- Submitting or editing a document, even a correction, changes nothing in the view of an audience that doesn't have it, until something is released. A release to the press, of documents or notices, changes nothing in the public's view. This leaves out the press's `public_at` and `waits_for`, which documents it gets notices for, and which refusal a reader gets, so tests compare the bytes of those. Nothing covers how long a reply takes.
+- `waits_for` only names documents that this one can't go to the public without: its own citations and pending corrections, which the press has and the public doesn't. They come once each, in order, and it never names the document itself. It's empty for the public, and for a document that the public has. That it agrees with the report's holds is only tested. A document that it names may not be the cause, since two can wait for each other, as an original and its correction do.
+- A `notice` says what its document's line would. That the press has that document is checked before each notice is sent. That a release has notices for exactly the documents that changed, so that a journalist's last line about each is true apart from its `waits_for`, is only tested.
+- Until something is released, submitting or editing a document changes nothing that's sent to an audience that doesn't have it. Nor does a release to the press change anything that's sent to the public. There are three gaps:
+  - The press's `public_at`, `waits_for` and notices aren't covered, and a correction that the press doesn't have yet does change them: its original's `public_at` can become the correction's own time. That unrelated documents don't change them is only tested.
+  - That a refusal gives nothing away is only tested.
+  - Nothing covers how long a reply takes.
 
 **Accreditation**
 - The press is exactly those whose token is on the register and hasn't expired. Revoking or replacing a journalist's token takes it off the register.
-- Those five kinds of line are written in pieces of at most 16 KiB. Each piece follows a check of that reader's token against a fresh reading of the register and the clock. That a piece which is still waiting for room is dropped when the accreditation ends is only tested.
+- Releases, documents and notices are sent in pieces of at most 16 KiB, and a journalist's accreditation is checked afresh before each piece of the press's. That a piece which is still waiting for room is dropped when the accreditation ends is only tested.
 - The register's list of journalists never has one whose time has run out.
 
 **Connections**
-- The public never has more than three quarters of the seats, nor all readers more than seven eighths, and staff need none.
+- The public never has more than three quarters of the seats, nor all readers more than seven eighths, and staff need none. A connection only takes a seat at its first request, so it's only tested that staff can connect past a crowd that sends nothing.
 - No token holds more than four of the press's seats, and every other reader's seat counts as the public's. A journalist who asks for a press seat is only given a public one when their token holds four, and nobody is refused a seat while there's one that they may have. That each request asks for the right kind of seat, under its own token, is only tested.
 
-The proofs take the store's and the listener's word for what they do. Those about saved data show that a new store starts out right and that each change keeps it so, and they don't cover a data folder that was edited by hand.
-
-**Also checked on every change,** which isn't saved otherwise: nothing that has been released changes, no document's release number is below that of one it cites, and no document gets a new time that's more than 61 minutes back. (The extra minute allows for a clock that was just set back.)
+**Also checked before each change is saved:** nothing that has been released changes, no document's release number is below that of one it cites, and no document gets a new time that's more than 61 minutes back. (The extra minute allows for a clock that was just set back.)
 
 **Only tested:** reading requests and the years that their times may have, turning messages into JSON and pieces, signing in and which token a connection has, passing each staff request on to the catalog or the register, telling a follower that their accreditation has ended, staff's reports, TLS, and what survives a crash, a power loss, a full disk or full memory. Releases, reports and every line that followers are sent are also compared with a plain model.
 
@@ -162,4 +165,4 @@ The proofs take the store's and the listener's word for what they do. Those abou
 - **forecast** and **report** work out what's held up, and why, and **embargoes** keeps the forecast that journalists share.
 - **accreditation** is the register of journalists, and **state** has the rules on every change.
 
-The scripts in test/ run the built server, and need Python 3 and `openssl`. NOTES.md has the open question, and the rules.
+The scripts in test/ run the built server, and need Python 3 and `openssl`. NOTES.md has the open question and the rules, and REVIEWS.md has what reviews found.
