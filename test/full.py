@@ -1,24 +1,9 @@
 #!/usr/bin/env python3
 """When the store is full, staff can still move every pending document, and the press is told."""
-import itertools
-import time
+from support.broker import STAFF_TOKEN, Client, running
+from support.pressure import FUTURE, PAST, fill_store
 
-from support.broker import STAFF_TOKEN, Client, running, timestamp
-
-PAST = timestamp(time.time() - 60)
-FUTURE, LATER = "9998-01-01T00:00:00.000Z", "9999-01-01T00:00:00.000Z"
-
-
-def fill_store():
-    """Withdrawn documents take up room, but don't count toward the 5,000."""
-    cites = [f"x{i:063}" for i in range(64)]
-    for i in itertools.count():
-        assert i < 100_000, "the store never filled up"
-        staff.send("submit", id=f"filler-{i}", release={}, languages=["de"], cites=cites)
-        if (reply := staff.read())["type"] == "error":
-            assert reply["code"] == "try_later", reply
-            return
-        staff.ask("withdraw", id=f"filler-{i}")
+LATER = "9999-01-01T00:00:00.000Z"
 
 
 def expect_notices(public_at):
@@ -39,7 +24,7 @@ with running(NO_TLS="1", STET_MEMORY="128M"):
 
     journalist = Client(token)
     journalist.ask("follow", audience="press")
-    fill_store()
+    fill_store(staff)
     for _ in range(10):  # A forecast that barely fits in memory only fails now and then.
         staff.ask("withdraw", id=names[0])
         expect_notices(None)
