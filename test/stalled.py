@@ -1,0 +1,74 @@
+#!/usr/bin/env python3
+"""Whatever a reader is being sent when they stop reading, they hold only a little memory.
+
+Give each new kind of reply a case here, at its largest.
+"""
+import time
+
+from support.broker import STAFF_TOKEN, Client, running
+from support.pressure import (
+    CONTROLS, FUTURE, PAST, PROSE, TABLE, announce, journalist, read_ids, schedule, strangers,
+)
+
+CROWD = 96
+MAX_KIB = 160  # for each of them
+BODIES = {"prose": PROSE, "table": TABLE, "controls": CONTROLS, "umlauts": "ä" * (128 << 10)}
+
+
+def resident_kib(server, field):
+    with open(f"/proc/{server.pid}/status") as status:
+        return next(int(line.split()[1]) for line in status if line.startswith(field))
+
+
+def wait_until_idle(server):
+    def cpu_ticks():
+        with open(f"/proc/{server.pid}/stat") as stat:
+            return sum(map(int, stat.read().split()[13:15]))
+
+    ticks = -2
+    while cpu_ticks() - ticks > 1:
+        ticks = cpu_ticks()
+        time.sleep(0.5)
+
+
+def peak_kib_each(requests):
+    """The most that the broker held for each of a crowd, from when they asked."""
+    with running(NO_TLS="1", STET_MEMORY="256M") as server:
+        wait_until_idle(server)
+        with open(f"/proc/{server.pid}/clear_refs", "w") as peak:
+            peak.write("5")
+        before = resident_kib(server, "VmRSS")
+        with strangers(CROWD, requests):
+            wait_until_idle(server)
+            return (resident_kib(server, "VmHWM") - before) // CROWD
+
+
+def follow(audience, after):
+    return {"type": "follow", "audience": audience, "after": after}
+
+
+with running(NO_TLS="1"):
+    staff = Client(STAFF_TOKEN)
+    sign_in = {"type": "sign_in", "token": staff.ask("accredit", name="urs", until=FUTURE)["token"]}
+    for name, body in BODIES.items():
+        announce(staff, name, {"public": PAST}, languages=["de", "fr"], body=body)
+
+    # These share one release. They all wait for the first, so they then share one of notices.
+    names = [f"{i:064}" for i in range(5000)]
+    for name in names:
+        announce(staff, name, {}, names[:1])
+    rita = journalist(staff)
+    rita.ask("follow", audience="press")
+    schedule(names, "press")
+    assert read_ids(rita) == names
+    staff.ask("withdraw", id=names[0])
+
+cases = {name: [{"type": "get", "audience": "public", "id": name}] * 10 for name in BODIES}
+cases["the public's feed"] = [follow("public", 0)]
+cases["the press's feed"] = [sign_in, follow("press", 0)]
+cases["5,000 documents"] = [sign_in, follow("press", len(BODIES))]
+cases["5,000 notices"] = [sign_in, follow("press", len(BODIES) + 1)]
+
+held = {case: peak_kib_each(requests) for case, requests in cases.items()}
+print(held)
+assert max(held.values()) <= MAX_KIB, f"a reader may hold {MAX_KIB} KiB"
