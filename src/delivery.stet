@@ -1,17 +1,20 @@
 // Sends released documents to readers. Each connection reads them from the store at its own pace,
 // so a slow reader holds up nobody, and nothing is queued for one who may lose their accreditation.
+// A reader may stall at any write, so none holds a whole text.
+import error
 import tasks
 import server/listener { Connection, EndReason }
 import server/saved_state
+import server/slots
 import server/store
 import ./accreditation { Register, TokenHash }
 import ./audience { Audience }
 import ./catalog { Release }
+import ./memory
 import ./names { DocumentId, Language }
-import ./protocol { Following, Message, ReleaseHeading }
+import ./protocol { Following, Message, ReleaseHeading, TextPart }
 import ./rejection { Rejection }
 import ./state { database, State }
-import ./translation { Translation }
 import ./view { Entry, View }
 
 // A long line is sent in pieces, and the reader is checked before each.
@@ -31,7 +34,6 @@ spec fn is_from_view(message: Message) -> Bool {
       and line == entry.heading
       and last View.waits_for(_, line.id) returned ids
       and line.waits_for == ids
-    :text(line) => last Reader.read_text returned text and line == text
     :notice(line) => last View.notice returned some(notice)
       and line == notice
       and last View.waits_for(_, line.id) returned ids
@@ -43,7 +45,7 @@ spec fn is_from_view(message: Message) -> Bool {
 
 // Sends one document. One that's under embargo gets the same answer as one that doesn't exist.
 pub fn Reader.get(self, edit connection: Connection, id: DocumentId) -> Message {
-  claim never uses Connection.send except [Reader.send]
+  claim never uses Connection.send except [Reader.send, Reader.send_text]
   claim never uses saved_state.Store except [
     Reader.look,
     Reader.read_text,
@@ -55,6 +57,7 @@ pub fn Reader.get(self, edit connection: Connection, id: DocumentId) -> Message 
   claim if succeeds { result is :end }
   claim before View.new(_, audience) { audience == @audience }
   claim before Reader.send(reader, _, message) { reader == self and is_from_view(message) }
+  claim before Reader.send_text(reader, _, _, _) { reader == self }
 
   if not @is_admitted() { fail Rejection.not_accredited }
   if not @look(view => view.has(id)) { fail Rejection.not_found }
@@ -64,7 +67,7 @@ pub fn Reader.get(self, edit connection: Connection, id: DocumentId) -> Message 
 
 // Sends each release after the given one, or each new one, until the client sends anything.
 pub fn Reader.follow(self, edit connection: Connection, after: Size?) -> Message {
-  claim never uses Connection.send except [Reader.send]
+  claim never uses Connection.send except [Reader.send, Reader.send_text]
   claim never uses saved_state.Store except [
     Reader.look,
     Reader.read_text,
@@ -76,6 +79,7 @@ pub fn Reader.follow(self, edit connection: Connection, after: Size?) -> Message
   claim if succeeds { result is :stopped }
   claim before View.new(_, audience) { audience == @audience }
   claim before Reader.send(reader, _, message) { reader == self and is_from_view(message) }
+  claim before Reader.send_text(reader, _, _, _) { reader == self }
 
   // An `end` comes straight after a release's documents and notices, once all have been sent.
   claim before Reader.send(_, _, message) {
@@ -185,17 +189,46 @@ fn Reader.send_document(self, edit connection: Connection, entry: Entry) {
 
   claim if succeeds {
     every language in entry.languages {
-      any Reader.read_text(_, id, asked) returned text {
-        id == entry.heading.id
-          and asked == language
-          and Reader.send(message: Message.text(text)) returned _
-      }
+      Reader.send_text(id: entry.heading.id, language: language) returned _
     }
   }
 
   @send(edit connection, :document(entry.heading))
-  for language in entry.languages {
-    @send(edit connection, :text(@read_text(entry.heading.id, language)))
+  for language in entry.languages { @send_text(edit connection, entry.heading.id, language) }
+}
+
+// The text is read again for each part. It's final, so they fit together.
+fn Reader.send_text(self, edit connection: Connection, id: DocumentId, language: Language) {
+  claim never uses Connection.send except [Reader.send_output]
+  claim before Reader.send_output(reader, _, output, _) {
+    reader == self
+      and last Reader.read_text(self, id, language, _) returned part
+      and output == part.encoded
+  }
+
+  // Each part starts where the one before ended, and none is left out.
+  claim before Reader.read_text(_, _, _, start) {
+    (start == 0 and Reader.read_text never called)
+      or (last Reader.read_text returned part
+        and part.next == start
+        and last Reader.send_output(output: part.encoded) returned _)
+  }
+
+  claim if succeeds {
+    last Reader.read_text returned part
+      and part.next is none
+      and last Reader.send_output(output: part.encoded) returned _
+  }
+
+  var part = @read_text(id, language, 0)
+  @send_output(edit connection, part.encoded, starts_line: true)
+  while part.next is some(start) {
+    part = @read_text(id, language, start) catch error.Error(failure) {
+      Log.line("the store failed: {failure}")
+      fail EndReason.aborted  // A refusal can't go in the middle of a line.
+    }
+
+    @send_output(edit connection, part.encoded, starts_line: false)
   }
 }
 
@@ -222,15 +255,29 @@ fn Reader.send_notices(self, edit connection: Connection, ids: [DocumentId]) {
   }
 }
 
+fn Reader.send(self, edit connection: Connection, message: Message) {
+  claim never uses Connection.send except [Reader.send_output]
+  claim before Reader.send_output(reader, _, output, starts_line) {
+    reader == self and starts_line and last Message.line(message) returned line and output == line
+  }
+
+  claim if succeeds { Reader.send_output returned _ }
+
+  @send_output(edit connection, message.line(), starts_line: true)
+}
+
 // A write can wait a long time for room. If the accreditation ends meanwhile, the write fails, and
 // the listener resets the connection, which also drops what's queued on this machine.
-fn Reader.send(self, edit connection: Connection, message: Message) {
+fn Reader.send_output(self, edit connection: Connection, output: Str, starts_line: Bool) {
   claim never uses Connection.send except [Reader.write]
-  claim before Reader.write(reader, _, written) { reader == self and written == message }
+  claim before Reader.write(reader, _, written, _) { reader == self and written == output }
   claim if succeeds { Reader.write returned _ }
 
-  if @audience is :public { return @write(edit connection, message) }
-  tasks.cancel_when(() => @write(edit connection, message), () => @wait_until_turned_away())
+  if @audience is :public { return @write(edit connection, output, starts_line) }
+  tasks.cancel_when(
+    () => @write(edit connection, output, starts_line),
+    () => @wait_until_turned_away(),
+  )
 }
 
 fn Reader.wait_until_turned_away(self) {
@@ -244,7 +291,7 @@ fn Reader.wait_until_turned_away(self) {
   }
 }
 
-fn Reader.write(self, edit connection: Connection, message: Message) {
+fn Reader.write(self, edit connection: Connection, output: Str, starts_line: Bool) {
   // **Sending.** Each write follows a check that passed, and that was made after the write before.
   claim before Connection.send { last Reader.is_admitted(self) returned true }
   claim before Connection.send {
@@ -261,16 +308,15 @@ fn Reader.write(self, edit connection: Connection, message: Message) {
   claim after Connection.send returned _ { Connection.flush called }
 
   // A reader who is turned away between two lines can be told why.
-  claim if fails and Connection.send never called { fails Rejection.not_accredited }
+  claim if fails and starts_line and Connection.send never called { fails Rejection.not_accredited }
 
-  line = message.line()
-  for start in 0..line.size by piece_size {
+  for start in 0..output.size by piece_size {
     if not @is_admitted() {
-      if start > 0 { fail EndReason.aborted }  // A refusal can't go in the middle of a line.
-      fail Rejection.not_accredited
+      if starts_line and start == 0 { fail Rejection.not_accredited }
+      fail EndReason.aborted  // A refusal can't go in the middle of a line.
     }
 
-    connection.send(line.bytes[start..].first_items(piece_size))
+    connection.send(output.bytes[start..].first_items(piece_size))
     connection.flush()  // Otherwise the piece could be held back, and sent long after its check.
   }
 }
@@ -290,10 +336,20 @@ fn Reader.look<T: Owned>(self, question: fn(View) -> T) -> T {
   question(View(database.state().catalog, @audience))
 }
 
-// Texts are on disk, so `look` can't read them.
-fn Reader.read_text(self, id: DocumentId, language: Language) -> Translation {
-  claim if succeeds { View.text(_, id, language) returned some(result) }
+// Texts are on disk, so `look` can't read them. A fetch holds the whole text, so readers take
+// turns, but it never waits for a client.
+fn Reader.read_text(self, id: DocumentId, language: Language, start: Size) -> TextPart {
+  claim if succeeds {
+    last View.text(_, id, language) returned some(text)
+      and last protocol.text_part(text, start) returned result
+  }
 
-  store.read_state(database.state(), state => View(state.catalog, @audience).text(id, language))
-    else panic("a released document keeps its translations")
+  slots.run_when_free("texts for the {@audience.name}", () => memory.max_fetches(), forever, () => {
+    store.read_state(database.state(), state => {
+      text = View(state.catalog, @audience).text(id, language)
+        else panic("a released document keeps its translations")
+
+      protocol.text_part(text, start)
+    })
+  }) else fail EndReason.aborted
 }

@@ -1,0 +1,10 @@
+// Shares out the process's memory limit. The runtime stops any task that takes memory past three
+// quarters of that, even a release, so whatever can grow has to be given a bound here.
+import runtime
+
+// How many of an audience's readers may be fetching a text from the disk at once.
+pub fn max_fetches() -> Int { one_for_each(64 << 20) }
+
+fn one_for_each(bytes: Int) -> Int { max(limit() / bytes, 1) }
+
+fn limit() -> Int { runtime.read(:memory_limit) else Size.largest() }
