@@ -75,6 +75,16 @@ pub fn Catalog.release(self, audience: Audience, number: Int) -> Release? {
   @releases.get((audience.name, number))
 }
 
+// Unlike `release`, this doesn't copy a long list of ids.
+pub fn Catalog.read_release<T: Owned>(
+  self,
+  audience: Audience,
+  number: Int,
+  question: fn(Release) -> T,
+) -> T? {
+  @releases.read((audience.name, number), question)
+}
+
 pub spec fn Catalog.stored_text(self, id: DocumentId, language: Language) -> Translation? {
   @translations.row((id, language))
 }

@@ -1,6 +1,6 @@
 // Sends released documents to readers. Each connection reads them from the store at its own pace,
 // so a slow reader holds up nobody, and nothing is queued for one who may lose their accreditation.
-// A reader may stall at any write, so none holds a whole text.
+// A reader may stall at any write, so none holds a whole text or a whole release's ids.
 import error
 import tasks
 import server/listener { Connection, EndReason }
@@ -9,7 +9,6 @@ import server/slots
 import server/store
 import ./accreditation { Register, TokenHash }
 import ./audience { Audience }
-import ./catalog { Release }
 import ./memory
 import ./names { DocumentId, Language }
 import ./protocol { Following, Message, ReleaseHeading, TextPart }
@@ -27,8 +26,8 @@ pub data Reader { audience: Audience, token: TokenHash? }
 spec fn is_from_view(message: Message) -> Bool {
   match message {
     :following(line) => last View.latest_release returned latest and line.latest == latest
-    :release(line) => any View.release(_, number) returned some(release) {
-      line.number == number and line.at == release.at
+    :release(line) => any View.release_time(_, number) returned some(at) {
+      line.number == number and line.at == at
     }
     :document(line) => last View.entry returned some(entry)
       and line == entry.heading
@@ -84,16 +83,14 @@ pub fn Reader.follow(self, edit connection: Connection, after: Size?) -> Message
   // An `end` comes straight after a release's documents and notices, once all have been sent.
   claim before Reader.send(_, _, message) {
     message is not :end
-      or (last Reader.send_documents returned _ and last Reader.send_notices returned _)
+      or (last Reader.send_listed returned _ and last Reader.send_noticed returned _)
   }
 
   // The documents after a release's line are that release's.
-  claim before Reader.send_documents(_, _, ids) {
+  claim before Reader.send_listed(_, _, number) {
     last Reader.send(_, _, message) returned _
       and message is :release(line)
-      and any View.release(_, number) returned some(release) {
-        number == line.number and ids == release.documents
-      }
+      and line.number == number
   }
 
   if not @is_admitted() { fail Rejection.not_accredited }
@@ -104,9 +101,9 @@ pub fn Reader.follow(self, edit connection: Connection, after: Size?) -> Message
 
   loop {
     connection.mark_idle()
-    if @look(view => view.release(last_sent + 1)) is some(release) {
+    if @look(view => view.release_time(last_sent + 1)) is some(at) {
       last_sent += 1
-      @send_release(edit connection, last_sent, release)
+      @send_release(edit connection, last_sent, at)
     } else {
       if @wait_for_news(edit connection, last_sent) is :input { return :stopped }
       if not @is_admitted() { fail Rejection.not_accredited }
@@ -123,7 +120,7 @@ fn Reader.wait_for_news(
 ) -> listener.InputWaitResult {
   now = Clock.now()
   news = database.watch(state => {
-    View(state.catalog, @audience).release(last_sent + 1) is not none
+    View(state.catalog, @audience).release_time(last_sent + 1) is not none
       or not state.register.admits(@audience, @token, now)
   })
 
@@ -137,25 +134,75 @@ fn Reader.time_left(self, now: Moment) -> Duration {
   found.until - now
 }
 
-fn Reader.send_release(self, edit connection: Connection, number: Int, release: Release) {
+fn Reader.send_release(self, edit connection: Connection, number: Int, at: Moment) {
   // Clients use a release once its `end` has come, so that never follows just part of one.
   claim before Reader.send(_, _, message) {
-    message is not :end or Reader.send_documents(ids: release.documents) returned _
-  }
-
-  claim before Reader.send(_, _, message) {
     message is not :end
-      or any View.noticed(_, asked) returned noticed {
-        asked == number and Reader.send_notices(ids: noticed) returned _
-      }
+      or (Reader.send_listed(number: number) returned _
+        and Reader.send_noticed(number: number) returned _)
   }
 
-  claim before Reader.send_notices { Reader.send_documents returned _ }
+  claim before Reader.send_noticed { Reader.send_listed returned _ }
 
-  @send(edit connection, :release(ReleaseHeading { number, at: release.at }))
-  @send_documents(edit connection, release.documents)
-  @send_notices(edit connection, @look(view => view.noticed(number)))
+  @send(edit connection, :release(ReleaseHeading { number, at }))
+  @send_listed(edit connection, number)
+  @send_noticed(edit connection, number)
   @send(edit connection, :end)
+}
+
+// Sends all of a release's documents.
+fn Reader.send_listed(self, edit connection: Connection, number: Int) {
+  claim before Reader.send_documents(_, _, ids) {
+    last View.listed(_, number, _) returned some(page) and ids == page.ids
+  }
+
+  // Each page starts where the one before ended, and none is left out.
+  claim before View.listed(_, _, start) {
+    (start == 0 and View.listed never called)
+      or (last View.listed returned some(page)
+        and page.next == start
+        and last Reader.send_documents(ids: page.ids) returned _)
+  }
+
+  claim if succeeds {
+    last View.listed returned some(page)
+      and page.next is none
+      and last Reader.send_documents(ids: page.ids) returned _
+  }
+
+  var start: Size = 0
+  loop {
+    page = @look(view => view.listed(number, start)) else panic("a release is never removed")
+    @send_documents(edit connection, page.ids)
+    start = page.next else return
+  }
+}
+
+// Sends all of a release's notices.
+fn Reader.send_noticed(self, edit connection: Connection, number: Int) {
+  claim before Reader.send_notices(_, _, ids) {
+    last View.noticed(_, number, _) returned page and ids == page.ids
+  }
+
+  claim before View.noticed(_, _, start) {
+    (start == 0 and View.noticed never called)
+      or (last View.noticed returned page
+        and page.next == start
+        and last Reader.send_notices(ids: page.ids) returned _)
+  }
+
+  claim if succeeds {
+    last View.noticed returned page
+      and page.next is none
+      and last Reader.send_notices(ids: page.ids) returned _
+  }
+
+  var start: Size = 0
+  loop {
+    page = @look(view => view.noticed(number, start))
+    @send_notices(edit connection, page.ids)
+    start = page.next else return
+  }
 }
 
 fn Reader.send_documents(self, edit connection: Connection, ids: [DocumentId]) {

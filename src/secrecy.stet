@@ -1,9 +1,10 @@
 // Proves that an audience can't tell what staff do with a document that it doesn't have. Nothing
 // calls this code. Main imports it so that it's proved.
 import ./audience { Audience, Times }
-import ./catalog { Catalog, Release }
+import ./catalog { Catalog }
 import ./document { Draft }
 import ./names { DocumentId, Language }
+import ./page { Page }
 import ./protocol { Notice }
 import ./translation { Translation }
 import ./view { Entry, View }
@@ -38,6 +39,7 @@ fn Edit.apply(self, edit catalog: Catalog) {
 // and tested for the press.
 pub data Question {
   number: Int,
+  start: Size,
   id: DocumentId,
   language: Language,
   forecast: Moment?,
@@ -46,7 +48,8 @@ pub data Question {
 
 data Answer {
   latest: Int,
-  release: Release?,
+  release_time: Moment?,
+  listed: Page?,
   has: Bool,
   entry: Entry?,
   notice: Notice?,
@@ -56,7 +59,8 @@ data Answer {
 fn answer(view: View, question: Question) -> Answer {
   Answer {
     latest: view.latest_release(),
-    release: view.release(question.number),
+    release_time: view.release_time(question.number),
+    listed: view.listed(question.number, question.start),
     has: view.has(question.id),
     entry: view.entry(question.id, question.forecast, question.waits_for),
     notice: view.notice(question.id, question.forecast, question.waits_for),
@@ -96,7 +100,7 @@ pub fn release_to_press_changes_no_public_answer(
   catalog.release_due(now, moved)
   after = answer(View(catalog, :public), question)
   proof lists_same_corrections(old catalog, catalog, question.id, :public)
-  prove if is_press_only { before.release == after.release }
+  prove if is_press_only { before.listed == after.listed }
   prove if is_press_only { before.has == after.has }
   prove if is_press_only { before.entry?.heading == after.entry?.heading }
   prove if is_press_only { before.entry == after.entry }

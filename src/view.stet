@@ -6,9 +6,14 @@ import ./document { Receipt }
 import ./embargoes
 import ./forecast { awaited }
 import ./names { DocumentId, Language }
+import ./page { Page, page_of }
 import ./protocol { DocumentHeading, Notice }
 import ./report
 import ./translation { Translation }
+
+// A reader may hold a text along with a page of documents. Notices take long to look up.
+const documents_per_page = 64
+const notices_per_page = 1_000
 
 pub type View { catalog: read Catalog, audience: Audience }
 
@@ -30,7 +35,8 @@ pub fn View.latest_release(self) -> Int {
   @catalog.latest_release(@audience)
 }
 
-pub fn View.release(self, number: Int) -> Release? {
+// A whole release, which readers only get by the two methods below.
+spec fn View.release(self, number: Int) -> Release? {
   // It lists exactly the documents that went to this audience under this number.
   claim if @catalog.has_true_feeds() {
     every id: DocumentId {
@@ -50,11 +56,30 @@ pub fn View.release(self, number: Int) -> Release? {
   @catalog.release(@audience, number)
 }
 
-// The documents that a release has notices for.
-pub fn View.noticed(self, number: Int) -> List<DocumentId> {
-  claim @audience is :press or result.is_empty()
+pub fn View.release_time(self, number: Int) -> Moment? {
+  claim result == @release(number)?.at
 
-  @catalog.noticed(@audience, number)
+  @catalog.read_release(@audience, number, release => release.at)
+}
+
+// The documents that a release lists.
+pub fn View.listed(self, number: Int, start: Size) -> Page? {
+  claim (result is not none) == (@release(number) is not none)
+  claim if result is some(page) and @release(number) is some(release) {
+    page == page_of(release.documents, start, documents_per_page)
+  }
+
+  @catalog.read_release(@audience, number, release => {
+    page_of(release.documents, start, documents_per_page)
+  })
+}
+
+// The documents that a release has notices for.
+pub fn View.noticed(self, number: Int, start: Size) -> Page {
+  claim @audience is :press or result.ids.is_empty()
+  claim result == page_of(@catalog.noticed(@audience, number), start, notices_per_page)
+
+  page_of(@catalog.noticed(@audience, number), start, notices_per_page)
 }
 
 pub fn View.has(self, id: DocumentId) -> Bool {
