@@ -1,0 +1,37 @@
+#!/usr/bin/env python3
+"""Staff get their reports on the largest catalog, even when the store is full."""
+from support.broker import STAFF_TOKEN, Client
+from support.pressure import FUTURE, PAST, announce, fill_store, fresh_broker, ring
+
+
+def watch_the_ring(memory, watcher_count):
+    with fresh_broker(memory) as staff:
+        linked = ring()
+        for name, cites in linked.items():
+            staff.ask("submit", id=name, release={"public": FUTURE}, languages=["de"], cites=cites)
+        watchers = [Client(STAFF_TOKEN) for _ in range(watcher_count)]
+        for watcher in watchers:
+            watcher.send("watch")
+        for watcher in watchers:
+            assert len(watcher.read_to_end("report")) == len(linked)
+
+        for name in ["new", "newer"]:
+            staff.ask("submit", id=name, release={}, languages=["de"])
+            for watcher in watchers:
+                assert [report["id"] for report in watcher.read_to_end("report")] == [name]
+
+
+def report_when_full():
+    with fresh_broker("256M") as staff:
+        names = [f"{i:064}" for i in range(4999)]
+        for i, name in enumerate(names):
+            announce(staff, name, {"press": PAST, "public": FUTURE}, names[max(i - 64, 0) : i])
+        fill_store(staff)
+        for kind, fields in [("pending", {}), ("status", {"id": names[-1]})] * 3:
+            staff.send(kind, **fields)
+            assert sorted(report["id"] for report in staff.read_to_end("report")) == names
+
+
+watch_the_ring("256M", 1)
+watch_the_ring("512M", 4)
+report_when_full()
