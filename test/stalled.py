@@ -3,11 +3,9 @@
 
 Give each new kind of reply a case here, at its largest.
 """
-import time
-
 from support.broker import STAFF_TOKEN, Client, running
 from support.pressure import (
-    CONTROLS, FUTURE, PAST, PROSE, TABLE, announce, journalist, read_ids, schedule, strangers,
+    CONTROLS, FUTURE, PAST, PROSE, TABLE, announce, journalist, peak_kib, read_ids, schedule,
 )
 
 CROWD = 96
@@ -15,32 +13,9 @@ MAX_KIB = 160  # for each of them
 BODIES = {"prose": PROSE, "table": TABLE, "controls": CONTROLS, "umlauts": "ä" * (128 << 10)}
 
 
-def resident_kib(server, field):
-    with open(f"/proc/{server.pid}/status") as status:
-        return next(int(line.split()[1]) for line in status if line.startswith(field))
-
-
-def wait_until_idle(server):
-    def cpu_ticks():
-        with open(f"/proc/{server.pid}/stat") as stat:
-            return sum(map(int, stat.read().split()[13:15]))
-
-    ticks = -2
-    while cpu_ticks() - ticks > 1:
-        ticks = cpu_ticks()
-        time.sleep(0.5)
-
-
 def peak_kib_each(requests):
-    """The most that the broker held for each of a crowd, from when they asked."""
     with running(NO_TLS="1", STET_MEMORY="256M") as server:
-        wait_until_idle(server)
-        with open(f"/proc/{server.pid}/clear_refs", "w") as peak:
-            peak.write("5")
-        before = resident_kib(server, "VmRSS")
-        with strangers(CROWD, requests):
-            wait_until_idle(server)
-            return (resident_kib(server, "VmHWM") - before) // CROWD
+        return peak_kib(server, CROWD, requests) // CROWD
 
 
 def follow(audience, after):
