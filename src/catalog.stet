@@ -54,6 +54,9 @@ pub Catalog is store.Tables
 
 pub fn Catalog.new() -> Catalog { Catalog {} }
 
+// A copy that can be kept for long, since it doesn't keep old versions of the texts' table alive.
+pub fn Catalog.only_documents(self) -> Catalog { Catalog { documents: copy @documents } }
+
 pub fn Catalog.document(self, id: DocumentId) -> Document {
   @documents.get(id) else fail Rejection.not_found
 }

@@ -7,20 +7,35 @@ import ./names { DocumentId }
 
 pub type Outlook = released | expected(Moment) | held
 
-// It keeps the graph's numbering, since a second map of ids may not fit when the store is full.
+// Each id that a forecast covers, with its position.
+pub type Nodes = Map<DocumentId, Int>
+
 pub type Forecast {
   pub readonly audience: Audience,
-  nodes: Map<DocumentId, Int>,
+  pub readonly nodes: Frozen<Nodes>,
   outlooks: List<Outlook>,
 }
 
-// Covers the given documents, and follows what each one that isn't released waits for.
+// Covers the given documents, and all that they wait for.
 pub fn Forecast.new(catalog: Catalog, audience: Audience, starts: [DocumentId]) -> Forecast {
-  ids = graph.reachable(starts, id => awaited(catalog, audience, id)).keys()
-  var outlooks = ids.map(id => own_outlook(catalog, audience, id))
-  nodes = number_all(ids)
-  waits = Graph.of(ids, (edges, id) => {
-    for other in awaited(catalog, audience, id) { edges.add(nodes[other]) }
+  forecast_for(catalog, audience, Frozen.of(with_all_awaited(catalog, audience, starts)))
+}
+
+// Covers the same documents, which is enough since the press waits for no more than the public.
+pub fn Forecast.for_press(self, catalog: Catalog) -> Forecast {
+  forecast_for(catalog, :press, @nodes)
+}
+
+fn forecast_for(catalog: Catalog, audience: Audience, take nodes: Frozen<Nodes>) -> Forecast {
+  var outlooks = nodes.map((id, _) => own_outlook(catalog, audience, id))
+  waits = Graph.filled_by(nodes.size, (edges, node) => {
+    for other in awaited(catalog, audience, nodes.key_at(node)) {
+      if nodes.get(other) is some(target) {
+        edges.add(target)
+      } else if not catalog.documents.has(other) {
+        outlooks[node] = :held
+      }
+    }
   })
 
   // Documents that wait for one another share an outlook, and each ring comes after all it awaits.
@@ -45,13 +60,24 @@ pub fn Forecast.expected_time(self, id: DocumentId) -> Moment? {
   if @outlook(id) is :expected(time) { time } else { none }
 }
 
-// The ids that it covers and that have yet to go, nearest to its starts first.
-pub fn Forecast.unreleased(self) -> List<DocumentId> {
-  @nodes.keys().filter(id => @outlook(id) is not :released)
+// Numbers these documents, and then each unreleased one that they wait for, nearest first. It
+// leaves out ids that are unknown or released, of which there can be 64 for each document.
+pub fn with_all_awaited(catalog: Catalog, audience: Audience, starts: [DocumentId]) -> Nodes {
+  var nodes = number_all(Set.of(starts).keys()), node = 0
+  while node < nodes.size {
+    for other in awaited(catalog, audience, nodes.key_at(node)) {
+      if nodes.has(other) or not catalog.documents.has(other) { continue }
+      if not catalog.is_released(other, audience) { nodes.put(other, nodes.size) }
+    }
+
+    node += 1
+  }
+
+  nodes
 }
 
 // Gives each id its position, as a graph's node.
-pub fn number_all(ids: [DocumentId]) -> Map<DocumentId, Int> {
+pub fn number_all(ids: [DocumentId]) -> Nodes {
   Map.of_pairs(List.filled_by(ids.size, node => (ids[node], Int(node))))
 }
 

@@ -9,8 +9,8 @@ test "a document is expected at the latest time of all that it leads to" {
   expect Forecast(catalog, :press, ["summary"]).expected_time("summary") == hour(4)
 
   public = Forecast(catalog, :public, ["summary"])
-  expect public.unreleased() == ["summary", "budget", "tax", "audit"]
-  expect public.unreleased().filter_map(id => public.expected_time(id))
+  expect public.nodes.keys() == ["summary", "budget", "tax", "audit"]
+  expect public.nodes.keys().filter_map(id => public.expected_time(id))
     == [hour(20), hour(11), hour(11), hour(9)]
 }
 

@@ -5,6 +5,9 @@ import runtime
 // How many of an audience's readers may be fetching a text from the disk at once.
 pub fn max_fetches() -> Int { one_for_each(64 << 20) }
 
+// How many connections may watch at once. Each keeps a survey, and a second while it sends a batch.
+pub fn max_watchers() -> Int { one_for_each(64 << 20) }
+
 fn one_for_each(bytes: Int) -> Int { max(limit() / bytes, 1) }
 
 fn limit() -> Int { runtime.read(:memory_limit) else Size.largest() }

@@ -263,7 +263,7 @@ fn is_accepted(edit catalog: Catalog, step: Step, now: Int) -> Bool {
 fn expect_true_reports(catalog: Catalog, model: Model) {
   future = model.future()
   for name in model.entries.keys() {
-    entry = report.explain(catalog, name.name, hour(model.now))[0]
+    entry = report.explain(catalog, name.name, hour(model.now)).report(0)
     for audience in Audience.all {
       standing = if audience is :press { entry.press } else { entry.public }
       expect standing.at == future.sent.get((audience, name)).map(sent => hour(sent.1))
@@ -279,7 +279,7 @@ fn expect_true_waits(catalog: Catalog, model: Model) {
   future = model.future()
   briefed = Name.all.filter(name => model.sent.has((:press, name)))
   for name in briefed {
-    holds = json.encode(report.reports(catalog, [name.name], hour(model.now))[0].public.holds)
+    holds = json.encode(report.Survey(catalog, [name.name], hour(model.now)).report(0).public.holds)
     awaited = briefed.filter(other => holds.contains(`"id":` + json.quote(other.name)))
     expect View(catalog, :press).waits_for(name.name).join(" ")
       == awaited.map(other => other.name).join(" ")

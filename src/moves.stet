@@ -31,7 +31,7 @@ fn is_embargoed(catalog: Catalog, id: DocumentId) -> Bool {
 // The press has all that its documents cite, so only through a correction can they wait for one
 // that it doesn't have.
 fn holds_a_correction(catalog: Catalog, id: DocumentId) -> Bool {
-  graph.reachable(catalog.unsent_corrections(), other => awaited(catalog, :press, other)).has(id)
+  forecast.with_all_awaited(catalog, :press, catalog.unsent_corrections()).has(id)
 }
 
 // Adds each pending document that the public can't have before one of these, however indirectly.

@@ -4,6 +4,7 @@ import ./catalog { Catalog }
 import ./document { Document, Stage }
 import ./forecast { Forecast }
 import ./names { DocumentId, Language }
+import ./rejection { Rejection }
 
 pub data Report {
   id: DocumentId,
@@ -40,30 +41,56 @@ pub data MissingLanguage { language: Language }
 pub data Cited { id: DocumentId }
 pub data Correction { id: DocumentId }
 
-// Reports on a document, and then on all that it's waiting for, however indirectly.
-pub fn explain(catalog: Catalog, id: DocumentId, now: Moment) -> List<Report> {
-  awaited = Forecast(catalog, :public, [id]).unreleased()
-  reports(
-    catalog,
-    [id] + awaited.filter(other => other != id and catalog.documents.has(other)),
-    now,
-  )
+// What the reports on some documents say at one moment. All of them together can take 100 MB, so
+// each is only made when it's asked for.
+pub type Survey {
+  catalog: Catalog,
+  now: Moment,
+  press: Forecast,
+  public: Forecast,
+  pub readonly size: Size,  // It reports on this many of the forecasts' first documents.
 }
 
-pub fn reports(catalog: Catalog, ids: [DocumentId], now: Moment) -> List<Report> {
-  press = Forecast(catalog, :press, ids)
+// Reports on these documents, of which none may come twice.
+pub fn Survey.new(catalog: Catalog, ids: [DocumentId], now: Moment) -> Survey {
   public = Forecast(catalog, :public, ids)
-  ids.map(id => {
-    document = catalog.document(id)
-    Report {
-      id,
-      revision: document.revision,
-      stage: document.stage(),
-      corrects: document.corrects,
-      press: standing(catalog, press, id, document, now),
-      public: standing(catalog, public, id, document, now),
-    }
-  })
+  press = public.for_press(catalog)
+  Survey { catalog: catalog.only_documents(), now, press, public, size: ids.size }
+}
+
+// Reports on a document, and then on all that it's waiting for, however indirectly.
+pub fn explain(catalog: Catalog, id: DocumentId, now: Moment) -> Survey {
+  if not catalog.documents.has(id) { fail Rejection.not_found }
+  survey = Survey(catalog, [id], now)
+  Survey { ..survey, size: survey.public.nodes.size }
+}
+
+// Reports on each document that's pending, and then on those that were at this survey's moment.
+pub fn Survey.renewed(self, catalog: Catalog, now: Moment) -> Survey {
+  Survey(catalog, Set.of(catalog.pending() + @catalog.pending()).keys(), now)
+}
+
+pub fn Survey.report(self, at: Size) -> Report {
+  require at < @size
+
+  @report_on(@public.nodes.key_at(at))
+}
+
+// Whether it says just the same of that report's document.
+pub fn Survey.agrees_with(self, report: Report) -> Bool {
+  @public.nodes.has(report.id) and @report_on(report.id) == report
+}
+
+fn Survey.report_on(self, id: DocumentId) -> Report {
+  document = @catalog.documents.get(id) else panic("a survey only covers documents that exist")
+  Report {
+    id,
+    revision: document.revision,
+    stage: document.stage(),
+    corrects: document.corrects,
+    press: standing(@catalog, @press, id, document, @now),
+    public: standing(@catalog, @public, id, document, @now),
+  }
 }
 
 fn standing(
@@ -100,9 +127,12 @@ fn standing(
 }
 
 fn citation_hold(catalog: Catalog, forecast: Forecast, id: DocumentId, due: Moment?) -> Hold? {
+  if not forecast.nodes.has(id) {
+    return if catalog.documents.has(id) { none } else { :missing_citation(Cited { id }) }
+  }
+
   match forecast.outlook(id) {
-    :held if catalog.documents.has(id) => :held_citation(Cited { id })
-    :held => :missing_citation(Cited { id })
+    :held => :held_citation(Cited { id })
     :expected(time) if is_later(time, due) => :later_citation(Cited { id })
     :expected(_) | :released => none
   }

@@ -1,5 +1,7 @@
 import ./samples { add, add_untranslated, hour, hours }
 
+fn Survey.list(self) -> List<Report> { List.filled_by(@size, at => @report(at)) }
+
 test "an explanation leads from a document to each root cause" {
   var catalog = Catalog()
   add(edit catalog, "summary", hours(8, 10), ["summary", "budget", "law"])
@@ -8,7 +10,7 @@ test "an explanation leads from a document to each root cause" {
   add(edit catalog, "law", hours(1, 1))
   catalog.release_due(hour(9))
 
-  [summary, budget, tax] = explain(catalog, "summary", hour(9)) else panic("wrong documents")
+  [summary, budget, tax] = explain(catalog, "summary", hour(9)).list() else panic("wrong documents")
   expect summary.press == Standing {
     state: :held,
     due: hour(8),
@@ -34,7 +36,7 @@ test "a citation with a later time is a hold, and one with the same time isn't" 
   add(edit catalog, "audit", hours(9, 12))
   catalog.release_due(hour(9))
 
-  budget = reports(catalog, ["budget"], hour(9))[0]
+  budget = Survey(catalog, ["budget"], hour(9)).report(0)
   expect budget.press == Standing { state: :released, due: hour(8), at: hour(9) }
   expect budget.public == Standing {
     state: :expected,

@@ -21,6 +21,16 @@ def watch_the_ring(memory, watcher_count):
                 assert [report["id"] for report in watcher.read_to_end("report")] == [name]
 
 
+def share_out_watching():
+    with fresh_broker("256M") as staff:
+        watchers = [Client(STAFF_TOKEN) for _ in range(4)]
+        assert all(watcher.ask("watch")["type"] == "end" for watcher in watchers)
+        assert Client(STAFF_TOKEN).error_code("watch") == "busy"
+        assert staff.ask("pending")["type"] == "end"
+        assert watchers[0].ask("pending")["type"] == "stopped"
+        assert staff.ask("watch")["type"] == "end"
+
+
 def report_when_full():
     with fresh_broker("256M") as staff:
         names = [f"{i:064}" for i in range(4999)]
@@ -34,4 +44,5 @@ def report_when_full():
 
 watch_the_ring("256M", 1)
 watch_the_ring("512M", 4)
+share_out_watching()
 report_when_full()
