@@ -12,7 +12,7 @@ STAFF_TOKEN = secrets.token_hex(16)
 
 
 @contextlib.contextmanager
-def running(**settings):
+def running(exit_code=0, **settings):
     server = subprocess.Popen(
         [os.environ["PROGRAM"], "--listen", f"127.0.0.1:{PORT}"],
         env={**os.environ, "STAFF_TOKENS": f"anna:{STAFF_TOKEN}", **settings},
@@ -22,7 +22,7 @@ def running(**settings):
         assert server.stdout.readline().startswith(b"listening"), "the broker didn't start"
         yield server
         server.terminate()
-        assert server.wait(20) == 0, "the broker didn't stop cleanly"
+        assert server.wait(20) == exit_code, "the broker didn't stop cleanly"
     finally:
         server.kill()
 
