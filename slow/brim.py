@@ -1,0 +1,27 @@
+#!/usr/bin/env python3
+"""Runs test/brim.py's check with each kind of document, and with more memory.
+
+    PROGRAM=$PWD/tmp/main PORT=7000 slow/brim.py [MIB …]
+"""
+import os
+import sys
+import tempfile
+
+sys.path.insert(0, os.path.join(os.path.dirname(os.path.abspath(__file__)), "..", "test"))
+from support.brim import LONG_TAGS, check
+
+SHAPES = [
+    dict(id_size=64, citations=64, languages=["de"], is_held=False),
+    dict(id_size=64, citations=64, languages=["de"], is_held=True),
+    dict(id_size=64, citations=64, languages=LONG_TAGS, is_held=False),
+    dict(id_size=64, citations=0, languages=LONG_TAGS, is_held=False),
+    dict(id_size=49, citations=33, languages=["de"], is_held=False),
+    dict(id_size=4, citations=64, languages=["de"], is_held=False),
+    dict(id_size=4, citations=0, languages=["de"], is_held=False),
+]
+
+for mib in map(int, sys.argv[1:] or [128, 256, 512]):
+    for shape in SHAPES:
+        with tempfile.TemporaryDirectory() as folder:
+            os.chdir(folder)
+            check(mib, **shape)
