@@ -33,7 +33,7 @@ pub type Document {
   pub readonly revision: Int,
   pub readonly times: Times,
   pub readonly required: List<Language>,
-  pub readonly cites: List<DocumentId>,
+  pub readonly cites: Frozen<List<DocumentId>>,  // shared, since a release copies each of its rows
   pub readonly corrects: DocumentId? = none,
   pub readonly translated: List<Language> = [],
   pub readonly is_withdrawn: Bool = false,
@@ -74,7 +74,7 @@ pub fn Document.new(draft: Draft, revision: Int) -> Document {
     revision,
     times: draft.release,
     required: Set.of(draft.languages).keys(),
-    cites: Set.of(draft.cites).keys(),
+    cites: Frozen.of(Set.of(draft.cites).keys()),
     corrects: draft.corrects,
   }
 }

@@ -85,7 +85,7 @@ pub fn number_all(ids: [DocumentId]) -> Nodes {
 pub fn awaited(catalog: Catalog, audience: Audience, id: DocumentId) -> List<DocumentId> {
   document = catalog.documents.get(id) else return []
   if document.is_released_to(audience) { return [] }
-  document.cites + catalog.awaited_corrections(id, audience)
+  document.cites.value + catalog.awaited_corrections(id, audience)
 }
 
 // The outlook that a document would have if it waited for no other.

@@ -141,7 +141,7 @@ pub fn View.entry(self, id: DocumentId, forecast: Moment?, waits_for: [DocumentI
   // It has all of the document's citations and languages, and says truly whether it's public.
   claim if result is some(entry) and @catalog.documents.row(id) is some(stored) {
     entry.heading.id == id
-      and entry.heading.cites == stored.cites
+      and entry.heading.cites == stored.cites.value
       and entry.heading.corrects == stored.corrects
       and entry.heading.embargoed == (stored.receipt(:public) is none)
       and is_permutation(entry.languages, stored.translated)
@@ -187,7 +187,7 @@ pub fn View.entry(self, id: DocumentId, forecast: Moment?, waits_for: [DocumentI
   if not document.is_released_to(@audience) { return none }
   heading = DocumentHeading {
     id,
-    cites: document.cites,
+    cites: document.cites.value,
     corrects: document.corrects,
     corrected_by: @catalog.released_corrections(id, @audience),
     embargoed: not document.is_released_to(:public),
