@@ -196,46 +196,78 @@ fn Catalog.free_to_go(self, audience: Audience, now: Moment) -> List<DocumentId>
   }
 
   ready = @ready_for(audience, now)
-  prove every group: List<DocumentId> {
-    if can_go(@documents, group, audience, now) { citations.can_go_together(ready, group) }
-  }
-
-  free = citations.free_to_go(ready)
+  waits = @waits_among(ready, audience)
+  nodes = citations.free_to_go(waits)
+  free: List<DocumentId> = nodes.map(node => copy ready.key_at(node))
+  prove every id: DocumentId { free.has(id) == nodes.has(node_of(ready, id)) }
   prove every group: List<DocumentId> {
     if can_follow(@documents, free, group, audience, now) {
       every id in group { free.has(id) }
     }
   } by {
-    both = ready.keys().filter(id => free.has(id) or group.has(id))
-    prove every id: DocumentId { both.has(id) == (free.has(id) or group.has(id)) }
-    prove citations.can_go_together(ready, both)
+    both = waits.keys().filter(node => nodes.has(node) or group.has(ready.key_at(node)))
+    prove every id: DocumentId {
+      both.has(node_of(ready, id)) == (free.has(id) or group.has(id))
+    }
+
+    prove citations.can_go_together(waits, both)
+  }
+
+  prove every group: List<DocumentId> {
+    if can_go(@documents, group, audience, now) {
+      can_follow(@documents, free, group, audience, now)
+    }
   }
 
   free
 }
 
-// Exactly the documents that are ready, each with exactly those that it still awaits.
-fn Catalog.ready_for(self, audience: Audience, now: Moment) -> citations.Ready {
+// Exactly the documents that are ready.
+fn Catalog.ready_for(self, audience: Audience, now: Moment) -> Set<DocumentId> {
   claim every id: DocumentId { result.has(id) == is_ready(@documents, id, audience, now) }
-  claim every id, awaited in result { awaits(@documents, id, audience, awaited) }
 
-  var ready: citations.Ready = Map()
-  due = @due_for(audience, now)
-  for at, id in due {
-    invariant every other: DocumentId {
-      ready.has(other) == (due[..at].has(other) and is_ready(@documents, other, audience, now))
-    }
-
-    invariant every other, awaited in ready { awaits(@documents, other, audience, awaited) }
-
+  Set.of(@due_for(audience, now).filter(id => {
     document = @documents.get(id) else panic("an index only lists rows of its table")
-    if document.is_ready(audience, now) and not document.is_released_to(audience) {
-      ready[id] = document.cites.filter(cited => not @is_released(cited, audience))
-        + @awaited_corrections(id, audience)
+    document.is_ready(audience, now) and not document.is_released_to(audience)
+  }))
+}
+
+// Exactly what each of them still awaits.
+fn Catalog.waits_among(self, ready: Set<DocumentId>, audience: Audience) -> citations.Ready {
+  claim every node: Int { result.has(node) == (0 <= node < ready.size) }
+  claim every node, awaited in result {
+    every other: DocumentId {
+      if awaits(@documents, ready.key_at(node), other, audience) {
+        awaited.has(node_of(ready, other))
+      }
     }
   }
 
-  ready
+  claim every node, awaited in result {
+    every target in awaited {
+      any other: DocumentId {
+        awaits(@documents, ready.key_at(node), other, audience) and target == node_of(ready, other)
+      }
+    }
+  }
+
+  var waits: citations.Ready = Map()
+  for node in 0..ready.size {
+    waits[node] = @awaited(ready.key_at(node), audience).map(other => node_of(ready, other))
+  }
+
+  waits
+}
+
+// All that aren't ready share one number, since it makes no difference which of them is awaited.
+fn node_of(ready: Set<DocumentId>, id: DocumentId) -> citations.Node { ready.position(id) else -1 }
+
+fn Catalog.awaited(self, id: DocumentId, audience: Audience) -> List<DocumentId> {
+  claim every other: DocumentId { result.has(other) == awaits(@documents, id, other, audience) }
+
+  document = @documents.get(id) else panic("a document that's ready exists")
+  document.cites.filter(cited => not @is_released(cited, audience))
+    + @awaited_corrections(id, audience)
 }
 
 fn Catalog.due_for(self, audience: Audience, now: Moment) -> List<DocumentId> {
@@ -280,25 +312,17 @@ spec fn is_ready(documents: Documents, id: DocumentId, audience: Audience, now: 
     and document.receipt(audience) is none
 }
 
-// Whether `awaited` is what the document cites and the audience doesn't have, along with the
-// corrections that hold it back.
+// Whether `other` is cited by the document and the audience doesn't have it, or is a correction
+// that holds the document back.
 spec fn awaits(
   documents: Documents,
   id: DocumentId,
+  other: DocumentId,
   audience: Audience,
-  awaited: [DocumentId],
 ) -> Bool {
-  documents.row(id) is some(document)
-    and (every cited in document.cites {
-      awaited.has(cited) or has_gone(documents, cited, audience)
-    })
-    and (every other: DocumentId {
-      awaited.has(other) or not holds_back(documents, other, id, audience)
-    })
-    and every other in awaited {
-      (document.cites.has(other) and not has_gone(documents, other, audience))
-        or holds_back(documents, other, id, audience)
-    }
+  is_cited = documents.row(id) is some(document) and document.cites.has(other)
+  (is_cited and not has_gone(documents, other, audience))
+    or holds_back(documents, other, id, audience)
 }
 
 // Whether the public doesn't have `other`, which `id` cites or has as a pending correction.
@@ -312,9 +336,7 @@ pub spec fn Catalog.needs_for_public(self, id: DocumentId, other: DocumentId) ->
     }
   }
 
-  is_cited = @documents.row(id) is some(document) and document.cites.has(other)
-  (is_cited and not has_gone(@documents, other, :public))
-    or holds_back(@documents, other, id, :public)
+  awaits(@documents, id, other, :public)
 }
 
 // Whether these are all ready, and wait for nothing but one another and what the audience has.
