@@ -1,5 +1,5 @@
 // All the documents, and what has been released of them. Only this module can edit their tables.
-part consistency, corrections, notices, releasing
+part consistency, corrections, footprint, notices, releasing
 
 import server/store
 import ./audience { Audience, Times }
@@ -21,16 +21,16 @@ const max_backdating = 1h
 pub data Release { at: Moment, documents: List<DocumentId>, notices: Notices = :listed([]) }
 
 pub data DocumentIndexes {
-  press_time: store.Index<Moment>,   // until the press has it
-  public_time: store.Index<Moment>,  // until the public has it
-  stage: store.Index<Text>,
+  press_time: store.Index<Moment>,       // until the press has it
+  public_time: store.Index<Moment>,      // until the public has it
+  stage: store.Index<Text>,              // with its footprint
   original: store.Index<Text>,           // of a correction
   unsent_correction: store.Index<Text>,  // its stage, until the press has it
 }
 
 pub DocumentIndexes is store.Indexes<DocumentId, Document> {
-  fn add_keys(edit self, _id: DocumentId, document: Document) {
-    @stage.add(document.stage().name)
+  fn add_keys(edit self, id: DocumentId, document: Document) {
+    @stage.add_amount(document.stage().name, document_footprint(id, document))
     if document.waits_until(:press) is some(time) { @press_time.add(time) }
     if document.waits_until(:public) is some(time) { @public_time.add(time) }
     if document.corrects is some(original) {
@@ -40,8 +40,16 @@ pub DocumentIndexes is store.Indexes<DocumentId, Document> {
   }
 }
 
+data ReleaseIndexes { notices: store.Index<Text> }  // their footprint, by audience
+
+ReleaseIndexes is store.Indexes<(Text, Int), Release> {
+  fn add_keys(edit self, key: (Text, Int), release: Release) {
+    if notices_footprint(release.notices) is some(size) { @notices.add_amount(key.0, size) }
+  }
+}
+
 pub type Documents = store.Table<DocumentId, Document, store.InMemory, DocumentIndexes>
-type Releases = store.Table<(Text, Int), Release>
+type Releases = store.Table<(Text, Int), Release, store.InMemory, ReleaseIndexes>
 
 pub type Catalog {
   pub readonly documents: Documents = store.Table(),

@@ -154,3 +154,41 @@ test "a withdrawn document can't come back with the old times that it lost" {
   catalog.withdraw("budget")
   expect catalog.reschedule("budget", hours(8, 10), hour(15)) fails :past
 }
+
+test "a document's room is set aside when it's submitted, whatever staff then do with it" {
+  var catalog = Catalog()
+  _ = catalog.submit(budget(), hour(0))
+  needed = catalog.memory_needed()
+  for language in ["de", "fr"] { catalog.translate("budget", 1, words(language)) }
+  catalog.withdraw("budget")
+  expect catalog.memory_needed() == needed
+  catalog.reschedule("budget", hours(1, 1), hour(0))
+  expect catalog.memory_needed() == needed
+
+  catalog.release_due(hour(1))
+  expect catalog.memory_needed() * 3 == needed
+}
+
+test "optional languages and notices take more room" {
+  var catalog = Catalog()
+  add(edit catalog, "budget", hours(1, 9))
+  plain = catalog.memory_needed()
+  catalog.translate("budget", 1, words("rm"))
+  catalog.release_due(hour(1))
+  translated = catalog.memory_needed()
+  catalog.release_due(hour(2), moved: ["budget"])
+  expect plain < translated < catalog.memory_needed()
+}
+
+test "the largest document is within `max_footprint`" {
+  cites: document.Citations = List.filled_by(64, number => number.zero_pad(64))
+  draft = Draft {
+    id: cites[0],
+    release: Times {},
+    languages: List.filled_by(16, number => number.zero_pad(35)),
+    cites,
+    corrects: cites[1],
+  }
+
+  expect document_footprint(draft.id, Document(draft, 1)) <= max_footprint
+}

@@ -15,6 +15,7 @@ import server/saved_state_disk
 import ./catalog { Catalog }
 import ./delivery { Reader }
 import ./document { Document }
+import ./memory
 import ./seats { Seating, Seats }
 import ./secrecy
 import ./state { database, State }
@@ -48,6 +49,15 @@ fn remove_expired_accreditations() {
   )
 }
 
+// An older build, or one with more memory, may have accepted more than this one would.
+fn warn_if_overfull() {
+  if database.state().catalog.memory_needed() > memory.room_for_catalog() {
+    Log.line(
+      "WARNING: the store is over its limit, so a large release may stall. Raise STET_MEMORY"
+    )
+  }
+}
+
 fn serve(address: net.Address, identity: tls.Identity?, staff_tokens: config.Tokens) {
   has_listened = listener.serve(
     address.host,
@@ -76,6 +86,7 @@ fn main() {
   identity = config.identity_from_settings("NO_TLS", "TLS_CERT", "TLS_KEY")
   seating = Seating(talk.options.effective_max_connections())
   with saved_state.Store = saved_state_disk.open(database), Seats = take seating {
+    warn_if_overfull()
     database.upkeep().run(() => serve(options.listen, identity, staff_tokens))
   }
 }

@@ -2,6 +2,18 @@
 // quarters of that, even a release, so whatever can grow has to be given a bound here.
 import runtime
 
+// What's left for `Catalog.memory_needed`.
+pub fn room_for_catalog() -> Int {
+  usable = limit() / 4 * 3
+  text_cache = min(limit() / 8, 32 << 20) / 8 * 9  // the store's, with its bookkeeping
+
+  // test/stalled.py and test/stalled_staff.py bound what each connection holds. This share also has
+  // the texts that are being fetched, and those that the store has yet to write to its files.
+  traffic = limit() / 8
+  forecasts = 4 << 20
+  usable - text_cache - traffic - forecasts
+}
+
 // How many of an audience's readers may be fetching a text from the disk at once.
 pub fn max_fetches() -> Int { one_for_each(64 << 20) }
 

@@ -7,6 +7,7 @@ import ./audience { Times }
 import ./caller { Staff }
 import ./catalog { Catalog }
 import ./document { Draft }
+import ./memory
 import ./moves
 import ./names { DocumentId, JournalistName }
 import ./protocol { Accredit, Accredited, Journalist, Journalists, Message, Submitted, Translate }
@@ -17,7 +18,7 @@ import ./translation { Translation }
 // ## Documents
 
 pub fn submit(member: Staff, draft: Draft) -> Message {
-  revision = edit_catalog(member, draft.id, "submitted {draft.id}", (catalog, _) => {
+  revision = add_to_catalog(member, draft.id, "submitted {draft.id}", (catalog, _) => {
     catalog.submit(draft, Clock.now())
   })
 
@@ -26,7 +27,7 @@ pub fn submit(member: Staff, draft: Draft) -> Message {
 
 pub fn translate(member: Staff, request: Translate) -> Message {
   Translate { id, revision, language, title, body } = request
-  edit_catalog(member, id, "translated {id} into {language}", (catalog, _) => {
+  add_to_catalog(member, id, "translated {id} into {language}", (catalog, _) => {
     catalog.translate(id, revision, Translation { language, title, body })
   })
 
@@ -81,6 +82,26 @@ pub fn list_journalists(_member: Staff) -> Message {
 }
 
 // ## Saving
+
+// Makes an edit, unless the catalog would then need more memory than it has, and more than before.
+fn add_to_catalog<T: Copy + Owned>(
+  member: Staff,
+  id: DocumentId,
+  action: LogLine,
+  apply: saved_state.Edit<Catalog, T, Rejection>,
+) -> T {
+  room = memory.room_for_catalog()
+  edit_catalog(member, id, action, (catalog, tx) => {
+    allowed = max(room, catalog.memory_needed())
+    outcome = apply(edit catalog, edit tx)
+    if catalog.memory_needed() > allowed {
+      Log.line("the store is full, so {id} was refused. Raise STET_MEMORY")
+      fail Rejection.try_later
+    }
+
+    outcome
+  })
+}
 
 // Edits one document. The same change releases whatever that sets free, and saves the notices.
 fn edit_catalog<T: Copy + Owned>(

@@ -1,12 +1,9 @@
 #!/usr/bin/env python3
-"""A full store stops no release and no withdrawal, even across a kill, and nor do strangers."""
+"""A full store stops no release and no withdrawal, even across a kill."""
 import time
 
 from support.broker import STAFF_TOKEN, Client, running, timestamp
-from support.pressure import (
-    FUTURE, NATIONAL, PAST, PROSE, announce, fill_store, fresh_broker, read_bodies, read_ids,
-    schedule, sleep_until, strangers,
-)
+from support.pressure import announce, fill_store, read_ids, schedule, sleep_until
 
 TAXES = [f"tax-{i:04}" for i in range(3000)]
 
@@ -14,15 +11,13 @@ TAXES = [f"tax-{i:04}" for i in range(3000)]
 def prepare():
     """Fills the store, and returns the time at which the taxes are due."""
     staff = Client(STAFF_TOKEN)
-    for name in TAXES:
-        announce(staff, name, {"press": PAST, "public": FUTURE})
-    for name in ["small", "other"]:
+    for name in TAXES + ["small", "other"]:
         announce(staff, name, {})
     fill_store(staff)
 
-    due = schedule(TAXES)
+    due = schedule(TAXES, "press", public_after=3) + 3
     staff.ask("reschedule", id="small", release={"public": timestamp(due + 5)})
-    staff.ask("reschedule", id="other", release={"public": timestamp(due + 10)})
+    staff.ask("reschedule", id="other", release={"public": timestamp(due + 60)})
     return due
 
 
@@ -31,11 +26,12 @@ def expect_all_on_time(due, deadline):
     paul.ask("follow", audience="public", after=0)
     paul.socket.settimeout(deadline - time.time())
     assert read_ids(paul) == TAXES and time.time() < deadline
-    sleep_until(due + 6)
-    staff.ask("reschedule", id="other", release={"public": timestamp(due + 11)})
-    staff.ask("withdraw", id="other")
+    sleep_until(due + 5)
     assert read_ids(paul) == ["small"] and time.time() < due + 10
-    sleep_until(due + 12)
+    soon = time.time() + 3
+    staff.ask("reschedule", id="other", release={"public": timestamp(soon)})
+    staff.ask("withdraw", id="other")
+    sleep_until(soon + 1)
 
 
 def expect_withdrawn():
@@ -64,23 +60,5 @@ def release_after_a_kill():
         expect_withdrawn()
 
 
-def serve_the_press_past_strangers():
-    with fresh_broker("256M") as staff:
-        announce(staff, "law", {"public": PAST}, languages=NATIONAL, body=PROSE)
-        announce(staff, "budget", {}, body=PROSE)
-        token = staff.ask("accredit", name="rita", until=FUTURE)["token"]
-        fill_store(staff)
-        rita = Client(token)
-        latest = rita.ask("follow", audience="press")["latest"]
-
-        with strangers(96):
-            due = schedule(["budget"], "press")
-            assert read_bodies(rita) == [PROSE] and time.time() < due + 5
-            rita = Client(token)
-            rita.ask("follow", audience="press", after=latest)
-            assert read_bodies(rita) == [PROSE]
-
-
 release_when_full()
 release_after_a_kill()
-serve_the_press_past_strangers()

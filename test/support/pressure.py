@@ -49,7 +49,7 @@ def fill_store(staff):
         staff.ask("withdraw", id=f"filler-{i}")
 
 
-def schedule(names, audience="public"):
+def schedule(names, audience="public", public_after=None):
     """Gives them all one time for this audience, a little after it's done, and returns that."""
     desks = [Client(STAFF_TOKEN) for _ in range(8)]  # whose changes are saved together
 
@@ -63,7 +63,8 @@ def schedule(names, audience="public"):
     began = time.time()
     move_all({"public": FUTURE})  # to find out how long this machine takes
     due = time.time() + (time.time() - began) * 3 + 4
-    move_all({"public": FUTURE, audience: timestamp(due)})
+    public = timestamp(due + public_after) if public_after else FUTURE
+    move_all({"public": public, audience: timestamp(due)})
     for desk in desks:
         desk.close()
     return due
