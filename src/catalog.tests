@@ -166,7 +166,7 @@ test "a document's room is set aside when it's submitted, whatever staff then do
   expect catalog.memory_needed() == needed
 
   catalog.release_due(hour(1))
-  expect catalog.memory_needed() * 3 == needed
+  expect catalog.memory_needed() * 3 + release_overhead == needed
 }
 
 test "optional languages and notices take more room" {

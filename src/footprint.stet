@@ -3,30 +3,36 @@
 // depend on what readers are doing. slow/brim.py checks the numbers against the built broker.
 part of catalog
 
-// A release saves its documents' rows again, which for a moment takes twice their footprint.
-const release_factor = 2
+// A release saves its documents' rows again. For a moment, each takes twice its footprint, and
+// this.
+const release_overhead = 3 << 10
 
 // No document's footprint is more.
-const max_footprint = 9_300
+const max_footprint = 10_500
 
 // Withdrawn documents count as if they were pending, since rescheduling one has to work.
 pub fn Catalog.memory_needed(self) -> Int {
   unpublished = @footprint_of(:pending) + @footprint_of(:withdrawn)
-  largest_release = min(unpublished, max_pending * max_footprint)
+  count = @count_of(:pending) + @count_of(:withdrawn)
+  largest_release =
+    2 * min(unpublished, max_pending * max_footprint) + min(count, max_pending) * release_overhead
   notices = @releases.sum_by(it => it.notices, Audience.press.name)
-  @footprint_of(:published) + unpublished + notices + release_factor * largest_release
+  @footprint_of(:published) + unpublished + notices + largest_release
 }
+
+fn Catalog.count_of(self, stage: Stage) -> Int { @documents.count_by(it => it.stage, stage.name) }
 
 fn Catalog.footprint_of(self, stage: Stage) -> Int { @documents.sum_by(it => it.stage, stage.name) }
 
 // Its row, its index entries, and a release of its own for each audience. Its texts are on disk. A
 // required language counts from the start, so a full store still takes what a document waits for.
 fn document_footprint(id: DocumentId, document: Document) -> Size {
-  languages = document.required + document.translated + document.missing_languages()
+  // A language is in two lists, which unlike the citations are copied along with the row.
+  languages = document.translated + document.missing_languages()
   700
     + 8 * id.size
     + document.cites.sum(cited => text_footprint(cited))
-    + languages.sum(language => text_footprint(language))
+    + 3 * languages.sum(language => text_footprint(language))
     + (document.corrects.map(original => text_footprint(original)) else 0)
 }
 

@@ -49,12 +49,11 @@ fn remove_expired_accreditations() {
   )
 }
 
-// An older build, or one with more memory, may have accepted more than this one would.
+// An older build, or one with more memory, may have accepted more than this one can release.
 fn warn_if_overfull() {
-  if database.state().catalog.memory_needed() > memory.room_for_catalog() {
-    Log.line(
-      "WARNING: the store is over its limit, so a large release may stall. Raise STET_MEMORY"
-    )
+  excess = database.state().catalog.memory_needed() - memory.room_for_catalog()
+  if excess > 0 {
+    Log.line("WARNING: the store is {excess >> 10} KiB over its limit. Raise STET_MEMORY")
   }
 }
 

@@ -10,8 +10,7 @@ pub fn room_for_catalog() -> Int {
   // test/stalled.py and test/stalled_staff.py bound what each connection holds. This share also has
   // the texts that are being fetched, and those that the store has yet to write to its files.
   traffic = limit() / 8
-  forecasts = 4 << 20
-  usable - text_cache - traffic - forecasts
+  usable - text_cache - traffic
 }
 
 // How many of an audience's readers may be fetching a text from the disk at once.
