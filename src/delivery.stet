@@ -356,6 +356,7 @@ fn Reader.write(self, edit connection: Connection, output: Str, starts_line: Boo
 
   // A reader who is turned away between two lines can be told why.
   claim if fails and starts_line and Connection.send never called { fails Rejection.not_accredited }
+  claim if not starts_line { never fails Rejection.not_accredited }
 
   for start in 0..output.size by piece_size {
     if not @is_admitted() {
@@ -386,9 +387,9 @@ fn Reader.look<T: Owned>(self, question: fn(View) -> T) -> T {
 // Texts are on disk, so `look` can't read them. A fetch holds the whole text, so readers take
 // turns, but it never waits for a client.
 fn Reader.read_text(self, id: DocumentId, language: Language, start: Size) -> TextPart {
-  claim if succeeds {
-    last View.text(_, id, language) returned some(text)
-      and last protocol.text_part(text, start) returned result
+  claim if succeeds { protocol.text_part returned result }
+  claim before protocol.text_part(text, at) {
+    at == start and View.text(_, id, language) returned some(text)
   }
 
   slots.run_when_free("texts for the {@audience.name}", () => memory.max_fetches(), forever, () => {

@@ -200,17 +200,19 @@ fn Catalog.free_to_go(self, audience: Audience, now: Moment) -> List<DocumentId>
   nodes = citations.free_to_go(waits)
   free: List<DocumentId> = nodes.map(node => copy ready.key_at(node))
   prove every id: DocumentId { free.has(id) == nodes.has(node_of(ready, id)) }
+  proof nodes_can_go(@documents, ready, waits, nodes, free, audience, now)
   prove every group: List<DocumentId> {
     if can_follow(@documents, free, group, audience, now) {
       every id in group { free.has(id) }
     }
   } by {
-    both = waits.keys().filter(node => nodes.has(node) or group.has(ready.key_at(node)))
-    prove every id: DocumentId {
-      both.has(node_of(ready, id)) == (free.has(id) or group.has(id))
-    }
-
+    joined = nodes + group.map(id => node_of(ready, id))
+    followers_can_go(@documents, ready, waits, nodes, free, group, audience, now)
+    both = waits.keys().filter(node => joined.has(node))
+    prove every node: Int { both.has(node) == joined.has(node) }
     prove citations.can_go_together(waits, both)
+    prove every node in both { nodes.has(node) }
+    prove every id in group { both.has(node_of(ready, id)) }
   }
 
   prove every group: List<DocumentId> {
@@ -220,6 +222,59 @@ fn Catalog.free_to_go(self, audience: Audience, now: Moment) -> List<DocumentId>
   }
 
   free
+}
+
+proof fn nodes_can_go(
+  documents: Documents,
+  ready: Set<DocumentId>,
+  waits: citations.Ready,
+  nodes: [Int],
+  free: [DocumentId],
+  audience: Audience,
+  now: Moment,
+) {
+  require every id: DocumentId { ready.has(id) == is_ready(documents, id, audience, now) }
+  require are_waits(documents, ready, waits, audience)
+  require citations.can_go_together(waits, nodes)
+  require every id: DocumentId { free.has(id) == nodes.has(node_of(ready, id)) }
+  claim can_go(documents, free, audience, now)
+
+  prove every id in free { ready.has(id) and ready.key_at(node_of(ready, id)) == id }
+  prove every id in free {
+    every other: DocumentId {
+      if awaits(documents, id, other, audience) { free.has(other) }
+    }
+  }
+}
+
+proof fn followers_can_go(
+  documents: Documents,
+  ready: Set<DocumentId>,
+  waits: citations.Ready,
+  nodes: [Int],
+  free: [DocumentId],
+  group: [DocumentId],
+  audience: Audience,
+  now: Moment,
+) {
+  require every id: DocumentId { ready.has(id) == is_ready(documents, id, audience, now) }
+  require are_waits(documents, ready, waits, audience)
+  require citations.can_go_together(waits, nodes)
+  require every id: DocumentId { free.has(id) == nodes.has(node_of(ready, id)) }
+  require can_follow(documents, free, group, audience, now)
+
+  spec both = nodes + group.map(id => node_of(ready, id))
+  claim citations.can_go_together(waits, both)
+  claim every id in group { both.has(node_of(ready, id)) }
+
+  prove every id in group { ready.has(id) and ready.key_at(node_of(ready, id)) == id }
+  prove every id in group { both.has(node_of(ready, id)) }
+  prove every id in free { both.has(node_of(ready, id)) }
+  prove every id in group {
+    every other: DocumentId {
+      if awaits(documents, id, other, audience) { both.has(node_of(ready, other)) }
+    }
+  }
 }
 
 // Exactly the documents that are ready.
@@ -234,22 +289,7 @@ fn Catalog.ready_for(self, audience: Audience, now: Moment) -> Set<DocumentId> {
 
 // Exactly what each of them still awaits.
 fn Catalog.waits_among(self, ready: Set<DocumentId>, audience: Audience) -> citations.Ready {
-  claim every node: Int { result.has(node) == (0 <= node < ready.size) }
-  claim every node, awaited in result {
-    every other: DocumentId {
-      if awaits(@documents, ready.key_at(node), other, audience) {
-        awaited.has(node_of(ready, other))
-      }
-    }
-  }
-
-  claim every node, awaited in result {
-    every target in awaited {
-      any other: DocumentId {
-        awaits(@documents, ready.key_at(node), other, audience) and target == node_of(ready, other)
-      }
-    }
-  }
+  claim are_waits(@documents, ready, result, audience)
 
   var waits: citations.Ready = Map()
   for node in 0..ready.size {
@@ -323,6 +363,30 @@ spec fn awaits(
   is_cited = documents.row(id) is some(document) and document.cites.has(other)
   (is_cited and not has_gone(documents, other, audience))
     or holds_back(documents, other, id, audience)
+}
+
+// Whether `waits` has each ready document's number, with the numbers of just those that it awaits.
+spec fn are_waits(
+  documents: Documents,
+  ready: Set<DocumentId>,
+  waits: citations.Ready,
+  audience: Audience,
+) -> Bool {
+  (every node: Int { waits.has(node) == (0 <= node < ready.size) })
+    and (every node, awaited in waits {
+      every other: DocumentId {
+        if awaits(documents, ready.key_at(node), other, audience) {
+          awaited.has(node_of(ready, other))
+        }
+      }
+    })
+    and every node, awaited in waits {
+      every target in awaited {
+        any other: DocumentId {
+          awaits(documents, ready.key_at(node), other, audience) and target == node_of(ready, other)
+        }
+      }
+    }
 }
 
 // Whether the public doesn't have `other`, which `id` cites or has as a pending correction.

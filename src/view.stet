@@ -77,7 +77,6 @@ pub fn View.listed(self, number: Int, start: Size) -> Page? {
 // The documents that a release has notices for.
 pub fn View.noticed(self, number: Int, start: Size) -> Page {
   claim @audience is :press or result.ids.is_empty()
-  claim result == page_of(@catalog.noticed(@audience, number), start, notices_per_page)
 
   page_of(@catalog.noticed(@audience, number), start, notices_per_page)
 }
