@@ -172,6 +172,8 @@ pub fn Catalog.submit(edit self, draft: Draft, now: Moment) -> Int {
 }
 
 pub fn Catalog.translate(edit self, id: DocumentId, revision: Int, translation: Translation) {
+  claim if (old self).has_true_feeds() { @has_true_feeds() }
+  claim if (old self).has_cited_first() { @has_cited_first() }
   claim if succeeds { @stored_text(id, translation.language) == translation }
 
   // It only counts toward the revision that was translated, and relaxes none of its conditions.

@@ -333,6 +333,11 @@ fn Catalog.next_time(self, audience: Audience, now: Moment) -> Moment? {
     :public => @documents.all_by(it => it.public_time).after(now).limit(1).values()
   }
 
+  prove every id: DocumentId {
+    if waits_until(@documents, id, audience) is some(time) and time > now { not soonest.is_empty() }
+  }
+
+  prove every document in soonest { document.waits_until(audience) is not none }
   (try soonest.first()).waits_until(audience)
 }
 
