@@ -239,7 +239,6 @@ proof fn nodes_can_go(
   require every id: DocumentId { free.has(id) == nodes.has(node_of(ready, id)) }
   claim can_go(documents, free, audience, now)
 
-  prove every id in free { ready.has(id) and ready.key_at(node_of(ready, id)) == id }
   prove every id in free {
     every other: DocumentId {
       if awaits(documents, id, other, audience) { free.has(other) }
@@ -267,9 +266,6 @@ proof fn followers_can_go(
   claim citations.can_go_together(waits, both)
   claim every id in group { both.has(node_of(ready, id)) }
 
-  prove every id in group { ready.has(id) and ready.key_at(node_of(ready, id)) == id }
-  prove every id in group { both.has(node_of(ready, id)) }
-  prove every id in free { both.has(node_of(ready, id)) }
   prove every id in group {
     every other: DocumentId {
       if awaits(documents, id, other, audience) { both.has(node_of(ready, other)) }

@@ -82,7 +82,6 @@ pub fn hidden_edit_changes_no_answer(
   change.apply(edit catalog) catch _ { return true }  // A change that's refused isn't saved.
   after = answer(View(catalog, audience), question)
   proof lists_same_corrections(old catalog, catalog, question.id, audience)
-  prove before.entry == after.entry
   before == after
 }
 
