@@ -1,4 +1,5 @@
 import server/scenarios { wait }
+import ./document { Citations }
 import ./scene {
   accredit, announce, error_code, outline, receive, send, sign_in, submit, with_broker,
 }
@@ -34,6 +35,25 @@ test "a watcher hears when a document falls overdue, and of each change until it
     wait(10s)
     expect receive("desk") == "tax:released,released end"
     expect outline(send("desk", `{"type":"pending"}`)) == "stopped draft:held,held end"
+  })
+}
+
+test "a long reply is about one moment, whatever changes while it's being read" {
+  request = each(`{"type":"pending"}`, `{"type":"status","id":"039"}`, `{"type":"watch"}`)
+  with_broker(() => {
+    unknown: Citations = List.filled_by(63, number => number.zero_pad(64))
+    for number in 0..40 {
+      submit(number.zero_pad(3), 1h, 1h, cites: unknown + [((number + 1) % 40).zero_pad(3)])
+    }
+
+    scene.sign_in_staff("desk")
+    _ = scenarios.write_bytes("desk", "{request}\n", 0s)
+    wait(1s)
+    expect send("staff", `{"type":"withdraw","id":"038"}`) == scene.ok
+
+    reply = scene.listen("desk")
+    expect reply.count(`"stage":"pending"`) == 40 and outline(reply).ends_with(" end")
+    expect receive("desk") == if request.contains("watch") { "038:held,held end" } else { "" }
   })
 }
 

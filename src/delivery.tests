@@ -211,6 +211,24 @@ fn announce_long(id: DocumentId) {
   translate(id, "fr")
 }
 
+test "a release of several pages, and a text of several parts, both arrive whole" {
+  with_broker(() => {
+    ids = List.filled_by(129, number => number.zero_pad(3))
+    for id in ids { announce(id, 0s, 0s, cites: ["law"]) }
+    body = "Zürich ".repeat(30_000)
+    submit("law", 0s, 0s)
+    translate_as("law", "de", body)
+    translate("law", "fr")
+
+    feed = scene.ask("paul", :follow(Follow { audience: :public, after: 0 }))
+      + "\n"
+      + scene.listen("paul")
+    documents = ids.map(id => "{id} de fr").join(" ")
+    expect outline(feed.trim_end()) == "following #1 {documents} law de fr end"
+    expect feed.contains(json.quote(body))
+  })
+}
+
 const simulated_buffer_size = 64 << 10
 
 test "a journalist who stalls holds up nobody, and can't read on once their accreditation ends" {

@@ -38,7 +38,7 @@ with running(NO_TLS="1"):
     assert read_ids(rita) == names
     staff.ask("withdraw", id=names[0])
 
-cases = {name: [{"type": "get", "audience": "public", "id": name}] * 10 for name in BODIES}
+cases = {name: [{"type": "get", "audience": "public", "id": name}] * 999 for name in BODIES}
 cases["the public's feed"] = [follow("public", 0)]
 cases["the press's feed"] = [sign_in, follow("press", 0)]
 cases["5,000 documents"] = [sign_in, follow("press", len(BODIES))]
