@@ -1,7 +1,9 @@
 # Notes
 
 ## Open questions
-- **May `waits_for` name a correction that the press doesn't have yet?** The ticket asks for every id in the report's holds, but rule 12 forbids that one, so it's left out until the press has the correction. Until then, its original looks as if it had been postponed itself. (If documents that cite one another all wait for each other until the same time, a journalist could still guess that there's a correction, though not its id.)
+- **Must a folder that an older build overfilled work with the same memory?** One that's over today's limit opens, logs a warning and takes no new documents, but rules 17 and 18 only hold once it has more memory. A small document also takes 430 bytes where it took 160, so a folder with over 200,000 documents for each 128 MiB needs more memory before it opens.
+- **Must 5,000 documents of 64 citations fit in 256 MiB whatever their languages?** With the longest ids, they fit with up to six languages each. More would leave too little room to be sure of releasing them.
+- **May a withdrawn document be rescheduled while 5,000 others are pending?** Rule 18 says always, but it still gets `too_many_pending`, since rule 17 relies on that limit.
 
 ## Rules that must always hold
 1. Nobody receives a document, or even its title, before their audience's release time.
@@ -20,6 +22,8 @@
 14. Which ids a release has notices for is saved together with their cause, and never changes. The public's feed has no notices.
 15. A line never says that a document waits for one that isn't holding it up at that moment.
 16. No line that the public is sent has `waits_for`.
+17. Neither a full store nor anything that the public's connections do stops a release, or keeps it from a journalist in one of the press's seats who is reading.
+18. While the disk has room, staff can always withdraw or reschedule a document that hasn't gone out, and get an answer to `status` and `pending`.
 
 ## Other rules
 - There are two audiences only. Journalists are members of the public too, so the press's time can't be later than the public's.
@@ -42,6 +46,9 @@
 - A correction holds its original back from when it's submitted, even if it has no times or translations yet.
 - A withdrawn correction that's rescheduled or rewritten holds its original back again, unless the public has that by then. While it's withdrawn, its own corrections don't hold the original back.
 - A report lists the holds for corrections after those for citations, ordered by id.
+- Until the press has a correction, its original looks as if it had been postponed itself: `waits_for` doesn't name the correction, and `public_at` may show the correction's time.
+- A reply to `status` or `pending`, or a batch of `watch`, is about one moment, however long it takes to read.
+- If a long text can't be read from the disk once its line has begun, the reader is cut off.
 - What holds a document up is what its report says. So documents that cite one another can each be in the other's `waits_for`, even if only one of them is the cause.
 - A change that an older build saved gets no notice afterwards. A journalist who read the document's line before that change has to ask for it again.
 - A time outside the years 0000 to 9999 that's already in the data folder stays in force, and is still sent in a form that isn't RFC 3339.

@@ -12,6 +12,7 @@ A TCP server that releases a chancellery's announcements to accredited journalis
 | `STAFF_TOKENS` | Comma-separated `name:token` pairs, read at startup. The log names who made each change. |
 | `TLS_CERT`, `TLS_KEY` | PEM files. They're needed unless `NO_TLS=1`, which sends tokens and embargoed texts in the clear. |
 | `DATA` | The folder that holds the data, which is `data` by default. |
+| `STET_MEMORY` | The memory limit, such as `256M`. Give it at least 128 MiB. By default it's the container's or the machine's. |
 
 ## An example
 
@@ -105,16 +106,31 @@ An `error` has a `code` and a `message`. A malformed line gets `bad_request`, an
 
 The broker takes one connection for every 2 MiB of memory, or three for every four files that it may open if that's fewer. The public can have three quarters of them, and the public and the press together seven eighths, so that the rest are left for staff. A reader's request gets `busy` when their share is taken. A journalist who follows the public's feed counts as one of the public. One token holds at most four of the press's seats. Its further connections count toward the public's share, and can still read all that a journalist may.
 
-Readers' traffic isn't rationed, so busy readers slow everyone: 300 who kept fetching a 4 MB document made a release 0.7 s late. Reply times may show that the broker is busy, as with a large release to the press, though not what's in it.
+Readers' traffic isn't rationed, so busy readers slow everyone: with 96 who kept fetching a 1 MB document, a release of 4,990 documents began 1.3 s late, and a journalist had the last of them after 13 s. Reply times may show that the broker is busy, as with a large release to the press, though not what's in it.
 
-A title can have 1,000 bytes, a body 256 KiB, and a document 16 languages and 64 citations. At most 5,000 documents can be pending. If all of those are overdue, with 64 citations each, a change takes about 0.4 s. Releasing them all at once, with 16 languages each, takes 2 s with 512 MiB of memory, and was over 20 s late with 256 MiB. A request can have 4 MiB from staff, and 4 KiB from anyone else.
+A title can have 1,000 bytes, a body 256 KiB, and a document 16 languages and 64 citations. At most 5,000 documents can be pending. If all of those are overdue, with 64 citations each, a change takes about 0.3 s, and releasing them all at once about 1 s. A request can have 4 MiB from staff, and 4 KiB from anyone else.
 
 A request that moves all 5,000, with 64 citations each, takes 0.3 to 0.5 s until a journalist has the last notice, 0.7 to 0.9 s if each then waits for all 64, or 1.3 s if it publishes them all. Any request that could move an embargo looks through the pending documents, which takes 6 ms for about 5,000 with one citation each.
 
-When the store is full, `reschedule` and `withdraw` still work, however many documents they move. That has three limits. A request and the release that it sets free are saved together or not at all, so on a full disk, one that sets a large release free can get `try_later`. A release's notices take a bit for each document that only the press has, counting withdrawn ones, and a full store takes about 2 KiB a change. And to send notices while memory is full, with 5,000 embargoed documents of 64 citations each, the broker needs 512 MiB: with 256 MiB, they were saved but the journalist was cut off.
+### Memory, and a full store
+With 128 MiB or more, what the broker has accepted goes out on time, and staff can stop it and get their reports, whatever the public's connections do. These give way instead:
+
+- **The store counts as full** while there's still room to release any 5,000 of its unpublished documents at once, counting withdrawn ones. `submit` then gets `try_later`, and so does `translate` into a language that isn't required. Publishing frees some room, and withdrawing frees none.
+- **Watchers** are limited to one for each 64 MiB. A further `watch` gets `busy`.
+- **Readers wait their turn** to fetch a text from the disk, which each audience does one at a time for each 64 MiB. One who stops reading holds about 100 KiB, and is closed after a minute.
+
+| About how many fit | 128 MiB | 256 MiB | 512 MiB |
+|-|-:|-:|-:|
+| Unpublished, with 64 citations, ids of 64 characters and one language | 2,700 | 5,400 | 25,000 |
+| Unpublished, with no citations, a short id and one language | 18,000 | 42,000 | 190,000 |
+| Published, the same, each with one notice | 59,000 | 110,000 | 270,000 |
+
+Each notice is kept for good, and a full store still saves them. A change's notices take from 0.2 to 1.5 KB, so many thousands of changes to embargoes can take a full store past its limit. So can an older build, or a restart with less memory. The broker warns of that when it starts, and a large release may then stall until `STET_MEMORY` is raised. Staff's own connections aren't rationed: each takes up to 1 MiB while it's sent thousands of reports, and keeps the old versions of any documents that change meanwhile.
+
+When the store or the disk is full, `reschedule` and `withdraw` still work, however many documents they move. A full disk sets two limits. A request and the release that it sets free are saved together or not at all, so one that sets a large release free can get `try_later`. And a release's notices take a bit for each document that only the press has, counting withdrawn ones, while a full disk takes about 2 KiB a change.
 
 ## What's proved
-The proofs assume that the store and the listener work, that nobody edits the data folder by hand, and that each change has the memory and disk that it needs. So they don't show that a release or a withdrawal goes through when the store is full, and REVIEWS.md has a case where neither does.
+The proofs assume that the store and the listener work, that nobody edits the data folder by hand, and that each change has the memory and disk that it needs. So it's only tested that releases, withdrawals and reports go through when the store is full or readers stall.
 
 **Releasing**
 - A document is never marked as released to an audience before that audience's time by the machine's clock, or while a language that staff required is missing.
@@ -130,7 +146,7 @@ The proofs assume that the store and the listener work, that nobody edits the da
 **What readers are sent**
 - Each `following`, `release`, `document`, `text` and `notice` line is made only from what the audience that the reader asked for may know. That each line is up to date when it's made is only tested.
 - A title or a body is only sent for an audience that the document has been released to, and only by `get` and `follow`.
-- A release's `end` only comes after all of its documents, each with all of its languages, required or not, and then all of its notices. The public's releases have no notices. That a follower gets each release once and in order is only tested.
+- A release's `end` only comes after all of its documents, each with all of its languages, required or not, and then all of its notices. The public's releases have no notices. That a long text's parts add up to its whole line, and that a follower gets each release once and in order, are only tested.
 - A `document` line has exactly the document's citations, all of which that audience has. It's `embargoed` exactly when the public doesn't have it. Only then can it have a `public_at`, which is never before the document's own public time. That it's the right time is only tested.
 - A `document` line says `withdrawn` exactly when the document is withdrawn, and never to the public. Withdrawing sets that mark, rescheduling or replacing clears it, and translating or releasing leaves it alone.
 - A `document` line's `corrects` is the document's original. Its `corrected_by` is exactly the document's corrections that this audience has and that aren't withdrawn, by release number and then by id. No line names an original or a correction that the audience doesn't have.
@@ -156,13 +172,14 @@ The proofs assume that the store and the listener work, that nobody edits the da
 
 ## The code
 - **main**, **talk**, **protocol** and **caller** start the server, read requests and sign callers in.
-- **seats** keeps connections free for the press and staff.
-- **staff** makes changes, **board** sends reports, and **delivery** sends documents.
+- **seats** keeps connections free for the press and staff, and **memory** shares out the memory limit.
+- **staff** makes changes, **board** sends reports, and **delivery** sends documents, a **page** of ids at a time.
 - **view** is what one audience may know, and **secrecy** proves that it shows nothing else.
 - **document**, **citations** and **catalog**, with its part **releasing**, decide what's released, and **timer** says when to look next.
 - **corrections** and **notices** are the catalog's parts for those, and **moves** finds the embargoes that an edit changed.
+- **footprint** is its part that estimates how much memory it needs.
 - **consistency** says what's true of the catalog between changes.
 - **forecast** and **report** work out what's held up, and why, and **embargoes** keeps the forecast that journalists share.
 - **accreditation** is the register of journalists, and **state** has the rules on every change.
 
-The scripts in test/ run the built server, and need Python 3 and `openssl`. NOTES.md has the open question and the rules, and REVIEWS.md has what reviews found.
+The scripts in test/ run the built server, and need Python 3 and `openssl`. slow/brim.py checks the store's limit with more kinds of document, so run it after a change to what's saved, or to Stet. NOTES.md has the open questions and the rules, and REVIEWS.md has what reviews found.

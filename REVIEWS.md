@@ -1,5 +1,7 @@
 # Reviews
 
+The bugs below have been mended, and the scripts in test/ have their cases. Staff now get reports when memory is full, and for the other questions, the owner has kept the behavior that's described.
+
 ## 2027-01-08, at a5bcecf
 
 ### Bug: with memory full, one large release stops all releases, and staff can't withdraw anything
