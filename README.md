@@ -125,7 +125,9 @@ With 128 MiB or more, what the broker has accepted goes out on time, and staff c
 | Unpublished, with no citations, a short id and one language | 18,000 | 42,000 | 190,000 |
 | Published, the same, each with one notice | 59,000 | 110,000 | 270,000 |
 
-Each notice is kept for good, and a full store still saves them. A change's notices take from 0.2 to 1.5 KB, so many thousands of changes to embargoes can take a full store past its limit. So can an older build, or a restart with less memory. The broker warns of that when it starts, and a large release may then stall until `STET_MEMORY` is raised. Staff's own connections aren't rationed: each takes up to 1 MiB while it's sent thousands of reports, and keeps the old versions of any documents that change meanwhile.
+Each notice is kept for good, and a full store still saves them. A change's notices take from 0.2 to 1.5 KB, so many thousands of changes to embargoes can take a full store past its limit. So can an older build, or a restart with less memory. The broker warns of that when it starts, and a large release may then stall until `STET_MEMORY` is raised.
+
+Staff's own connections aren't rationed. One that's partway through thousands of reports takes 1 to 2 MiB, and keeps the old versions of the documents that change meanwhile. So if it stalls while thousands of large ones change twice, as by going to the press and then to the public, it can hold up the second change until it reads on or is closed.
 
 When the store or the disk is full, `reschedule` and `withdraw` still work, however many documents they move. A full disk sets two limits. A request and the release that it sets free are saved together or not at all, so one that sets a large release free can get `try_later`. And a release's notices take a bit for each document that only the press has, counting withdrawn ones, while a full disk takes about 2 KiB a change.
 

@@ -13,6 +13,7 @@ from support.brim import LONG_TAGS, check
 SHAPES = [
     dict(id_size=64, citations=64, languages=["de"], is_held=False),
     dict(id_size=64, citations=64, languages=["de"], is_held=True),
+    dict(id_size=64, citations=64, languages=["de"], is_held=False, lead=0.3),
     dict(id_size=64, citations=64, languages=LONG_TAGS, is_held=False),
     dict(id_size=64, citations=0, languages=LONG_TAGS, is_held=False),
     dict(id_size=49, citations=33, languages=["de"], is_held=False),

@@ -1,4 +1,5 @@
 // The commands with which staff see what is holding documents up.
+import sha256
 import tasks
 import server/listener { Connection, EndReason }
 import server/slots
@@ -12,6 +13,9 @@ import ./state { database }
 // A watcher waits this long after a change, so that a burst of them costs one new forecast.
 const gathering_time = 250ms
 
+// A digest of the last line that a watcher was sent about each pending document.
+type Digests = Map<DocumentId, [u8; 32]>
+
 pub fn status(_member: Staff, edit connection: Connection, id: DocumentId) -> Message {
   survey = report.explain(database.state().catalog, id, Clock.now())
   send_reports(edit connection, survey)
@@ -19,7 +23,7 @@ pub fn status(_member: Staff, edit connection: Connection, id: DocumentId) -> Me
 }
 
 pub fn pending(_member: Staff, edit connection: Connection) -> Message {
-  send_reports(edit connection, survey_pending())
+  send_reports(edit connection, survey_pending(also: []))
   :end
 }
 
@@ -31,10 +35,13 @@ pub fn watch(_member: Staff, edit connection: Connection) -> Message {
 }
 
 fn keep_reporting(edit connection: Connection) -> Message {
-  var round = latest_round(), shown = survey_pending()
-  send_reports(edit connection, shown)
-  connection.send(Message.end.line())
+  var shown: Digests = Map(), is_first = true
   loop {
+    round = database.state().catalog.timer.round()
+    has_sent = send_changes(edit connection, edit shown)
+    if is_first or has_sent { connection.send(Message.end.line()) }
+    is_first = false
+
     connection.mark_idle()
     news = database.watch(state => state.catalog.timer.round() != round)
     if connection.wait_for_input_or(news.key, forever, () => news.is_due()) is :input {
@@ -42,18 +49,31 @@ fn keep_reporting(edit connection: Connection) -> Message {
     }
 
     if tasks.sleep(gathering_time) is not :woke { return :stopped }
-    round = latest_round()
-    current = shown.renewed(database.state().catalog, Clock.now())
-    send_changes(edit connection, shown, current)
-    shown = current
   }
 }
 
-fn latest_round() -> Int { database.state().catalog.timer.round() }
+// Returns whether there were any.
+fn send_changes(edit connection: Connection, edit shown: Digests) -> Bool {
+  survey = survey_pending(also: shown.keys().sorted())
+  var has_sent = false
+  for at in 0..survey.size {
+    give_way()
+    entry = survey.report(at)
+    line = Message.report(entry).line()
+    digest = sha256.sha256(line)
+    if shown.get(entry.id) == digest { continue }
 
-fn survey_pending() -> Survey {
+    if entry.stage is :pending { shown[entry.id] = digest } else { shown.swap_remove(entry.id) }
+    connection.send(line)
+    has_sent = true
+  }
+
+  has_sent
+}
+
+fn survey_pending(also: [DocumentId]) -> Survey {
   state = database.state()
-  Survey(state.catalog, state.catalog.pending(), Clock.now())
+  Survey(state.catalog, Set.of(state.catalog.pending() + also).keys(), Clock.now())
 }
 
 fn send_reports(edit connection: Connection, survey: Survey) {
@@ -61,19 +81,6 @@ fn send_reports(edit connection: Connection, survey: Survey) {
     give_way()
     connection.send(Message.report(survey.report(at)).line())
   }
-}
-
-fn send_changes(edit connection: Connection, shown: Survey, current: Survey) {
-  var has_sent = false
-  for at in 0..current.size {
-    give_way()
-    entry = current.report(at)
-    if shown.agrees_with(entry) { continue }
-    connection.send(Message.report(entry).line())
-    has_sent = true
-  }
-
-  if has_sent { connection.send(Message.end.line()) }
 }
 
 // Making thousands of reports mustn't hold up a release.

@@ -62,7 +62,7 @@ pub Catalog is store.Tables
 
 pub fn Catalog.new() -> Catalog { Catalog {} }
 
-// A copy that can be kept for long, since it doesn't keep old versions of the texts' table alive.
+// A copy that can be kept across a wait, without keeping an old version of the texts' table alive.
 pub fn Catalog.only_documents(self) -> Catalog { Catalog { documents: copy @documents } }
 
 pub fn Catalog.document(self, id: DocumentId) -> Document {

@@ -16,7 +16,7 @@ pub fn room_for_catalog() -> Int {
 // How many of an audience's readers may be fetching a text from the disk at once.
 pub fn max_fetches() -> Int { one_for_each(64 << 20) }
 
-// How many connections may watch at once. Each keeps a survey, and a second while it sends a batch.
+// How many connections may watch at once. Each keeps the digests of its reports.
 pub fn max_watchers() -> Int { one_for_each(64 << 20) }
 
 fn one_for_each(bytes: Int) -> Int { max(limit() / bytes, 1) }

@@ -42,7 +42,7 @@ pub data Cited { id: DocumentId }
 pub data Correction { id: DocumentId }
 
 // What the reports on some documents say at one moment. All of them together can take 100 MB, so
-// each is only made when it's asked for.
+// each is only made when it's asked for. A survey keeps that moment's rows alive, so don't keep it.
 pub type Survey {
   catalog: Catalog,
   now: Moment,
@@ -65,23 +65,10 @@ pub fn explain(catalog: Catalog, id: DocumentId, now: Moment) -> Survey {
   Survey { ..survey, size: survey.public.nodes.size }
 }
 
-// Reports on each document that's pending, and then on those that were at this survey's moment.
-pub fn Survey.renewed(self, catalog: Catalog, now: Moment) -> Survey {
-  Survey(catalog, Set.of(catalog.pending() + @catalog.pending()).keys(), now)
-}
-
 pub fn Survey.report(self, at: Size) -> Report {
   require at < @size
 
-  @report_on(@public.nodes.key_at(at))
-}
-
-// Whether it says just the same of that report's document.
-pub fn Survey.agrees_with(self, report: Report) -> Bool {
-  @public.nodes.has(report.id) and @report_on(report.id) == report
-}
-
-fn Survey.report_on(self, id: DocumentId) -> Report {
+  id = @public.nodes.key_at(at)
   document = @catalog.documents.get(id) else panic("a survey only covers documents that exist")
   Report {
     id,

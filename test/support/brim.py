@@ -3,6 +3,7 @@ import contextlib
 import itertools
 import os
 import time
+from concurrent.futures import ThreadPoolExecutor
 
 from .broker import STAFF_TOKEN, Client, running, timestamp
 from .pressure import (
@@ -50,7 +51,15 @@ def library(mib):
     return [f"library-{i}" for i in range(min(mib // 8, 32) * 24)]
 
 
-def check(mib, **shape):
+def watch_until_published(name):
+    watcher = Client(STAFF_TOKEN)
+    watcher.send("watch")
+    wanted = f'"id":"{name}","revision":1,"stage":"published"'.encode()
+    assert any(wanted in line for line in watcher.lines), "the watcher was cut off"
+
+
+def check(mib, lead=None, **shape):
+    """With a lead, the press's release is that many seconds before the public's."""
     settings = dict(NO_TLS="1", STET_MEMORY=f"{mib}M", DATA=f"data-{time.time()}")
     with running(**settings):
         staff = Client(STAFF_TOKEN)
@@ -66,14 +75,17 @@ def check(mib, **shape):
         staff, rita = Client(STAFF_TOKEN), Client(token)
         rita.ask("follow", audience="press")
         fill_cache(mib)
-        due = schedule(names)
+        due = schedule(names, "press", public_after=lead) if lead else schedule(names)
         staff.ask("reschedule", id="last", release={"public": timestamp(due + 3)})
 
-        # The public takes its whole share of the seats, and staff all but a few of theirs.
+        # The public takes its whole share of the seats, and staff most of theirs. README.md says
+        # why staff mustn't stall across two releases of the same documents.
         sign_in = {"type": "sign_in", "token": STAFF_TOKEN}
+        watching = ThreadPoolExecutor().submit(watch_until_published, "last")
         crowds.enter_context(strangers(mib * 3 // 8, [GET_LAW] * 10))
-        crowds.enter_context(strangers(mib // 64, [sign_in, {"type": "watch"}]))
-        crowds.enter_context(strangers(mib // 32, [sign_in, {"type": "pending"}]))
+        if not lead:
+            crowds.enter_context(strangers(mib // 64 - 1, [sign_in, {"type": "watch"}]))
+            crowds.enter_context(strangers(mib // 32, [sign_in, {"type": "pending"}]))
 
         sleep_until(due)
         while time.time() < due + 3:
@@ -87,6 +99,7 @@ def check(mib, **shape):
             assert heading["at"] < timestamp(due + 8), heading
             released += read_ids(rita)
         assert sorted(released) == sorted(expected)
+        watching.result()
 
         staff.send("pending")
         assert len(staff.read_to_end("report")) == len(names) + 1 - len(released)
