@@ -115,9 +115,9 @@ A request that moves all 5,000, with 64 citations each, takes 0.3 to 0.5 s until
 ### Memory, and a full store
 With 128 MiB or more, what the broker has accepted goes out on time, and staff can stop it and get their reports, whatever the public's connections do. These give way instead:
 
-- **The store counts as full** while there's still room to release any 5,000 of its unpublished documents at once, counting withdrawn ones. `submit` then gets `try_later`, and so does `translate` into a language that isn't required. Publishing frees some room, and withdrawing frees none.
+- **The store keeps room** to release any 5,000 of its unpublished documents at once, counting withdrawn ones, and is full when it has no more than that. A `submit` that doesn't fit gets `try_later`, and so does a `translate` into a language that isn't required. Publishing frees some room, and withdrawing frees none.
 - **Watchers** are limited to one for each 64 MiB. A further `watch` gets `busy`.
-- **Readers wait their turn** to fetch a text from the disk, which each audience does one at a time for each 64 MiB. One who stops reading holds about 100 KiB, and is closed after a minute.
+- **Readers wait their turn** to fetch a text from the disk. Each audience has one fetch at a time for each 64 MiB. A reader who stops reading holds about 100 KiB, and is closed after a minute.
 
 | About how many fit | 128 MiB | 256 MiB | 512 MiB |
 |-|-:|-:|-:|
