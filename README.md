@@ -39,7 +39,7 @@ Each line is one JSON object, and `>` marks what the client sends. In place of `
 
 ## The protocol
 
-Times are RFC 3339, with an offset. One that's outside the years 0000 to 9999 in UTC gets `bad_request`. A field marked `?` may be left out.
+Times are RFC 3339, with an offset. One that's outside the years 0000 to 9999 in UTC gets `bad_request`. Ids and journalists' names are 1 to 64 of `a-z`, `0-9`, `-`, `_` and `.`. Language tags are lower-case and compared exactly, so `fr-ch` doesn't count as `fr`. A field marked `?` may be left out.
 
 ### Readers
 `audience` is `public`, which anyone may read, or `press`, which needs a journalist's token.
@@ -108,7 +108,7 @@ The broker takes one connection for every 2 MiB of memory, or three for every fo
 
 Readers' traffic isn't rationed, so busy readers slow everyone: with 96 who kept fetching a 1 MB document, a release of 4,990 documents began 1.3 s late, and a journalist had the last of them after 13 s. Reply times may show that the broker is busy, as with a large release to the press, though not what's in it.
 
-A title can have 1,000 bytes, a body 256 KiB, and a document 16 languages and 64 citations. At most 5,000 documents can be pending. If all of those are overdue, with 64 citations each, a change takes about 0.3 s, and releasing them all at once about 1 s. A request can have 4 MiB from staff, and 4 KiB from anyone else.
+A title can have 1,000 bytes, a body 256 KiB, and a document 16 languages and 64 citations. At most 5,000 documents can be pending, so rescheduling a withdrawn one gets `too_many_pending` while 5,000 others are. If all of those are overdue, with 64 citations each, a change takes about 0.3 s, and releasing them all at once about 1 s. A request can have 4 MiB from staff, and 4 KiB from anyone else.
 
 A request that moves all 5,000, with 64 citations each, takes 0.3 to 0.5 s until a journalist has the last notice, 0.7 to 0.9 s if each then waits for all 64, or 1.3 s if it publishes them all. Any request that could move an embargo looks through the pending documents, which takes 6 ms for about 5,000 with one citation each.
 
@@ -124,6 +124,8 @@ With 128 MiB or more, what the broker has accepted goes out on time, and staff c
 | Unpublished, with 64 citations, ids of 64 characters and one language | 2,700 | 5,400 | 25,000 |
 | Unpublished, with no citations, a short id and one language | 18,000 | 42,000 | 190,000 |
 | Published, the same, each with one notice | 59,000 | 110,000 | 270,000 |
+
+With 64 citations of the longest ids, 5,000 documents fit in 256 MiB with up to six languages each. An older build's data folder may need more memory, to open or to release: it won't open with much over 200,000 documents for each 128 MiB.
 
 Each notice is kept for good, and a full store still saves them. A change's notices take from 0.2 to 1.5 KB, so many thousands of changes to embargoes can take a full store past its limit. So can an older build, or a restart with less memory. The broker warns of that when it starts, and a large release may then stall until `STET_MEMORY` is raised.
 
@@ -184,4 +186,4 @@ The proofs assume that the store and the listener work, that nobody edits the da
 - **forecast** and **report** work out what's held up, and why, and **embargoes** keeps the forecast that journalists share.
 - **accreditation** is the register of journalists, and **state** has the rules on every change.
 
-The scripts in test/ run the built server, and need Python 3 and `openssl`. slow/brim.py checks the store's limit with more kinds of document, so run it after a change to what's saved, or to Stet. NOTES.md has the open questions and the rules, and REVIEWS.md has what reviews found.
+The scripts in test/ run the built server, and need Python 3 and `openssl`. slow/brim.py checks the store's limit with more kinds of document, so run it after a change to what's saved, or to Stet. NOTES.md has the rules.
