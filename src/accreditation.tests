@@ -1,4 +1,6 @@
+import json
 import server/scenarios { checkpoint, count_files_containing, move_clock, wait }
+import ./protocol
 import ./samples { hour }
 import ./scene { accredit, error_code, field, revoke, send, sign_in, with_broker }
 
@@ -26,6 +28,15 @@ test "a token works until it's replaced or revoked, and isn't saved or logged" w
     expect field(sign_in("late", second), "code") == "bad_token"
     expect error_code("staff", `{"type":"revoke","name":"rita"}`) == "no_journalist"
     expect since.was_logged("staff member anna revoked rita")
+  })
+}
+
+test "journalists are listed by name, once each" with scenarios {
+  with_broker(() => {
+    for name in ["urs", "rita", "urs"] { _ = accredit(name, 1h) }
+    reply = json.decode<protocol.Message>(send("staff", `{"type":"journalists"}`))
+    :journalists(listed) = reply else panic("that isn't a list")
+    expect listed.journalists.map(journalist => journalist.name) == ["rita", "urs"]
   })
 }
 

@@ -56,6 +56,15 @@ test "outsiders can't tell that an embargoed document exists" {
   })
 }
 
+test "staff can't read an embargoed document" {
+  with_broker(() => {
+    announce("budget", 0s, 24h * 365)
+    expect outline(get("staff", :press, "budget")) == "not_accredited"
+    expect follow("staff", :press) == "not_accredited"
+    expect outline(get("staff", :public, "budget")) == "not_found"
+  })
+}
+
 test "a journalist can get a document, marked as embargoed" {
   with_broker(() => {
     sign_in_journalist("rita")
@@ -204,6 +213,20 @@ fn translate_as(id: Str, language: Str, body: Str) {
   expect send("staff", request) == scene.ok
 }
 
+test "a new text in one language leaves the other languages alone" {
+  with_broker(() => {
+    submit("tax", none, none)
+    for language in ["de", "fr"] { translate_as("tax", language, "5 %") }
+    translate_as("tax", "de", "7 %")
+    release = scene.times_in(none, 0s)
+    expect scene.ask("staff", :reschedule(Reschedule { id: "tax", release })) == scene.ok
+
+    reply = get("paul", :public, "tax")
+    expect outline(reply) == "tax de fr end"
+    expect reply.lines()[1..3].map(line => scene.field(line, "body")) == ["7 %", "5 %"]
+  })
+}
+
 // Releases a document to the press, with a text that doesn't fit in the network's buffers.
 fn announce_long(id: DocumentId) {
   submit(id, 0s, 1h)
@@ -226,6 +249,23 @@ test "a release of several pages, and a text of several parts, both arrive whole
     documents = ids.map(id => "{id} de fr").join(" ")
     expect outline(feed.trim_end()) == "following #1 {documents} law de fr end"
     expect feed.contains(json.quote(body))
+  })
+}
+
+// slow/patience.py does the same with a longer text, on real sockets.
+test "a reader may stop reading for up to a minute" {
+  (pause, is_served) = each((50s, true), (70s, false))
+  with_broker(() => {
+    submit("law", 0s, 0s)
+    for language in ["de", "fr"] { translate_as("law", language, "x".repeat(10_000)) }
+    whole = get("pia", :public, "law") + "\n"
+
+    request = json.encode(Request.get(Get { audience: :public, id: "law" })) + "\n"
+    _ = write_bytes("paul", request.repeat(10), 0s)
+    wait(pause)
+    rest = write_bytes("paul", "", 1s)
+    expect (rest.bytes().utf8_lossy() == whole.repeat(10)) == is_served
+    expect rest.is_closed() != is_served
   })
 }
 

@@ -1,6 +1,8 @@
+import json
 import tasks
 import server/scenarios { wait }
 import ./protocol { OneDocument, Reschedule }
+import ./report { Standing }
 import ./scene {
   announce, ask, error_code, follow, outline, receive, send, sign_in_staff, times_in, with_broker,
 }
@@ -42,6 +44,19 @@ test "a rescheduled document goes at its new time, whether that's earlier or lat
     wait(18500ms)
     expect receive("paul") == ""
     expect receive("paul") == "#1 budget de fr end"
+  })
+}
+
+test "a document that's rescheduled with only a press time loses its public time" {
+  with_broker(() => {
+    announce("vote", 1h, 2h)
+    release = times_in(30m, none)
+    expect ask("staff", :reschedule(Reschedule { id: "vote", release })) == scene.ok
+
+    line = ask("staff", :status(OneDocument { id: "vote" })).lines()[0]
+    :report(entry) = json.decode<protocol.Message>(line) else panic("that isn't a report")
+    expect entry.press == Standing { state: :expected, due: release.press, at: release.press }
+    expect entry.public == Standing { state: :held, due: none, at: none, holds: [:no_time] }
   })
 }
 

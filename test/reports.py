@@ -1,5 +1,7 @@
 #!/usr/bin/env python3
 """Staff get their reports on the largest catalog, even when the store is full."""
+import time
+
 from support.broker import STAFF_TOKEN, Client
 from support.pressure import FUTURE, PAST, announce, fill_store, fresh_broker, ring
 
@@ -31,6 +33,16 @@ def share_out_watching():
         assert staff.ask("watch")["type"] == "end"
 
 
+def free_a_watchers_place():
+    with fresh_broker("128M"):
+        first, second, third = (Client(STAFF_TOKEN) for _ in range(3))
+        assert first.ask("watch")["type"] == second.ask("watch")["type"] == "end"
+        assert third.error_code("watch") == "busy" and third.lines.read() == b""
+        first.close()
+        time.sleep(1)
+        assert Client(STAFF_TOKEN).ask("watch")["type"] == "end"
+
+
 def report_when_full():
     with fresh_broker("256M") as staff:
         names = [f"{i:064}" for i in range(4999)]
@@ -45,4 +57,5 @@ def report_when_full():
 watch_the_ring("256M", 1)
 watch_the_ring("512M", 4)
 share_out_watching()
+free_a_watchers_place()
 report_when_full()

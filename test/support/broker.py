@@ -12,11 +12,12 @@ STAFF_TOKEN = secrets.token_hex(16)
 
 
 @contextlib.contextmanager
-def running(exit_code=0, **settings):
+def running(exit_code=0, log=None, **settings):
     server = subprocess.Popen(
         [os.environ["PROGRAM"], "--listen", f"127.0.0.1:{PORT}"],
         env={**os.environ, "STAFF_TOKENS": f"anna:{STAFF_TOKEN}", **settings},
         stdout=subprocess.PIPE,
+        stderr=log,
     )
     try:
         assert server.stdout.readline().startswith(b"listening"), "the broker didn't start"
@@ -32,8 +33,12 @@ def timestamp(seconds):
 
 
 class Client:
-    def __init__(self, token=None, tls=None):
-        self.socket = socket.create_connection(("127.0.0.1", PORT), timeout=60)
+    def __init__(self, token=None, tls=None, receive_buffer=None):
+        self.socket = socket.socket()
+        self.socket.settimeout(60)
+        if receive_buffer:
+            self.socket.setsockopt(socket.SOL_SOCKET, socket.SO_RCVBUF, receive_buffer)
+        self.socket.connect(("127.0.0.1", PORT))
         if tls:
             self.socket = tls.wrap_socket(self.socket, server_hostname="127.0.0.1")
         self.lines = self.socket.makefile("rb")

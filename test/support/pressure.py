@@ -2,11 +2,10 @@
 import contextlib
 import itertools
 import json
-import socket
 import tempfile
 import time
 
-from .broker import PORT, STAFF_TOKEN, Client, running, timestamp
+from .broker import STAFF_TOKEN, Client, running, timestamp
 
 PAST = timestamp(time.time() - 60)
 FUTURE = "9998-01-01T00:00:00.000Z"
@@ -90,13 +89,13 @@ def read_bodies(reader):
 def strangers(count, requests=(GET_LAW,) * 10):
     """Connections that send these requests, and read nothing."""
     with contextlib.ExitStack() as stack:
+        clients = []
         for _ in range(count):
-            stranger = stack.enter_context(socket.socket())
-            stranger.setsockopt(socket.SOL_SOCKET, socket.SO_RCVBUF, 4096)
-            stranger.connect(("127.0.0.1", PORT))
-            stranger.sendall("".join(json.dumps(line) + "\n" for line in requests).encode())
+            client = stack.enter_context(contextlib.closing(Client(receive_buffer=4096)))
+            client.socket.sendall("".join(json.dumps(line) + "\n" for line in requests).encode())
+            clients.append(client)
         time.sleep(1)
-        yield
+        yield clients
     time.sleep(1)  # until the broker has let go of their seats
 
 
