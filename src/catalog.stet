@@ -73,6 +73,21 @@ pub fn Catalog.is_released(self, id: DocumentId, audience: Audience) -> Bool {
   @documents.read(id, document => document.is_released_to(audience)) == true
 }
 
+// The documents that this one can't go before, whether or not they have gone: its citations, and
+// the corrections that hold it back. One that's unknown, or has gone itself, has none.
+pub fn Catalog.prerequisites(self, id: DocumentId, audience: Audience) -> List<DocumentId> {
+  claim every other: DocumentId {
+    result.has(other)
+      == (@documents.row(id) is some(document)
+        and document.receipt(audience) is none
+        and (document.cites.has(other) or holds_back(@documents, other, id, audience)))
+  }
+
+  document = @documents.get(id) else return []
+  if document.is_released_to(audience) { return [] }
+  document.cites.value + @awaited_corrections(id, audience)
+}
+
 pub fn Catalog.pending(self) -> List<DocumentId> {
   @documents.all_with_key(it => it.stage, Stage.pending.name).keys()
 }

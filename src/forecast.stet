@@ -29,7 +29,7 @@ pub fn Forecast.for_press(self, catalog: Catalog) -> Forecast {
 fn forecast_for(catalog: Catalog, audience: Audience, take nodes: Frozen<Nodes>) -> Forecast {
   var outlooks = nodes.map((id, _) => own_outlook(catalog, audience, id))
   waits = Graph.filled_by(nodes.size, (edges, node) => {
-    for other in awaited(catalog, audience, nodes.key_at(node)) {
+    for other in catalog.prerequisites(nodes.key_at(node), audience) {
       if nodes.get(other) is some(target) {
         edges.add(target)
       } else if not catalog.documents.has(other) {
@@ -65,7 +65,7 @@ pub fn Forecast.expected_time(self, id: DocumentId) -> Moment? {
 pub fn with_all_awaited(catalog: Catalog, audience: Audience, starts: [DocumentId]) -> Nodes {
   var nodes = number_all(Set.of(starts).keys()), node = 0
   while node < nodes.size {
-    for other in awaited(catalog, audience, nodes.key_at(node)) {
+    for other in catalog.prerequisites(nodes.key_at(node), audience) {
       if nodes.has(other) or not catalog.documents.has(other) { continue }
       if not catalog.is_released(other, audience) { nodes.put(other, nodes.size) }
     }
@@ -79,13 +79,6 @@ pub fn with_all_awaited(catalog: Catalog, audience: Audience, starts: [DocumentI
 // Gives each id its position, as a graph's node.
 pub fn number_all(ids: [DocumentId]) -> Nodes {
   Map.of_pairs(List.filled_by(ids.size, node => (ids[node], Int(node))))
-}
-
-// The documents that this one can't go before, or nothing if it has gone.
-pub fn awaited(catalog: Catalog, audience: Audience, id: DocumentId) -> List<DocumentId> {
-  document = catalog.documents.get(id) else return []
-  if document.is_released_to(audience) { return [] }
-  document.cites.value + catalog.awaited_corrections(id, audience)
 }
 
 // The outlook that a document would have if it waited for no other.

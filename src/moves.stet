@@ -3,7 +3,7 @@
 import graph { Graph }
 import ./catalog { Catalog }
 import ./document { Stage }
-import ./forecast { awaited, Forecast }
+import ./forecast { Forecast }
 import ./names { DocumentId }
 
 // The two catalogs differ by an edit of one document, after which nothing has been released yet.
@@ -40,7 +40,7 @@ fn with_all_waiting(catalog: Catalog, goals: [DocumentId]) -> List<DocumentId> {
   ids = Set.of(goals + catalog.pending()).keys()
   nodes = forecast.number_all(ids)
   waits = Graph.of(ids, (edges, id) => {
-    edges.add_all(awaited(catalog, :public, id).filter_map(other => nodes.get(other)))
+    edges.add_all(catalog.prerequisites(id, :public).filter_map(other => nodes.get(other)))
   })
 
   is_waiting = waits.ancestors(ids.map(id => goals.has(id)))

@@ -298,12 +298,13 @@ fn Catalog.waits_among(self, ready: Set<DocumentId>, audience: Audience) -> cita
 // All that aren't ready share one number, since it makes no difference which of them is awaited.
 fn node_of(ready: Set<DocumentId>, id: DocumentId) -> citations.Node { ready.position(id) else -1 }
 
+// Those of a document's prerequisites that the audience doesn't have yet.
 fn Catalog.awaited(self, id: DocumentId, audience: Audience) -> List<DocumentId> {
   claim every other: DocumentId { result.has(other) == awaits(@documents, id, other, audience) }
 
-  document = @documents.get(id) else panic("a document that's ready exists")
-  document.cites.filter(cited => not @is_released(cited, audience))
-    + @awaited_corrections(id, audience)
+  var awaited = @prerequisites(id, audience)
+  awaited.retain(other => not @is_released(other, audience))
+  awaited
 }
 
 fn Catalog.due_for(self, audience: Audience, now: Moment) -> List<DocumentId> {
@@ -353,17 +354,18 @@ spec fn is_ready(documents: Documents, id: DocumentId, audience: Audience, now: 
     and document.receipt(audience) is none
 }
 
-// Whether `other` is cited by the document and the audience doesn't have it, or is a correction
-// that holds the document back.
+// Whether the audience has neither, and the document cites `other` or is held back by it as a
+// correction.
 spec fn awaits(
   documents: Documents,
   id: DocumentId,
   other: DocumentId,
   audience: Audience,
 ) -> Bool {
-  is_cited = documents.row(id) is some(document) and document.cites.has(other)
-  (is_cited and not has_gone(documents, other, audience))
-    or holds_back(documents, other, id, audience)
+  documents.row(id) is some(document)
+    and document.receipt(audience) is none
+    and not has_gone(documents, other, audience)
+    and (document.cites.has(other) or holds_back(documents, other, id, audience))
 }
 
 // Whether `waits` has each ready document's number, with the numbers of just those that it awaits.

@@ -4,7 +4,6 @@ import ./audience { Audience }
 import ./catalog { Catalog, Release }
 import ./document { Receipt }
 import ./embargoes
-import ./forecast { awaited }
 import ./names { DocumentId, Language }
 import ./page { Page, page_of }
 import ./protocol { DocumentHeading, Notice }
@@ -125,7 +124,7 @@ pub fn View.waits_for(self, id: DocumentId) -> List<DocumentId> {
   // Most documents are on time, and their lines needn't look up every citation.
   if due is not none and embargoes.expected_end(@catalog, id) == due { return [] }
 
-  holding = awaited(@catalog, :public, id).filter(other => {
+  holding = @catalog.prerequisites(id, :public).filter(other => {
     if other == id or not @has_embargoed(other) { return false }
     report.is_later(embargoes.expected_end(@catalog, other) else return true, due)
   })
