@@ -73,6 +73,10 @@ pub fn Catalog.is_released(self, id: DocumentId, audience: Audience) -> Bool {
   @documents.read(id, document => document.is_released_to(audience)) == true
 }
 
+pub fn Catalog.is_embargoed(self, id: DocumentId) -> Bool {
+  @documents.read(id, document => document.is_embargoed()) == true
+}
+
 // The documents that this one can't go before, whether or not they have gone: its citations, and
 // the corrections that hold it back. One that's unknown, or has gone itself, has none.
 pub fn Catalog.prerequisites(self, id: DocumentId, audience: Audience) -> List<DocumentId> {

@@ -92,6 +92,11 @@ pub fn Document.receipt(self, audience: Audience) -> Receipt? {
 
 pub fn Document.is_released_to(self, audience: Audience) -> Bool { @receipt(audience) is not none }
 
+// Whether only the press has it.
+pub fn Document.is_embargoed(self) -> Bool {
+  @is_released_to(:press) and not @is_released_to(:public)
+}
+
 pub fn Document.stage(self) -> Stage {
   if @is_released_to(:public) { :published } else if @is_withdrawn { :withdrawn } else { :pending }
 }

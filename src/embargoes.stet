@@ -25,7 +25,7 @@ pub fn expected_end(catalog: Catalog, id: DocumentId) -> Moment? {
 }
 
 fn forecast_all(catalog: Catalog) -> Ends {
-  embargoed = catalog.pending().filter(id => catalog.is_released(id, :press))
+  embargoed = catalog.pending().filter(id => catalog.is_embargoed(id))
   publication = Forecast(catalog, :public, embargoed)
   var times = Map<DocumentId, Moment>()
   for id in embargoed { times[id] = publication.expected_time(id) else continue }

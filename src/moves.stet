@@ -13,19 +13,13 @@ pub fn moved_by_edit(before: Catalog, after: Catalog, edited: DocumentId) -> Lis
   // An original may have started or stopped waiting for it.
   originals = [before.documents.get(edited)?.corrects, after.documents.get(edited)?.corrects]
   touched = [edited] + originals.filter_map(original => original)
-  if not touched.any(id => is_embargoed(after, id)) and not holds_a_correction(after, edited) {
+  if not touched.any(id => after.is_embargoed(id)) and not holds_a_correction(after, edited) {
     return []
   }
 
-  ids = with_all_waiting(after, touched).filter(id => is_embargoed(after, id))
+  ids = with_all_waiting(after, touched).filter(id => after.is_embargoed(id))
   (was, now) = (embargoes(before, ids), embargoes(after, ids))
   ids.filter(id => was[id] != now[id])
-}
-
-fn is_embargoed(catalog: Catalog, id: DocumentId) -> Bool {
-  catalog.documents.read(id, document => {
-    document.is_released_to(:press) and not document.is_released_to(:public)
-  }) == true
 }
 
 // The press has all that its documents cite, so only through a correction can they wait for one

@@ -87,9 +87,7 @@ pub fn View.has(self, id: DocumentId) -> Bool {
 }
 
 fn View.has_embargoed(self, id: DocumentId) -> Bool {
-  @catalog.documents.read(id, document => {
-    document.is_released_to(@audience) and not document.is_released_to(:public)
-  }) == true
+  @audience is :press and @catalog.is_embargoed(id)
 }
 
 // When the public is expected to get a document, if that's known.
@@ -188,7 +186,7 @@ pub fn View.entry(self, id: DocumentId, forecast: Moment?, waits_for: [DocumentI
     cites: document.cites.value,
     corrects: document.corrects,
     corrected_by: @catalog.released_corrections(id, @audience),
-    embargoed: not document.is_released_to(:public),
+    embargoed: document.is_embargoed(),
     withdrawn: document.stage() is :withdrawn,
     public_at: document.embargo_end(forecast),
     waits_for,
