@@ -6,6 +6,7 @@ import ./audience { Audience, Times }
 import ./citations
 import ./document { Document, Draft, Receipt, Stage }
 import ./names { DocumentId, Language }
+import ./nodes { Node, Nodes }
 import ./rejection { Rejection }
 import ./timer { Timer }
 import ./translation { Translation }

@@ -1,8 +1,6 @@
 // Decides which documents can go to an audience, given what they cite.
 import graph
-
-// A number that stands for a document. There can be 320,000 citations, and ids take far more room.
-pub type Node = Int
+import ./nodes { Node }
 
 // The documents whose time has come and whose translations are in, each with those of its citations
 // that the audience doesn't have yet. Here, a correction that it waits for counts as a citation.

@@ -4,11 +4,9 @@ import graph { Graph }
 import ./audience { Audience }
 import ./catalog { Catalog }
 import ./names { DocumentId }
+import ./nodes { Nodes }
 
 pub type Outlook = released | expected(Moment) | held
-
-// Each id that a forecast covers, with its position.
-pub type Nodes = Map<DocumentId, Int>
 
 pub type Forecast {
   pub readonly audience: Audience,
@@ -27,10 +25,10 @@ pub fn Forecast.for_press(self, catalog: Catalog) -> Forecast {
 }
 
 fn forecast_for(catalog: Catalog, audience: Audience, take nodes: Frozen<Nodes>) -> Forecast {
-  var outlooks = nodes.map((id, _) => own_outlook(catalog, audience, id))
+  var outlooks = nodes.map(id => own_outlook(catalog, audience, id))
   waits = Graph.filled_by(nodes.size, (edges, node) => {
     for other in catalog.prerequisites(nodes.key_at(node), audience) {
-      if nodes.get(other) is some(target) {
+      if nodes.position(other) is some(target) {
         edges.add(target)
       } else if not catalog.documents.has(other) {
         outlooks[node] = :held
@@ -53,7 +51,7 @@ fn forecast_for(catalog: Catalog, audience: Audience, take nodes: Frozen<Nodes>)
 }
 
 pub fn Forecast.outlook(self, id: DocumentId) -> Outlook {
-  @outlooks[@nodes.get(id) else panic("the forecast doesn't cover that document")]
+  @outlooks[@nodes.position(id) else panic("the forecast doesn't cover that document")]
 }
 
 pub fn Forecast.expected_time(self, id: DocumentId) -> Moment? {
@@ -63,22 +61,17 @@ pub fn Forecast.expected_time(self, id: DocumentId) -> Moment? {
 // Numbers these documents, and then each unreleased one that they wait for, nearest first. It
 // leaves out ids that are unknown or released, of which there can be 64 for each document.
 pub fn with_all_awaited(catalog: Catalog, audience: Audience, starts: [DocumentId]) -> Nodes {
-  var nodes = number_all(Set.of(starts).keys()), node = 0
+  var nodes = Set.of(starts), node = 0
   while node < nodes.size {
     for other in catalog.prerequisites(nodes.key_at(node), audience) {
       if nodes.has(other) or not catalog.documents.has(other) { continue }
-      if not catalog.is_released(other, audience) { nodes.put(other, nodes.size) }
+      if not catalog.is_released(other, audience) { nodes.add(other) }
     }
 
     node += 1
   }
 
   nodes
-}
-
-// Gives each id its position, as a graph's node.
-pub fn number_all(ids: [DocumentId]) -> Nodes {
-  Map.of_pairs(List.filled_by(ids.size, node => (ids[node], Int(node))))
 }
 
 // The outlook that a document would have if it waited for no other.

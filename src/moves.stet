@@ -5,6 +5,7 @@ import ./catalog { Catalog }
 import ./document { Stage }
 import ./forecast { Forecast }
 import ./names { DocumentId }
+import ./nodes { Nodes }
 
 // The two catalogs differ by an edit of one document, after which nothing has been released yet.
 // Releasing then changes only the embargoes that it ends, since whatever is left behind is held, or
@@ -30,15 +31,19 @@ fn holds_a_correction(catalog: Catalog, id: DocumentId) -> Bool {
 
 // Adds each pending document that the public can't have before one of these, however indirectly.
 fn with_all_waiting(catalog: Catalog, goals: [DocumentId]) -> List<DocumentId> {
-  // The graph has numbers in place of ids, so that it fits in memory when the store is full.
-  ids = Set.of(goals + catalog.pending()).keys()
-  nodes = forecast.number_all(ids)
-  waits = Graph.of(ids, (edges, id) => {
-    edges.add_all(catalog.prerequisites(id, :public).filter_map(other => nodes.get(other)))
+  nodes: Nodes = Set.of(goals + catalog.pending())
+  waits = Graph.filled_by(nodes.size, (edges, node) => {
+    needed = catalog.prerequisites(nodes.key_at(node), :public)
+    edges.add_all(needed.filter_map(other => nodes.position(other)))
   })
 
-  is_waiting = waits.ancestors(ids.map(id => goals.has(id)))
-  ids.filter(id => is_waiting[nodes[id]])
+  is_waiting = waits.ancestors(nodes.map(id => goals.has(id)))
+  var waiting = List<DocumentId>()
+  for node in 0..nodes.size {
+    if is_waiting[node] { waiting.push(nodes.key_at(node)) }
+  }
+
+  waiting
 }
 
 // What each one's line would say. Its stage decides both `embargoed` and `withdrawn`.

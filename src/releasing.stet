@@ -226,7 +226,7 @@ fn Catalog.free_to_go(self, audience: Audience, now: Moment) -> List<DocumentId>
 
 proof fn nodes_can_go(
   documents: Documents,
-  ready: Set<DocumentId>,
+  ready: Nodes,
   waits: citations.Ready,
   nodes: [Int],
   free: [DocumentId],
@@ -248,7 +248,7 @@ proof fn nodes_can_go(
 
 proof fn followers_can_go(
   documents: Documents,
-  ready: Set<DocumentId>,
+  ready: Nodes,
   waits: citations.Ready,
   nodes: [Int],
   free: [DocumentId],
@@ -274,7 +274,7 @@ proof fn followers_can_go(
 }
 
 // Exactly the documents that are ready.
-fn Catalog.ready_for(self, audience: Audience, now: Moment) -> Set<DocumentId> {
+fn Catalog.ready_for(self, audience: Audience, now: Moment) -> Nodes {
   claim every id: DocumentId { result.has(id) == is_ready(@documents, id, audience, now) }
 
   Set.of(@due_for(audience, now).filter(id => {
@@ -284,7 +284,7 @@ fn Catalog.ready_for(self, audience: Audience, now: Moment) -> Set<DocumentId> {
 }
 
 // Exactly what each of them still awaits.
-fn Catalog.waits_among(self, ready: Set<DocumentId>, audience: Audience) -> citations.Ready {
+fn Catalog.waits_among(self, ready: Nodes, audience: Audience) -> citations.Ready {
   claim are_waits(@documents, ready, result, audience)
 
   var waits: citations.Ready = Map()
@@ -295,8 +295,9 @@ fn Catalog.waits_among(self, ready: Set<DocumentId>, audience: Audience) -> cita
   waits
 }
 
-// All that aren't ready share one number, since it makes no difference which of them is awaited.
-fn node_of(ready: Set<DocumentId>, id: DocumentId) -> citations.Node { ready.position(id) else -1 }
+// All that aren't ready share one node outside the set, since it makes no difference which of them
+// is awaited.
+fn node_of(ready: Nodes, id: DocumentId) -> Node { ready.position(id) else -1 }
 
 // Those of a document's prerequisites that the audience doesn't have yet.
 fn Catalog.awaited(self, id: DocumentId, audience: Audience) -> List<DocumentId> {
@@ -371,7 +372,7 @@ spec fn awaits(
 // Whether `waits` has each ready document's number, with the numbers of just those that it awaits.
 spec fn are_waits(
   documents: Documents,
-  ready: Set<DocumentId>,
+  ready: Nodes,
   waits: citations.Ready,
   audience: Audience,
 ) -> Bool {
