@@ -53,10 +53,6 @@ spec fn is_numbered(releases: Releases, audience: Audience) -> Bool {
   }
 }
 
-spec fn count_for(releases: Releases, audience: Audience) -> Int {
-  releases.count_in(:under(audience.name))
-}
-
 pub spec fn Catalog.has_cited_first(self) -> Bool {
   is_in_order(@documents, :press, count_for(@releases, :press))
     and is_in_order(@documents, :public, count_for(@releases, :public))
@@ -109,14 +105,4 @@ pub spec fn Catalog.is_on_schedule(self) -> Bool {
         or (@timer.due() is some(due) and due - moment < 1ms)
     }
   }
-}
-
-spec fn is_all_held(documents: Documents, audience: Audience, moment: Moment) -> Bool {
-  every group: List<DocumentId> {
-    group.is_empty() or not can_go(documents, group, audience, moment)
-  }
-}
-
-spec fn receipt_of(documents: Documents, id: DocumentId, audience: Audience) -> Receipt? {
-  (try documents.row(id)).receipt(audience)
 }

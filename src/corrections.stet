@@ -75,30 +75,6 @@ spec fn is_correction(documents: Documents, id: DocumentId, original: DocumentId
   documents.row(id) is some(document) and document.corrects == original
 }
 
-// Whether `id` is a correction that the original can't go to this audience without.
-spec fn holds_back(
-  documents: Documents,
-  id: DocumentId,
-  original: DocumentId,
-  audience: Audience,
-) -> Bool {
-  audience is :public
-    and documents.row(id) is some(document)
-    and document.corrects == original
-    and not document.is_withdrawn
-    and document.receipt(:public) is none
-}
-
-// Whether no document that the public has been given since `before` still has a pending correction.
-pub spec fn Catalog.leaves_no_correction_behind(self, before: Catalog) -> Bool {
-  every original: DocumentId {
-    if has_gone(@documents, original, :public)
-        and not has_gone(before.documents, original, :public) {
-      every id: DocumentId { not holds_back(@documents, id, original, :public) }
-    }
-  }
-}
-
 spec fn Catalog.allows_correction(self, draft: Draft) -> Bool {
   id = draft.corrects else return true
   @documents.row(id) is some(original)

@@ -295,6 +295,30 @@ fn Catalog.waits_among(self, ready: Nodes, audience: Audience) -> citations.Read
   waits
 }
 
+// Whether `waits` has each ready document's number, with the numbers of just those that it awaits.
+spec fn are_waits(
+  documents: Documents,
+  ready: Nodes,
+  waits: citations.Ready,
+  audience: Audience,
+) -> Bool {
+  (every node: Int { waits.has(node) == (0 <= node < ready.size) })
+    and (every node, awaited in waits {
+      every other: DocumentId {
+        if awaits(documents, ready.key_at(node), other, audience) {
+          awaited.has(node_of(ready, other))
+        }
+      }
+    })
+    and every node, awaited in waits {
+      every target in awaited {
+        any other: DocumentId {
+          awaits(documents, ready.key_at(node), other, audience) and target == node_of(ready, other)
+        }
+      }
+    }
+}
+
 // All that aren't ready share one node outside the set, since it makes no difference which of them
 // is awaited.
 fn node_of(ready: Nodes, id: DocumentId) -> Node { ready.position(id) else -1 }
@@ -337,155 +361,4 @@ fn Catalog.next_time(self, audience: Audience, now: Moment) -> Moment? {
 
   prove every document in soonest { document.waits_until(audience) is not none }
   (try soonest.first()).waits_until(audience)
-}
-
-// ## Terms for the claims
-
-spec fn has_gone(documents: Documents, id: DocumentId, audience: Audience) -> Bool {
-  documents.row(id) is some(document) and document.receipt(audience) is not none
-}
-
-spec fn waits_until(documents: Documents, id: DocumentId, audience: Audience) -> Moment? {
-  (try documents.row(id)).waits_until(audience)
-}
-
-spec fn is_ready(documents: Documents, id: DocumentId, audience: Audience, now: Moment) -> Bool {
-  documents.row(id) is some(document)
-    and document.is_ready(audience, now)
-    and document.receipt(audience) is none
-}
-
-// Whether the audience has neither, and the document cites `other` or is held back by it as a
-// correction.
-spec fn awaits(
-  documents: Documents,
-  id: DocumentId,
-  other: DocumentId,
-  audience: Audience,
-) -> Bool {
-  documents.row(id) is some(document)
-    and document.receipt(audience) is none
-    and not has_gone(documents, other, audience)
-    and (document.cites.has(other) or holds_back(documents, other, id, audience))
-}
-
-// Whether `waits` has each ready document's number, with the numbers of just those that it awaits.
-spec fn are_waits(
-  documents: Documents,
-  ready: Nodes,
-  waits: citations.Ready,
-  audience: Audience,
-) -> Bool {
-  (every node: Int { waits.has(node) == (0 <= node < ready.size) })
-    and (every node, awaited in waits {
-      every other: DocumentId {
-        if awaits(documents, ready.key_at(node), other, audience) {
-          awaited.has(node_of(ready, other))
-        }
-      }
-    })
-    and every node, awaited in waits {
-      every target in awaited {
-        any other: DocumentId {
-          awaits(documents, ready.key_at(node), other, audience) and target == node_of(ready, other)
-        }
-      }
-    }
-}
-
-// Whether the public doesn't have `other`, which `id` cites or has as a pending correction.
-pub spec fn Catalog.needs_for_public(self, id: DocumentId, other: DocumentId) -> Bool {
-  // The document can't go without it, whatever the time.
-  claim if result {
-    every group: List<DocumentId> {
-      every now: Moment {
-        if group.has(id) and can_go(@documents, group, :public, now) { group.has(other) }
-      }
-    }
-  }
-
-  awaits(@documents, id, other, :public)
-}
-
-// Whether these are all ready, and wait for nothing but one another and what the audience has.
-spec fn can_go(documents: Documents, group: [DocumentId], audience: Audience, now: Moment) -> Bool {
-  every id in group {
-    is_ready(documents, id, audience, now)
-      and documents.row(id) is some(document)
-      and (every other: DocumentId {
-        group.has(other) or not holds_back(documents, other, id, audience)
-      })
-      and every cited in document.cites { group.has(cited) or has_gone(documents, cited, audience) }
-  }
-}
-
-// Whether the group can go once `first` has.
-spec fn can_follow(
-  documents: Documents,
-  first: [DocumentId],
-  group: [DocumentId],
-  audience: Audience,
-  now: Moment,
-) -> Bool {
-  every id in group {
-    is_ready(documents, id, audience, now)
-      and documents.row(id) is some(document)
-      and (every other: DocumentId {
-        first.has(other) or group.has(other) or not holds_back(documents, other, id, audience)
-      })
-      and every cited in document.cites {
-        first.has(cited) or group.has(cited) or has_gone(documents, cited, audience)
-      }
-  }
-}
-
-spec fn only_adds_receipts(before: Documents, after: Documents) -> Bool {
-  after.has_same_origin(before) and every id: DocumentId {
-    match (before.row(id), after.row(id)) {
-      (some(was), some(now)) => now.has_same_terms(was)
-        and (was.receipt(:press) is none or now.receipt(:press) == was.receipt(:press))
-        and (was.receipt(:public) is none or now.receipt(:public) == was.receipt(:public))
-      (none, none) => true
-      else => false
-    }
-  }
-}
-
-spec fn only_adds_releases(before: Releases, after: Releases) -> Bool {
-  after.has_same_origin(before) and every key: (Text, Int) {
-    before.row(key) is none or identical(after.row(key), before.row(key))
-  }
-}
-
-// Whether `after` is the document `before`, but for its first receipt from this audience.
-spec fn gains_receipt(
-  before: Document?,
-  after: Document?,
-  audience: Audience,
-  number: Int,
-  at: Moment,
-) -> Bool {
-  other: Audience = if audience is :press { :public } else { :press }
-  before is some(was)
-    and after is some(now)
-    and now.has_same_terms(was)
-    and now.receipt(other) == was.receipt(other)
-    and was.receipt(audience) is none
-    and now.receipt(audience) is some(receipt)
-    and receipt.number == number
-    and receipt.at == at
-}
-
-pub spec fn Catalog.holds_all(self, audience: Audience, now: Moment) -> Bool {
-  is_all_held(@documents, audience, now)
-}
-
-spec fn Catalog.has_same_releases(self, other: Catalog, audience: Audience) -> Bool {
-  count_for(@releases, audience) == count_for(other.releases, audience)
-    and (every number: Int {
-      identical(@releases.row((audience.name, number)), other.releases.row((audience.name, number)))
-    })
-    and every id: DocumentId {
-      receipt_of(@documents, id, audience) == receipt_of(other.documents, id, audience)
-    }
 }
