@@ -1,5 +1,5 @@
 // All the documents, and what has been released of them. Only this module can edit their tables.
-part consistency, corrections, footprint, notices, releasing, terms
+part consistency, corrections, footprint, groups, notices, releasing, terms
 
 import server/store
 import ./audience { Audience, Times }
