@@ -2,88 +2,89 @@
 import graph
 import ./nodes { Node }
 
-// The documents whose time has come and whose translations are in, each with those of its citations
-// that the audience doesn't have yet. Here, a correction that it waits for counts as a citation.
-pub type Ready = Map<Node, List<Node>>
+// Each document that's ready, with those of its citations that the audience doesn't have yet. One
+// is ready once its time has come and its translations are in, and any other has no entry. Here, a
+// correction that it waits for counts as a citation.
+pub type Waits = Map<Node, List<Node>>
 
 // Whether these documents are all ready, and wait for nothing but one another.
-pub spec fn can_go_together(ready: Ready, group: [Node]) -> Bool {
-  every id in group {
-    ready.has(id) and every cited in ready[id] { group.has(cited) }
+pub spec fn can_go_together(waits: Waits, group: [Node]) -> Bool {
+  every node in group {
+    waits.has(node) and every cited in waits[node] { group.has(cited) }
   }
 }
 
 // Returns the largest group that can go. It works backwards from what isn't ready, so a ring of
 // citations needs no special case: either something holds up all of it, or nothing does.
-pub fn free_to_go(ready: Ready) -> List<Node> {
+pub fn free_to_go(waits: Waits) -> List<Node> {
   // No document goes without everything that it cites.
-  claim can_go_together(ready, result)
-  claim every at, id in result { not result[..at].has(id) }
+  claim can_go_together(waits, result)
+  claim every at, node in result { not result[..at].has(node) }
 
   // Nothing is held that could go.
   claim every group: List<Node> {
-    if can_go_together(ready, group) {
-      every id in group { result.has(id) }
+    if can_go_together(waits, group) {
+      every node in group { result.has(node) }
     }
   }
 
-  held = held_up(ready)
+  held = held_up(waits)
   prove every group: List<Node> {
-    if can_go_together(ready, group) {
-      every id in held.keys() { not group.has(id) }
+    if can_go_together(waits, group) {
+      every node in held.keys() { not group.has(node) }
     }
   } by {
-    none_can_go(ready, held.keys(), group, held.size)
+    none_can_go(waits, held.keys(), group, held.size)
   }
 
-  free = ready.keys().filter(id => not held.has(id))
-  prove every id: Node { free.has(id) == (ready.has(id) and not held.has(id)) }
+  free = waits.keys().filter(node => not held.has(node))
+  prove every node: Node { free.has(node) == (waits.has(node) and not held.has(node)) }
   free
 }
 
 // Returns the cited documents that aren't ready, and all that lead to one of them.
-fn held_up(ready: Ready) -> Set<Node> {
-  claim has_causes(ready, result.keys())
-  claim every id, cites in ready {
+fn held_up(waits: Waits) -> Set<Node> {
+  claim has_causes(waits, result.keys())
+  claim every node, cites in waits {
     every cited in cites {
-      result.has(id) or (ready.has(cited) and not result.has(cited))
+      result.has(node) or (waits.has(cited) and not result.has(cited))
     }
   }
 
-  citers = citers_by_document(ready)
-  unready = citers.keys().filter(id => not ready.has(id))
-  graph.reachable(unready, id => citers.get(id) else [])
+  citers = citers_by_node(waits)
+  unready = citers.keys().filter(node => not waits.has(node))
+  graph.reachable(unready, node => citers.get(node) else [])
 }
 
-fn citers_by_document(ready: Ready) -> Map<Node, List<Node>> {
-  claim every id, cites in ready {
-    every cited in cites { result.has(cited) and result[cited].has(id) }
+fn citers_by_node(waits: Waits) -> Map<Node, List<Node>> {
+  claim every node, cites in waits {
+    every cited in cites { result.has(cited) and result[cited].has(node) }
   }
 
-  claim every cited, ids in result {
-    every id in ids { ready.has(id) and ready[id].has(cited) }
+  claim every cited, nodes in result {
+    every node in nodes { waits.has(node) and waits[node].has(cited) }
   }
 
   var citers = Map<Node, List<Node>>()
-  for id, cites in ready {
-    for cited in cites { citers.get_or_insert(cited, []).push(id) }
+  for node, cites in waits {
+    for cited in cites { citers.get_or_insert(cited, []).push(node) }
   }
 
   citers
 }
 
 // Whether each document is either not ready, or cites one that's earlier in the list.
-spec fn has_causes(ready: Ready, held: [Node]) -> Bool {
-  every at, id in held {
-    not ready.has(id) or any earlier in 0..at { ready[id].has(held[earlier]) }
+spec fn has_causes(waits: Waits, held: [Node]) -> Bool {
+  every at, node in held {
+    not waits.has(node) or any earlier in 0..at { waits[node].has(held[earlier]) }
   }
 }
 
-proof fn none_can_go(ready: Ready, held: [Node], group: [Node], count: Int) {
-  require has_causes(ready, held), 0 <= count <= held.size
-  claim if can_go_together(ready, group) {
+proof fn none_can_go(waits: Waits, held: [Node], group: [Node], count: Int) {
+  require has_causes(waits, held), 0 <= count <= held.size
+  claim if can_go_together(waits, group) {
     every at in 0..count { not group.has(held[at]) }
   }
 
-  if count > 0 { none_can_go(ready, held, group, count - 1) }
+  if count > 0 { none_can_go(waits, held, group, count - 1) }
 }

@@ -21,21 +21,21 @@ fn Catalog.free_to_go(self, audience: Audience, now: Moment) -> List<DocumentId>
 
   ready = @ready_for(audience, now)
   waits = @waits_among(ready, audience)
-  nodes = citations.free_to_go(waits)
-  free: List<DocumentId> = nodes.map(node => copy ready.key_at(node))
-  prove every id: DocumentId { free.has(id) == nodes.has(node_of(ready, id)) }
-  proof nodes_can_go(@documents, ready, waits, nodes, free, audience, now)
+  free_nodes = citations.free_to_go(waits)
+  free: List<DocumentId> = free_nodes.map(node => copy ready.key_at(node))
+  prove every id: DocumentId { free.has(id) == free_nodes.has(node_of(ready, id)) }
+  proof nodes_can_go(@documents, ready, waits, free_nodes, free, audience, now)
   prove every group: List<DocumentId> {
     if can_follow(@documents, free, group, audience, now) {
       every id in group { free.has(id) }
     }
   } by {
-    joined = nodes + group.map(id => node_of(ready, id))
-    followers_can_go(@documents, ready, waits, nodes, free, group, audience, now)
+    joined = free_nodes + group.map(id => node_of(ready, id))
+    followers_can_go(@documents, ready, waits, free_nodes, free, group, audience, now)
     both = waits.keys().filter(node => joined.has(node))
-    prove every node: Int { both.has(node) == joined.has(node) }
+    prove every node: Node { both.has(node) == joined.has(node) }
     prove citations.can_go_together(waits, both)
-    prove every node in both { nodes.has(node) }
+    prove every node in both { free_nodes.has(node) }
     prove every id in group { both.has(node_of(ready, id)) }
   }
 
@@ -70,10 +70,10 @@ fn Catalog.due_for(self, audience: Audience, now: Moment) -> List<DocumentId> {
 }
 
 // Exactly what each of them still awaits.
-fn Catalog.waits_among(self, ready: Nodes, audience: Audience) -> citations.Ready {
+fn Catalog.waits_among(self, ready: Nodes, audience: Audience) -> citations.Waits {
   claim are_waits(@documents, ready, result, audience)
 
-  var waits: citations.Ready = Map()
+  var waits: citations.Waits = Map()
   for node in 0..ready.size {
     waits[node] = @awaited(ready.key_at(node), audience).map(other => node_of(ready, other))
   }
@@ -96,14 +96,14 @@ fn node_of(ready: Nodes, id: DocumentId) -> Node { ready.position(id) else -1 }
 
 // ## Why the answer for the nodes is right for the ids
 
-// Whether `waits` has each ready document's number, with the numbers of just those that it awaits.
+// Whether `waits` has each ready document's node, with the nodes of just those that it awaits.
 spec fn are_waits(
   documents: Documents,
   ready: Nodes,
-  waits: citations.Ready,
+  waits: citations.Waits,
   audience: Audience,
 ) -> Bool {
-  (every node: Int { waits.has(node) == (0 <= node < ready.size) })
+  (every node: Node { waits.has(node) == (0 <= node < ready.size) })
     and (every node, awaited in waits {
       every other: DocumentId {
         if awaits(documents, ready.key_at(node), other, audience) {
@@ -123,16 +123,16 @@ spec fn are_waits(
 proof fn nodes_can_go(
   documents: Documents,
   ready: Nodes,
-  waits: citations.Ready,
-  nodes: [Int],
+  waits: citations.Waits,
+  free_nodes: [Node],
   free: [DocumentId],
   audience: Audience,
   now: Moment,
 ) {
   require every id: DocumentId { ready.has(id) == is_ready(documents, id, audience, now) }
   require are_waits(documents, ready, waits, audience)
-  require citations.can_go_together(waits, nodes)
-  require every id: DocumentId { free.has(id) == nodes.has(node_of(ready, id)) }
+  require citations.can_go_together(waits, free_nodes)
+  require every id: DocumentId { free.has(id) == free_nodes.has(node_of(ready, id)) }
   claim can_go(documents, free, audience, now)
 
   prove every id in free {
@@ -145,8 +145,8 @@ proof fn nodes_can_go(
 proof fn followers_can_go(
   documents: Documents,
   ready: Nodes,
-  waits: citations.Ready,
-  nodes: [Int],
+  waits: citations.Waits,
+  free_nodes: [Node],
   free: [DocumentId],
   group: [DocumentId],
   audience: Audience,
@@ -154,11 +154,11 @@ proof fn followers_can_go(
 ) {
   require every id: DocumentId { ready.has(id) == is_ready(documents, id, audience, now) }
   require are_waits(documents, ready, waits, audience)
-  require citations.can_go_together(waits, nodes)
-  require every id: DocumentId { free.has(id) == nodes.has(node_of(ready, id)) }
+  require citations.can_go_together(waits, free_nodes)
+  require every id: DocumentId { free.has(id) == free_nodes.has(node_of(ready, id)) }
   require can_follow(documents, free, group, audience, now)
 
-  spec both = nodes + group.map(id => node_of(ready, id))
+  spec both = free_nodes + group.map(id => node_of(ready, id))
   claim citations.can_go_together(waits, both)
   claim every id in group { both.has(node_of(ready, id)) }
 
