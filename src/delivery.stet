@@ -44,7 +44,7 @@ spec fn is_from_view(message: Message) -> Bool {
 
 // Sends one document. One that's under embargo gets the same answer as one that doesn't exist.
 pub fn Reader.get(self, edit connection: Connection, id: DocumentId) -> Message {
-  claim never uses Connection.send except [Reader.send, Reader.send_text]
+  claim never uses Connection.send except [Reader.send_message, Reader.send_text]
   claim never uses saved_state.Store except [
     Reader.look,
     Reader.read_text,
@@ -55,18 +55,18 @@ pub fn Reader.get(self, edit connection: Connection, id: DocumentId) -> Message 
 
   claim if succeeds { result is :end }
   claim before View.new(_, audience) { audience == @audience }
-  claim before Reader.send(reader, _, message) { reader == self and is_from_view(message) }
+  claim before Reader.send_message(reader, _, message) { reader == self and is_from_view(message) }
   claim before Reader.send_text(reader, _, _, _) { reader == self }
 
   if not @is_admitted() { fail Rejection.not_accredited }
   if not @look(view => view.has(id)) { fail Rejection.not_found }
-  @send_documents(edit connection, [id])
+  @send_documents_by_id(edit connection, [id])
   :end
 }
 
 // Sends each release after the given one, or each new one, until the client sends anything.
 pub fn Reader.follow(self, edit connection: Connection, after: Size?) -> Message {
-  claim never uses Connection.send except [Reader.send, Reader.send_text]
+  claim never uses Connection.send except [Reader.send_message, Reader.send_text]
   claim never uses saved_state.Store except [
     Reader.look,
     Reader.read_text,
@@ -77,18 +77,19 @@ pub fn Reader.follow(self, edit connection: Connection, after: Size?) -> Message
 
   claim if succeeds { result is :stopped }
   claim before View.new(_, audience) { audience == @audience }
-  claim before Reader.send(reader, _, message) { reader == self and is_from_view(message) }
+  claim before Reader.send_message(reader, _, message) { reader == self and is_from_view(message) }
   claim before Reader.send_text(reader, _, _, _) { reader == self }
 
   // An `end` comes straight after a release's documents and notices, once all have been sent.
-  claim before Reader.send(_, _, message) {
+  claim before Reader.send_message(_, _, message) {
     message is not :end
-      or (last Reader.send_listed returned _ and last Reader.send_noticed returned _)
+      or (last Reader.send_release_documents returned _
+        and last Reader.send_release_notices returned _)
   }
 
   // The documents after a release's line are that release's.
-  claim before Reader.send_listed(_, _, number) {
-    last Reader.send(_, _, message) returned _
+  claim before Reader.send_release_documents(_, _, number) {
+    last Reader.send_message(_, _, message) returned _
       and message is :release(line)
       and line.number == number
   }
@@ -97,7 +98,7 @@ pub fn Reader.follow(self, edit connection: Connection, after: Size?) -> Message
   latest = @look(view => view.latest_release())
   var last_sent: Int = after else latest
   if last_sent > latest { fail Rejection.ahead }
-  @send(edit connection, :following(Following { latest }))
+  @send_message(edit connection, :following(Following { latest }))
 
   loop {
     connection.mark_idle()
@@ -136,23 +137,23 @@ fn Reader.time_left(self, now: Moment) -> Duration {
 
 fn Reader.send_release(self, edit connection: Connection, number: Int, at: Moment) {
   // Clients use a release once its `end` has come, so that never follows just part of one.
-  claim before Reader.send(_, _, message) {
+  claim before Reader.send_message(_, _, message) {
     message is not :end
-      or (Reader.send_listed(number: number) returned _
-        and Reader.send_noticed(number: number) returned _)
+      or (Reader.send_release_documents(number: number) returned _
+        and Reader.send_release_notices(number: number) returned _)
   }
 
-  claim before Reader.send_noticed { Reader.send_listed returned _ }
+  claim before Reader.send_release_notices { Reader.send_release_documents returned _ }
 
-  @send(edit connection, :release(ReleaseHeading { number, at }))
-  @send_listed(edit connection, number)
-  @send_noticed(edit connection, number)
-  @send(edit connection, :end)
+  @send_message(edit connection, :release(ReleaseHeading { number, at }))
+  @send_release_documents(edit connection, number)
+  @send_release_notices(edit connection, number)
+  @send_message(edit connection, :end)
 }
 
 // Sends all of a release's documents.
-fn Reader.send_listed(self, edit connection: Connection, number: Int) {
-  claim before Reader.send_documents(_, _, ids) {
+fn Reader.send_release_documents(self, edit connection: Connection, number: Int) {
+  claim before Reader.send_documents_by_id(_, _, ids) {
     last View.listed(_, number, _) returned some(page) and ids == page.ids
   }
 
@@ -161,26 +162,26 @@ fn Reader.send_listed(self, edit connection: Connection, number: Int) {
     (start == 0 and View.listed never called)
       or (last View.listed returned some(page)
         and page.next == start
-        and last Reader.send_documents(ids: page.ids) returned _)
+        and last Reader.send_documents_by_id(ids: page.ids) returned _)
   }
 
   claim if succeeds {
     last View.listed returned some(page)
       and page.next is none
-      and last Reader.send_documents(ids: page.ids) returned _
+      and last Reader.send_documents_by_id(ids: page.ids) returned _
   }
 
   var start: Size = 0
   loop {
     page = @look(view => view.listed(number, start)) else panic("a release is never removed")
-    @send_documents(edit connection, page.ids)
+    @send_documents_by_id(edit connection, page.ids)
     start = page.next else return
   }
 }
 
 // Sends all of a release's notices.
-fn Reader.send_noticed(self, edit connection: Connection, number: Int) {
-  claim before Reader.send_notices(_, _, ids) {
+fn Reader.send_release_notices(self, edit connection: Connection, number: Int) {
+  claim before Reader.send_notices_by_id(_, _, ids) {
     last View.noticed(_, number, _) returned page and ids == page.ids
   }
 
@@ -188,24 +189,24 @@ fn Reader.send_noticed(self, edit connection: Connection, number: Int) {
     (start == 0 and View.noticed never called)
       or (last View.noticed returned page
         and page.next == start
-        and last Reader.send_notices(ids: page.ids) returned _)
+        and last Reader.send_notices_by_id(ids: page.ids) returned _)
   }
 
   claim if succeeds {
     last View.noticed returned page
       and page.next is none
-      and last Reader.send_notices(ids: page.ids) returned _
+      and last Reader.send_notices_by_id(ids: page.ids) returned _
   }
 
   var start: Size = 0
   loop {
     page = @look(view => view.noticed(number, start))
-    @send_notices(edit connection, page.ids)
+    @send_notices_by_id(edit connection, page.ids)
     start = page.next else return
   }
 }
 
-fn Reader.send_documents(self, edit connection: Connection, ids: [DocumentId]) {
+fn Reader.send_documents_by_id(self, edit connection: Connection, ids: [DocumentId]) {
   // A line's public time and `waits_for` are forecast from the same catalog as the rest of it.
   claim before View.entry(view, id, forecast, _) {
     last View.public_time(asked, id) returned forecast
@@ -216,7 +217,7 @@ fn Reader.send_documents(self, edit connection: Connection, ids: [DocumentId]) {
 
   claim if succeeds {
     every id in ids {
-      any Reader.send_document(_, _, entry) returned _ { entry.heading.id == id }
+      any Reader.send_entry(_, _, entry) returned _ { entry.heading.id == id }
     }
   }
 
@@ -224,14 +225,14 @@ fn Reader.send_documents(self, edit connection: Connection, ids: [DocumentId]) {
     entry = @look(view => view.entry(id, view.public_time(id), view.waits_for(id)))
       else panic("a released document stays released")
 
-    @send_document(edit connection, entry)
+    @send_entry(edit connection, entry)
   }
 }
 
-fn Reader.send_document(self, edit connection: Connection, entry: Entry) {
+fn Reader.send_entry(self, edit connection: Connection, entry: Entry) {
   // **Whole.** Neither its first line nor any language is left out.
   claim if succeeds {
-    Reader.send(message: Message.document(entry.heading)) returned _
+    Reader.send_message(message: Message.document(entry.heading)) returned _
   }
 
   claim if succeeds {
@@ -240,14 +241,14 @@ fn Reader.send_document(self, edit connection: Connection, entry: Entry) {
     }
   }
 
-  @send(edit connection, :document(entry.heading))
+  @send_message(edit connection, :document(entry.heading))
   for language in entry.languages { @send_text(edit connection, entry.heading.id, language) }
 }
 
 // The text is read again for each part. It's final, so they fit together.
 fn Reader.send_text(self, edit connection: Connection, id: DocumentId, language: Language) {
-  claim never uses Connection.send except [Reader.send_output]
-  claim before Reader.send_output(reader, _, output, _) {
+  claim never uses Connection.send except [Reader.write_while_admitted]
+  claim before Reader.write_while_admitted(reader, _, output, _) {
     reader == self
       and last Reader.read_text(self, id, language, _) returned part
       and output == part.encoded
@@ -258,29 +259,29 @@ fn Reader.send_text(self, edit connection: Connection, id: DocumentId, language:
     (start == 0 and Reader.read_text never called)
       or (last Reader.read_text returned part
         and part.next == start
-        and last Reader.send_output(output: part.encoded) returned _)
+        and last Reader.write_while_admitted(output: part.encoded) returned _)
   }
 
   claim if succeeds {
     last Reader.read_text returned part
       and part.next is none
-      and last Reader.send_output(output: part.encoded) returned _
+      and last Reader.write_while_admitted(output: part.encoded) returned _
   }
 
   var part = @read_text(id, language, 0)
-  @send_output(edit connection, part.encoded, starts_line: true)
+  @write_while_admitted(edit connection, part.encoded, starts_line: true)
   while part.next is some(start) {
     part = @read_text(id, language, start) catch error.Error(failure) {
       Log.line("the store failed: {failure}")
       fail EndReason.aborted  // A refusal can't go in the middle of a line.
     }
 
-    @send_output(edit connection, part.encoded, starts_line: false)
+    @write_while_admitted(edit connection, part.encoded, starts_line: false)
   }
 }
 
 // Each line is made just before it's sent, so nobody who is catching up is given an outdated time.
-fn Reader.send_notices(self, edit connection: Connection, ids: [DocumentId]) {
+fn Reader.send_notices_by_id(self, edit connection: Connection, ids: [DocumentId]) {
   claim before View.notice(view, id, forecast, _) {
     last View.public_time(asked, id) returned forecast
       and identical(asked, view)
@@ -290,7 +291,9 @@ fn Reader.send_notices(self, edit connection: Connection, ids: [DocumentId]) {
 
   claim if succeeds {
     every id in ids {
-      any Reader.send(_, _, message) returned _ { message is :notice(line) and line.id == id }
+      any Reader.send_message(_, _, message) returned _ {
+        message is :notice(line) and line.id == id
+      }
     }
   }
 
@@ -298,31 +301,37 @@ fn Reader.send_notices(self, edit connection: Connection, ids: [DocumentId]) {
     notice = @look(view => view.notice(id, view.public_time(id), view.waits_for(id)))
       else panic("a notice is about a document that its audience has")
 
-    @send(edit connection, :notice(notice))
+    @send_message(edit connection, :notice(notice))
   }
 }
 
-fn Reader.send(self, edit connection: Connection, message: Message) {
-  claim never uses Connection.send except [Reader.send_output]
-  claim before Reader.send_output(reader, _, output, starts_line) {
+fn Reader.send_message(self, edit connection: Connection, message: Message) {
+  claim never uses Connection.send except [Reader.write_while_admitted]
+  claim before Reader.write_while_admitted(reader, _, output, starts_line) {
     reader == self and starts_line and last Message.line(message) returned line and output == line
   }
 
-  claim if succeeds { Reader.send_output returned _ }
+  claim if succeeds { Reader.write_while_admitted returned _ }
 
-  @send_output(edit connection, message.line(), starts_line: true)
+  @write_while_admitted(edit connection, message.line(), starts_line: true)
 }
 
 // A write can wait a long time for room. If the accreditation ends meanwhile, the write fails, and
 // the listener resets the connection, which also drops what's queued on this machine.
-fn Reader.send_output(self, edit connection: Connection, output: Str, starts_line: Bool) {
-  claim never uses Connection.send except [Reader.write]
-  claim before Reader.write(reader, _, written, _) { reader == self and written == output }
-  claim if succeeds { Reader.write returned _ }
+fn Reader.write_while_admitted(self, edit connection: Connection, output: Str, starts_line: Bool) {
+  claim never uses Connection.send except [Reader.write_in_pieces]
+  claim before Reader.write_in_pieces(reader, _, written, _) {
+    reader == self and written == output
+  }
 
-  if @audience is :public { return @write(edit connection, output, starts_line) }
+  claim if succeeds { Reader.write_in_pieces returned _ }
+
+  if @audience is :public {
+    return @write_in_pieces(edit connection, output, starts_line)
+  }
+
   tasks.cancel_when(
-    () => @write(edit connection, output, starts_line),
+    () => @write_in_pieces(edit connection, output, starts_line),
     () => @wait_until_turned_away(),
   )
 }
@@ -338,7 +347,7 @@ fn Reader.wait_until_turned_away(self) {
   }
 }
 
-fn Reader.write(self, edit connection: Connection, output: Str, starts_line: Bool) {
+fn Reader.write_in_pieces(self, edit connection: Connection, output: Str, starts_line: Bool) {
   // **Sending.** Each write follows a check that passed, and that was made after the write before.
   claim before Connection.send { last Reader.is_admitted(self) returned true }
   claim before Connection.send {
