@@ -2,9 +2,6 @@
 // accreditation has ended. It knows nothing of what the bytes say.
 part of delivery
 
-// A long line is sent in pieces, and the reader is checked before each.
-const piece_size = 16 << 10
-
 pub fn Reader.is_admitted(self) -> Bool {
   // The answer is the register's about this reader, and both it and the clock are read afresh.
   claim last Register.admits(register, @audience, @token, now) returned answer

@@ -1,6 +1,7 @@
 // Sends released documents to readers. Each connection reads them from the store at its own pace,
 // so a slow reader holds up nobody, and nothing is queued for one who may lose their accreditation.
-// This file decides what is sent, and admission.stet guards each write.
+// This file decides what is sent, and admission.stet guards each write. portions.stet explains
+// pages, parts and pieces.
 part admission
 
 import error
@@ -13,7 +14,8 @@ import ./accreditation { Register, TokenHash }
 import ./audience { Audience }
 import ./memory
 import ./names { DocumentId, Language }
-import ./protocol { Following, Message, ReleaseHeading, TextPart }
+import ./portions { piece_size, TextPart }
+import ./protocol { Following, Message, ReleaseHeading }
 import ./rejection { Rejection }
 import ./state { database, State }
 import ./view { Entry, View }
@@ -316,8 +318,8 @@ fn Reader.look<T: Owned>(self, question: fn(View) -> T) -> T {
 // Texts are on disk, so `look` can't read them. A fetch holds the whole text, so readers take
 // turns, but it never waits for a client.
 fn Reader.read_text(self, id: DocumentId, language: Language, start: Size) -> TextPart {
-  claim if succeeds { protocol.text_part returned result }
-  claim before protocol.text_part(text, at) {
+  claim if succeeds { portions.text_part returned result }
+  claim before portions.text_part(text, at) {
     at == start and View.text(_, id, language) returned some(text)
   }
 
@@ -326,7 +328,7 @@ fn Reader.read_text(self, id: DocumentId, language: Language, start: Size) -> Te
       text = View(state.catalog, @audience).text(id, language)
         else panic("a released document keeps its translations")
 
-      protocol.text_part(text, start)
+      portions.text_part(text, start)
     })
   }) else fail EndReason.aborted
 }

@@ -90,30 +90,3 @@ pub fn refusal(reason: Rejection) -> Message {
 }
 
 pub fn Message.line(self) -> Text { json.encode(self) + "\n" }
-
-// A part ends once it has this much. JSON takes up to six bytes for each of a body's, so the body
-// is added in small steps.
-const part_size = 64 << 10
-const step_size = 2 << 10
-
-// Some of a `text` line. `next` is where in the body the next part starts, if there is one.
-pub data TextPart { encoded: Text, next: Size? }
-
-// The part that starts at this byte of the body. Together, they're `Message.text(text).line()`.
-pub fn text_part(text: Translation, start: Size) -> TextPart {
-  var encoded = "", at = start
-  if start == 0 {
-    encoded.add(`{"type":"text","language":` + json.quote(text.language))
-    encoded.add(`,"title":` + json.quote(text.title) + `,"body":"`)
-  }
-
-  while at < text.body.size {
-    if encoded.size >= part_size { return TextPart { encoded, next: at } }
-    step = text.body[at..].first_bytes(step_size)
-    quoted = json.quote(step)
-    encoded.add(quoted[1..quoted.size - 1])
-    at += step.size
-  }
-
-  TextPart { encoded: encoded + "\"}\n", next: none }
-}

@@ -4,7 +4,7 @@ import ./audience { Audience, Times }
 import ./catalog { Catalog }
 import ./document { Draft }
 import ./names { DocumentId, Language }
-import ./page { Page }
+import ./portions { Page }
 import ./protocol { Notice }
 import ./translation { Translation }
 import ./view { Entry, View }

@@ -5,14 +5,10 @@ import ./catalog { Catalog, Release }
 import ./document { Receipt }
 import ./embargoes
 import ./names { DocumentId, Language }
-import ./page { Page, page_of }
+import ./portions { documents_per_page, notices_per_page, Page, page_of }
 import ./protocol { DocumentHeading, Notice }
 import ./report
 import ./translation { Translation }
-
-// A reader may hold a text along with a page of documents. Notices take long to look up.
-const documents_per_page = 64
-const notices_per_page = 1_000
 
 pub type View { catalog: read Catalog, audience: Audience }
 

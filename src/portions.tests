@@ -1,3 +1,6 @@
+import ./protocol { Message }
+import ./translation { Title }
+
 fn expect_same_line(text: Translation) {
   var line = "", next: Size? = 0
   while next is some(start) {
