@@ -203,8 +203,8 @@ fn Reader.send_release_notices(self, edit connection: Connection, number: Int) {
 
 fn Reader.send_documents_by_id(self, edit connection: Connection, ids: [DocumentId]) {
   // A line's public time and `waits_for` are forecast from the same catalog as the rest of it.
-  claim before View.entry(view, id, forecast, _) {
-    last View.public_time(asked, id) returned forecast
+  claim before View.entry(view, id, public_time, _) {
+    last View.public_time(asked, id) returned public_time
       and identical(asked, view)
       and last View.waits_for(also_asked, id) returned _
       and identical(also_asked, view)
@@ -277,8 +277,8 @@ fn Reader.send_text(self, edit connection: Connection, id: DocumentId, language:
 
 // Each line is made just before it's sent, so nobody who is catching up is given an outdated time.
 fn Reader.send_notices_by_id(self, edit connection: Connection, ids: [DocumentId]) {
-  claim before View.notice(view, id, forecast, _) {
-    last View.public_time(asked, id) returned forecast
+  claim before View.notice(view, id, public_time, _) {
+    last View.public_time(asked, id) returned public_time
       and identical(asked, view)
       and last View.waits_for(also_asked, id) returned _
       and identical(also_asked, view)

@@ -42,7 +42,7 @@ pub data Question {
   start: Size,
   id: DocumentId,
   language: Language,
-  forecast: Moment?,
+  public_time: Moment?,
   waits_for: List<DocumentId>,
 }
 
@@ -62,8 +62,8 @@ fn answer(view: View, question: Question) -> Answer {
     release_time: view.release_time(question.number),
     listed: view.listed(question.number, question.start),
     has: view.has(question.id),
-    entry: view.entry(question.id, question.forecast, question.waits_for),
-    notice: view.notice(question.id, question.forecast, question.waits_for),
+    entry: view.entry(question.id, question.public_time, question.waits_for),
+    notice: view.notice(question.id, question.public_time, question.waits_for),
     text: view.text(question.id, question.language),
   }
 }

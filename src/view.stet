@@ -126,8 +126,11 @@ pub fn View.waits_for(self, id: DocumentId) -> List<DocumentId> {
   Set.of(holding).keys().sorted()
 }
 
-// `forecast` and `waits_for` are what `public_time` and `waits_for` say of the document.
-pub fn View.entry(self, id: DocumentId, forecast: Moment?, waits_for: [DocumentId]) -> Entry? {
+// The caller passes this view's own `public_time(id)` and `waits_for(id)`. Those two use the shared
+// forecast, which a correction that the press doesn't have yet can change. Taking their answers as
+// arguments keeps this a pure function of what the audience has, so secrecy.stet can prove that the
+// rest of the line gives nothing away. Delivery's claims see that it's passed the right ones.
+pub fn View.entry(self, id: DocumentId, public_time: Moment?, waits_for: [DocumentId]) -> Entry? {
   claim (result is not none) == (@receipt(id) is not none)
 
   // It has all of the document's citations and languages, and says truly whether it's public.
@@ -184,18 +187,19 @@ pub fn View.entry(self, id: DocumentId, forecast: Moment?, waits_for: [DocumentI
     corrected_by: @catalog.released_corrections(id, @audience),
     embargoed: document.is_embargoed(),
     withdrawn: document.stage() is :withdrawn,
-    public_at: document.embargo_end(forecast),
+    public_at: document.embargo_end(public_time),
     waits_for,
   }
 
   Entry { heading, languages: document.translated.sorted() }
 }
 
-// A notice says what the document's own line would say of its embargo.
-pub fn View.notice(self, id: DocumentId, forecast: Moment?, waits_for: [DocumentId]) -> Notice? {
+// A notice says what the document's own line would say of its embargo, so it takes the same
+// arguments as `entry`.
+pub fn View.notice(self, id: DocumentId, public_time: Moment?, waits_for: [DocumentId]) -> Notice? {
   claim (result is not none) == (@receipt(id) is not none)
   claim if result is some(notice) {
-    @entry(id, forecast, waits_for) is some(entry)
+    @entry(id, public_time, waits_for) is some(entry)
       and notice.id == id
       and notice.embargoed == entry.heading.embargoed
       and notice.withdrawn == entry.heading.withdrawn
@@ -204,7 +208,7 @@ pub fn View.notice(self, id: DocumentId, forecast: Moment?, waits_for: [Document
   }
 
   DocumentHeading { embargoed, withdrawn, public_at, .. } =
-    (try @entry(id, forecast, waits_for)).heading
+    (try @entry(id, public_time, waits_for)).heading
   Notice { id, embargoed, withdrawn, public_at, waits_for }
 }
 
