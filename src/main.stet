@@ -50,7 +50,7 @@ fn remove_expired_accreditations() {
 }
 
 // An older build, or one with more memory, may have accepted more than this one can release.
-fn warn_if_overfull() {
+fn warn_if_store_is_over_limit() {
   excess = database.state().catalog.memory_needed() - memory.room_for_catalog()
   if excess > 0 {
     Log.line("WARNING: the store is {excess >> 10} KiB over its limit. Raise STET_MEMORY")
@@ -85,7 +85,7 @@ fn main() {
   identity = config.identity_from_settings("NO_TLS", "TLS_CERT", "TLS_KEY")
   seating = Seating(talk.options.effective_max_connections())
   with saved_state.Store = saved_state_disk.open(database), Seats = take seating {
-    warn_if_overfull()
+    warn_if_store_is_over_limit()
     database.upkeep().run(() => serve(options.listen, identity, staff_tokens))
   }
 }

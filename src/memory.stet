@@ -1,5 +1,10 @@
-// Shares out the process's memory limit. The runtime stops any task that takes memory past three
-// quarters of that, even a release, so whatever can grow has to be given a bound here.
+// Shares out the process's memory limit. There are three ways to run out of room:
+// - The *store is full* when an edit would take `Catalog.memory_needed` past `room_for_catalog`.
+//   That's the broker's own check, in staff.stet, and it keeps the next one from happening.
+// - The *runtime's limit* is three quarters of the memory. It stops any task that takes more, even
+//   a release, so whatever can grow has to be given a bound here.
+// - The *disk is full* when the data folder can't grow.
+// `tx.allow_when_full` is about the last two. It lets a small change use a reserve that Stet keeps.
 import runtime
 
 // What's left for `Catalog.memory_needed`.

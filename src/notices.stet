@@ -1,9 +1,9 @@
 // Saves which documents each of the press's releases has notices for.
 part of catalog
 
-// A full store only takes a change that adds under about 2 KiB, and withdrawing has to work then,
-// however many documents it moves. So more ids than this are saved as bits, of which 5,000 take
-// about as much room as this many ids can.
+// On a full disk, or at the runtime's limit, a change can only add about 2 KiB. Withdrawing has to
+// work then, however many documents it moves. So more ids than this are saved as bits, of which
+// 5,000 take about as much room as this many ids can.
 const max_listed = 8
 
 pub type Notices =

@@ -18,7 +18,7 @@ import ./translation { Translation }
 // ## Documents
 
 pub fn submit(member: Staff, draft: Draft) -> Message {
-  revision = add_to_catalog(member, draft.id, "submitted {draft.id}", (catalog, _) => {
+  revision = edit_unless_store_is_full(member, draft.id, "submitted {draft.id}", (catalog, _) => {
     catalog.submit(draft, Clock.now())
   })
 
@@ -27,15 +27,15 @@ pub fn submit(member: Staff, draft: Draft) -> Message {
 
 pub fn translate(member: Staff, request: Translate) -> Message {
   Translate { id, revision, language, title, body } = request
-  add_to_catalog(member, id, "translated {id} into {language}", (catalog, _) => {
+  edit_unless_store_is_full(member, id, "translated {id} into {language}", (catalog, _) => {
     catalog.translate(id, revision, Translation { language, title, body })
   })
 
   :ok
 }
 
-// Releases go on when the store is full, so the two commands that can stop one have to work then
-// too.
+// The two commands that can stop a release have to work whenever one could happen. So they skip the
+// check for a full store, and may use the reserve for a full disk or the runtime's limit.
 pub fn reschedule(member: Staff, id: DocumentId, times: Times) -> Message {
   edit_catalog(member, id, "rescheduled {id}", (catalog, tx) => {
     tx.allow_when_full()
@@ -83,8 +83,9 @@ pub fn list_journalists(_member: Staff) -> Message {
 
 // ## Saving
 
-// Makes an edit, unless the catalog would then need more memory than it has, and more than before.
-fn add_to_catalog<T: Copy + Owned>(
+// Refuses an edit if the catalog would then need more memory than it has room for. One that needs
+// no more than before is made even if the store is over its limit.
+fn edit_unless_store_is_full<T: Copy + Owned>(
   member: Staff,
   id: DocumentId,
   action: LogLine,

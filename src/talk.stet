@@ -10,18 +10,22 @@ import ./protocol { Message, Problem, Request }
 import ./rejection { Rejection }
 import ./seats { Section, Visitor }
 import ./staff
-import ./translation
 
 // Only staff send documents, so nobody else can make the broker hold a long line.
 const max_staff_line_size = 4 << 20
 const max_reader_line_size = 4 << 10
+
+// This only sets how many connections there can be, since the listener shares out half of the
+// memory limit by it: one for each 2 MiB. A reader holds far less, and memory.stet has the room for
+// that.
+const memory_per_connection = 1 << 20
 
 pub const options: listener.Options = listener.Options {
   idle_timeout: 5m,
   request_read_timeout: 1m,
   shutdown_timeout: 4s,
   files_per_connection: 0,
-  memory_per_connection: 4 * translation.max_body_size,  // one text, as it's read and encoded
+  memory_per_connection,
 }
 
 fn max_line_size(caller: Caller) -> Int {

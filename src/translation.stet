@@ -2,7 +2,7 @@
 import json { Json }
 import ./names { Language }
 
-pub const max_body_size = 256 << 10
+const max_body_size = 256 << 10
 const max_title_size = 1_000
 
 pub type Title = Text
