@@ -1,21 +1,21 @@
 import server/scenarios { wait }
 import ./document { Citations }
 import ./scene {
-  accredit, announce, error_code, outline, receive, send, sign_in, submit, with_broker,
+  accredit, announce, draft_in, error_code, outline, receive, send, sign_in, submit, with_broker,
+  withdraw,
 }
 
 with scenarios
 
 test "staff see the documents that aren't public yet" {
   with_broker(() => {
-    announce("law", 0s, 0s)
-    announce("budget", 0s, 1h)
-    submit("tax", 0s, 1h)
+    announce(draft_in("law", 0s, 0s))
+    announce(draft_in("budget", 0s, 1h))
+    submit(draft_in("tax", 0s, 1h))
     expect outline(send("staff", `{"type":"pending"}`))
       == "budget:released,expected tax:held!,held end"
-    expect outline(send("staff", `{"type":"status","id":"law"}`)) == "law:released,released end"
-    expect send("staff", `{"type":"status","id":"tax"}`)
-      .contains(`{"reason":"translation","language":"fr"}`)
+    expect outline(scene.status("law")) == "law:released,released end"
+    expect scene.status("tax").contains(`{"reason":"translation","language":"fr"}`)
   })
 }
 
@@ -23,9 +23,9 @@ test "a watcher hears when a document falls overdue, and of each change until it
   with_broker(() => {
     scene.sign_in_staff("desk")
     expect outline(send("desk", `{"type":"watch"}`)) == "end"
-    submit("draft", none, none)
+    submit(draft_in("draft", none, none))
     expect receive("desk") == "draft:held,held end"
-    submit("tax", 10s, 20s)
+    submit(draft_in("tax", 10s, 20s))
     expect receive("desk") == "tax:held,held end"
 
     wait(10s)
@@ -43,13 +43,15 @@ test "a long reply is about one moment, whatever changes while it's being read" 
   with_broker(() => {
     unknown: Citations = List.filled_by(63, number => number.zero_pad(64))
     for number in 0..40 {
-      submit(number.zero_pad(3), 1h, 1h, cites: unknown + [((number + 1) % 40).zero_pad(3)])
+      submit(
+        draft_in(number.zero_pad(3), 1h, 1h, cites: unknown + [((number + 1) % 40).zero_pad(3)])
+      )
     }
 
     scene.sign_in_staff("desk")
     _ = scenarios.write_bytes("desk", "{request}\n", 0s)
     wait(1s)
-    expect send("staff", `{"type":"withdraw","id":"038"}`) == scene.ok
+    withdraw("038")
 
     reply = scene.listen("desk")
     expect reply.count(`"stage":"pending"`) == 40 and outline(reply).ends_with(" end")
@@ -59,7 +61,7 @@ test "a long reply is about one moment, whatever changes while it's being read" 
 
 test "neither a journalist nor a stranger may use any staff command" {
   with_broker(() => {
-    submit("tax", 1h, 2h)
+    submit(draft_in("tax", 1h, 2h))
     _ = sign_in("rita", accredit("rita", 1h))
     requests: List<Text> = [
       `{"type":"status","id":"tax"}`,

@@ -6,10 +6,11 @@ import ./audience { Audience }
 import ./document { Draft }
 import ./names { DocumentId }
 import ./protocol { Follow, Get }
-import ./scene { listen, outline, receive }
+import ./scene {
+  announce, listen, outline, receive, reschedule, status, submit, try_submit, withdraw,
+}
 import ./tax_day {
-  announce, ask_as_journalist, correction, draft, heading, reschedule, status, submit, wait_until,
-  with_tax, withdraw,
+  ask_as_journalist, correction, draft_at, heading, public_at, wait_until, with_tax,
 }
 
 with scenarios
@@ -26,19 +27,19 @@ test "a correction's line and report name its original, and no other's do" {
 
 test "only what the press has can be corrected, by a document with its citation and languages" {
   with_tax(() => {
-    announce(draft("draft", "11:00", "12:00"))
+    announce(draft_at("draft", "11:00", "12:00"))
     for original in ["draft", "nothing", "fix"] {
       fix = correction("fix", original, "09:00", "12:00")
-      expect submit(fix) == "not_released"
-      expect submit(Draft { ..fix, cites: [] }) == "not_released"
-      expect submit(correction("fix", original, "07:00", "07:00")) == "past"
+      expect try_submit(fix) == "not_released"
+      expect try_submit(Draft { ..fix, cites: [] }) == "not_released"
+      expect try_submit(correction("fix", original, "07:00", "07:00")) == "past"
     }
 
     rewrite = Draft { ..correction("draft", "tax", "09:00", "12:00"), replaces: 1 }
     before = scene.ask("staff", :pending)
     for fix in [correction("fix", "tax", "09:00", "12:00"), rewrite] {
-      expect submit(Draft { ..fix, cites: [] }) == "bad_correction"
-      expect submit(Draft { ..fix, languages: ["de"] }) == "bad_correction"
+      expect try_submit(Draft { ..fix, cites: [] }) == "bad_correction"
+      expect try_submit(Draft { ..fix, languages: ["de"] }) == "bad_correction"
     }
 
     expect scene.ask("staff", :pending) == before
@@ -52,29 +53,26 @@ fn numbered_fix(number: Int) -> Draft {
 
 test "an original has at most sixteen corrections, counting withdrawn ones" {
   with_tax(() => {
-    for number in 1..=16 { expect submit(numbered_fix(number)) == "submitted" }
+    for number in 1..=16 { submit(numbered_fix(number)) }
     expect receive("rita") == "#2 ~tax end"
-    expect submit(numbered_fix(17)) == "too_many_corrections"
-    expect submit(Draft { ..numbered_fix(17), cites: [] }) == "bad_correction"
+    expect try_submit(numbered_fix(17)) == "too_many_corrections"
+    expect try_submit(Draft { ..numbered_fix(17), cites: [] }) == "bad_correction"
     withdraw("fix-1")
-    expect submit(numbered_fix(17)) == "too_many_corrections"
+    expect try_submit(numbered_fix(17)) == "too_many_corrections"
 
-    expect submit(Draft { ..numbered_fix(2), replaces: 1 }) == "submitted"
-    expect submit(Draft { ..numbered_fix(3), replaces: 1, corrects: none }) == "submitted"
-    expect submit(numbered_fix(17)) == "submitted"
-    expect submit(Draft { ..numbered_fix(3), replaces: 2 }) == "too_many_corrections"
+    submit(Draft { ..numbered_fix(2), replaces: 1 })
+    submit(Draft { ..numbered_fix(3), replaces: 1, corrects: none })
+    submit(numbered_fix(17))
+    expect try_submit(Draft { ..numbered_fix(3), replaces: 2 }) == "too_many_corrections"
   })
 }
 
 test "of two colleagues who submit the sixteenth correction at once, only one succeeds" {
   with_tax(() => {
     scene.sign_in_staff("colleague")
-    for number in 1..=15 { expect submit(numbered_fix(number)) == "submitted" }
+    for number in 1..=15 { submit(numbered_fix(number)) }
     (one, other) = simulate(only: [], () => {
-      tasks.all(
-        () => submit(numbered_fix(16)),
-        () => outline(scene.ask("colleague", :submit(numbered_fix(17)))),
-      )
+      tasks.all(() => try_submit(numbered_fix(16)), () => try_submit(numbered_fix(17), "colleague"))
     })
 
     expect [one, other].sorted() == ["submitted", "too_many_corrections"]
@@ -87,8 +85,8 @@ fn public_standing(id: DocumentId) -> Text { json.parse(status(id).lines()[0]).a
 test "an original, and what cites it, wait for a correction that's late" {
   is_given_up = each(false, true)
   with_tax(() => {
-    announce(Draft { ..draft("note", "09:00", "12:00"), cites: ["tax"] })
-    expect submit(correction("tax-fix", "tax", "10:00", "12:00")) == "submitted"
+    announce(Draft { ..draft_at("note", "09:00", "12:00"), cites: ["tax"] })
+    submit(correction("tax-fix", "tax", "10:00", "12:00"))
     scene.translate("tax-fix", "de")
     expect outline(status("tax")) == "tax:released,held tax-fix:held,held end"
     expect public_standing("tax").contains(`"holds":[{"reason":"held_correction","id":"tax-fix"}]`)
@@ -135,7 +133,7 @@ test "a withdrawn correction holds its original again once it's rescheduled" {
   with_tax(() => {
     announce(correction("tax-fix", "tax", "09:00", "12:00"))
     withdraw("tax-fix")
-    reschedule("tax-fix", "13:00")
+    reschedule("tax-fix", public_at("13:00"))
     wait_until("12:00")
     expect receive("paul") == ""
     wait_until("13:00")

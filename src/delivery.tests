@@ -2,10 +2,10 @@ import json
 import tasks
 import server/scenarios { wait, write_bytes }
 import ./audience { Times }
-import ./protocol { DocumentHeading, Follow, Get, OneDocument, Request, Reschedule }
+import ./protocol { DocumentHeading, Follow, Get, Request }
 import ./scene {
-  accredit, announce, follow, get, outline, receive, revoke, send, sign_in, submit, translate,
-  with_broker,
+  accredit, announce, draft_in, follow, get, outline, receive, reschedule, revoke, send, sign_in,
+  submit, translate, translate_as, with_broker, withdraw,
 }
 
 with scenarios
@@ -19,7 +19,7 @@ test "the press gets a document at its time, and the public at its own" {
     sign_in_journalist("rita")
     expect follow("rita", :press) == "following"
     expect follow("paul", :public) == "following"
-    announce("budget", 10s, 20s)
+    announce(draft_in("budget", 10s, 20s))
 
     wait(8s)
     expect receive("rita") == ""
@@ -34,8 +34,8 @@ test "the press gets a document at its time, and the public at its own" {
 test "the last translation sets off documents that cite one another, in one release" {
   with_broker(() => {
     _ = follow("paul", :public)
-    announce("budget", 0s, 0s, cites: ["tax"])
-    submit("tax", 0s, 0s, cites: ["budget"])
+    announce(draft_in("budget", 0s, 0s, cites: ["tax"]))
+    submit(draft_in("tax", 0s, 0s, cites: ["budget"]))
     translate("tax", "de")
     expect receive("paul") == ""
     translate("tax", "fr")
@@ -45,20 +45,20 @@ test "the last translation sets off documents that cite one another, in one rele
 
 test "outsiders can't tell that an embargoed document exists" {
   with_broker(() => {
-    announce("secret", 0s, 1h)
+    announce(draft_in("secret", 0s, 1h))
     expect get("paul", :public, "secret") == get("paul", :public, "nothing")
     expect get("paul", :press, "secret") == get("paul", :press, "nothing")
     for after in 0..3 { expect follow("paul", :press, after) == "not_accredited" }
     expect follow("paul", :public, after: 1) == "ahead"
 
-    announce("notice", 0s, 0s)
+    announce(draft_in("notice", 0s, 0s))
     expect follow("paul", :public) == "following #1 notice de fr end"
   })
 }
 
 test "staff can't read an embargoed document" {
   with_broker(() => {
-    announce("budget", 0s, 24h * 365)
+    announce(draft_in("budget", 0s, 24h * 365))
     expect outline(get("staff", :press, "budget")) == "not_accredited"
     expect follow("staff", :press) == "not_accredited"
     expect outline(get("staff", :public, "budget")) == "not_found"
@@ -68,7 +68,7 @@ test "staff can't read an embargoed document" {
 test "a journalist can get a document, marked as embargoed" {
   with_broker(() => {
     sign_in_journalist("rita")
-    announce("tax", 0s, none)
+    announce(draft_in("tax", 0s, none))
     expect get("rita", :press, "tax").lines() == [
       `{"type":"document","id":"tax","cites":[],"embargoed":true}`,
       `{"type":"text","language":"de","title":"title of tax in de","body":"body of tax in de"}`,
@@ -81,7 +81,7 @@ test "a journalist can get a document, marked as embargoed" {
 test "a follower is told their own audience's latest release" {
   with_broker(() => {
     sign_in_journalist("rita")
-    announce("secret", 0s, 1h)
+    announce(draft_in("secret", 0s, 1h))
     expect send("rita", `{"type":"follow","audience":"press"}`) == `{"type":"following","latest":1}`
     expect send("paul", `{"type":"follow","audience":"public"}`)
       == `{"type":"following","latest":0}`
@@ -91,7 +91,7 @@ test "a follower is told their own audience's latest release" {
 test "an optional translation goes out with the required ones" {
   with_broker(() => {
     _ = follow("paul", :public)
-    submit("budget", 0s, 0s)
+    submit(draft_in("budget", 0s, 0s))
     for language in ["rm", "fr", "de"] { translate("budget", language) }
     expect receive("paul") == "#1 budget de fr rm end"
     expect outline(get("pia", :public, "budget")) == "budget de fr rm end"
@@ -101,9 +101,9 @@ test "an optional translation goes out with the required ones" {
 test "a document lists what it cites, and isn't embargoed for anyone once it's public" {
   with_broker(() => {
     sign_in_journalist("rita")
-    announce("law", 0s, 0s)
-    announce("audit", 0s, 0s)
-    announce("tax", 0s, 5s, cites: ["law", "audit"])
+    announce(draft_in("law", 0s, 0s))
+    announce(draft_in("audit", 0s, 0s))
+    announce(draft_in("tax", 0s, 5s, cites: ["law", "audit"]))
     wait(5s)
     for audience in Audience.all {
       expect get("rita", audience, "tax").lines()[0]
@@ -116,8 +116,8 @@ test "a journalist is told when the public will really get a document" {
   with_broker(() => {
     sign_in_journalist("rita")
     audit_time = scene.time_in(2h)
-    announce("audit", 0s, 2h)
-    announce("tax", 0s, 1h, cites: ["audit"])
+    announce(draft_in("audit", 0s, 2h))
+    announce(draft_in("tax", 0s, 1h, cites: ["audit"]))
     expect scene.field(get("rita", :press, "tax").lines()[0], "public_at") == audit_time
   })
 }
@@ -125,9 +125,9 @@ test "a journalist is told when the public will really get a document" {
 test "the press is told that a document is withdrawn, until it's rescheduled" {
   with_broker(() => {
     scene.set_clock(scene.today("09:00"))
-    announce("decree", 0s, 3h)
-    announce("note", 0s, 3h, cites: ["decree"])
-    expect scene.ask("staff", :withdraw(OneDocument { id: "decree" })) == scene.ok
+    announce(draft_in("decree", 0s, 3h))
+    announce(draft_in("note", 0s, 3h, cites: ["decree"]))
+    withdraw("decree")
 
     sign_in_journalist("rita")
     decree = `{"type":"document","id":"decree","cites":[],"embargoed":true,"withdrawn":true}`
@@ -141,8 +141,7 @@ test "the press is told that a document is withdrawn, until it's rescheduled" {
     expect outline(get("paul", :public, "decree")) == "not_found"
     expect outline(get("paul", :public, "note")) == "not_found"
 
-    release = Times { public: scene.today("13:00") }
-    expect scene.ask("staff", :reschedule(Reschedule { id: "decree", release })) == scene.ok
+    reschedule("decree", Times { public: scene.today("13:00") })
     public_at = `"public_at":"2027-01-08T13:00:00.000Z"`
     expect get("rita", :press, "decree").contains(decree.replace(`"withdrawn":true`, public_at))
     expect get("rita", :press, "note").contains(note.replace("true", "true,{public_at}"))
@@ -151,10 +150,10 @@ test "the press is told that a document is withdrawn, until it's rescheduled" {
 
 test "a reader can resume after any release, or ask for new ones only" {
   with_broker(() => {
-    for id in ["a", "b"] { announce(id, 0s, 0s) }
+    for id in ["a", "b"] { announce(draft_in(id, 0s, 0s)) }
     expect follow("paul", :public, after: 1) == "following #2 b de fr end"
     expect outline(send("paul", `{"type":"follow","audience":"public"}`)) == "stopped following"
-    announce("c", 0s, 0s)
+    announce(draft_in("c", 0s, 0s))
     expect receive("paul") == "#3 c de fr end"
   })
 }
@@ -162,7 +161,7 @@ test "a reader can resume after any release, or ask for new ones only" {
 test "a follower may stay silent for hours" {
   with_broker(() => {
     _ = follow("paul", :public)
-    announce("budget", 3h, 3h)
+    announce(draft_in("budget", 3h, 3h))
     wait(3h, jumps: 10)
     expect receive("paul") == "#1 budget de fr end"
   })
@@ -184,7 +183,7 @@ test "a journalist who is following is turned away as soon as their accreditatio
   with_broker(() => {
     sign_in_journalist("rita", 10s)
     _ = follow("rita", :press)
-    announce("budget", 20s, 1h)
+    announce(draft_in("budget", 20s, 1h))
     end_accreditation("rita", ending)
     expect receive("rita") == "not_accredited"
 
@@ -197,10 +196,10 @@ test "a journalist who is following is turned away as soon as their accreditatio
 test "a journalist whose token is replaced can resume with the new one, and misses nothing" {
   with_broker(() => {
     sign_in_journalist("rita")
-    announce("audit", 0s, 1h)
+    announce(draft_in("audit", 0s, 1h))
     expect follow("rita", :press) == "following #1 audit de fr end"
     token = accredit("rita", 1h)
-    announce("budget", 0s, 1h)
+    announce(draft_in("budget", 0s, 1h))
     expect receive("rita") == "not_accredited"
 
     expect outline(sign_in("rita", token)) == "signed_in"
@@ -208,18 +207,12 @@ test "a journalist whose token is replaced can resume with the new one, and miss
   })
 }
 
-fn translate_as(id: Str, language: Str, body: Str) {
-  request = scene.translate_request(id, language).replace("body of {id} in {language}", body)
-  expect send("staff", request) == scene.ok
-}
-
 test "a new text in one language leaves the other languages alone" {
   with_broker(() => {
-    submit("tax", none, none)
+    submit(draft_in("tax", none, none))
     for language in ["de", "fr"] { translate_as("tax", language, "5 %") }
     translate_as("tax", "de", "7 %")
-    release = scene.times_in(none, 0s)
-    expect scene.ask("staff", :reschedule(Reschedule { id: "tax", release })) == scene.ok
+    reschedule("tax", scene.times_in(none, 0s))
 
     reply = get("paul", :public, "tax")
     expect outline(reply) == "tax de fr end"
@@ -229,7 +222,7 @@ test "a new text in one language leaves the other languages alone" {
 
 // Releases a document to the press, with a text that doesn't fit in the network's buffers.
 fn announce_long(id: DocumentId) {
-  submit(id, 0s, 1h)
+  submit(draft_in(id, 0s, 1h))
   translate_as(id, "de", "x".repeat(200_000) + "the last words")
   translate(id, "fr")
 }
@@ -237,9 +230,9 @@ fn announce_long(id: DocumentId) {
 test "a release of several pages, and a text of several parts, both arrive whole" {
   with_broker(() => {
     ids = List.filled_by(129, number => number.zero_pad(3))
-    for id in ids { announce(id, 0s, 0s, cites: ["law"]) }
+    for id in ids { announce(draft_in(id, 0s, 0s, cites: ["law"])) }
     body = "Zürich ".repeat(30_000)
-    submit("law", 0s, 0s)
+    submit(draft_in("law", 0s, 0s))
     translate_as("law", "de", body)
     translate("law", "fr")
 
@@ -256,7 +249,7 @@ test "a release of several pages, and a text of several parts, both arrive whole
 test "a reader may stop reading for up to a minute" {
   (pause, is_served) = each((50s, true), (70s, false))
   with_broker(() => {
-    submit("law", 0s, 0s)
+    submit(draft_in("law", 0s, 0s))
     for language in ["de", "fr"] { translate_as("law", language, "x".repeat(10_000)) }
     whole = get("pia", :public, "law") + "\n"
 
@@ -293,7 +286,7 @@ test "a release that's stopped between two lines gets a refusal, and no end" {
   ending = each(Ending.all)
   with_broker(() => {
     sign_in_journalist("rita", 10s)
-    announce("budget", 0s, 1h)
+    announce(draft_in("budget", 0s, 1h))
     request = json.encode(Request.follow(Follow { audience: :press, after: 0 })) + "\n"
     (first, _) = simulate(
       only: [],
@@ -328,11 +321,11 @@ test "a journalist who stalls in a release isn't told a public time that has bee
   with_broker(() => {
     sign_in_journalist("rita")
     _ = follow("rita", :press)
-    announce("tax", 0s, 1h, cites: ["budget"])
+    announce(draft_in("tax", 0s, 1h, cites: ["budget"]))
     announce_long("budget")
 
     release = scene.times_in(none, delay)
-    expect scene.ask("staff", :reschedule(Reschedule { id: moved, release })) == scene.ok
+    reschedule(moved, release)
     heading = DocumentHeading {
       id: "tax",
       cites: ["budget"],
@@ -350,7 +343,7 @@ test "a text that's waiting for room isn't sent once the journalist's accreditat
   with_broker(() => {
     sign_in_journalist("rita", 10s)
     _ = follow("rita", :press)
-    submit("budget", 0s, 1h)
+    submit(draft_in("budget", 0s, 1h))
 
     // Each text is one piece, and the fifth is the first that doesn't fit in the buffer.
     for language in ["en", "es", "it", "rm", "de", "fr"] {
@@ -373,7 +366,7 @@ test "wherever a journalist stalls, not one more byte is sent once their accredi
 ) {
   with_broker(() => {
     sign_in_journalist("rita", 10s)
-    submit("budget", 0s, 1h)
+    submit(draft_in("budget", 0s, 1h))
     for at, language in ["en", "es", "it", "rm", "de", "fr"] {
       translate_as("budget", language, "x".repeat(sizes[at]))
     }

@@ -1,10 +1,9 @@
 // What the broker does when the machine, the disk or the clock fails it.
 import server/scenarios { move_clock, power_loss, set_disk_fault, start, wait }
 import ./document { Citations, Draft }
-import ./protocol { Reschedule }
 import ./scene {
-  accredit, announce, follow, outline, receive, send, sign_in, sign_in_staff, submit, translate,
-  translate_request, with_broker,
+  accredit, announce, draft_in, follow, outline, receive, reschedule, send, sign_in, sign_in_staff,
+  submit, translate, translate_request, try_submit, try_withdraw, with_broker, withdraw,
 }
 
 with scenarios
@@ -12,7 +11,7 @@ with scenarios
 test "a restart releases what fell due meanwhile, and keeps the other times and the tokens" {
   with_broker(() => {
     token = accredit("rita", 1h)
-    announce("budget", 10s, 30s)
+    announce(draft_in("budget", 10s, 30s))
     power_loss()
     wait(20s)
     start([])
@@ -28,7 +27,7 @@ test "a restart releases what fell due meanwhile, and keeps the other times and 
 test "release times follow the clock when it's set" {
   with_broker(() => {
     _ = follow("paul", :public)
-    announce("budget", 10s, 10s)
+    announce(draft_in("budget", 10s, 10s))
     move_clock(-1h)
     wait(20s)
     expect receive("paul") == ""
@@ -41,9 +40,9 @@ test "release times follow the clock when it's set" {
 test "a clock that's set back a little doesn't let a document out early" {
   with_broker(() => {
     _ = follow("paul", :public)
-    submit("draft", none, none)
+    submit(draft_in("draft", none, none))
     move_clock(-30s)
-    announce("budget", 10s, 10s)
+    announce(draft_in("budget", 10s, 10s))
     wait(8500ms)
     expect receive("paul") == ""
 
@@ -56,7 +55,7 @@ test "a clock that's set back a little doesn't let a document out early" {
 test "a release that can't be saved isn't sent until it can" {
   with_broker(() => {
     _ = follow("paul", :public)
-    announce("budget", 5s, 5s)
+    announce(draft_in("budget", 5s, 5s))
     set_disk_fault(:full)
     wait(10s)
     expect receive("paul") == ""
@@ -68,8 +67,8 @@ test "a release that can't be saved isn't sent until it can" {
 
 test "whatever fails, linked documents go out whole, together and once" {
   with_broker(() => {
-    announce("budget", 0s, 2s, cites: ["tax"])
-    submit("tax", 0s, 1s, cites: ["budget"])
+    announce(draft_in("budget", 0s, 2s, cites: ["tax"]))
+    submit(draft_in("tax", 0s, 1s, cites: ["budget"]))
     translate("tax", "de")
     last_translation = translate_request("tax", "fr")
     reply = simulate(() => {
@@ -100,13 +99,13 @@ test "whatever fails, a confirmed revocation stays in force" {
 test "whatever fails, a withdrawal and its notice are saved together, or neither is" {
   with_broker(() => {
     token = accredit("rita", 1h)
-    announce("tax", 0s, 1h)
-    reply = simulate(() => send("staff", `{"type":"withdraw","id":"tax"}`))
+    announce(draft_in("tax", 0s, 1h))
+    reply = simulate(() => try_withdraw("tax"))
 
     wait(1m)
     _ = sign_in("rita", token)
     is_withdrawn = scene.get("rita", :press, "tax").contains(`"withdrawn":true`)
-    expect is_withdrawn or reply != scene.ok
+    expect is_withdrawn or reply != "ok"
     expect follow("rita", :press, after: 1)
       == if is_withdrawn { "following #2 ~tax end" } else { "following" }
   })
@@ -116,16 +115,18 @@ test "with the disk full, a document that many others wait for can still be move
   (count, id_size) = each((7, 64), (8, 64), (40, 64), (199, 3))
   with_broker(() => {
     _ = sign_in("rita", accredit("rita", 1h))
-    announce("tax", 0s, 1h)
-    for number in 0..count { announce(number.zero_pad(id_size), 0s, 1h, cites: ["tax"]) }
+    announce(draft_in("tax", 0s, 1h))
+    for number in 0..count {
+      announce(draft_in(number.zero_pad(id_size), 0s, 1h, cites: ["tax"]))
+    }
+
     expect follow("rita", :press, after: count + 1) == "following"
     fill_disk()
 
     notices = List.filled_by(count, number => "~{number.zero_pad(id_size)}").join(" ") + " ~tax"
-    expect send("staff", `{"type":"withdraw","id":"tax"}`) == scene.ok
+    withdraw("tax")
     expect receive("rita") == "#{count + 2} {notices} end"
-    plan = Reschedule { id: "tax", release: scene.times_in(none, 2h) }
-    expect scene.ask("staff", :reschedule(plan)) == scene.ok
+    reschedule("tax", scene.times_in(none, 2h))
     expect receive("rita") == "#{count + 3} {notices} end"
   })
 }
@@ -142,7 +143,7 @@ fn fill_disk() {
       cites,
     }
 
-    if outline(scene.ask("staff", :submit(filler))) == "try_later" { return }
+    if try_submit(filler) == "try_later" { return }
   }
 
   panic("the disk never filled up")

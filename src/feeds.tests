@@ -6,11 +6,10 @@ import ./audience { Audience, Times }
 import ./document { Draft }
 import ./model { Delay, Embargo, Model, Name, Plan, Step }
 import ./names { DocumentId, Language }
-import ./protocol {
-  DocumentHeading, Follow, Following, Message, Notice, OneDocument, ReleaseHeading, Request,
-  Reschedule, Translate,
+import ./protocol { DocumentHeading, Follow, Following, Message, Notice, ReleaseHeading, Translate }
+import ./scene {
+  accredit, ask, listen, sign_in, submit, try_reschedule, try_submit, try_withdraw, with_broker,
 }
-import ./scene { accredit, ask, listen, outline, sign_in, with_broker }
 import ./translation { Translation }
 
 with scenarios
@@ -46,11 +45,9 @@ fn wording(name: Name, revision: Int, language: Language) -> Translation {
   Translation { language, title: "title of {label}", body: "body of {label}" }
 }
 
-fn is_accepted(request: Request) -> Bool { outline(ask("staff", request)) is "ok" | "submitted" }
-
 fn translate(name: Name, revision: Int, language: Language) -> Bool {
   Translation { title, body, .. } = wording(name, revision, language)
-  is_accepted(:translate(Translate { id: name.name, revision, language, title, body }))
+  ask("staff", :translate(Translate { id: name.name, revision, language, title, body })) == scene.ok
 }
 
 // Returns whether the broker accepted the step.
@@ -68,16 +65,15 @@ fn take_step(step: Step, expected: Model, calendar: Calendar) -> Bool {
         replaces,
       }
 
-      is_accepted(:submit(draft))
+      try_submit(draft) == "submitted"
     }
     :translate(name, tongue) =>
       translate(name, expected.entries.get(name)?.revision else 1, tongue.name)
     :reschedule(name, plan) => {
       (press, public) = plan.hours_from(expected.now)
-      release = calendar.times(press, public)
-      is_accepted(:reschedule(Reschedule { id: name.name, release }))
+      try_reschedule(name.name, calendar.times(press, public)) == "ok"
     }
-    :withdraw(name) => is_accepted(:withdraw(OneDocument { id: name.name }))
+    :withdraw(name) => try_withdraw(name.name) == "ok"
     :wait_an_hour => {
       scene.set_clock(calendar.at(expected.now + 1) - 1m)
       wait(1m)
@@ -228,9 +224,8 @@ type Moves = [(Name, Delay?); 4]
 // Its id comes before the model's, and its text doesn't fit in the network's buffers.
 fn announce_long(release: Times) {
   id = "0-long"
-  expect is_accepted(:submit(Draft { id, release, languages: ["de"] }))
-  body = "x".repeat(100_000)
-  expect is_accepted(:translate(Translate { id, revision: 1, language: "de", title: id, body }))
+  submit(Draft { id, release, languages: ["de"] })
+  scene.translate_as(id, "de", "x".repeat(100_000))
 }
 
 test "each line is true when it's made, whatever staff do partway through a release" (

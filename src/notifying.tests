@@ -2,11 +2,8 @@
 import server/scenarios
 import ./document { Draft }
 import ./protocol { Follow }
-import ./scene { listen, outline, receive }
-import ./tax_day {
-  announce, ask_as_journalist, correction, draft, reschedule, submit, wait_until, with_tax,
-  withdraw,
-}
+import ./scene { announce, listen, outline, receive, reschedule, submit, withdraw }
+import ./tax_day { ask_as_journalist, correction, draft_at, public_at, wait_until, with_tax }
 
 with scenarios
 
@@ -36,7 +33,7 @@ test "an embargo that's ended early is news to the press, but not to a revoked j
     _ = scene.sign_in("urs", scene.accredit("urs", 24h))
     _ = scene.follow("urs", :press)
     scene.revoke("urs")
-    reschedule("tax", "09:00")
+    reschedule("tax", public_at("09:00"))
     expect receive("paul") == "#1 tax de fr end"
     expect_notices(2, [`{"type":"notice","id":"tax","embargoed":false}`])
     expect receive("urs") == "not_accredited"
@@ -45,7 +42,7 @@ test "an embargo that's ended early is news to the press, but not to a revoked j
 
 test "a document that goes to both audiences at once gets no notice" {
   with_tax(() => {
-    announce(draft("vote", "12:00", "12:00"))
+    announce(draft_at("vote", "12:00", "12:00"))
     wait_until("12:00")
     expect receive("rita") == "#2 vote de fr ~tax end"
     expect receive("paul") == "#1 tax de fr vote de fr end"
@@ -65,11 +62,11 @@ test "correcting a published original makes no notice for it" {
 
 test "each change to an embargo makes one notice, and a request that changes nothing makes none" {
   with_tax(() => {
-    for _ in 0..2 { reschedule("tax", "14:00") }
+    for _ in 0..2 { reschedule("tax", public_at("14:00")) }
     expect_notices(2, [expected("tax", "14:00")])
     for _ in 0..2 { withdraw("tax") }
     expect_notices(3, [withdrawn("tax")])
-    reschedule("tax", "13:00")
+    reschedule("tax", public_at("13:00"))
     expect_notices(4, [expected("tax", "13:00")])
     expect ask_as_journalist(:follow(Follow { audience: :public }))
       == `{"type":"following","latest":0}`
@@ -82,11 +79,11 @@ test "each change to an embargo makes one notice, and a request that changes not
 
 test "notices reach what cites a document, survive a crash, and say what's true when they're read" {
   with_tax(() => {
-    announce(Draft { ..draft("note", "09:00", "12:00"), cites: ["tax"] })
-    announce(Draft { ..draft("annex", "09:00", "15:00"), cites: ["tax"] })
-    announce(Draft { ..draft("secret", "11:00", "12:00"), cites: ["tax"] })
+    announce(Draft { ..draft_at("note", "09:00", "12:00"), cites: ["tax"] })
+    announce(Draft { ..draft_at("annex", "09:00", "15:00"), cites: ["tax"] })
+    announce(Draft { ..draft_at("secret", "11:00", "12:00"), cites: ["tax"] })
     expect receive("rita") == "#2 note de fr end #3 annex de fr end"
-    reschedule("tax", "14:00")
+    reschedule("tax", public_at("14:00"))
     expect_notices(4, [waiting_for_tax(expected("note", "14:00")), expected("tax", "14:00")])
     withdraw("tax")
     latest: List<Text> = [
@@ -110,7 +107,7 @@ test "notices reach what cites a document, survive a crash, and say what's true 
 
 test "a correction that the press doesn't have moves its original, and nothing more" {
   with_tax(() => {
-    expect submit(correction("tax-fix", "tax", "10:00", "12:00")) == "submitted"
+    submit(correction("tax-fix", "tax", "10:00", "12:00"))
     expect_notices(2, [held("tax")])
     scene.translate("tax-fix", "de")
     expect receive("rita") == ""
@@ -126,7 +123,7 @@ test "a correction that the press doesn't have moves its original, and nothing m
 test "a request and all that it sets free make one release" {
   is_given_up = each(false, true)
   with_tax(() => {
-    expect submit(correction("tax-fix", "tax", "10:00", "12:00")) == "submitted"
+    submit(correction("tax-fix", "tax", "10:00", "12:00"))
     scene.translate("tax-fix", "de")
     wait_until("12:30")
     expect_notices(2, [held("tax")])
@@ -163,22 +160,21 @@ test "withdrawing a correction's correction moves all that waited for it, in one
 test "a document that only a hidden correction leads to moves the original" {
   with_tax(() => {
     announce(Draft { ..correction("tax-fix", "tax", "10:00", "12:00"), cites: ["tax", "annex"] })
-    announce(Draft { ..draft("annex", "10:00", "12:00"), cites: ["table"] })
+    announce(Draft { ..draft_at("annex", "10:00", "12:00"), cites: ["table"] })
     expect_notices(2, [held("tax")])
-    announce(draft("table", "10:00", "13:00"))
+    announce(draft_at("table", "10:00", "13:00"))
     expect_notices(3, [expected("tax", "13:00")])
   })
 }
 
 test "a rewrite that corrects another original moves both" {
   with_tax(() => {
-    announce(draft("vote", "09:00", "15:00"))
-    expect submit(correction("fix", "tax", "10:00", "12:00")) == "submitted"
+    announce(draft_at("vote", "09:00", "15:00"))
+    submit(correction("fix", "tax", "10:00", "12:00"))
     expect receive("rita") == "#2 vote de fr end #3 ~tax end"
-    expect submit(Draft { ..correction("fix", "vote", "10:00", "12:00"), replaces: 1 })
-      == "submitted"
+    submit(Draft { ..correction("fix", "vote", "10:00", "12:00"), replaces: 1 })
     expect_notices(4, [expected("tax", "12:00"), held("vote")])
-    expect submit(Draft { ..draft("fix", "10:00", "12:00"), replaces: 2 }) == "submitted"
+    submit(Draft { ..draft_at("fix", "10:00", "12:00"), replaces: 2 })
     expect_notices(5, [expected("vote", "15:00")])
   })
 }

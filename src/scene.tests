@@ -6,7 +6,7 @@ import ./audience { Audience, Times }
 import ./document { Citations, Draft }
 import ./main
 import ./names { DocumentId }
-import ./protocol { Follow, Get, Message, Request }
+import ./protocol { Follow, Get, Message, OneDocument, Request, Reschedule }
 import ./report { Standing }
 
 pub const ok = `{"type":"ok"}`
@@ -65,6 +65,11 @@ pub fn translate(id: Str, language: Str) {
   expect send("staff", translate_request(id, language)) == ok
 }
 
+pub fn translate_as(id: Str, language: Str, body: Str) {
+  request = translate_request(id, language).replace("body of {id} in {language}", body)
+  expect send("staff", request) == ok
+}
+
 pub fn time_in(delay: Duration) -> Text { time.format(Clock.now() + delay) }
 
 // A time such as "09:00", in UTC, for the tests that set the clock.
@@ -91,17 +96,48 @@ pub fn times_in(press: Duration?, public: Duration?) -> Times {
   Times { press: press.map(delay => now + delay), public: public.map(delay => now + delay) }
 }
 
-// Submits a document that needs German and French, with its times counted from now.
-pub fn submit(id: DocumentId, press: Duration?, public: Duration?, cites: Citations = []) {
-  draft = Draft { id, release: times_in(press, public), languages: ["de", "fr"], cites }
-  expect ask("staff", :submit(draft)) == `{"type":"submitted","revision":1}`
+// A document that needs German and French, with its times counted from now.
+pub fn draft_in(
+  id: DocumentId,
+  press: Duration?,
+  public: Duration?,
+  cites: Citations = [],
+) -> Draft {
+  Draft { id, release: times_in(press, public), languages: ["de", "fr"], cites }
 }
 
-// Submits a document, and both of its translations.
-pub fn announce(id: DocumentId, press: Duration?, public: Duration?, cites: Citations = []) {
-  submit(id, press, public, cites)
-  for language in ["de", "fr"] { translate(id, language) }
+// Each `try_` helper returns its reply's outline, such as "ok" or "past". Its plain twin expects
+// the request to be accepted.
+pub fn try_submit(wanted: Draft, connection: Str = "staff") -> Text {
+  outline(ask(connection, :submit(wanted)))
 }
+
+pub fn submit(wanted: Draft) {
+  revision = (wanted.replaces else 0) + 1
+  expect ask("staff", :submit(wanted)) == `{"type":"submitted","revision":` + "{revision}}"
+}
+
+// Submits a new document, and each of its required translations.
+pub fn announce(wanted: Draft) {
+  submit(wanted)
+  for language in wanted.languages { translate(wanted.id, language) }
+}
+
+pub fn try_reschedule(id: DocumentId, release: Times) -> Text {
+  outline(ask("staff", :reschedule(Reschedule { id, release })))
+}
+
+pub fn reschedule(id: DocumentId, release: Times) {
+  expect ask("staff", :reschedule(Reschedule { id, release })) == ok
+}
+
+pub fn try_withdraw(id: DocumentId, connection: Str = "staff") -> Text {
+  outline(ask(connection, :withdraw(OneDocument { id })))
+}
+
+pub fn withdraw(id: DocumentId) { expect ask("staff", :withdraw(OneDocument { id })) == ok }
+
+pub fn status(id: DocumentId) -> Text { ask("staff", :status(OneDocument { id })) }
 
 // Shortens each message to one word, as in "#1 budget de fr end". A notice is "~budget".
 pub fn outline(lines: Str) -> Text { lines.lines().map(line => word_for(line)).join(" ") }

@@ -1,9 +1,10 @@
 // The proofs stop at the View. This compares the bytes that the running broker sends, which also
 // have its refusals and the press's forecasts.
 import server/scenarios { close, wait }
-import ./protocol { Follow, OneDocument, Request, Reschedule }
+import ./protocol { Follow, OneDocument }
 import ./scene {
-  accredit, announce, ask, follow, get, listen, send, sign_in, times_in, with_broker,
+  accredit, announce, ask, draft_in, follow, get, listen, send, sign_in, times_in, try_reschedule,
+  try_submit, try_withdraw, with_broker,
 }
 
 with scenarios
@@ -33,22 +34,17 @@ table duration(delay: Delay) -> Duration? {
 // overdue, because it cites a document that never comes.
 fn act(action: Action, outsider: Audience, is_overdue: Bool) {
   match action {
-    :submit(secret, delay, cited) | :correct(secret, delay, cited) => _ = ask(
-      "staff",
-      :submit(Draft {
-        id: secret.name,
-        release: hidden_times(outsider, is_overdue, delay),
-        languages: ["de"],
-        cites: if is_overdue { [cited.name, "missing"] } else { [cited.name] },
-        corrects: if action is :correct(_, _, _) { hidden_original(outsider, cited) } else { none },
-      }),
-    )
+    :submit(secret, delay, cited) | :correct(secret, delay, cited) => _ = try_submit(Draft {
+      id: secret.name,
+      release: hidden_times(outsider, is_overdue, delay),
+      languages: ["de"],
+      cites: if is_overdue { [cited.name, "missing"] } else { [cited.name] },
+      corrects: if action is :correct(_, _, _) { hidden_original(outsider, cited) } else { none },
+    })
     :translate(secret) => _ = send("staff", scene.translate_request(secret.name, "de"))
-    :reschedule(secret, delay) => {
-      release = hidden_times(outsider, is_overdue, delay)
-      _ = ask("staff", :reschedule(Reschedule { id: secret.name, release }))
-    }
-    :withdraw(secret) => _ = ask("staff", :withdraw(OneDocument { id: secret.name }))
+    :reschedule(secret, delay) =>
+      _ = try_reschedule(secret.name, hidden_times(outsider, is_overdue, delay))
+    :withdraw(secret) => _ = try_withdraw(secret.name)
     :accredit => _ = accredit("urs", 1s)
     :wait => wait(2s)
   }
@@ -86,8 +82,8 @@ fn transcript(token: Text?) -> List<Text> {
 
 fn expect_no_trace(outsider: Audience, secret_work: fn()) {
   with_broker(() => {
-    announce("law", 0s, 0s)
-    announce("budget", 0s, 1h, cites: ["law"])
+    announce(draft_in("law", 0s, 0s))
+    announce(draft_in("budget", 0s, 1h, cites: ["law"]))
     token: Text? = if outsider is :press { accredit("rita", 1h) } else { none }
     if token is some(given) { _ = sign_in("follower", given) }
     expect follow("follower", outsider).starts_with("following #1 law de fr end")
@@ -97,13 +93,13 @@ fn expect_no_trace(outsider: Audience, secret_work: fn()) {
     expect transcript(token) == before
     expect listen("follower") == ""
 
-    announce("notice", 0s, 0s)
+    announce(draft_in("notice", 0s, 0s))
     expect scene.receive("follower") == "#{if outsider is :press { 3 } else { 2 }} notice de fr end"
   })
 }
 
 test "the public is sent the same bytes after the press has been given a document" {
-  expect_no_trace(:public, () => announce("merger", 0s, 1h, cites: ["law"]))
+  expect_no_trace(:public, () => announce(draft_in("merger", 0s, 1h, cites: ["law"])))
 }
 
 test "a reader is sent the same bytes whatever staff do with what's hidden from them" (

@@ -1,10 +1,11 @@
 import json
 import tasks
 import server/scenarios { wait }
-import ./protocol { OneDocument, Reschedule }
+import ./protocol
 import ./report { Standing }
 import ./scene {
-  announce, ask, error_code, follow, outline, receive, send, sign_in_staff, times_in, with_broker,
+  announce, draft_in, error_code, follow, receive, send, sign_in_staff, status, times_in,
+  try_withdraw, with_broker,
 }
 
 with scenarios
@@ -38,9 +39,8 @@ test "a rescheduled document goes at its new time, whether that's earlier or lat
   first_time = each(5s, 1h)
   with_broker(() => {
     _ = follow("paul", :public)
-    announce("budget", none, first_time)
-    plan = Reschedule { id: "budget", release: times_in(none, 20s) }
-    expect ask("staff", :reschedule(plan)) == scene.ok
+    announce(draft_in("budget", none, first_time))
+    scene.reschedule("budget", times_in(none, 20s))
     wait(18500ms)
     expect receive("paul") == ""
     expect receive("paul") == "#1 budget de fr end"
@@ -49,11 +49,11 @@ test "a rescheduled document goes at its new time, whether that's earlier or lat
 
 test "a document that's rescheduled with only a press time loses its public time" {
   with_broker(() => {
-    announce("vote", 1h, 2h)
+    announce(draft_in("vote", 1h, 2h))
     release = times_in(30m, none)
-    expect ask("staff", :reschedule(Reschedule { id: "vote", release })) == scene.ok
+    scene.reschedule("vote", release)
 
-    line = ask("staff", :status(OneDocument { id: "vote" })).lines()[0]
+    line = status("vote").lines()[0]
     :report(entry) = json.decode<protocol.Message>(line) else panic("that isn't a report")
     expect entry.press == Standing { state: :expected, due: release.press, at: release.press }
     expect entry.public == Standing { state: :held, due: none, at: none, holds: [:no_time] }
@@ -64,12 +64,12 @@ test "a withdrawal that races the last translation either stops the release or i
   with_broker(() => {
     sign_in_staff("colleague")
     _ = follow("paul", :public)
-    scene.submit("budget", 0s, 0s)
+    scene.submit(draft_in("budget", 0s, 0s))
     scene.translate("budget", "de")
     (reply, _) = simulate(
       only: [],
       () => tasks.all(
-        () => outline(ask("colleague", :withdraw(OneDocument { id: "budget" }))),
+        () => try_withdraw("budget", "colleague"),
         () => scene.translate("budget", "fr"),
       ),
     )

@@ -3,15 +3,15 @@ import server/scenarios { close, wait }
 import ./audience { Audience, Times }
 import ./document { Draft }
 import ./names { DocumentId }
-import ./protocol { Follow, OneDocument, Request, Reschedule }
-import ./scene { ask, outline, today }
+import ./protocol { Request }
+import ./scene { announce, ask, today }
 
 // Starts at 09:00, when the press has just been given "tax", which is due to the public at 12:00.
 // The journalist "rita" follows the press's feed, and "paul" follows the public's.
 pub fn with_tax(scenario: fn()) {
   scene.with_broker(() => {
     scene.set_clock(today("09:00"))
-    announce(draft("tax", "09:00", "12:00"))
+    announce(draft_at("tax", "09:00", "12:00"))
     _ = scene.sign_in("rita", scene.accredit("rita", 24h))
     expect scene.follow("rita", :press) == "following #1 tax de fr end"
     expect scene.follow("paul", :public) == "following"
@@ -26,7 +26,7 @@ pub fn wait_until(time_of_day: Str) {
   wait(goal - Clock.now())
 }
 
-pub fn draft(id: DocumentId, press: Str, public: Str) -> Draft {
+pub fn draft_at(id: DocumentId, press: Str, public: Str) -> Draft {
   Draft {
     id,
     release: Times { press: today(press), public: today(public) },
@@ -35,26 +35,10 @@ pub fn draft(id: DocumentId, press: Str, public: Str) -> Draft {
 }
 
 pub fn correction(id: DocumentId, original: DocumentId, press: Str, public: Str) -> Draft {
-  Draft { ..draft(id, press, public), cites: [original], corrects: original }
+  Draft { ..draft_at(id, press, public), cites: [original], corrects: original }
 }
 
-pub fn submit(wanted: Draft) -> Text { outline(ask("staff", :submit(wanted))) }
-
-pub fn announce(wanted: Draft) {
-  expect submit(wanted) == "submitted"
-  for language in wanted.languages { scene.translate(wanted.id, language) }
-}
-
-pub fn reschedule(id: DocumentId, public: Str) {
-  plan = Reschedule { id, release: Times { public: today(public) } }
-  expect ask("staff", :reschedule(plan)) == scene.ok
-}
-
-pub fn withdraw(id: DocumentId) {
-  expect ask("staff", :withdraw(OneDocument { id })) == scene.ok
-}
-
-pub fn status(id: DocumentId) -> Text { ask("staff", :status(OneDocument { id })) }
+pub fn public_at(time_of_day: Str) -> Times { Times { public: today(time_of_day) } }
 
 // Asks on a new connection, so that the followers aren't stopped.
 pub fn ask_as_journalist(request: Request) -> Text {

@@ -10,10 +10,10 @@ import ./audience { Audience, Times }
 import ./document { Draft }
 import ./main
 import ./names { DocumentId }
-import ./protocol { Follow, OneDocument, Request, Reschedule }
+import ./protocol { Follow, Request }
 import ./scene {
-  accredit, ask, follow, get, outline, receive, send, set_clock, sign_in, today, translate,
-  with_broker,
+  accredit, ask, follow, get, outline, receive, reschedule, send, set_clock, sign_in, status,
+  submit, today, translate, try_reschedule, try_submit, with_broker,
 }
 import ./state { database }
 
@@ -21,28 +21,22 @@ with scenarios
 
 fn moment(text: Str) -> Moment { time.parse(text) else panic("that isn't a time") }
 
-fn submit(id: DocumentId, release: Times, replaces: Int? = none) -> Text {
-  outline(ask("staff", :submit(Draft { id, release, languages: ["de"], replaces })))
+fn german(id: DocumentId, release: Times, replaces: Int? = none) -> Draft {
+  Draft { id, release, languages: ["de"], replaces }
 }
-
-fn reschedule(id: DocumentId, release: Times) -> Text {
-  outline(ask("staff", :reschedule(Reschedule { id, release })))
-}
-
-fn status(id: DocumentId) -> Text { ask("staff", :status(OneDocument { id })) }
 
 test "a wrong year is refused, and nothing is changed or released" {
   with_broker(() => {
     set_clock(today("09:00"))
-    expect submit("tax", Times { public: moment("2027-01-09T09:00:00Z") }) == "submitted"
+    submit(german("tax", Times { public: moment("2027-01-09T09:00:00Z") }))
     translate("tax", "de")
     before = status("tax")
     expect before.contains(`"revision":1`) and outline(before) == "tax:expected,expected end"
 
     mistyped = Times { public: moment("2026-01-16T09:00:00Z") }
-    expect reschedule("tax", mistyped) == "past"
+    expect try_reschedule("tax", mistyped) == "past"
     expect status("tax") == before
-    expect submit("tax", mistyped, replaces: 1) == "past"
+    expect try_submit(german("tax", mistyped, replaces: 1)) == "past"
     expect status("tax") == before
 
     expect outline(get("paul", :public, "tax")) == "not_found"
@@ -52,7 +46,7 @@ test "a wrong year is refused, and nothing is changed or released" {
       expect ask(audience.name, :follow(Follow { audience })) == `{"type":"following","latest":0}`
     }
 
-    expect reschedule("tax", Times { public: today("09:00") }) == "ok"
+    reschedule("tax", Times { public: today("09:00") })
     expect receive("public") == "#1 tax de end"
   })
 }
@@ -64,12 +58,12 @@ test "a time may be one hour back, and no more" {
   with_broker(() => {
     just_over = today("08:00") - 1ms
     set_clock(today("09:00"))
-    expect submit("a", Times { public: just_over }) == "past"
+    expect try_submit(german("a", Times { public: just_over })) == "past"
     expect outline(status("a")) == "not_found"
     set_clock(today("09:00"))
-    expect submit("a", Times { press: just_over, public: today("12:00") }) == "past"
+    expect try_submit(german("a", Times { press: just_over, public: today("12:00") })) == "past"
     set_clock(today("09:00") - travel_time)
-    expect submit("a", Times { public: today("08:00") }) == "submitted"
+    submit(german("a", Times { public: today("08:00") }))
     translate("a", "de")
     expect outline(status("a")) == "a:released,released end"
   })
@@ -79,11 +73,11 @@ test "the hour is counted from the clock, even if that was just set back" {
   step = each(30s, 59s, 61s, 2h)
   with_broker(() => {
     set_clock(today("09:00"))
-    expect submit("a", Times {}) == "submitted"
+    submit(german("a", Times {}))
     for _ in 0..3 {
       scenarios.move_clock(-step)
-      expect reschedule("a", Times { public: Clock.now() - 1h - 1ms }) == "past"
-      expect reschedule("a", Times { public: Clock.now() - 1h + travel_time }) == "ok"
+      expect try_reschedule("a", Times { public: Clock.now() - 1h - 1ms }) == "past"
+      reschedule("a", Times { public: Clock.now() - 1h + travel_time })
     }
   })
 }
@@ -92,15 +86,15 @@ test "the other refusals come before `past`" {
   with_broker(() => {
     set_clock(today("09:00"))
     early = Times { public: today("07:00") }
-    expect submit("a", early, replaces: 1) == "not_found"
-    expect reschedule("a", early) == "not_found"
-    expect submit("a", Times { public: today("09:00") }) == "submitted"
-    expect submit("a", early, replaces: 2) == "stale"
+    expect try_submit(german("a", early, replaces: 1)) == "not_found"
+    expect try_reschedule("a", early) == "not_found"
+    submit(german("a", Times { public: today("09:00") }))
+    expect try_submit(german("a", early, replaces: 2)) == "stale"
 
     translate("a", "de")
-    expect submit("a", early) == "exists"
-    expect submit("a", early, replaces: 1) == "released"
-    expect reschedule("a", early) == "released"
+    expect try_submit(german("a", early)) == "exists"
+    expect try_submit(german("a", early, replaces: 1)) == "released"
+    expect try_reschedule("a", early) == "released"
   })
 }
 
@@ -111,12 +105,12 @@ test "an overdue document can be rewritten, or have just one of its times moved"
     _ = follow("rita", :press)
     _ = follow("paul", :public)
     times = Times { press: today("09:10"), public: today("09:20") }
-    expect submit("late", times) == "submitted"
+    submit(german("late", times))
 
     set_clock(today("15:00"))
-    expect submit("late", times, replaces: 1) == "submitted"
-    expect reschedule("late", Times { ..times, public: today("09:10") }) == "past"
-    expect reschedule("late", Times { ..times, public: today("16:00") }) == "ok"
+    submit(german("late", times, replaces: 1))
+    expect try_reschedule("late", Times { ..times, public: today("09:10") }) == "past"
+    reschedule("late", Times { ..times, public: today("16:00") })
 
     set_clock(today("15:05"))
     request = scene.translate_request("late", "de").replace(`"revision":1`, `"revision":2`)
@@ -132,7 +126,7 @@ test "an overdue document can be rewritten, or have just one of its times moved"
 test "a document whose translation comes days late still goes out" {
   with_broker(() => {
     set_clock(today("09:00"))
-    expect submit("late", Times { public: today("09:20") }) == "submitted"
+    submit(german("late", Times { public: today("09:20") }))
     set_clock(today("09:00") + 72h)
     translate("late", "de")
     expect outline(get("paul", :public, "late")) == "late de end"
@@ -156,7 +150,7 @@ test "a time outside the years 0000 to 9999 is a bad request" {
   request = each(timed_requests)
   outside = each("9999-12-31T23:59:59-12:00", "0000-01-01T00:00:00+01:00")
   with_broker(() => {
-    _ = submit("tax", Times {})
+    submit(german("tax", Times {}))
     expect outline(send("staff", request.replace("TIME", outside))) == "bad_request"
   })
 }
@@ -164,7 +158,7 @@ test "a time outside the years 0000 to 9999 is a bad request" {
 test "the last second of 9999 is accepted, and sent back" {
   request = each(timed_requests)
   with_broker(() => {
-    _ = submit("tax", Times {})
+    submit(german("tax", Times {}))
     expect scene.error_code("staff", request.replace("TIME", "9999-12-31T23:59:59Z")) == ""
     expect listings().contains(`"9999-12-31T23:59:59.000Z"`)
   })
@@ -216,7 +210,7 @@ test "a data folder that holds a time outside those years still opens, and serve
       expect send("staff", `{"type":"journalists"}`).contains("rita")
       _ = sign_in("rita", "secret")
       expect outline(get("rita", :press, "tax")) == "tax de end"
-      expect reschedule("tax", Times { public: Clock.now() }) == "ok"
+      reschedule("tax", Times { public: Clock.now() })
       expect outline(get("paul", :public, "tax")) == "tax de end"
     },
   )

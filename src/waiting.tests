@@ -3,10 +3,9 @@ import json
 import server/scenarios
 import ./document { Draft }
 import ./protocol { Follow }
-import ./scene { listen, receive }
+import ./scene { announce, listen, receive, reschedule, status, submit, withdraw }
 import ./tax_day {
-  announce, ask_as_journalist, correction, draft, heading, reschedule, status, submit, wait_until,
-  with_tax, withdraw,
+  ask_as_journalist, correction, draft_at, heading, public_at, wait_until, with_tax,
 }
 import ./names { DocumentId }
 
@@ -15,7 +14,7 @@ with scenarios
 // The press also has "note", which cites "tax" and has the same times.
 fn with_note(scenario: fn()) {
   with_tax(() => {
-    announce(Draft { ..draft("note", "09:00", "12:00"), cites: ["tax"] })
+    announce(Draft { ..draft_at("note", "09:00", "12:00"), cites: ["tax"] })
     expect waits(listen("rita")) == "#2 note de fr end"
     scenario()
   })
@@ -34,7 +33,7 @@ fn waits(lines: Str) -> Text {
 test "a line names what was postponed, and a change to that alone makes no notice" {
   with_note(() => {
     for id in ["tax", "note"] { expect waits(heading(:press, id)) == id }
-    reschedule("tax", "14:00")
+    reschedule("tax", public_at("14:00"))
     lines = listen("rita")
     expect waits(lines) == `#3 ~note["tax"] ~tax end`
     expect lines.lines()[1]
@@ -42,7 +41,7 @@ test "a line names what was postponed, and a change to that alone makes no notic
         + `"public_at":"2027-01-08T14:00:00.000Z","waits_for":["tax"]}`
     expect waits(heading(:press, "note")) == `note["tax"]`
 
-    reschedule("note", "14:00")
+    reschedule("note", public_at("14:00"))
     expect ask_as_journalist(:follow(Follow { audience: :press }))
       == `{"type":"following","latest":3}`
     expect waits(heading(:press, "note")) == "note"
@@ -51,7 +50,7 @@ test "a line names what was postponed, and a change to that alone makes no notic
 
 test "a line only names what its document waits for directly, even once that's withdrawn" {
   with_note(() => {
-    announce(Draft { ..draft("annex", "09:00", "15:00"), cites: ["note"] })
+    announce(Draft { ..draft_at("annex", "09:00", "15:00"), cites: ["note"] })
     expect waits(listen("rita")) == "#3 annex de fr end"
     withdraw("tax")
     expect waits(listen("rita")) == `#4 ~annex["note"] ~note["tax"] ~tax end`
@@ -66,14 +65,14 @@ test "a line only names what its document waits for directly, even once that's w
 test "a withdrawn document has no time, so it doesn't wait for one that's only postponed" {
   with_note(() => {
     withdraw("note")
-    reschedule("tax", "14:00")
+    reschedule("tax", public_at("14:00"))
     expect waits(heading(:press, "note")) == "note"
   })
 }
 
 test "the ids are in order, leave out the document's own, and are gone once it's published" {
   with_note(() => {
-    announce(Draft { ..draft("summary", "09:00", "10:00"), cites: ["tax", "summary", "note"] })
+    announce(Draft { ..draft_at("summary", "09:00", "10:00"), cites: ["tax", "summary", "note"] })
     lines = listen("rita")
     expect waits(lines) == `#3 summary["note","tax"] de fr end`
     expect scene.field(lines.lines()[1], "public_at") == "2027-01-08T12:00:00.000Z"
@@ -100,7 +99,7 @@ test "an original waits for a later correction, until that's withdrawn" {
 
 test "a correction that holds its original up isn't named until the press has it" {
   with_note(() => {
-    expect submit(correction("tax-fix", "tax", "10:00", "13:00")) == "submitted"
+    submit(correction("tax-fix", "tax", "10:00", "13:00"))
     expect status("tax").contains(`{"reason":"held_correction","id":"tax-fix"}`)
     expect waits(listen("rita")) == `#3 ~note["tax"] ~tax end`
     expect waits(heading(:press, "tax")) == "tax"
@@ -118,8 +117,8 @@ test "a correction that holds its original up isn't named until the press has it
 
 test "documents that cite one another wait for what their reports say" {
   with_note(() => {
-    announce(Draft { ..draft("law", "09:00", "12:00"), cites: ["decree"] })
-    announce(Draft { ..draft("decree", "09:00", "13:00"), cites: ["law"] })
+    announce(Draft { ..draft_at("law", "09:00", "12:00"), cites: ["decree"] })
+    announce(Draft { ..draft_at("decree", "09:00", "13:00"), cites: ["law"] })
     expect waits(listen("rita")) == `#3 decree de fr law["decree"] de fr end`
     withdraw("decree")
     expect waits(listen("rita")) == `#4 ~decree["law"] ~law["decree"] end`
@@ -132,7 +131,7 @@ fn whole_feed() -> Text {
 
 test "a journalist who catches up, even after a crash, is told what's awaited now" {
   with_note(() => {
-    reschedule("tax", "14:00")
+    reschedule("tax", public_at("14:00"))
     scenarios.close("staff")
     scenarios.kill()
     scenarios.start([])
@@ -140,7 +139,7 @@ test "a journalist who catches up, even after a crash, is told what's awaited no
     expect whole_feed()
       == `following #1 tax de fr end #2 note["tax"] de fr end #3 ~note["tax"] ~tax end`
 
-    reschedule("tax", "12:00")
+    reschedule("tax", public_at("12:00"))
     expect whole_feed()
       == "following #1 tax de fr end #2 note de fr end #3 ~note ~tax end #4 ~note ~tax end"
   })
@@ -149,8 +148,8 @@ test "a journalist who catches up, even after a crash, is told what's awaited no
 test "a line can name 64 citations and 16 corrections" {
   with_tax(() => {
     ids: List<DocumentId> = List.filled_by(80, number => number.zero_pad(64))
-    for id in ids[16..] { announce(draft(id, "09:00", "13:00")) }
-    announce(Draft { ..draft("law", "09:00", "12:00"), cites: ids[16..].reversed() })
+    for id in ids[16..] { announce(draft_at(id, "09:00", "13:00")) }
+    announce(Draft { ..draft_at("law", "09:00", "12:00"), cites: ids[16..].reversed() })
     for id in ids[..16] { announce(correction(id, "law", "09:00", "13:00")) }
     expect waits(heading(:press, "law")) == "law" + json.encode(ids)
   })
