@@ -2,7 +2,9 @@ import json
 import server/scenarios { checkpoint, count_files_containing, move_clock, wait }
 import ./protocol
 import ./samples { hour }
-import ./scene { accredit, error_code, field, revoke, send, sign_in, with_broker }
+import ./scene {
+  accredit, error_code, field, revoke, send, sign_in, sign_in_journalist, with_broker,
+}
 
 test "an accreditation ends at its time, even if it hasn't been removed yet" {
   var register = Register()
@@ -53,7 +55,7 @@ test "setting the clock back doesn't revive an accreditation" with scenarios {
 
 test "a journalist can't accredit anyone, and staff can't for a time that's past" with scenarios {
   with_broker(() => {
-    _ = sign_in("rita", accredit("rita", 1h))
+    sign_in_journalist("rita")
     request = `{"type":"accredit","name":"urs","until":"1960-01-01T00:00:00Z"}`
     expect error_code("rita", request) == "staff_only"
     expect error_code("staff", request) == "past"

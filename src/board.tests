@@ -1,7 +1,7 @@
 import server/scenarios { wait }
 import ./document { Citations }
 import ./scene {
-  accredit, announce, draft_in, error_code, outline, receive, send, sign_in, submit, with_broker,
+  announce, draft_in, error_code, outline, receive, send, sign_in_journalist, submit, with_broker,
   withdraw,
 }
 
@@ -62,7 +62,7 @@ test "a long reply is about one moment, whatever changes while it's being read" 
 test "neither a journalist nor a stranger may use any staff command" {
   with_broker(() => {
     submit(draft_in("tax", 1h, 2h))
-    _ = sign_in("rita", accredit("rita", 1h))
+    sign_in_journalist("rita")
     requests: List<Text> = [
       `{"type":"status","id":"tax"}`,
       `{"type":"pending"}`,

@@ -5,14 +5,10 @@ import ./audience { Times }
 import ./protocol { DocumentHeading, Follow, Get, Request }
 import ./scene {
   accredit, announce, draft_in, follow, get, outline, receive, reschedule, revoke, send, sign_in,
-  submit, translate, translate_as, with_broker, withdraw,
+  sign_in_journalist, submit, translate, translate_as, with_broker, withdraw,
 }
 
 with scenarios
-
-fn sign_in_journalist(name: Str, period: Duration = 1h) {
-  expect sign_in(name, accredit(name, period)).contains("signed_in")
-}
 
 test "the press gets a document at its time, and the public at its own" {
   with_broker(() => {

@@ -2,8 +2,9 @@
 import server/scenarios { move_clock, power_loss, set_disk_fault, start, wait }
 import ./document { Citations, Draft }
 import ./scene {
-  accredit, announce, draft_in, follow, outline, receive, reschedule, send, sign_in, sign_in_staff,
-  submit, translate, translate_request, try_submit, try_withdraw, with_broker, withdraw,
+  accredit, announce, draft_in, follow, outline, receive, reschedule, send, sign_in,
+  sign_in_journalist, sign_in_staff, submit, translate, translate_request, try_submit, try_withdraw,
+  with_broker, withdraw,
 }
 
 with scenarios
@@ -114,7 +115,7 @@ test "whatever fails, a withdrawal and its notice are saved together, or neither
 test "with the disk full, a document that many others wait for can still be moved" {
   (count, id_size) = each((7, 64), (8, 64), (40, 64), (199, 3))
   with_broker(() => {
-    _ = sign_in("rita", accredit("rita", 1h))
+    sign_in_journalist("rita")
     announce(draft_in("tax", 0s, 1h))
     for number in 0..count {
       announce(draft_in(number.zero_pad(id_size), 0s, 1h, cites: ["tax"]))

@@ -1,22 +1,22 @@
 // Signing in, bad input, and starting and stopping.
 import server/scenarios { checkpoint, power_loss, send_sigterm, start, write_bytes }
-import ./scene { error_code, field, send, sign_in_staff, with_broker }
+import ./scene { error_code, field, send, sign_in_staff, submit_budget, with_broker }
 
 with scenarios
 
-const budget = `{"type":"submit","id":"budget","release":{},"languages":["de"]}`
 const accepted = `{"type":"submitted","revision":1}`
 
 test "only staff can submit" {
   with_broker(() => {
-    expect error_code("stranger", budget) == "staff_only"
-    expect send("staff", budget) == accepted
+    expect error_code("stranger", submit_budget) == "staff_only"
+    expect send("staff", submit_budget) == accepted
   })
 }
 
 test "a wrong token closes the connection" {
   with_broker(() => {
-    reply = write_bytes("stranger", `{"type":"sign_in","token":"guess"}` + "\n{budget}\n", 1s)
+    reply =
+      write_bytes("stranger", `{"type":"sign_in","token":"guess"}` + "\n{submit_budget}\n", 1s)
     expect field(reply.bytes().utf8_lossy(), "code") == "bad_token"
     expect reply.is_closed()
   })
@@ -25,15 +25,18 @@ test "a wrong token closes the connection" {
 test "a malformed request closes the connection, and the lines after it aren't run" {
   request = each(
     "hello",
-    budget.replace("budget", "Budget"),
-    budget.replace(`["de"]`, "[]"),
-    budget.replace(`"id"`, `"cite":["law"],"id"`),
-    budget.replace(`{}`, `{"pres":"2030-01-01T08:00:00Z"}`),
-    budget.replace(`{}`, `{"public":"2030-01-01T08:00:00"}`),
-    budget.replace(`{}`, `{"press":"2030-01-01T08:00:01Z","public":"2030-01-01T09:00:00+01:00"}`),
+    submit_budget.replace("budget", "Budget"),
+    submit_budget.replace(`["de"]`, "[]"),
+    submit_budget.replace(`"id"`, `"cite":["law"],"id"`),
+    submit_budget.replace(`{}`, `{"pres":"2030-01-01T08:00:00Z"}`),
+    submit_budget.replace(`{}`, `{"public":"2030-01-01T08:00:00"}`),
+    submit_budget.replace(
+      `{}`,
+      `{"press":"2030-01-01T08:00:01Z","public":"2030-01-01T09:00:00+01:00"}`,
+    ),
   )
   with_broker(() => {
-    reply = write_bytes("staff", "{request}\n{budget}\n", 1s)
+    reply = write_bytes("staff", "{request}\n{submit_budget}\n", 1s)
     expect field(reply.bytes().utf8_lossy(), "code") == "bad_request"
     expect reply.is_closed()
   })
@@ -41,7 +44,7 @@ test "a malformed request closes the connection, and the lines after it aren't r
 
 test "only staff may send a long line" {
   with_broker(() => {
-    padded = budget + " ".repeat(5_000)
+    padded = submit_budget + " ".repeat(5_000)
     expect error_code("stranger", padded) == "too_long"
     expect send("staff", padded) == accepted
   })
@@ -49,11 +52,11 @@ test "only staff may send a long line" {
 
 test "a confirmed document survives a power failure" {
   with_broker(() => {
-    _ = send("staff", budget)
+    _ = send("staff", submit_budget)
     power_loss()
     start([])
     sign_in_staff("later")
-    expect error_code("later", budget) == "exists"
+    expect error_code("later", submit_budget) == "exists"
   })
 }
 

@@ -2,7 +2,10 @@
 import server/scenarios
 import ./document { Draft }
 import ./protocol { Follow }
-import ./scene { announce, listen, outline, receive, reschedule, submit, withdraw }
+import ./scene {
+  announce, kill_and_restart, listen, outline, receive, reschedule, sign_in_journalist, submit,
+  withdraw,
+}
 import ./tax_day { ask_as_journalist, correction, draft_at, public_at, wait_until, with_tax }
 
 with scenarios
@@ -30,7 +33,7 @@ fn waiting_for_tax(line: Str) -> Text { line.replace("}", `,"waits_for":["tax"]}
 
 test "an embargo that's ended early is news to the press, but not to a revoked journalist" {
   with_tax(() => {
-    _ = scene.sign_in("urs", scene.accredit("urs", 24h))
+    sign_in_journalist("urs", 24h)
     _ = scene.follow("urs", :press)
     scene.revoke("urs")
     reschedule("tax", public_at("09:00"))
@@ -93,10 +96,7 @@ test "notices reach what cites a document, survive a crash, and say what's true 
     ]
     expect_notices(5, latest)
 
-    scenarios.close("staff")
-    scenarios.kill()
-    scenarios.start([])
-    scene.sign_in_staff("staff")
+    kill_and_restart()
     feed = ask_as_journalist(:follow(Follow { audience: :press, after: 3 }))
     expect feed.starts_with(`{"type":"following","latest":5}`)
     expect outline(feed) == "following #4 ~note ~tax end #5 ~annex ~note ~tax end"

@@ -10,6 +10,7 @@ import ./protocol { Follow, Get, Message, OneDocument, Request, Reschedule }
 import ./report { Standing }
 
 pub const ok = `{"type":"ok"}`
+pub const submit_budget = `{"type":"submit","id":"budget","release":{},"languages":["de"]}`
 const staff_token = "0123456789abcdef0123456789abcdef"
 
 pub const settings: List<Text> = [
@@ -25,6 +26,14 @@ pub fn with_broker(scenario: fn()) {
     sign_in_staff("staff")
     scenario()
   })
+}
+
+// Kills the broker, starts it again on the same disk, and signs "staff" back in.
+pub fn kill_and_restart() {
+  scenarios.close("staff")
+  scenarios.kill()
+  scenarios.start([])
+  sign_in_staff("staff")
 }
 
 // Sends a request on the named connection, which stays open, and returns the lines that come back.
@@ -83,6 +92,11 @@ pub fn set_clock(now: Moment) { scenarios.move_clock(now - Clock.now()) }
 pub fn accredit(name: Str, period: Duration) -> Text {
   request = json.object().put("type", "accredit").put("name", name).put("until", time_in(period))
   field(send("staff", request.finish()), "token")
+}
+
+// Accredits a journalist, and signs them in on a connection with their name.
+pub fn sign_in_journalist(name: Str, period: Duration = 1h) {
+  expect field(sign_in(name, accredit(name, period)), "role") == "journalist"
 }
 
 pub fn revoke(name: Str) {

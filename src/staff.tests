@@ -4,19 +4,17 @@ import server/scenarios { wait }
 import ./protocol
 import ./report { Standing }
 import ./scene {
-  announce, draft_in, error_code, follow, receive, send, sign_in_staff, status, times_in,
-  try_withdraw, with_broker,
+  announce, draft_in, error_code, follow, receive, send, sign_in_staff, status, submit_budget,
+  times_in, try_withdraw, with_broker,
 }
 
 with scenarios
 
-const budget = `{"type":"submit","id":"budget","release":{},"languages":["de"]}`
-
 test "of two colleagues who replace a revision at once, only one succeeds" {
   with_broker(() => {
     sign_in_staff("colleague")
-    _ = send("staff", budget)
-    replacement = budget.replace(`"id"`, `"replaces":1,"id"`)
+    _ = send("staff", submit_budget)
+    replacement = submit_budget.replace(`"id"`, `"replaces":1,"id"`)
     codes = simulate(only: [], () => {
       tasks.map(["staff", "colleague"], connection => error_code(connection, replacement))
     })
@@ -29,7 +27,7 @@ test "a translation needs a document, and can't be blank" {
   with_broker(() => {
     request = scene.translate_request("budget", "de")
     expect error_code("staff", request) == "not_found"
-    _ = send("staff", budget)
+    _ = send("staff", submit_budget)
     scene.translate("budget", "de")
     expect error_code("staff", request.replace("body of budget in de", " ")) == "bad_request"
   })

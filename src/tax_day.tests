@@ -4,7 +4,7 @@ import ./audience { Audience, Times }
 import ./document { Draft }
 import ./names { DocumentId }
 import ./protocol { Request }
-import ./scene { announce, ask, today }
+import ./scene { announce, ask, sign_in_journalist, today }
 
 // Starts at 09:00, when the press has just been given "tax", which is due to the public at 12:00.
 // The journalist "rita" follows the press's feed, and "paul" follows the public's.
@@ -12,7 +12,7 @@ pub fn with_tax(scenario: fn()) {
   scene.with_broker(() => {
     scene.set_clock(today("09:00"))
     announce(draft_at("tax", "09:00", "12:00"))
-    _ = scene.sign_in("rita", scene.accredit("rita", 24h))
+    sign_in_journalist("rita", 24h)
     expect scene.follow("rita", :press) == "following #1 tax de fr end"
     expect scene.follow("paul", :public) == "following"
     scenario()
@@ -42,7 +42,7 @@ pub fn public_at(time_of_day: Str) -> Times { Times { public: today(time_of_day)
 
 // Asks on a new connection, so that the followers aren't stopped.
 pub fn ask_as_journalist(request: Request) -> Text {
-  _ = scene.sign_in("visitor", scene.accredit("visitor", 1h))
+  sign_in_journalist("visitor")
   reply = ask("visitor", request)
   close("visitor")
   reply

@@ -12,8 +12,8 @@ import ./main
 import ./names { DocumentId }
 import ./protocol { Follow, Request }
 import ./scene {
-  accredit, ask, follow, get, outline, receive, reschedule, send, set_clock, sign_in, status,
-  submit, today, translate, try_reschedule, try_submit, with_broker,
+  accredit, ask, follow, get, outline, receive, reschedule, send, set_clock, sign_in,
+  sign_in_journalist, status, submit, today, translate, try_reschedule, try_submit, with_broker,
 }
 import ./state { database }
 
@@ -101,7 +101,7 @@ test "the other refusals come before `past`" {
 test "an overdue document can be rewritten, or have just one of its times moved" {
   with_broker(() => {
     set_clock(today("09:00"))
-    _ = sign_in("rita", accredit("rita", 24h))
+    sign_in_journalist("rita", 24h)
     _ = follow("rita", :press)
     _ = follow("paul", :public)
     times = Times { press: today("09:10"), public: today("09:20") }

@@ -3,7 +3,7 @@ import json
 import server/scenarios
 import ./document { Draft }
 import ./protocol { Follow }
-import ./scene { announce, listen, receive, reschedule, status, submit, withdraw }
+import ./scene { announce, kill_and_restart, listen, receive, reschedule, status, submit, withdraw }
 import ./tax_day {
   ask_as_journalist, correction, draft_at, heading, public_at, wait_until, with_tax,
 }
@@ -132,10 +132,7 @@ fn whole_feed() -> Text {
 test "a journalist who catches up, even after a crash, is told what's awaited now" {
   with_note(() => {
     reschedule("tax", public_at("14:00"))
-    scenarios.close("staff")
-    scenarios.kill()
-    scenarios.start([])
-    scene.sign_in_staff("staff")
+    kill_and_restart()
     expect whole_feed()
       == `following #1 tax de fr end #2 note["tax"] de fr end #3 ~note["tax"] ~tax end`
 
