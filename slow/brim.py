@@ -8,7 +8,8 @@ import sys
 import tempfile
 
 sys.path.insert(0, os.path.join(os.path.dirname(os.path.abspath(__file__)), "..", "test"))
-from support.brim import LONG_TAGS, check
+from support.brim import check
+from support.everyday import LONG_TAGS
 
 SHAPES = [
     dict(id_size=64, citations=64, languages=["de"], is_held=False),

@@ -9,9 +9,9 @@ import sys
 import time
 
 sys.path.insert(0, os.path.join(os.path.dirname(os.path.abspath(__file__)), "..", "test"))
-from support.pressure import (
-    NATIONAL, PAST, TABLE, announce, fresh_broker, read_bodies, sleep_until, strangers,
-)
+from support.broker import fresh_broker
+from support.everyday import NATIONAL, PAST, TABLE, announce, read_bodies, sleep_until
+from support.pressure import strangers
 
 with fresh_broker("256M") as staff:
     announce(staff, "law", {"public": PAST}, languages=NATIONAL, body=TABLE)

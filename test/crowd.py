@@ -5,10 +5,10 @@ import time
 from concurrent.futures import ThreadPoolExecutor
 
 from support.broker import STAFF_TOKEN, Client, running, timestamp
+from support.everyday import accredit, announce, follower
 
 SLOTS = 128  # what the listener allows with the memory that it's given below
 PUBLIC_SEATS, READER_SEATS, TOKEN_SEATS = 96, 112, 4
-FUTURE = "9999-12-31T23:59:59Z"
 
 # Each request after which a reader's connection stays open.
 SIGN_IN = ("sign_in", {})
@@ -19,10 +19,6 @@ GET_PRESS = ("get", {"audience": "press", "id": "law"})
 STAFF_ONLY = ("pending", {})
 REQUESTS = [FOLLOW_PUBLIC, FOLLOW_PRESS, GET_PUBLIC, GET_PRESS, STAFF_ONLY]
 PRESS_REQUESTS = [SIGN_IN, FOLLOW_PRESS, GET_PUBLIC, GET_PRESS, STAFF_ONLY]  # from a press seat
-
-
-def accredit(name):
-    return staff.ask("accredit", name=name, until=FUTURE)["token"]
 
 
 def leave(client):
@@ -54,9 +50,7 @@ def check(crowd, size, has_room_for_press):
     colleague.ask("journalists")
     leave(colleague)
     if has_room_for_press:
-        journalist = Client(rita)
-        journalist.ask("follow", audience="press")
-        leave(journalist)
+        leave(follower("press", rita))
 
     assert len(crowd) == size, len(crowd)
     for client in crowd:
@@ -65,13 +59,13 @@ def check(crowd, size, has_room_for_press):
 
 with running(NO_TLS="1", STET_MEMORY="256M"):
     staff = Client(STAFF_TOKEN)
-    rita = accredit("rita")
+    rita = accredit(staff, "rita")
 
     for request in REQUESTS:
         check(gather(request), PUBLIC_SEATS, has_room_for_press=True)
 
     # Once the public's share is taken, a token has four connections, and can replace one.
-    crowd, urs = gather(FOLLOW_PUBLIC), accredit("urs")
+    crowd, urs = gather(FOLLOW_PUBLIC), accredit(staff, "urs")
     own = gather(FOLLOW_PRESS, urs, tries=TOKEN_SEATS)
     assert not stays(Client(), SIGN_IN, urs), "a fifth connection got in"
     check([], 0, has_room_for_press=True)
@@ -84,8 +78,7 @@ with running(NO_TLS="1", STET_MEMORY="256M"):
     assert len(crowd) == PUBLIC_SEATS + TOKEN_SEATS, len(crowd)
     assert not stays(Client(), FOLLOW_PUBLIC)
     [other] = gather(FOLLOW_PRESS, rita, tries=1)
-    staff.ask("submit", id="tax", release={"press": timestamp(time.time())}, languages=["de"])
-    staff.ask("translate", id="tax", revision=1, language="de", title="Steuer", body="Text")
+    announce(staff, "tax", {"press": timestamp(time.time())}, title="Steuer")
     for client in crowd + [other]:
         assert [text["title"] for text in client.read_to_end("text")] == ["Steuer"]
     staff.ask("revoke", name="urs")
@@ -95,22 +88,22 @@ with running(NO_TLS="1", STET_MEMORY="256M"):
 
     # That holds whatever they ask for, and if they come at the same time.
     for request in PRESS_REQUESTS:
-        urs = accredit("urs")
+        urs = accredit(staff, "urs")
         with ThreadPoolExecutor(8) as pool:
             groups = list(pool.map(lambda _: gather(request, urs, tries=15), range(8)))
         check(sum(groups, []), PUBLIC_SEATS + TOKEN_SEATS, has_room_for_press=True)
 
     # Several journalists can fill the press's seats, and then staff have to be able to revoke them.
     for request in PRESS_REQUESTS:
-        groups = [gather(request, accredit(f"j{i}"), tries=SLOTS // 8) for i in range(8)]
+        groups = [gather(request, accredit(staff, f"j{i}"), tries=SLOTS // 8) for i in range(8)]
         check(sum(groups, []), READER_SEATS, has_room_for_press=False)
 
     # Nor can they keep those seats afterwards, by asking for something else beforehand or since.
-    crowd = gather(FOLLOW_PUBLIC, accredit("urs"))
+    crowd = gather(FOLLOW_PUBLIC, accredit(staff, "urs"))
     staff.ask("revoke", name="urs")
     check(crowd, PUBLIC_SEATS, has_room_for_press=True)
     for request in REQUESTS:
-        crowd = gather(SIGN_IN, accredit("urs"))
+        crowd = gather(SIGN_IN, accredit(staff, "urs"))
         staff.ask("revoke", name="urs")
         crowd = [client for client in crowd if stays(client, request)]
         check(crowd, PUBLIC_SEATS, has_room_for_press=True)

@@ -2,16 +2,14 @@
 """A full store and strangers who stop reading don't keep a long document from the press."""
 import time
 
-from support.broker import Client
-from support.pressure import (
-    FUTURE, NATIONAL, PAST, PROSE, announce, fill_store, fresh_broker, read_bodies, schedule,
-    strangers,
-)
+from support.broker import Client, fresh_broker
+from support.everyday import NATIONAL, PAST, PROSE, accredit, announce, read_bodies, schedule
+from support.pressure import fill_store, strangers
 
 with fresh_broker("256M") as staff:
     announce(staff, "law", {"public": PAST}, languages=NATIONAL, body=PROSE)
     announce(staff, "budget", {}, body=PROSE)
-    token = staff.ask("accredit", name="rita", until=FUTURE)["token"]
+    token = accredit(staff)
     fill_store(staff)
     rita = Client(token)
     latest = rita.ask("follow", audience="press")["latest"]

@@ -3,7 +3,8 @@
 import time
 
 from support.broker import STAFF_TOKEN, Client, running, timestamp
-from support.pressure import announce, fill_store, read_ids, schedule, sleep_until
+from support.everyday import announce, read_ids, schedule, sleep_until
+from support.pressure import fill_store
 
 TAXES = [f"tax-{i:04}" for i in range(3000)]
 

@@ -4,9 +4,10 @@ import contextlib
 import time
 
 from support.broker import STAFF_TOKEN, Client, running, timestamp
-
-PAST = timestamp(time.time() - 60)
-FUTURE = "9999-12-31T23:59:59Z"
+from support.everyday import (
+    CONTROLS, FUTURE, LONG_TAGS, PAST, accredit, announce, chain, follower, read_ids, ring,
+    sleep_until, translate,
+)
 
 
 @contextlib.contextmanager
@@ -16,24 +17,12 @@ def timed(what):
     print(f"{what} took {time.time() - start:.2f} s")
 
 
-def translate(staff, name, language="de", title="Titel", body="Text"):
-    staff.ask("translate", id=name, revision=1, language=language, title=title, body=body)
-
-
-def follower(audience, token=None):
-    client = Client(token)
-    client.ask("follow", audience=audience)
-    return client
-
-
 def many_readers(staff):
-    tokens = [staff.ask("accredit", name=f"j{i}", until=FUTURE)["token"] for i in range(100)]
+    tokens = [accredit(staff, f"j{i}") for i in range(100)]
     press = [follower("press", token) for token in tokens]
     public = [follower("public") for _ in range(400)]
     press_time, public_time = time.time() + 1, time.time() + 2
-    release = {"press": timestamp(press_time), "public": timestamp(public_time)}
-    staff.ask("submit", id="vote", release=release, languages=["de"])
-    translate(staff, "vote")
+    announce(staff, "vote", {"press": timestamp(press_time), "public": timestamp(public_time)})
 
     for readers, due in [(press, press_time), (public, public_time)]:
         for reader in readers:
@@ -44,13 +33,10 @@ def many_readers(staff):
 
 def largest_document(staff):
     reader = follower("public")
-    languages = [f"x-{i:033}" for i in range(16)]
-    title, body = "t" * 1000, "\x01" * (256 << 10)  # JSON takes six bytes for each of the body's.
-    staff.ask("submit", id="large", release={"public": PAST}, languages=languages)
-    for language in languages:
-        translate(staff, "large", language, title, body)
+    title, body = "t" * 1000, CONTROLS
+    announce(staff, "large", {"public": PAST}, languages=LONG_TAGS, title=title, body=body)
     texts = reader.read_to_end("text")
-    assert [text["language"] for text in texts] == languages
+    assert [text["language"] for text in texts] == LONG_TAGS
     assert all(text["title"] == title and text["body"] == body for text in texts)
 
     too_large = dict(id="large", revision=1, language="de", title=title, body=body + "x")
@@ -59,20 +45,19 @@ def largest_document(staff):
 
 def largest_ring(staff):
     reader = follower("public")
-    names = [f"{i:064}" for i in range(5000)]
+    linked = ring(5000)
+    names = list(linked)
     began = time.time()
-    for i, name in enumerate(names):
-        cites = [names[i - back] for back in range(1, 65)]
-        staff.ask("submit", id=name, release={}, languages=["de"], cites=cites)
-        if i > 0:
-            translate(staff, name)
+    staff.ask("submit", id=names[0], release={}, languages=["de"], cites=linked[names[0]])
+    for name in names[1:]:
+        announce(staff, name, {}, linked[name])
     assert staff.error_code("submit", id="more", release={}, languages=["de"]) == "too_many_pending"
 
     # Each change looks at every overdue document, so these only fall due once all have their time.
     due = time.time() + (time.time() - began) + 2
     for name in names:
         staff.ask("reschedule", id=name, release={"public": timestamp(due)})
-    time.sleep(max(due - time.time(), 0))
+    sleep_until(due)
     with timed("a change with all of them overdue"):
         translate(staff, names[1])
 
@@ -84,18 +69,16 @@ def largest_ring(staff):
 
     with timed("releasing the ring"):
         translate(staff, names[0])
-        assert [document["id"] for document in reader.read_to_end("document")] == names
+        assert read_ids(reader) == names
     assert {report["stage"] for report in desk.read_to_end("report")} == {"published"}
 
 
 def longest_embargo(staff):
     """The last document's public time depends on all the others, and a journalist keeps asking."""
-    names = [f"e{i:063}" for i in range(5000)]
-    release = {"press": PAST, "public": FUTURE}
-    for i, name in enumerate(names):
-        cites = names[max(i - 64, 0) : i]
-        staff.ask("submit", id=name, release=release, languages=["de"], cites=cites)
-        translate(staff, name)
+    linked = chain(5000, prefix="e")
+    names = list(linked)
+    for name, cites in linked.items():
+        announce(staff, name, {"press": PAST, "public": FUTURE}, cites)
 
     # A report follows every citation, so this is a yardstick that suits the machine.
     began = time.time()
@@ -103,7 +86,7 @@ def longest_embargo(staff):
     staff.read_to_end("report")
     report_time = time.time() - began
 
-    journalist = Client(staff.ask("accredit", name="eager", until=FUTURE)["token"])
+    journalist = Client(accredit(staff, "eager"))
     latest = journalist.ask("follow", audience="press")["latest"]
     for kind, fields in [("get", {"id": names[-1]}), ("follow", {"after": latest - 1})]:
         began = time.time()
@@ -114,11 +97,12 @@ def longest_embargo(staff):
         reports = (time.time() - began) / report_time
         assert reports < 10, f"200 of {kind} took as long as {reports:.0f} reports"
 
-    move_all(staff, journalist, names)
+    move_all(staff, journalist, linked)
 
 
-def move_all(staff, journalist, names):
+def move_all(staff, journalist, linked):
     """Each of these waits for the first, so one request about that moves them all."""
+    names = list(linked)
     first = names[0]
     correction = dict(id="fix", release={}, languages=["de"], corrects=first)
     assert staff.error_code("submit", **correction) == "bad_correction"
@@ -130,9 +114,9 @@ def move_all(staff, journalist, names):
             notices = journalist.read_to_end("notice")
         assert [notice["id"] for notice in notices] == names
         assert all(("public_at" in notice) == (kind == "reschedule") for notice in notices)
-        for i, notice in enumerate(notices):
-            awaited = names[max(i - 64, 0) : i] if kind == "withdraw" and i > 0 else None
-            assert notice.get("waits_for") == awaited
+        for notice in notices:
+            is_held = kind == "withdraw" and notice["id"] != first
+            assert notice.get("waits_for") == (linked[notice["id"]] if is_held else None)
 
 
 with running(NO_TLS="1"):

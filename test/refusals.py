@@ -2,12 +2,12 @@
 """What staff may still do when the store is over its limit, or 5,000 documents are pending."""
 import pathlib
 
-from support.broker import STAFF_TOKEN, Client, running
-from support.pressure import FUTURE, fresh_broker
+from support.broker import STAFF_TOKEN, Client, fresh_broker, running
+from support.everyday import FUTURE, UNKNOWN_IDS
 
 
 def restart_with_less_memory():
-    draft = dict(release={}, languages=["de"], cites=[f"x{i:063}" for i in range(64)])
+    draft = dict(release={}, languages=["de"], cites=UNKNOWN_IDS)
     with running(NO_TLS="1", STET_MEMORY="256M"):
         staff = Client(STAFF_TOKEN)
         for i in range(4000):

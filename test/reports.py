@@ -2,8 +2,9 @@
 """Staff get their reports on the largest catalog, even when the store is full."""
 import time
 
-from support.broker import STAFF_TOKEN, Client
-from support.pressure import FUTURE, PAST, announce, fill_store, fresh_broker, ring
+from support.broker import STAFF_TOKEN, Client, fresh_broker
+from support.everyday import FUTURE, PAST, announce, chain, ring
+from support.pressure import fill_store
 
 
 def watch_the_ring(memory, watcher_count):
@@ -45,9 +46,10 @@ def free_a_watchers_place():
 
 def report_when_full():
     with fresh_broker("256M") as staff:
-        names = [f"{i:064}" for i in range(4999)]
-        for i, name in enumerate(names):
-            announce(staff, name, {"press": PAST, "public": FUTURE}, names[max(i - 64, 0) : i])
+        linked = chain(4999)
+        names = list(linked)
+        for name, cites in linked.items():
+            announce(staff, name, {"press": PAST, "public": FUTURE}, cites)
         fill_store(staff)
         for kind, fields in [("pending", {}), ("status", {"id": names[-1]})] * 3:
             staff.send(kind, **fields)

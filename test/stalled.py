@@ -4,18 +4,19 @@
 Give each new kind of reply a case here, at its largest.
 """
 from support.broker import STAFF_TOKEN, Client, running
-from support.pressure import (
-    CONTROLS, FUTURE, PAST, PROSE, TABLE, announce, journalist, peak_kib, read_ids, schedule,
+from support.everyday import (
+    CONTROLS, PAST, PROSE, TABLE, accredit, announce, follower, read_ids, schedule,
 )
+from support.measure import peak_kib
 
 CROWD = 96
 MAX_KIB = 160  # for each of them
 BODIES = {"prose": PROSE, "table": TABLE, "controls": CONTROLS, "umlauts": "ä" * (128 << 10)}
 
 
-def peak_kib_each(requests):
+def peak_kib_each(requests, token):
     with running(NO_TLS="1", STET_MEMORY="256M") as server:
-        return peak_kib(server, CROWD, requests) // CROWD
+        return peak_kib(server, CROWD, requests, token) // CROWD
 
 
 def follow(audience, after):
@@ -24,7 +25,7 @@ def follow(audience, after):
 
 with running(NO_TLS="1"):
     staff = Client(STAFF_TOKEN)
-    sign_in = {"type": "sign_in", "token": staff.ask("accredit", name="urs", until=FUTURE)["token"]}
+    urs = accredit(staff, "urs")
     for name, body in BODIES.items():
         announce(staff, name, {"public": PAST}, languages=["de", "fr"], body=body)
 
@@ -32,18 +33,17 @@ with running(NO_TLS="1"):
     names = [f"{i:064}" for i in range(5000)]
     for name in names:
         announce(staff, name, {}, names[:1])
-    rita = journalist(staff)
-    rita.ask("follow", audience="press")
+    rita = follower("press", accredit(staff))
     schedule(names, "press")
     assert read_ids(rita) == names
     staff.ask("withdraw", id=names[0])
 
-cases = {name: [{"type": "get", "audience": "public", "id": name}] * 999 for name in BODIES}
-cases["the public's feed"] = [follow("public", 0)]
-cases["the press's feed"] = [sign_in, follow("press", 0)]
-cases["5,000 documents"] = [sign_in, follow("press", len(BODIES))]
-cases["5,000 notices"] = [sign_in, follow("press", len(BODIES) + 1)]
+cases = {name: ([{"type": "get", "audience": "public", "id": name}] * 999, None) for name in BODIES}
+cases["the public's feed"] = [follow("public", 0)], None
+cases["the press's feed"] = [follow("press", 0)], urs
+cases["5,000 documents"] = [follow("press", len(BODIES))], urs
+cases["5,000 notices"] = [follow("press", len(BODIES) + 1)], urs
 
-held = {case: peak_kib_each(requests) for case, requests in cases.items()}
+held = {case: peak_kib_each(requests, token) for case, (requests, token) in cases.items()}
 print(held)
 assert max(held.values()) <= MAX_KIB, f"a reader may hold {MAX_KIB} KiB"

@@ -4,12 +4,11 @@
 Give each new kind of reply a case here, and each new kind of hold a catalog.
 """
 from support.broker import STAFF_TOKEN, Client, running
-from support.pressure import FUTURE, peak_kib, ring
+from support.everyday import FUTURE, LONG_TAGS, ring
+from support.measure import peak_kib
 
 DESKS = 16
 MAX_KIB = 1536  # for each of them
-LANGUAGES = [f"x-{i:033}" for i in range(16)]
-SIGN_IN = {"type": "sign_in", "token": STAFF_TOKEN}
 
 linked = ring(5000)
 unknown = {
@@ -23,11 +22,11 @@ for data, catalog in [("linked", linked), ("unknown", unknown)]:
         staff = Client(STAFF_TOKEN)
         for name, cites in catalog.items():
             release = {"public": FUTURE}
-            staff.ask("submit", id=name, release=release, languages=LANGUAGES, cites=cites)
+            staff.ask("submit", id=name, release=release, languages=LONG_TAGS, cites=cites)
 
     for request in requests:
         with running(NO_TLS="1", DATA=data, STET_MEMORY="4G") as server:
-            held[data, request["type"]] = peak_kib(server, DESKS, [SIGN_IN, request]) // DESKS
+            held[data, request["type"]] = peak_kib(server, DESKS, [request], STAFF_TOKEN) // DESKS
 
 print(held)
 assert max(held.values()) <= MAX_KIB, f"a reply may hold {MAX_KIB} KiB"

@@ -2,11 +2,12 @@
 """Strangers who ask for a long document and never read it hold up nobody."""
 import time
 
-from support.broker import Client, timestamp
-from support.pressure import (
-    FUTURE, NATIONAL, PAST, TABLE, announce, fresh_broker, journalist, read_bodies, read_ids,
-    ring, schedule, sleep_until, strangers,
+from support.broker import Client, fresh_broker, timestamp
+from support.everyday import (
+    FUTURE, NATIONAL, PAST, TABLE, accredit, announce, follower, read_bodies, read_ids, ring,
+    schedule, sleep_until,
 )
+from support.pressure import strangers
 
 
 def releases_and_withdrawals_go_on(staff):
@@ -14,8 +15,7 @@ def releases_and_withdrawals_go_on(staff):
     linked = ring()
     for name, cites in linked.items():
         announce(staff, name, {"public": FUTURE}, cites)
-    rita = journalist(staff)
-    rita.ask("follow", audience="press")
+    rita = follower("press", accredit(staff))
 
     with strangers(96):
         due = schedule(list(linked))
@@ -43,12 +43,10 @@ def those_who_read_are_served(staff):
         assert read_bodies(paul) == [TABLE] * 4 and time.time() < began + 10
         paul.close()
 
-    followers = [Client() for _ in range(96)]
-    for follower in followers:
-        follower.ask("follow", audience="public")
+    readers = [follower("public") for _ in range(96)]
     announce(staff, "decree", {"public": PAST}, languages=NATIONAL, body=TABLE)
     began = time.time()
-    assert all(read_bodies(follower) == [TABLE] * 4 for follower in followers)
+    assert all(read_bodies(reader) == [TABLE] * 4 for reader in readers)
     assert time.time() < began + 10
 
 

@@ -5,6 +5,7 @@ import subprocess
 import time
 
 from support.broker import STAFF_TOKEN, Client, running, timestamp
+from support.everyday import announce
 
 subprocess.run(
     "openssl req -x509 -newkey rsa:2048 -nodes -keyout key.pem -out cert.pem -days 1"
@@ -17,8 +18,8 @@ trust = ssl.create_default_context(cafile="cert.pem")
 with running(TLS_CERT="cert.pem", TLS_KEY="key.pem"):
     staff, reader = Client(STAFF_TOKEN, trust), Client(tls=trust)
     reader.ask("follow", audience="public")
-    staff.ask("submit", id="law", release={"public": timestamp(time.time())}, languages=["fr"])
-    staff.ask("translate", id="law", revision=1, language="fr", title="Arrêté", body="…")
+    now = timestamp(time.time())
+    announce(staff, "law", {"public": now}, languages=["fr"], title="Arrêté", body="…")
     assert [text["title"] for text in reader.read_to_end("text")] == ["Arrêté"]
 
     plain = Client()

@@ -6,13 +6,13 @@ import time
 from concurrent.futures import ThreadPoolExecutor
 
 from .broker import STAFF_TOKEN, Client, running, timestamp
-from .pressure import (
-    CONTROLS, FUTURE, GET_LAW, NATIONAL, PAST, announce, read_bodies, read_ids, schedule,
-    sleep_until, strangers,
+from .everyday import (
+    CONTROLS, FUTURE, LONG_TAGS, NATIONAL, PAST, accredit, announce, follower, read_bodies,
+    read_ids, schedule, sleep_until, translate,
 )
+from .pressure import stalled_staff, strangers
 
 MAX_PENDING = 4998  # which leaves room for two others
-LONG_TAGS = [f"x-{i:033}" for i in range(16)]
 
 
 def load(staff, id_size, citations, languages, is_held):
@@ -31,9 +31,8 @@ def load(staff, id_size, citations, languages, is_held):
             assert reply["code"] == "try_later", reply
             return names[:MAX_PENDING]
 
-        texts = [dict(language=language, title="Titel", body="Text") for language in required]
-        for text in texts if i < MAX_PENDING else []:
-            staff.ask("translate", id=name, revision=1, **text)
+        for language in required if i < MAX_PENDING else []:
+            translate(staff, name, language)
         staff.ask("withdraw", id=name)
         names.append(name)
 
@@ -63,29 +62,28 @@ def check(mib, lead=None, **shape):
     settings = dict(NO_TLS="1", STET_MEMORY=f"{mib}M", DATA=f"data-{time.time()}")
     with running(**settings):
         staff = Client(STAFF_TOKEN)
-        token = staff.ask("accredit", name="rita", until=FUTURE)["token"]
+        token = accredit(staff)
         announce(staff, "law", {"public": PAST}, languages=NATIONAL, body=CONTROLS)
         for name in library(mib):
-            announce(staff, name, {"public": PAST}, [], LONG_TAGS, os.urandom(1500).hex())
+            body = os.urandom(1500).hex()
+            announce(staff, name, {"public": PAST}, languages=LONG_TAGS, body=body)
         for name in ["last", "other"]:
             announce(staff, name, {})
         names = load(staff, **shape)
 
     with running(**settings), contextlib.ExitStack() as crowds:
-        staff, rita = Client(STAFF_TOKEN), Client(token)
-        rita.ask("follow", audience="press")
+        staff, rita = Client(STAFF_TOKEN), follower("press", token)
         fill_cache(mib)
         due = schedule(names, "press", public_after=lead) if lead else schedule(names)
         staff.ask("reschedule", id="last", release={"public": timestamp(due + 3)})
 
         # The public takes its whole share of the seats, and staff most of theirs. README.md says
         # why staff mustn't stall across two releases of the same documents.
-        sign_in = {"type": "sign_in", "token": STAFF_TOKEN}
         watching = ThreadPoolExecutor().submit(watch_until_published, "last")
-        crowds.enter_context(strangers(mib * 3 // 8, [GET_LAW] * 10))
+        crowds.enter_context(strangers(mib * 3 // 8))
         if not lead:
-            crowds.enter_context(strangers(mib // 64 - 1, [sign_in, {"type": "watch"}]))
-            crowds.enter_context(strangers(mib // 32, [sign_in, {"type": "pending"}]))
+            crowds.enter_context(stalled_staff(mib // 64 - 1, "watch"))
+            crowds.enter_context(stalled_staff(mib // 32, "pending"))
 
         sleep_until(due)
         while time.time() < due + 3:

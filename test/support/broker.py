@@ -6,6 +6,7 @@ import os
 import secrets
 import socket
 import subprocess
+import tempfile
 
 PORT = int(os.environ["PORT"])
 STAFF_TOKEN = secrets.token_hex(16)
@@ -26,6 +27,14 @@ def running(exit_code=0, log=None, **settings):
         assert server.wait(20) == exit_code, "the broker didn't stop cleanly"
     finally:
         server.kill()
+
+
+@contextlib.contextmanager
+def fresh_broker(memory):
+    """Gives a staff connection to a broker that has no data."""
+    with tempfile.TemporaryDirectory(dir=".") as data:
+        with running(NO_TLS="1", STET_MEMORY=memory, DATA=data):
+            yield Client(STAFF_TOKEN)
 
 
 def timestamp(seconds):
