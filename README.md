@@ -186,4 +186,4 @@ The proofs assume that the store and the listener work, that nobody edits the da
 - **forecast** and **report** work out what's held up, and why, and **embargoes** keeps the forecast that journalists share.
 - **accreditation** is the register of journalists, and **state** has the rules on every change.
 
-The scripts in test/ run the built server, and need Python 3 and `openssl`. slow/brim.py checks the store's limit with more kinds of document, so run it after a change to what's saved, or to Stet. NOTES.md has the rules.
+The scripts in test/ run the built server, and need Python 3 and `openssl`. slow/capacity_every_shape.py checks the store's limit with more kinds of document, so run it after a change to what's saved, or to Stet. NOTES.md has the rules.

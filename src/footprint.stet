@@ -3,8 +3,8 @@
 // depend on what readers are doing.
 //
 // Sizes are in bytes. The constants were fitted to one version of Stet, with room to spare, and
-// slow/brim.py checks them against the built broker. If it fails for only some shapes of document,
-// raise the constant for what those have a lot of.
+// slow/capacity_every_shape.py checks them against the built broker. If it fails for only some
+// shapes of document, raise the constant for what those have a lot of.
 part of catalog
 
 // A document's row, its index entries, and a release of its own for each audience.

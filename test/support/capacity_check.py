@@ -57,7 +57,7 @@ def watch_until_published(name):
     assert any(wanted in line for line in watcher.lines), "the watcher was cut off"
 
 
-def check(mib, lead=None, **shape):
+def check_capacity(mib, lead=None, **shape):
     """With a lead, the press's release is that many seconds before the public's."""
     settings = dict(NO_TLS="1", STET_MEMORY=f"{mib}M", DATA=f"data-{time.time()}")
     with running(**settings):

@@ -1,14 +1,14 @@
 #!/usr/bin/env python3
-"""Runs test/brim.py's check with each kind of document, and with more memory.
+"""Whatever the store has accepted can go out at once, for each shape of document and more memory.
 
-    PROGRAM=$PWD/tmp/main PORT=7000 slow/brim.py [MIB …]
+    PROGRAM=$PWD/tmp/main PORT=7000 slow/capacity_every_shape.py [MIB …]
 """
 import os
 import sys
 import tempfile
 
 sys.path.insert(0, os.path.join(os.path.dirname(os.path.abspath(__file__)), "..", "test"))
-from support.brim import check
+from support.capacity_check import check_capacity
 from support.everyday import LONG_TAGS
 
 SHAPES = [
@@ -26,4 +26,4 @@ for mib in map(int, sys.argv[1:] or [128, 256, 512]):
     for shape in SHAPES:
         with tempfile.TemporaryDirectory() as folder:
             os.chdir(folder)
-            check(mib, **shape)
+            check_capacity(mib, **shape)

@@ -1,5 +1,0 @@
-#!/usr/bin/env python3
-"""Whatever the store has accepted can go out at once, with the least memory that's supported."""
-from support.brim import check
-
-check(128, id_size=64, citations=64, languages=["de"], is_held=False)
