@@ -78,19 +78,31 @@ pub fn Catalog.is_embargoed(self, id: DocumentId) -> Bool {
   @documents.read(id, document => document.is_embargoed()) == true
 }
 
-// The documents that this one can't go before, whether or not they have gone: its citations, and
-// the corrections that hold it back. One that's unknown, or has gone itself, has none.
-pub fn Catalog.prerequisites(self, id: DocumentId, audience: Audience) -> List<DocumentId> {
+// Leaving out what has been released costs a lookup for each citation, which a forecast can skip.
+pub type Scope = all | unreleased
+
+// The documents that this one can't go before: its citations, and the corrections that hold it
+// back. One that's unknown, or has gone itself, has none.
+pub fn Catalog.prerequisites(
+  self,
+  id: DocumentId,
+  audience: Audience,
+  scope: Scope,
+) -> List<DocumentId> {
   claim every other: DocumentId {
-    result.has(other)
-      == (@documents.row(id) is some(document)
-        and document.receipt(audience) is none
-        and (document.cites.has(other) or holds_back(@documents, other, id, audience)))
+    result.has(other) == match scope {
+      :all => needs(@documents, id, other, audience)
+      :unreleased => awaits(@documents, id, other, audience)
+    }
   }
 
   document = @documents.get(id) else return []
   if document.is_released_to(audience) { return [] }
-  document.cites.value + @awaited_corrections(id, audience)
+  corrections = @awaited_corrections(id, audience)
+  match scope {
+    :all => document.cites.value + corrections
+    :unreleased => document.cites.filter(cited => not @is_released(cited, audience)) + corrections
+  }
 }
 
 pub fn Catalog.pending(self) -> List<DocumentId> {

@@ -27,7 +27,7 @@ pub fn Forecast.for_press(self, catalog: Catalog) -> Forecast {
 fn forecast_for(catalog: Catalog, audience: Audience, take nodes: Frozen<Nodes>) -> Forecast {
   var outlooks = nodes.map(id => own_outlook(catalog, audience, id))
   waits = Graph.filled_by(nodes.size, (edges, node) => {
-    for other in catalog.prerequisites(nodes.key_at(node), audience) {
+    for other in catalog.prerequisites(nodes.key_at(node), audience, :all) {
       if nodes.position(other) is some(target) {
         edges.add(target)
       } else if not catalog.documents.has(other) {
@@ -63,7 +63,7 @@ pub fn Forecast.expected_time(self, id: DocumentId) -> Moment? {
 pub fn with_all_awaited(catalog: Catalog, audience: Audience, starts: [DocumentId]) -> Nodes {
   var nodes = Set.of(starts), node = 0
   while node < nodes.size {
-    for other in catalog.prerequisites(nodes.key_at(node), audience) {
+    for other in catalog.prerequisites(nodes.key_at(node), audience, :all) {
       if nodes.has(other) or not catalog.documents.has(other) { continue }
       if not catalog.is_released(other, audience) { nodes.add(other) }
     }

@@ -75,19 +75,11 @@ fn Catalog.waits_among(self, ready: Nodes, audience: Audience) -> citations.Wait
 
   var waits: citations.Waits = Map()
   for node in 0..ready.size {
-    waits[node] = @awaited(ready.key_at(node), audience).map(other => node_of(ready, other))
+    awaited = @prerequisites(ready.key_at(node), audience, :unreleased)
+    waits[node] = awaited.map(other => node_of(ready, other))
   }
 
   waits
-}
-
-// Those of a document's prerequisites that the audience doesn't have yet.
-fn Catalog.awaited(self, id: DocumentId, audience: Audience) -> List<DocumentId> {
-  claim every other: DocumentId { result.has(other) == awaits(@documents, id, other, audience) }
-
-  var awaited = @prerequisites(id, audience)
-  awaited.retain(other => not @is_released(other, audience))
-  awaited
 }
 
 // All that aren't ready share one node outside the set, since it makes no difference which of them

@@ -33,7 +33,7 @@ fn holds_a_correction(catalog: Catalog, id: DocumentId) -> Bool {
 fn with_all_waiting(catalog: Catalog, goals: [DocumentId]) -> List<DocumentId> {
   nodes: Nodes = Set.of(goals + catalog.pending())
   waits = Graph.filled_by(nodes.size, (edges, node) => {
-    needed = catalog.prerequisites(nodes.key_at(node), :public)
+    needed = catalog.prerequisites(nodes.key_at(node), :public, :all)
     edges.add_all(needed.filter_map(other => nodes.position(other)))
   })
 

@@ -36,21 +36,23 @@ spec fn holds_back(
     and document.receipt(:public) is none
 }
 
-// Whether the audience has neither, and the document cites `other` or is held back by it as a
-// correction.
+// Whether the document has yet to go, and cites `other` or is held back by it as a correction.
+spec fn needs(documents: Documents, id: DocumentId, other: DocumentId, audience: Audience) -> Bool {
+  documents.row(id) is some(document)
+    and document.receipt(audience) is none
+    and (document.cites.has(other) or holds_back(documents, other, id, audience))
+}
+
 spec fn awaits(
   documents: Documents,
   id: DocumentId,
   other: DocumentId,
   audience: Audience,
 ) -> Bool {
-  documents.row(id) is some(document)
-    and document.receipt(audience) is none
-    and not has_gone(documents, other, audience)
-    and (document.cites.has(other) or holds_back(documents, other, id, audience))
+  needs(documents, id, other, audience) and not has_gone(documents, other, audience)
 }
 
-// Whether the public doesn't have `other`, which `id` cites or has as a pending correction.
+// Whether the public has neither, and `id` cites `other` or has it as a pending correction.
 pub spec fn Catalog.needs_for_public(self, id: DocumentId, other: DocumentId) -> Bool {
   // The document can't go without it, whatever the time.
   claim if result {

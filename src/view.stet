@@ -118,7 +118,7 @@ pub fn View.waits_for(self, id: DocumentId) -> List<DocumentId> {
   // Most documents are on time, and their lines needn't look up every citation.
   if due is not none and embargoes.expected_end(@catalog, id) == due { return [] }
 
-  holding = @catalog.prerequisites(id, :public).filter(other => {
+  holding = @catalog.prerequisites(id, :public, :all).filter(other => {
     if other == id or not @has_embargoed(other) { return false }
     report.is_later(embargoes.expected_end(@catalog, other) else return true, due)
   })
