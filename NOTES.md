@@ -11,7 +11,7 @@
 8. No request gives a document a new release time that's more than an hour in the past.
 9. A `document` line says `withdrawn` exactly when the document is withdrawn. For a journalist who has read the press's whole feed, the last line about each document gives its true `embargoed`, `withdrawn` and `public_at`.
 10. A line never says that a document waits for one that isn't holding it up at that moment, according to its report.
-11. Neither a full store nor anything that the public's connections do stops a release, or keeps it from a journalist in one of the press's seats who is reading. This needs 128 MiB or more, and a store that isn't over its limit. An older build or a restart with less memory can leave it over, and so can notices, which a full store still saves: with 128 MiB, a release went out after 60,000 changes that each moved eight embargoes, but not after 100,000.
+11. Neither a full store nor anything that the public's connections do stops a release, or keeps it from a journalist in one of the press's seats who is reading. This needs 128 MiB or more, and a store that isn't over its limit. An older build or a restart with less memory can leave it over, and so can notices, which a full store still saves: with 128 MiB, a release of 2,733 documents went out after 60,000 changes that each moved eight embargoes, but not after 100,000.
 12. While the disk has room, staff can always withdraw or reschedule a document that hasn't gone out, and get an answer to `status` and `pending`. This has the same limits as rule 11, so after those 100,000 changes `withdraw` had its connection reset. Also, rescheduling a withdrawn document gets `too_many_pending` while 5,000 others are pending.
 
 ## Other rules
@@ -35,7 +35,7 @@
 - The moment of sending is when bytes are handed to the operating system. A journalist whose accreditation ends can still read what was handed over before then, which may be a few hundred KiB if they had stopped reading.
 - A journalist who is following is told `not_accredited` as soon as their accreditation ends, or is cut off if a line is being written, as when they have stopped reading.
 - A connection's seat is chosen at each request. So a journalist's connection in a public seat stays there until its next request, even if one of the token's four has closed.
-- Until the press has a correction, its original looks as if it had been postponed itself.
+- Until the press has a correction, its original looks as if it had been postponed itself: `waits_for` doesn't name the correction, and `public_at` may show the correction's time.
 - A change that an older build saved gets no notice afterwards. A journalist who read the document's line before that change has to ask for it again.
 - If a long text can't be read from the disk once its line has begun, the reader is cut off.
 
